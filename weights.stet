@@ -9,12 +9,16 @@ pub module
 import big { Integer }
 import ./fraction
 
+const most_binary_places = 1074  // The smallest F64 is 2^-1074.
+
 pub type Fraction = fraction.Fraction
 
 pub type Problem =
   | negative_order
   | too_few_offsets        // A stencil needs more offsets than its order.
   | repeated_offset(Size)  // The offset at this index equals an earlier one.
+  | not_finite(Size)       // The offset at this index is infinite or NaN.
+  | overflow               // A weight is too large for an F64.
 
 pub Problem is Shown {
   fn text(self) -> Text {
@@ -22,6 +26,8 @@ pub Problem is Shown {
       :negative_order => "the order of a derivative can't be negative"
       :too_few_offsets => "a stencil needs more offsets than its order"
       :repeated_offset(index) => "the offset at index {index} repeats an earlier one"
+      :not_finite(index) => "the offset at index {index} isn't finite"
+      :overflow => "a weight is too large for an F64"
     }
   }
 }
@@ -34,6 +40,41 @@ pub fn exact(offsets: [Int], order: Int) -> List<Fraction> fails Problem {
   check_stencil(offsets, order)
   quotients = lagrange_weights(offsets.map(offset => Integer.from_int(offset)), order)
   quotients.map(quotient => Fraction(quotient.dividend, quotient.divisor))
+}
+
+// Returns a weight for each offset, which needn't be whole. Each is the F64 nearest to the exact
+// weight, however close together the offsets are.
+pub fn rounded(offsets: [F64], order: Int) -> List<F64> fails Problem {
+  claim if succeeds { result.size == offsets.size }
+
+  if offsets.find_where(offset => not offset.is_finite()) is some(index) { fail :not_finite(index) }
+  check_stencil(offsets, order)
+
+  // Multiplying the offsets by 2^shift makes them whole, and divides the weights by that power of
+  // two once for each order.
+  shift = offsets.map(offset => binary_places(offset)).max() else panic("a stencil has an offset")
+  quotients = lagrange_weights(offsets.map(offset => to_whole(offset, shift)), order)
+  quotients.map(quotient => {
+    quotient.dividend.shl(shift * order).divide_to_float(quotient.divisor)
+      else fail Problem.overflow
+  })
+}
+
+// Returns how many binary digits x has after the point.
+fn binary_places(x: F64) -> Size {
+  for places in 0..most_binary_places {
+    scaled = x.ldexp(places)
+    if scaled == scaled.floor() { return places }
+  }
+
+  most_binary_places
+}
+
+// Returns x * 2^shift, for a shift of at least its binary places. That may be too large for an F64.
+fn to_whole(x: F64, shift: Size) -> Integer {
+  places = binary_places(x)
+  whole = Integer.from_float(x.ldexp(places)) else panic("an offset is finite")
+  whole.shl(shift - places)
 }
 
 spec fn are_distinct(offsets: [Int]) -> Bool {

@@ -58,3 +58,32 @@ test "weights stay exact where they outgrow an Int" {
   expect differentiates_every_power([Int.min_value(), 0, Int.max_value()], each(0..3))
   expect differentiates_every_power(List.filled_by(41, i => i * i - 300), 5)
 }
+
+test "offsets between whole numbers get their weights" {
+  expect rounded([-0.5, 0.5], 1) == [-1.0, 1.0]
+  expect rounded([-1.5, -0.5, 0.5, 1.5], 1) == [1.0 / 24.0, -9.0 / 8.0, 9.0 / 8.0, -1.0 / 24.0]
+  expect rounded([0.0, 0.1], 1) == [-1.0 / 0.1, 1.0 / 0.1]
+  expect rounded([0.0, 1e300], 1) == [-1.0 / 1e300, 1.0 / 1e300]
+  expect rounded([5e-324, -5e-324, 1e308], 0) == [0.5, 0.5, 0.0]
+}
+
+test "float offsets that can't give weights are refused" {
+  expect rounded([0.0, each(F64.nan(), F64.infinity())], 1) fails :not_finite(1)
+  expect rounded([0.0, -0.0], 1) fails :repeated_offset(1)
+  expect rounded([0.5], 1) fails :too_few_offsets
+  expect rounded([-1e-200, 0.0, 1e-200], 2) fails :overflow
+}
+
+type FewSmallOffsets = List<i16> where it.size <= 8
+type Scale = Int where -60 <= it <= 60
+
+test "rounded weights are the exact ones, scaled" (drawn: FewSmallOffsets, scale: Scale) {
+  offsets = Set.of(drawn).keys().map(offset => Int(offset))
+  for order in 0..offsets.size {
+    wanted = exact(offsets, order).map(weight => {
+      (weight.to_float() else panic("these weights are small")).ldexp(-scale * order)
+    })
+
+    expect rounded(offsets.map(offset => F64(offset).ldexp(scale)), order) == wanted
+  }
+}
