@@ -1,0 +1,25 @@
+// The only module that calls the user's function.
+
+// Where a function may be called. Both ends are allowed, and an end that's left out is unlimited.
+pub data Bounds { low: F64 = -F64.infinity(), high: F64 = F64.infinity() }
+
+pub fn Bounds.allows(self, point: F64) -> Bool { point.is_finite() and @low <= point <= @high }
+
+// The values that a function has returned so far. Stencils overlap, and a call may be costly, so no
+// point is asked for twice.
+pub type Samples { pub readonly bounds: Bounds, values: Map<u64, F64> }
+
+pub fn Samples.new(bounds: Bounds) -> Samples { Samples { bounds, values: Map() } }
+
+// Returns f's value at each point. If any point is out of bounds, it calls nothing and returns
+// none.
+pub fn Samples.at<E>(edit self, f: fn(F64) -> F64 fails E, points: [F64]) -> List<F64>? fails E {
+  if not points.all(point => @bounds.allows(point)) { return none }
+
+  var values = List<F64>()
+  for point in points {
+    values.push(@values.get_or_insert_by(point.bits(), () => f(point)))
+  }
+
+  values
+}
