@@ -1,0 +1,99 @@
+// Richardson extrapolation of one stencil's differences, as its step shrinks.
+//
+// Each step adds a line. Column 0 holds the plain difference, and each further column cancels one
+// more term of its error, at the price of more rounding noise.
+
+import ./stencil { Stencil }
+
+// Further columns reach back to steps so much larger that they add nothing.
+const most_columns = 8
+
+const smallest_float = 5e-324
+
+// An estimate, and a bound on how far noise in the function's values could have moved it.
+data Entry { value: F64, rounding: F64 }
+
+data Line { step: F64, entries: List<Entry> }
+
+// The best entry of a line.
+pub data Row {
+  step: F64,
+  value: F64,
+  rounding: F64,
+  gap: F64,  // How far the value is from those of its column at the previous steps.
+}
+
+pub type Tableau { stencil: Stencil, lines: List<Line> = [] }
+
+pub fn Tableau.new(take stencil: Stencil) -> Tableau { Tableau { stencil } }
+
+// Adds the function's values at a smaller step. There's no row until a column has three entries to
+// compare. A value that isn't finite, or an overflow, starts the tableau afresh.
+pub fn Tableau.add(edit self, step: F64, points: [F64], values: [F64]) -> Row? {
+  difference = Entry {
+    value: @stencil.apply(values, step),
+    rounding: rounding_bound(@stencil, step, points, values),
+  }
+
+  if not difference.value.is_finite() or not difference.rounding.is_finite() {
+    @lines.clear()
+    return none
+  }
+
+  @lines.push(Line { step, entries: @extrapolate(step, difference) })
+  if @lines.size > most_columns { _ = @lines.remove(0) }
+  if @lines.size < 3 { return none }
+
+  rows = List.filled_by(@line(2).entries.size, column => @row(column))
+  rows.filter(row => (row.gap + row.rounding).is_finite()).min_by(row => row.gap + row.rounding)
+}
+
+// Returns the line that was added `age` lines before the newest.
+fn Tableau.line(self, age: Int) -> read Line { @lines[@lines.size - 1 - age] }
+
+// This is Neville's rule, which needs no fixed ratio between the steps.
+fn Tableau.extrapolate(self, step: F64, difference: Entry) -> List<Entry> {
+  var entries: List<Entry> = [difference]
+  for column in 0..min(@lines.size, most_columns - 1) {
+    fine = entries[column]
+    coarse = @line(0).entries[column]
+    pull = 1.0 / ((@line(column).step / step).powi(@stencil.side.power) - 1.0)
+    entries.push(Entry {
+      value: fine.value + (fine.value - coarse.value) * pull,
+      rounding: fine.rounding + (fine.rounding + coarse.rounding) * pull,
+    })
+  }
+
+  entries
+}
+
+fn Tableau.row(self, column: Int) -> Row {
+  // Two entries can agree by chance, so the change before has to be small too, once it's scaled
+  // down as the column's error should be.
+  newest = @line(0)
+  expected_fall = (@line(1).step / newest.step).powi(@stencil.side.power * (column + 1))
+  gap = max(@change(column, 0).abs(), @change(column, 1).abs() / expected_fall)
+  entry = newest.entries[column]
+  Row { step: newest.step, value: entry.value, rounding: entry.rounding, gap }
+}
+
+// Returns how a column changed when the line of this age was added.
+fn Tableau.change(self, column: Int, age: Int) -> F64 {
+  @line(age).entries[column].value - @line(age + 1).entries[column].value
+}
+
+// Supposes that each value is off in its last place, and that its point is too. A function such as
+// sin(1000 * x) rounds its argument before it does anything else.
+fn rounding_bound(stencil: Stencil, step: F64, points: [F64], values: [F64]) -> F64 {
+  var rise = 0.0
+  for i in 1..values.size { rise = max(rise, (values[i] - values[i - 1]).abs()) }
+
+  var total = 0.0
+  for i, weight in stencil.weights {
+    from_value = F64.epsilon() * values[i].abs()
+    from_point = F64.epsilon() * (points[i].abs() / step) * rise
+    total += weight.abs() * max(from_value + from_point, smallest_float)
+  }
+
+  stencil.per_step(total, step)
+}
