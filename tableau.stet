@@ -17,6 +17,7 @@ data Line { step: F64, entries: List<Entry> }
 
 // The best entry of a line.
 pub data Row {
+  order: Int,
   step: F64,
   value: F64,
   rounding: F64,
@@ -74,7 +75,13 @@ fn Tableau.row(self, column: Int) -> Row {
   expected_fall = (@line(1).step / newest.step).powi(@stencil.side.power * (column + 1))
   gap = max(@change(column, 0).abs(), @change(column, 1).abs() / expected_fall)
   entry = newest.entries[column]
-  Row { step: newest.step, value: entry.value, rounding: entry.rounding, gap }
+  Row {
+    order: @stencil.order,
+    step: newest.step,
+    value: entry.value,
+    rounding: entry.rounding,
+    gap,
+  }
 }
 
 // Returns how a column changed when the line of this age was added.

@@ -1,0 +1,91 @@
+// Whether an estimate covers the truth, and claims to be at least this accurate.
+fn is_good(found: Estimate, truth: F64, tolerance: F64) -> Bool {
+  found.value.is_near(truth, found.error) and found.error <= tolerance
+}
+
+test "slopes are found to about twelve digits" {
+  expect is_good(estimate(x => x.exp(), 1.0), 1.0.exp(), 1e-11)
+  expect is_good(estimate(x => x.sin(), 0.0), 1.0, 1e-12)
+  expect is_good(estimate(x => x * x, 0.0), 0.0, 1e-20)
+  expect is_good(estimate(_ => 7.0, 3.0), 0.0, 1e-12)
+  expect is_good(estimate(_ => 0.0, 3.0), 0.0, 1e-300)
+}
+
+test "higher derivatives lose a digit or two for each order" {
+  (order, tolerance) = each((2, 1e-10), (3, 1e-8), (4, 1e-7), (6, 1e-4))
+  expect is_good(estimate(x => x.exp(), 0.0, order), 1.0, tolerance)
+}
+
+test "the step follows the function's scale" {
+  fast = estimate(x => (1e6 * x).sin(), 0.0)
+  expect is_good(fast, 1e6, 1e-6) and fast.step < 1e-6
+  slow = estimate(x => x.ln(), 1e20)
+  expect is_good(slow, 1e-20, 1e-30) and slow.step > 1e17
+  expect is_good(estimate(x => x.ln(), 1e-200), 1e200, 1e192)
+  expect is_good(estimate(x => x.sin(), 1e6), 1e6.cos(), 1e-6)
+  expect is_good(estimate(x => x.exp(), 709.0), 709.0.exp(), 1e298)
+  expect is_good(estimate(x => x, F64.max_value()), 1.0, 1e-13)
+}
+
+test "the stencil turns one-sided at an edge, and near one" {
+  room = each(0.0, 1e-15, 1e-9, 1e-4)
+  above = estimate(x => x.exp(), 0.0, bounds: Bounds { low: -room })
+  expect above.side == :right and is_good(above, 1.0, 1e-11)
+  below = estimate(x => x.exp(), 1.0, 2, Bounds { high: 1.0 + room })
+  expect below.side == :left and is_good(below, 1.0.exp(), 1e-7)
+}
+
+expect estimate(x => x.exp(), 0.0, bounds: Bounds { low: -1.0, high: 1.0 }).side == :central
+
+type SmallOrder = Int where -1 <= it <= 4
+
+test "the function is never called out of bounds" (
+  x: F64,
+  below: F64,
+  above: F64,
+  order: SmallOrder,
+) {
+  (low, high) = each((x - below.abs(), x + above.abs()), (below, above))
+  var calls = List<F64>()
+  _ = estimate(
+    point => {
+      calls.push(point)
+      point.atan()
+    },
+    x,
+    order,
+    Bounds { low, high },
+  ) catch _ {}
+  expect calls.all(point => point.is_finite() and low <= point <= high)
+}
+
+test "bad arguments are refused" {
+  expect estimate(x => x, 0.0, each(0, -1)) fails :order_below_one
+  expect estimate(x => x, each(F64.nan(), F64.infinity())) fails :out_of_bounds
+  expect estimate(x => x, 0.0, bounds: Bounds { low: each(1.0, F64.nan()) }) fails :out_of_bounds
+  expect estimate(x => x, 1.0, bounds: Bounds {
+    low: 1.0,
+    high: each(1.0, 1.0 + 1e-15),
+  }) fails :no_room
+}
+
+test "a derivative that can't be had is a failure" {
+  expect estimate(x => x.sin() / x, 0.0) fails :not_finite(_)
+  expect estimate(x => x.pow(2.5), 0.0) fails :not_finite(_)
+  expect estimate(x => x.floor(), 1.0) fails :unsettled(Unsettled { order: 1, side: :left })
+  expect estimate(x => x.sin(), 1e15) fails :unsettled(_)
+  expect estimate(x => 1.0 / x, 1e-200) fails :overflow
+}
+
+data Broken {}
+
+test "the function's own failure ends the search" {
+  var calls = 0
+  expect estimate(x => {
+    calls += 1
+    if calls == 5 { fail Broken {} }
+    x
+  }, 1.0) fails Broken {}
+
+  expect calls == 5
+}

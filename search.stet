@@ -1,0 +1,107 @@
+// Chooses the steps, and runs a stencil down them until rounding noise takes over.
+
+import ./samples { Bounds, Samples }
+import ./stencil { Side, Stencil }
+import ./tableau { Row, Tableau }
+import ./verdict
+
+// Each step is about 1.73 times the next. Halving would reuse points, but then a periodic function
+// that looked flat at one step would often look flat at the next few too.
+const log_step_ratio = 0.55
+
+// With fewer steps than this inside the bounds, a failure to settle says nothing about the
+// function.
+const fewest_telling_steps = 10
+
+pub data Estimate {
+  value: F64,
+  error: F64,  // The true derivative is very likely within this distance of the value.
+  step: F64,   // The smallest spacing that the value was extrapolated from.
+  side: Side,  // Where the stencil lay.
+}
+
+pub type Outcome = found(Estimate) | no_room | not_finite(F64) | overflow | unsettled
+
+// Every stencil goes down the same steps, so that they share their samples.
+pub type Search { x: F64, steps: List<F64>, samples: Samples }
+
+// What one stencil saw on its way down. If it had to skip its last step, `obstacle` says why.
+data Descent { rows: List<Row> = [], steps_taken: Int = 0, obstacle: Outcome? = none }
+
+pub fn Search.new(x: F64, bounds: Bounds) -> Search {
+  require bounds.allows(x)
+
+  Search { x, steps: steps_around(x, bounds), samples: Samples(bounds) }
+}
+
+// Estimates a derivative from one side, or from both at once.
+pub fn Search.run<E>(edit self, f: fn(F64) -> F64 fails E, side: Side, order: Int) -> Outcome
+    fails E {
+  center = @samples.at(f, [@x]) else panic("x is within the bounds")
+  if not center[0].is_finite() { return :not_finite(@x) }
+
+  stencil = Stencil.of(side, order) else return :overflow
+  descent = @descend(f, stencil)
+  if verdict.choose(descent.rows) is some(choice) {
+    if not choice.error.is_finite() { return :overflow }
+    return :found(Estimate {
+      value: choice.row.value,
+      error: choice.error,
+      step: choice.row.step,
+      side,
+    })
+  }
+
+  if descent.steps_taken < fewest_telling_steps {
+    :no_room
+  } else {
+    descent.obstacle else :unsettled
+  }
+}
+
+fn Search.descend<E>(edit self, f: fn(F64) -> F64 fails E, stencil: Stencil) -> Descent fails E {
+  var tableau = Tableau(stencil), descent = Descent {}
+  for step in @steps {
+    points = stencil.points(@x, step)
+    values = @samples.at(f, points) else continue
+    descent.steps_taken += 1
+    row = tableau.add(step, points, values) else {
+      descent.obstacle = obstacle_in(points, values)
+      continue
+    }
+
+    descent.obstacle = none
+    descent.rows.push(row)
+    if verdict.is_finished(descent.rows) { break }
+  }
+
+  descent
+}
+
+fn obstacle_in(points: [F64], values: [F64]) -> Outcome {
+  if values.find_where(value => not value.is_finite()) is some(at) {
+    :not_finite(points[at])
+  } else {
+    :overflow
+  }
+}
+
+// Returns the steps to try, from the largest. The function's own scale is unknown, so they start at
+// the larger of the two likely ones, |x| and 1.
+fn steps_around(x: F64, bounds: Bounds) -> List<F64> {
+  largest = 0.4 * max(x.abs(), 1.0)
+
+  // A step has to span a few hundred floats, or the rounding of x + step would hide even a jump.
+  // Floats don't thin out like that around 0, where the steps end 30 digits below the first.
+  room = min(max(bounds.high - x, x - bounds.low), largest)
+  smallest =
+    max(if x == 0.0 { room.ldexp(-100) } else { x.abs().ldexp(-44) }, F64.smallest_normal())
+  count = ((largest / smallest).ln() / log_step_ratio).to_int() else panic("the ratio is finite")
+
+  List.filled_by(count, i => {
+    // Rounding the step to the spacing of the floats at x makes x + step exact, where that can be.
+    step = largest * (-log_step_ratio * F64(i)).exp()
+    reach = x.abs() + step
+    if reach.is_finite() { reach - x.abs() } else { step }
+  })
+}
