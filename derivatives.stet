@@ -10,6 +10,14 @@ pub type Bounds = samples.Bounds
 pub type Estimate = search.Estimate
 pub type Side = stencil.Side
 
+// A kink has no single derivative, so a caller has to say what to do about one.
+pub type Derivative = smooth(Estimate) | kink(Kink)
+
+// The derivatives from the two sides, at the lowest order where they differ by more than their
+// errors. That may be below the order that was asked for: |x| has no second derivative at 0, though
+// it's 0 on both sides.
+pub data Kink { order: Int, left: Estimate, right: Estimate }
+
 pub type Problem =
   | order_below_one
   | out_of_bounds    // The point isn't a finite number within the bounds.
@@ -42,21 +50,29 @@ pub fn estimate<E>(
   x: F64,
   order: Int = 1,
   bounds: Bounds = Bounds {},
-) -> Estimate fails Problem | E {
+) -> Derivative fails Problem | E {
   if order < 1 { fail Problem.order_below_one }
   if not bounds.allows(x) { fail Problem.out_of_bounds }
 
   var probe = Search(x, bounds), sides = List<Estimate>()
-  for side in [Side.left, :right] {
-    if one_sided(probe.run(f, side, order), side, order) is some(found) { sides.push(found) }
+  for lower in 1..=order {
+    left = one_sided(probe.run(f, :left, lower), :left, lower)
+    right = one_sided(probe.run(f, :right, lower), :right, lower)
+    if kink_between(left, right, lower) is some(kink) { return :kink(kink) }
+    sides = [left, right].filter_map(side => side)
+    if sides.is_empty() { fail Problem.no_room }
   }
 
-  best = sides.min_by(side => side.error) else fail Problem.no_room
   if probe.run(f, :central, order) is :found(central) and is_preferable(central, sides) {
-    central
-  } else {
-    best
+    return :smooth(central)
   }
+
+  :smooth(sides.min_by(side => side.error) else panic("one side had room"))
+}
+
+fn kink_between(left: Estimate?, right: Estimate?, order: Int) -> Kink? {
+  kink = Kink { order, left: try left, right: try right }
+  if disagree(kink.left, kink.right) { kink } else { none }
 }
 
 // Returns none if the point is at an edge, so that this side doesn't count.

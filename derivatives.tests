@@ -1,6 +1,22 @@
 // Whether an estimate covers the truth, and claims to be at least this accurate.
-fn is_good(found: Estimate, truth: F64, tolerance: F64) -> Bool {
+fn covers(found: Estimate, truth: F64, tolerance: F64) -> Bool {
   found.value.is_near(truth, found.error) and found.error <= tolerance
+}
+
+fn is_good(result: Derivative, truth: F64, tolerance: F64) -> Bool {
+  result is :smooth(found) and covers(found, truth, tolerance)
+}
+
+fn smooth(result: Derivative) -> Estimate {
+  :smooth(found) = result else panic("expected no kink")
+  found
+}
+
+fn is_kink(result: Derivative, order: Int, left: F64, right: F64, tolerance: F64 = 1e-8) -> Bool {
+  :kink(kink) = result else return false
+  kink.order == order
+    and covers(kink.left, left, tolerance)
+    and covers(kink.right, right, tolerance)
 }
 
 test "slopes are found to about twelve digits" {
@@ -18,9 +34,9 @@ test "higher derivatives lose a digit or two for each order" {
 
 test "the step follows the function's scale" {
   fast = estimate(x => (1e6 * x).sin(), 0.0)
-  expect is_good(fast, 1e6, 1e-6) and fast.step < 1e-6
+  expect is_good(fast, 1e6, 1e-6) and smooth(fast).step < 1e-6
   slow = estimate(x => x.ln(), 1e20)
-  expect is_good(slow, 1e-20, 1e-30) and slow.step > 1e17
+  expect is_good(slow, 1e-20, 1e-30) and smooth(slow).step > 1e17
   expect is_good(estimate(x => x.ln(), 1e-200), 1e200, 1e192)
   expect is_good(estimate(x => x.sin(), 1e6), 1e6.cos(), 1e-6)
   expect is_good(estimate(x => x.exp(), 709.0), 709.0.exp(), 1e298)
@@ -30,12 +46,41 @@ test "the step follows the function's scale" {
 test "the stencil turns one-sided at an edge, and near one" {
   room = each(0.0, 1e-15, 1e-9, 1e-4)
   above = estimate(x => x.exp(), 0.0, bounds: Bounds { low: -room })
-  expect above.side == :right and is_good(above, 1.0, 1e-11)
+  expect smooth(above).side == :right and is_good(above, 1.0, 1e-11)
   below = estimate(x => x.exp(), 1.0, 2, Bounds { high: 1.0 + room })
-  expect below.side == :left and is_good(below, 1.0.exp(), 1e-7)
+  expect smooth(below).side == :left and is_good(below, 1.0.exp(), 1e-7)
 }
 
-expect estimate(x => x.exp(), 0.0, bounds: Bounds { low: -1.0, high: 1.0 }).side == :central
+expect smooth(estimate(x => x.exp(), 0.0, bounds: Bounds { low: -1.0, high: 1.0 })).side == :central
+
+test "a kink gives both slopes" {
+  expect is_kink(estimate(x => x.abs(), 0.0), 1, -1.0, 1.0)
+  expect is_kink(estimate(x => max(x, 0.0), 0.0), 1, 0.0, 1.0)
+  expect is_kink(estimate(x => min(x * x, x), 1.0), 1, 2.0, 1.0)
+  expect is_kink(estimate(x => x.sin() + 1e-9 * x.abs(), 0.0), 1, 1.0 - 1e-9, 1.0 + 1e-9)
+  expect is_kink(estimate(x => x.abs(), 0.0, bounds: Bounds { low: -1e-6 }), 1, -1.0, 1.0)
+}
+
+test "a kink is reported at the lowest order that has one" {
+  expect is_kink(estimate(x => x.abs(), 0.0, each(2, 3)), 1, -1.0, 1.0)
+  expect is_good(estimate(x => x * x.abs(), 0.0), 0.0, 1e-12)
+  expect is_kink(estimate(x => x * x.abs(), 0.0, each(2, 4)), 2, -2.0, 2.0)
+}
+
+test "a kink or a jump that's only nearby doesn't count" {
+  distance = each(1e-2, 1e-6, 1e-12)
+  expect is_good(estimate(x => x.abs(), distance), 1.0, 1e-12)
+  expect is_good(estimate(x => x.floor(), 1.0 - 100.0 * distance / 7.0), 0.0, 1e-12)
+}
+
+test "a kink on the edge has one side" {
+  expect is_good(estimate(x => x.abs(), 0.0, bounds: Bounds { high: 0.0 }), -1.0, 1e-12)
+}
+
+test "a spike that a central stencil steps over is still found" {
+  result = estimate(x => 1.0 + (-(1e4 * x).powi(2)).exp(), 1e-4)
+  expect is_good(result, -2e4 / 1.0.exp(), 1e-6)
+}
 
 type SmallOrder = Int where -1 <= it <= 4
 
