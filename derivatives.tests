@@ -82,6 +82,23 @@ test "a spike that a central stencil steps over is still found" {
   expect is_good(result, -2e4 / 1.0.exp(), 1e-6)
 }
 
+test "a slope that's approached slowly is neither a kink nor overstated" {
+  (x, offset) = each((0.0, 0.0), (0.0, 1.0), (2.0, 1.0))
+  (power, tolerance) = each((1.5, 1e-3), (1.2, 0.1))
+  expect is_good(estimate(t => offset + (t - x).abs().pow(power), x), 0.0, tolerance)
+}
+
+test "an infinite derivative is a failure, even once rounding hides its growth" {
+  offset = each(0.0, 1.0, 1e6)
+  expect estimate(x => offset + x.sqrt(), 0.0, bounds: Bounds { low: 0.0 }) fails :unsettled(
+    Unsettled { order: 1, side: :right }
+  )
+  expect estimate(x => offset + x.abs().pow(1.5), 0.0, 2) fails :unsettled(Unsettled {
+    order: 2,
+    side: :left,
+  })
+}
+
 type SmallOrder = Int where -1 <= it <= 4
 
 test "the function is never called out of bounds" (

@@ -21,7 +21,8 @@ pub data Row {
   step: F64,
   value: F64,
   rounding: F64,
-  gap: F64,  // How far the value is from those of its column at the previous steps.
+  gap: F64,     // How far the value is from those of its column at the previous steps.
+  trend: F64?,  // The ratio of each change in its column to the one before, if that's steady.
 }
 
 pub type Tableau { stencil: Stencil, lines: List<Line> = [] }
@@ -81,7 +82,15 @@ fn Tableau.row(self, column: Int) -> Row {
     value: entry.value,
     rounding: entry.rounding,
     gap,
+    trend: @trend(column),
   }
+}
+
+fn Tableau.trend(self, column: Int) -> F64? {
+  if @lines.size < 4 or column >= @line(3).entries.size { return none }
+  ratio = @change(column, 0) / @change(column, 1)
+  ratio_before = @change(column, 1) / @change(column, 2)
+  if (ratio_before / ratio).is_near(1.0, 0.1) and ratio > 0.0 { ratio } else { none }
 }
 
 // Returns how a column changed when the line of this age was added.

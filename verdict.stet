@@ -15,6 +15,9 @@ const window = 6
 // A gap only estimates an error, and an error that's reported too small makes a false kink.
 const margin = 3.0
 
+// If each change is more than this part of the one before, the estimates have no usable limit.
+const slowest_drift = 0.97
+
 pub data Choice { row: Row, error: F64 }
 
 // Whether rounding noise has taken over, so that a smaller step can't do better.
@@ -27,17 +30,47 @@ pub fn is_finished(rows: [Row]) -> Bool {
   last.rounding >= 0.9 * before.rounding and last.rounding >= F64.smallest_normal()
 }
 
-// Returns the row to report, or none if the rows haven't settled.
+// Returns the row to report, or none if the rows don't approach a limit.
 pub fn choose(rows: [Row]) -> Choice? {
-  if not ends_quietly(rows) { return none }
-
   // A row before the last loud one can have a tiny error and still be wrong, as when the step is
   // far longer than the function's period.
-  after_loud = if rows.find_last_where(row => is_loud(row)) is some(at) { at + 1 } else { 0 }
-  candidates = rows[min(after_loud, rows.size - quiet_run)..]
-  choices = List.filled_by(candidates.size - quiet_run + 1, at => choice_at(candidates, at))
+  loud_end = if rows.find_last_where(row => is_loud(row)) is some(at) { at + 1 } else { 0 }
+  drift = drift_rate(rows, loud_end)
+  approaches_limit = if drift is some(rate) { rate <= slowest_drift } else { ends_quietly(rows) }
+  if not approaches_limit { return none }
+
+  var choices = List<Choice>()
+  for at in min(loud_end, rows.size - quiet_run)..=rows.size - quiet_run {
+    var error = rows[at].rounding + scatter(rows[at..])
+
+    // The changes that are still to come add up as a geometric series.
+    if drift is some(rate) {
+      error = max(error, rows[loud_end - 1].gap * rate.powi(at + 1 - loud_end) / (1.0 - rate))
+    }
+
+    choices.push(Choice { row: rows[at], error: margin * error })
+  }
+
   choices.min_by(choice => choice.error)
 }
+
+// Extrapolation can't cancel a fractional power, as in x^1.5 or sqrt(x) at 0. There the estimates
+// keep drifting, with each change a fixed multiple of the one before, until the steps run out or
+// the rounding grows large enough to hide it. This returns that multiple.
+fn drift_rate(rows: [Row], loud_end: Int) -> F64? {
+  if loud_end < window { return none }
+  recent = rows[loud_end - window..loud_end]
+  trends = recent.filter_map(row => row.trend)
+  if 2 * trends.size <= window { return none }
+
+  // A kink near the point makes a drift too, but that one stops dead once the stencil is clear of
+  // it.
+  last = loudness(recent[window - 1])
+  has_faded = last < 10.0 * loud_ratio and last < 0.8 * loudness(recent[0])
+  if has_faded or not ends_quietly(rows) { trends.max() } else { none }
+}
+
+fn loudness(row: Row) -> F64 { row.gap / row.rounding }
 
 fn is_quiet(row: Row) -> Bool { row.gap <= row.rounding }
 
@@ -45,10 +78,6 @@ fn is_loud(row: Row) -> Bool { row.gap > loud_ratio * row.rounding }
 
 fn ends_quietly(rows: [Row]) -> Bool {
   rows.size >= quiet_run and rows.last_items(quiet_run).all(row => is_quiet(row))
-}
-
-fn choice_at(rows: [Row], at: Int) -> Choice {
-  Choice { row: rows[at], error: margin * (rows[at].rounding + scatter(rows[at..])) }
 }
 
 // Returns the largest gap in the first window of rows. Noise grows as the step shrinks, so each gap
