@@ -54,7 +54,8 @@ pub fn estimate<E>(
   if order < 1 { fail Problem.order_below_one }
   if not bounds.allows(x) { fail Problem.out_of_bounds }
 
-  var probe = Search(x, bounds), sides = List<Estimate>()
+  var probe = Search.start(f, x, bounds) else fail Problem.not_finite(x)
+  var sides = List<Estimate>()
   for lower in 1..=order {
     left = one_sided(probe.run(f, :left, lower), :left, lower)
     right = one_sided(probe.run(f, :right, lower), :right, lower)

@@ -99,6 +99,24 @@ test "an infinite derivative is a failure, even once rounding hides its growth" 
   })
 }
 
+test "digits that the function loses to cancellation count as noise" {
+  expect is_good(estimate(x => x.cos() - 1.0, 1e-5), -(1e-5.sin()), 1e-12)
+  expect is_good(estimate(x => x.cos() - 1.0, 0.0, 2), -1.0, 1e-9)
+  expect is_good(estimate(x => (1e8 + x.sin()) - 1e8, 1.0), 1.0.cos(), 1e-4)
+  expect is_good(estimate(x => x.exp() - 1.0, 1e-18, bounds: Bounds { low: 0.0 }), 1.0, 1e-11)
+}
+
+test "a function in single precision isn't taken for a staircase" {
+  x = each(0.0, 0.7, 30.0)
+  expect is_good(estimate(t => F64(F32(F64(F32(t)).sin())), x), x.cos(), 1e-3)
+  expect is_kink(estimate(t => F64(F32(1.0 + (t - x).abs())), x), 1, -1.0, 1.0, 1e-4)
+}
+
+test "coarse stairs and smooth ripples aren't taken for noise" {
+  expect is_good(estimate(x => x.floor(), 5000.5), 0.0, 1e-9)
+  expect is_good(estimate(x => x + x.sin(), 1e7), 1.0 + 1e7.cos(), 1e-5)
+}
+
 type SmallOrder = Int where -1 <= it <= 4
 
 test "the function is never called out of bounds" (

@@ -1,5 +1,6 @@
 // Chooses the steps, and runs a stencil down them until rounding noise takes over.
 
+import ./noise
 import ./samples { Bounds, Samples }
 import ./stencil { Side, Stencil }
 import ./tableau { Row, Tableau }
@@ -23,33 +24,40 @@ pub data Estimate {
 pub type Outcome = found(Estimate) | no_room | not_finite(F64) | overflow | unsettled
 
 // Every stencil goes down the same steps, so that they share their samples.
-pub type Search { x: F64, steps: List<F64>, samples: Samples }
+pub type Search { x: F64, steps: List<F64>, samples: Samples, noise: F64 = 0.0 }
 
 // What one stencil saw on its way down. If it had to skip its last step, `obstacle` says why.
 data Descent { rows: List<Row> = [], steps_taken: Int = 0, obstacle: Outcome? = none }
 
-pub fn Search.new(x: F64, bounds: Bounds) -> Search {
+// Measures how noisy f is around x. Returns none if f isn't finite at x.
+pub fn Search.start<E>(f: fn(F64) -> F64 fails E, x: F64, bounds: Bounds) -> Search? fails E {
   require bounds.allows(x)
 
-  Search { x, steps: steps_around(x, bounds), samples: Samples(bounds) }
+  var search = Search { x, steps: steps_around(x, bounds), samples: Samples(bounds) }
+  center = search.samples.at(f, [x]) else panic("x is within the bounds")
+  if not center[0].is_finite() { return none }
+
+  // Both sides go by the larger measure, since a side that's cramped by an edge may see no noise at
+  // all: exp(x) - 1 is exactly 0 from 0 to 1e-16.
+  var level = 0.0
+  for side in [Side.left, :right] {
+    stencil = Stencil.of(side, 1) else panic("a slope's weights are small")
+    level = max(level, noise.measure(search.descend(f, stencil).rows))
+  }
+
+  search.noise = level
+  search
 }
 
 // Estimates a derivative from one side, or from both at once.
 pub fn Search.run<E>(edit self, f: fn(F64) -> F64 fails E, side: Side, order: Int) -> Outcome
     fails E {
-  center = @samples.at(f, [@x]) else panic("x is within the bounds")
-  if not center[0].is_finite() { return :not_finite(@x) }
-
   stencil = Stencil.of(side, order) else return :overflow
   descent = @descend(f, stencil)
   if verdict.choose(descent.rows) is some(choice) {
     if not choice.error.is_finite() { return :overflow }
-    return :found(Estimate {
-      value: choice.row.value,
-      error: choice.error,
-      step: choice.row.step,
-      side,
-    })
+    row = descent.rows[choice.index]
+    return :found(Estimate { value: row.value, error: choice.error, step: row.step, side })
   }
 
   if descent.steps_taken < fewest_telling_steps {
@@ -60,7 +68,7 @@ pub fn Search.run<E>(edit self, f: fn(F64) -> F64 fails E, side: Side, order: In
 }
 
 fn Search.descend<E>(edit self, f: fn(F64) -> F64 fails E, stencil: Stencil) -> Descent fails E {
-  var tableau = Tableau(stencil), descent = Descent {}
+  var tableau = Tableau(stencil, @noise), descent = Descent {}
   for step in @steps {
     points = stencil.points(@x, step)
     values = @samples.at(f, points) else continue

@@ -3,6 +3,7 @@
 // Each step adds a line. Column 0 holds the plain difference, and each further column cancels one
 // more term of its error, at the price of more rounding noise.
 
+import math
 import ./stencil { Stencil }
 
 // Further columns reach back to steps so much larger that they add nothing.
@@ -10,10 +11,11 @@ const most_columns = 8
 
 const smallest_float = 5e-324
 
-// An estimate, and a bound on how far noise in the function's values could have moved it.
-data Entry { value: F64, rounding: F64 }
+// An estimate, a bound on how far noise in the function's values could have moved it, and how far
+// it could move if each value were off by 1.
+data Entry { value: F64, rounding: F64, gain: F64 }
 
-data Line { step: F64, entries: List<Entry> }
+data Line { step: F64, magnitude: F64, entries: List<Entry> }
 
 // The best entry of a line.
 pub data Row {
@@ -21,20 +23,26 @@ pub data Row {
   step: F64,
   value: F64,
   rounding: F64,
-  gap: F64,     // How far the value is from those of its column at the previous steps.
-  trend: F64?,  // The ratio of each change in its column to the one before, if that's steady.
+  gain: F64,
+  magnitude: F64,  // The size of the function's largest value on the stencil.
+  gap: F64,        // How far the value is from those of its column at the previous steps.
+  trend: F64?,     // The ratio of each change in its column to the one before, if that's steady.
 }
 
-pub type Tableau { stencil: Stencil, lines: List<Line> = [] }
+pub type Tableau { stencil: Stencil, noise: F64, lines: List<Line> = [] }
 
-pub fn Tableau.new(take stencil: Stencil) -> Tableau { Tableau { stencil } }
+// `noise` is how far the function's values are known to be off, apart from their own rounding.
+pub fn Tableau.new(take stencil: Stencil, noise: F64 = 0.0) -> Tableau {
+  Tableau { stencil, noise }
+}
 
 // Adds the function's values at a smaller step. There's no row until a column has three entries to
 // compare. A value that isn't finite, or an overflow, starts the tableau afresh.
 pub fn Tableau.add(edit self, step: F64, points: [F64], values: [F64]) -> Row? {
   difference = Entry {
     value: @stencil.apply(values, step),
-    rounding: rounding_bound(@stencil, step, points, values),
+    rounding: @rounding_bound(step, points, values),
+    gain: @stencil.per_step(math.sum_of(@stencil.weights, weight => weight.abs()), step),
   }
 
   if not difference.value.is_finite() or not difference.rounding.is_finite() {
@@ -42,7 +50,8 @@ pub fn Tableau.add(edit self, step: F64, points: [F64], values: [F64]) -> Row? {
     return none
   }
 
-  @lines.push(Line { step, entries: @extrapolate(step, difference) })
+  magnitude = values.map(value => value.abs()).max() else panic("a stencil has points")
+  @lines.push(Line { step, magnitude, entries: @extrapolate(step, difference) })
   if @lines.size > most_columns { _ = @lines.remove(0) }
   if @lines.size < 3 { return none }
 
@@ -63,6 +72,7 @@ fn Tableau.extrapolate(self, step: F64, difference: Entry) -> List<Entry> {
     entries.push(Entry {
       value: fine.value + (fine.value - coarse.value) * pull,
       rounding: fine.rounding + (fine.rounding + coarse.rounding) * pull,
+      gain: fine.gain + (fine.gain + coarse.gain) * pull,
     })
   }
 
@@ -81,6 +91,8 @@ fn Tableau.row(self, column: Int) -> Row {
     step: newest.step,
     value: entry.value,
     rounding: entry.rounding,
+    gain: entry.gain,
+    magnitude: newest.magnitude,
     gap,
     trend: @trend(column),
   }
@@ -100,16 +112,16 @@ fn Tableau.change(self, column: Int, age: Int) -> F64 {
 
 // Supposes that each value is off in its last place, and that its point is too. A function such as
 // sin(1000 * x) rounds its argument before it does anything else.
-fn rounding_bound(stencil: Stencil, step: F64, points: [F64], values: [F64]) -> F64 {
+fn Tableau.rounding_bound(self, step: F64, points: [F64], values: [F64]) -> F64 {
   var rise = 0.0
   for i in 1..values.size { rise = max(rise, (values[i] - values[i - 1]).abs()) }
 
   var total = 0.0
-  for i, weight in stencil.weights {
+  for i, weight in @stencil.weights {
     from_value = F64.epsilon() * values[i].abs()
     from_point = F64.epsilon() * (points[i].abs() / step) * rise
-    total += weight.abs() * max(from_value + from_point, smallest_float)
+    total += weight.abs() * max(from_value + from_point, max(@noise, smallest_float))
   }
 
-  stencil.per_step(total, step)
+  @stencil.per_step(total, step)
 }

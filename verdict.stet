@@ -10,7 +10,7 @@ const quiet_run = 3
 const loud_ratio = 20.0
 
 // How many rows it takes to see how large the noise in a gap gets.
-const window = 6
+pub const window = 6
 
 // A gap only estimates an error, and an error that's reported too small makes a false kink.
 const margin = 3.0
@@ -18,7 +18,7 @@ const margin = 3.0
 // If each change is more than this part of the one before, the estimates have no usable limit.
 const slowest_drift = 0.97
 
-pub data Choice { row: Row, error: F64 }
+pub data Choice { index: Int, error: F64 }
 
 // Whether rounding noise has taken over, so that a smaller step can't do better.
 pub fn is_finished(rows: [Row]) -> Bool {
@@ -48,7 +48,7 @@ pub fn choose(rows: [Row]) -> Choice? {
       error = max(error, rows[loud_end - 1].gap * rate.powi(at + 1 - loud_end) / (1.0 - rate))
     }
 
-    choices.push(Choice { row: rows[at], error: margin * error })
+    choices.push(Choice { index: at, error: margin * error })
   }
 
   choices.min_by(choice => choice.error)
@@ -76,13 +76,23 @@ fn is_quiet(row: Row) -> Bool { row.gap <= row.rounding }
 
 fn is_loud(row: Row) -> Bool { row.gap > loud_ratio * row.rounding }
 
+// Returns the rows that come before the final quiet run, which is all of them if there's none.
+pub fn before_quiet_end(rows: [Row]) -> [Row] {
+  if not ends_quietly(rows) { return rows }
+  if rows.find_last_where(row => not is_quiet(row)) is some(at) {
+    rows[..at + 1]
+  } else {
+    rows[..0]
+  }
+}
+
 fn ends_quietly(rows: [Row]) -> Bool {
   rows.size >= quiet_run and rows.last_items(quiet_run).all(row => is_quiet(row))
 }
 
 // Returns the largest gap in the first window of rows. Noise grows as the step shrinks, so each gap
 // is scaled to what it would be at the first row's step.
-fn scatter(rows: [Row]) -> F64 {
+pub fn scatter(rows: [Row]) -> F64 {
   var largest = 0.0
   for row in rows.first_items(window) {
     largest = max(largest, row.gap * (row.step / rows[0].step).powi(row.order))

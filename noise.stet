@@ -1,0 +1,75 @@
+// Measures how far a function's values are off, from the rows of a one-sided slope.
+//
+// A function that cancels digits, or works in single precision, is off by much more than its last
+// place. Its rows never turn quiet, or only do so at steps so small that they fit on one stair of
+// its output, where the slope is an artifact. Once the noise is known, they turn quiet in time.
+
+import ./tableau { Row }
+import ./verdict { window }
+
+// A gap shows only part of the noise, as every row shares the value at the point itself.
+const margin = 6.0
+
+// Roughness is only noise if it's this small, as a part of the function's size. Otherwise it may be
+// the function's shape, such as a wave that's too short to follow.
+const roughest_noise = 1e-3
+
+// Stairs have a true slope on each tread, so they have to be finer still to be smoothed over.
+const roughest_stairs = 1e-5
+
+// Returns 0 if the rows say nothing about the noise.
+pub fn measure(rows: [Row]) -> F64 {
+  if plateau_level(rows) is some(level) { return level }
+
+  // Noise that's too slight for a plateau still shows in the error. That has a margin of its own,
+  // which would otherwise be applied twice.
+  choice = verdict.choose(rows) else return 0.0
+  choice.error / rows[choice.index].gain / 2.0
+}
+
+// Looks for a stretch of erratic rows, which a smaller step didn't improve.
+fn plateau_level(rows: [Row]) -> F64? {
+  rough = verdict.before_quiet_end(rows)
+  if rough.size < window + 2 { return none }
+
+  // Ripples fade away as the step shrinks, while stairs end all at once.
+  turns_quiet = rough.size < rows.size
+  if turns_quiet
+      and 50.0 * roughness(rough.last_items(2)) <= roughness(rough.last_items(window + 2)) {
+    return none
+  }
+
+  // A jump or a kink near the point makes a plateau too, but a steady one.
+  start = plateau_start(rough)
+  plateau = rough[start..]
+  if 10 * plateau.count(row => row.trend is not none) > 3 * plateau.size { return none }
+
+  level = level_from(plateau)
+  size = rough[..start + 1].map(row => row.magnitude).max() else panic("start is a row")
+  if level <= size * (if turns_quiet { roughest_stairs } else { roughest_noise }) {
+    level
+  } else {
+    none
+  }
+}
+
+// Going back from the smallest step, the gaps fall as the noise is magnified less, until the
+// function's shape makes them climb. The plateau starts just after that climb.
+fn plateau_start(rows: [Row]) -> Int {
+  last = rows.size - window
+  var least = F64.infinity()
+  for at in reverse 0..=last {
+    scatter = verdict.scatter(rows[at..])
+    least = min(least, scatter)
+    if scatter > 10.0 * least { return min(at + 3, last) }
+  }
+
+  min(2, last)
+}
+
+// Returns the noise in the function's values that would explain the first rows' gaps.
+fn level_from(rows: [Row]) -> F64 { margin * verdict.scatter(rows) / rows[0].gain }
+
+fn roughness(rows: [Row]) -> F64 {
+  rows.map(row => row.gap / row.gain).max() else panic("there are rows")
+}
