@@ -51,6 +51,21 @@ pub fn estimate<E>(
   order: Int = 1,
   bounds: Bounds = Bounds {},
 ) -> Derivative fails Problem | E {
+  claim before samples.call(_, point) { point.is_finite() and bounds.low <= point <= bounds.high }
+
+  // A kink is reported if the sides disagree at some order, and only then.
+  claim if succeeds and result is :kink(kink) {
+    1 <= kink.order <= order
+      and kink.left.side == :left
+      and kink.right.side == :right
+      and (kink.left.value - kink.right.value).abs() > kink.left.error + kink.right.error
+  }
+
+  claim if succeeds and result is :smooth(_) {
+    kink_between.calls.size == order
+      and every kink_between(_, _, _) returned found { found is none }
+  }
+
   if order < 1 { fail Problem.order_below_one }
   if not bounds.allows(x) { fail Problem.out_of_bounds }
 
@@ -72,6 +87,9 @@ pub fn estimate<E>(
 }
 
 fn kink_between(left: Estimate?, right: Estimate?, order: Int) -> Kink? {
+  claim (result is not none)
+    == (left is some(a) and right is some(b) and (a.value - b.value).abs() > a.error + b.error)
+
   kink = Kink { order, left: try left, right: try right }
   if disagree(kink.left, kink.right) { kink } else { none }
 }

@@ -42,7 +42,7 @@ fn plateau_level(rows: [Row]) -> F64? {
   // A jump or a kink near the point makes a plateau too, but a steady one.
   start = plateau_start(rough)
   plateau = rough[start..]
-  if 10 * plateau.count(row => row.trend is not none) > 3 * plateau.size { return none }
+  if 5 * plateau.count(row => row.trend is not none) > 2 * plateau.size { return none }
 
   level = level_from(plateau)
   size = rough[..start + 1].map(row => row.magnitude).max() else panic("start is a row")

@@ -18,8 +18,11 @@ pub fn Samples.at<E>(edit self, f: fn(F64) -> F64 fails E, points: [F64]) -> Lis
 
   var values = List<F64>()
   for point in points {
-    values.push(@values.get_or_insert_by(point.bits(), () => f(point)))
+    values.push(@values.get_or_insert_by(point.bits(), () => call(f, point)))
   }
 
   values
 }
+
+// Claims can't name a closure's calls, so they name this function's.
+pub fn call<E>(f: fn(F64) -> F64 fails E, point: F64) -> F64 fails E { f(point) }

@@ -19,7 +19,7 @@ pub data Estimate {
   error: F64,  // The true derivative is very likely within this distance of the value.
   step: F64,   // The smallest spacing that the value was extrapolated from.
   side: Side,  // Where the stencil lay.
-}
+} where value.is_finite() and error.is_finite() and error >= 0.0 and step > 0.0
 
 pub type Outcome = found(Estimate) | no_room | not_finite(F64) | overflow | unsettled
 
@@ -41,8 +41,7 @@ pub fn Search.start<E>(f: fn(F64) -> F64 fails E, x: F64, bounds: Bounds) -> Sea
   // all: exp(x) - 1 is exactly 0 from 0 to 1e-16.
   var level = 0.0
   for side in [Side.left, :right] {
-    stencil = Stencil.of(side, 1) else panic("a slope's weights are small")
-    level = max(level, noise.measure(search.descend(f, stencil).rows))
+    level = max(level, noise.measure(search.slope_descent(f, side).rows))
   }
 
   search.noise = level
@@ -52,8 +51,14 @@ pub fn Search.start<E>(f: fn(F64) -> F64 fails E, x: F64, bounds: Bounds) -> Sea
 // Estimates a derivative from one side, or from both at once.
 pub fn Search.run<E>(edit self, f: fn(F64) -> F64 fails E, side: Side, order: Int) -> Outcome
     fails E {
+  claim if succeeds and result is :found(found) { found.side == side }
+
   stencil = Stencil.of(side, order) else return :overflow
-  descent = @descend(f, stencil)
+  detail = @detail(f, side)
+  outcome_of(@descend(f, stencil, detail), side)
+}
+
+fn outcome_of(descent: Descent, side: Side) -> Outcome {
   if verdict.choose(descent.rows) is some(choice) {
     if not choice.error.is_finite() { return :overflow }
     row = descent.rows[choice.index]
@@ -67,7 +72,28 @@ pub fn Search.run<E>(edit self, f: fn(F64) -> F64 fails E, side: Side, order: In
   }
 }
 
-fn Search.descend<E>(edit self, f: fn(F64) -> F64 fails E, stencil: Stencil) -> Descent fails E {
+// Returns a step that's small enough to see the function's shape, going by its one-sided slopes.
+// At larger ones, a central stencil can step over a spike, and a high order can miss a wave.
+fn Search.detail<E>(edit self, f: fn(F64) -> F64 fails E, side: Side) -> F64 fails E {
+  var step = F64.infinity()
+  for slope_side in [Side.left, :right] {
+    if side != slope_side and side != :central { continue }
+    if outcome_of(@slope_descent(f, slope_side), slope_side) is :found(slope) {
+      step = min(step, 4.0 * slope.step)
+    }
+  }
+
+  step
+}
+
+fn Search.slope_descent<E>(edit self, f: fn(F64) -> F64 fails E, side: Side) -> Descent fails E {
+  stencil = Stencil.of(side, 1) else panic("a slope's weights are small")
+  @descend(f, stencil, F64.infinity())
+}
+
+// Doesn't stop at a step that's larger than `detail`.
+fn Search.descend<E>(edit self, f: fn(F64) -> F64 fails E, stencil: Stencil, detail: F64) -> Descent
+    fails E {
   var tableau = Tableau(stencil, @noise), descent = Descent {}
   for step in @steps {
     points = stencil.points(@x, step)
@@ -80,7 +106,7 @@ fn Search.descend<E>(edit self, f: fn(F64) -> F64 fails E, stencil: Stencil) -> 
 
     descent.obstacle = none
     descent.rows.push(row)
-    if verdict.is_finished(descent.rows) { break }
+    if step <= detail and verdict.is_finished(descent.rows) { break }
   }
 
   descent

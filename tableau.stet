@@ -26,7 +26,7 @@ pub data Row {
   gain: F64,
   magnitude: F64,  // The size of the function's largest value on the stencil.
   gap: F64,        // How far the value is from those of its column at the previous steps.
-  trend: F64?,     // The ratio of each change in its column to the one before, if that's steady.
+  trend: F64?,     // The ratio of each change to the one before, if that's steady.
 }
 
 pub type Tableau { stencil: Stencil, noise: F64, lines: List<Line> = [] }
@@ -94,7 +94,7 @@ fn Tableau.row(self, column: Int) -> Row {
     gain: entry.gain,
     magnitude: newest.magnitude,
     gap,
-    trend: @trend(column),
+    trend: @trend(column) else @trend(column + 1),
   }
 }
 

@@ -12,9 +12,6 @@ const loud_ratio = 20.0
 // How many rows it takes to see how large the noise in a gap gets.
 pub const window = 6
 
-// A gap only estimates an error, and an error that's reported too small makes a false kink.
-const margin = 3.0
-
 // If each change is more than this part of the one before, the estimates have no usable limit.
 const slowest_drift = 0.97
 
@@ -36,22 +33,40 @@ pub fn choose(rows: [Row]) -> Choice? {
   // far longer than the function's period.
   loud_end = if rows.find_last_where(row => is_loud(row)) is some(at) { at + 1 } else { 0 }
   drift = drift_rate(rows, loud_end)
-  approaches_limit = if drift is some(rate) { rate <= slowest_drift } else { ends_quietly(rows) }
-  if not approaches_limit { return none }
-
-  var choices = List<Choice>()
-  for at in min(loud_end, rows.size - quiet_run)..=rows.size - quiet_run {
-    var error = rows[at].rounding + scatter(rows[at..])
-
-    // The changes that are still to come add up as a geometric series.
-    if drift is some(rate) {
-      error = max(error, rows[loud_end - 1].gap * rate.powi(at + 1 - loud_end) / (1.0 - rate))
-    }
-
-    choices.push(Choice { index: at, error: margin * error })
+  approaches_limit = if drift is some(rate) {
+    rate <= slowest_drift
+  } else {
+    ends_quietly(rows) or rows.size - loud_end >= 2 * window
   }
 
-  choices.min_by(choice => choice.error)
+  if not approaches_limit { return none }
+
+  // The last rows have too few after them to be confirmed.
+  last = rows.size - quiet_run
+  var best = Choice { index: last, error: error_at(rows, last, loud_end, drift) }
+  for index in reverse loud_end..last {
+    error = error_at(rows, index, loud_end, drift)
+    if error <= best.error { best = Choice { index, error } }
+  }
+
+  // If rounding took over before even one digit had settled, the value may have had far to go. The
+  // next row is closer, and its larger error leaves more room.
+  if loud_end > 0 and best.index == loud_end and best.error > 0.25 * rows[best.index].value.abs() {
+    return Choice { index: loud_end + 1, error: error_at(rows, loud_end + 1, loud_end, drift) }
+  }
+
+  best
+}
+
+fn error_at(rows: [Row], at: Int, loud_end: Int, drift: F64?) -> F64 {
+  var error = rows[at].rounding + scatter(rows[at..])
+
+  // The changes that are still to come add up as a geometric series.
+  if drift is some(rate) {
+    error = max(error, rows[loud_end - 1].gap * rate.powi(at + 1 - loud_end) / (1.0 - rate))
+  }
+
+  margin(rows[at].order) * error
 }
 
 // Extrapolation can't cancel a fractional power, as in x^1.5 or sqrt(x) at 0. There the estimates
@@ -62,13 +77,21 @@ fn drift_rate(rows: [Row], loud_end: Int) -> F64? {
   recent = rows[loud_end - window..loud_end]
   trends = recent.filter_map(row => row.trend)
   if 2 * trends.size <= window { return none }
-
-  // A kink near the point makes a drift too, but that one stops dead once the stencil is clear of
-  // it.
-  last = loudness(recent[window - 1])
-  has_faded = last < 10.0 * loud_ratio and last < 0.8 * loudness(recent[0])
-  if has_faded or not ends_quietly(rows) { trends.max() } else { none }
+  rate = try trends.max()
+  if has_faded(recent, rate) or not ends_quietly(rows) { rate } else { none }
 }
+
+// Whether the rounding caught up with a drift that was still going. A kink near the point makes a
+// drift too, but that one stops dead once the stencil is clear of it.
+fn has_faded(recent: [Row], rate: F64) -> Bool {
+  [first, .., last] = recent else panic("a window has several rows")
+  kept_going = last.gap >= 0.1 * first.gap * rate.powi(recent.size - 1)
+  kept_going and loudness(last) < min(10.0 * loud_ratio, 0.8 * loudness(first))
+}
+
+// A gap only estimates an error, and an error that's reported too small makes a false kink. At a
+// higher order the noise grows faster, so the later rows do less to confirm a value.
+fn margin(order: Int) -> F64 { 2.0 + F64(order) }
 
 fn loudness(row: Row) -> F64 { row.gap / row.rounding }
 

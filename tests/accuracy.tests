@@ -1,0 +1,200 @@
+// Compares estimates with derivatives that are known in closed form, on thousands of drawn
+// problems.
+
+import derivatives { Bounds }
+import random { Rng }
+
+// The shapes of function. In each, k is a parameter.
+type Shape =
+  | wave          // sin(k x)
+  | rippled_line  // x + sin(k x)
+  | growth        // exp(k x)
+  | power         // x^k
+  | bell          // 1 + exp(-(k x)^2)
+  | near_kink     // exp(x) + |x - k|
+  | near_jump     // exp(x), plus 1 above k
+  | cancelled     // (k + sin(x)) - k
+  | single        // sin(k x), rounded to an F32
+  | jittered      // exp(x), plus noise of up to k
+
+data Case { shape: Shape, k: F64, x: F64, bounds: Bounds = Bounds {} }
+
+fn Case.at(self, x: F64) -> F64 {
+  match @shape {
+    :wave => (@k * x).sin()
+    :rippled_line => x + (@k * x).sin()
+    :growth => (@k * x).exp()
+    :power => x.pow(@k)
+    :bell => 1.0 + (-(@k * x).powi(2)).exp()
+    :near_kink => x.exp() + (x - @k).abs()
+    :near_jump => x.exp() + (if x > @k { 1.0 } else { 0.0 })
+    :cancelled => (@k + x.sin()) - @k
+    :single => F64(F32((@k * x).sin()))
+    :jittered => {
+      var rng = random.new(x.bits())
+      x.exp() + @k * between(edit rng, -1.0, 1.0)
+    }
+  }
+}
+
+fn Case.truth(self, order: Int) -> F64 {
+  slope_only = if order == 1 { 1.0 } else { 0.0 }
+  match @shape {
+    :wave | :single => @k.powi(order) * sine_derivative(@k * @x, order)
+    :rippled_line => slope_only + @k.powi(order) * sine_derivative(@k * @x, order)
+    :growth => @k.powi(order) * (@k * @x).exp()
+    :power => falling_factorial(@k, order) * @x.pow(@k) / @x.powi(order)
+    :bell => (-@k).powi(order) * hermite(@k * @x, order) * (-(@k * @x).powi(2)).exp()
+    :near_kink => @x.exp() + slope_only * (@x - @k).sign()
+    :near_jump | :jittered => @x.exp()
+    :cancelled => sine_derivative(@x, order)
+  }
+}
+
+fn sine_derivative(x: F64, order: Int) -> F64 { [x.sin(), x.cos(), -x.sin(), -x.cos()][order % 4] }
+
+fn falling_factorial(k: F64, count: Int) -> F64 {
+  var product = 1.0
+  for i in 0..count { product *= k - F64(i) }
+  product
+}
+
+fn hermite(x: F64, degree: Int) -> F64 {
+  var before = 0.0, current = 1.0
+  for i in 0..degree {
+    next = 2.0 * x * current - 2.0 * F64(i) * before
+    before = current
+    current = next
+  }
+
+  current
+}
+
+fn between(edit rng: Rng, low: F64, high: F64) -> F64 { low + (high - low) * rng.float() }
+
+fn power_of_ten(edit rng: Rng, low: F64, high: F64) -> F64 {
+  10.0.pow(between(edit rng, low, high))
+}
+
+fn draw(edit rng: Rng, shape: Shape) -> Case {
+  x = between(edit rng, -3.0, 3.0)
+  var case = match shape {
+    :wave => Case { shape, k: power_of_ten(edit rng, -3.0, 6.0), x }
+    :rippled_line => Case { shape, k: 1.0, x: power_of_ten(edit rng, 0.0, 8.0) }
+    :growth => Case { shape, k: power_of_ten(edit rng, -6.0, 2.0), x }
+    :power => Case { shape, k: x, x: power_of_ten(edit rng, -10.0, 10.0) }
+    :bell => {
+      k = power_of_ten(edit rng, -3.0, 6.0)
+      Case { shape, k, x: x / k }
+    }
+    :near_kink | :near_jump => Case { shape, k: x + power_of_ten(edit rng, -9.0, -1.0), x }
+    :cancelled => Case { shape, k: power_of_ten(edit rng, 0.0, 9.0), x }
+    :single => Case { shape, k: power_of_ten(edit rng, -1.0, 1.0), x }
+    :jittered => Case { shape, k: power_of_ten(edit rng, -16.0, -5.0), x }
+  }
+
+  // A third of the points are at or near an edge.
+  if rng.below(3) == 0 {
+    case.bounds.low = case.x - case.x.abs() * power_of_ten(edit rng, -17.0, 0.0)
+  }
+
+  case
+}
+
+// Returns the estimate's error as a part of the derivative, once it has checked that it's covered.
+fn checked_relative_error(case: Case, order: Int) -> F64 {
+  result = derivatives.estimate(x => case.at(x), case.x, order, case.bounds)
+  :smooth(found) = result else panic("a false kink for {case}: {result}")
+  truth = case.truth(order)
+  expect found.value.is_near(truth, found.error)
+  found.error / truth.abs()
+}
+
+// An error that was always huge would cover the truth too, so the typical one has a limit.
+table typical_error(shape: Shape, order: Int) -> F64 {
+  :single                 | 1 => 1e-4
+  :single                 | 2 => 1e-2
+  :single                 | _ => 1.0
+  :cancelled or :jittered | 1 => 1e-6
+  :cancelled or :jittered | 2 => 1e-4
+  :cancelled or :jittered | _ => 1e-2
+  :rippled_line           | 1 => 1e-7
+  _                       | 1 => 1e-10
+  _                       | 2 => 1e-6
+  _                       | _ => 1e-1
+}
+
+test "the truth is within the error, and the error is small" {
+  set_time_limit(120s)
+  shape = each(Shape.all)
+  order = each(1..=4)
+  var rng = random.new(2027), errors = List<F64>()
+  for _ in 0..400 {
+    errors.push(checked_relative_error(draw(edit rng, shape), order))
+  }
+
+  errors.sort_by(error => error)
+  expect errors[200] <= typical_error(shape, order)
+}
+
+// Longer runs of the test above found each of these.
+test "problems that once went wrong" {
+  (case, order) = each(
+    // The drift from a nearby kink was taken for an infinite slope, and its plateau for noise.
+    (Case { shape: :near_kink, k: 1.6589924397461244, x: 1.6589924380792969 }, 1),
+    (Case { shape: :near_kink, k: 2.206467239809616, x: 2.206373251759465 }, 1),
+    // A high order stopped before its steps were clear of the kink.
+    (Case { shape: :near_kink, k: 0.9480977585285831, x: 0.948097756325835 }, 5),
+    // The noise was taken for a trend, and the slope of one stair was reported.
+    (
+      Case {
+        shape: :single,
+        k: 0.9407751392373159,
+        x: 0.1668985844587052,
+        bounds: Bounds { low: 0.1668985179824735 },
+      },
+      1,
+    ),
+    // The noise was a little above its measure, so the rows never turned quiet.
+    (
+      Case {
+        shape: :jittered,
+        k: 3.4328572241272714e-6,
+        x: -1.5579298485676798,
+        bounds: Bounds { low: -1.5579298485676805 },
+      },
+      3,
+    ),
+  )
+
+  _ = checked_relative_error(case, order)
+}
+
+test "a kink of any size above the noise is found, with both slopes" {
+  set_time_limit(120s)
+  var rng = random.new(2027)
+  for _ in 0..300 {
+    at = between(edit rng, -3.0, 3.0)
+    bend = power_of_ten(edit rng, -8.0, 2.0)
+    result = derivatives.estimate(x => x.sin() + bend * (x - at).abs(), at, 1 + rng.below(3))
+    :kink(kink) = result else panic("missed a bend of {bend} at {at}")
+    expect kink.order == 1
+    expect kink.left.value.is_near(at.cos() - bend, kink.left.error)
+    expect kink.right.value.is_near(at.cos() + bend, kink.right.error)
+  }
+}
+
+test "a jump or a cusp is never given a slope" {
+  set_time_limit(120s)
+  var rng = random.new(2027)
+  for _ in 0..100 {
+    at = between(edit rng, -3.0, 3.0)
+    jump = power_of_ten(edit rng, -8.0, 2.0)
+    power = between(edit rng, 0.1, 0.9)
+    expect derivatives.estimate(
+      x => x.sin() + (if x > at { jump } else { 0.0 }),
+      at,
+    ) fails :unsettled(_)
+    expect derivatives.estimate(x => x.sin() + (x - at).abs().pow(power), at) fails :unsettled(_)
+  }
+}
