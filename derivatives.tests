@@ -117,6 +117,40 @@ test "coarse stairs and smooth ripples aren't taken for noise" {
   expect is_good(estimate(x => x + x.sin(), 1e7), 1.0 + 1e7.cos(), 1e-5)
 }
 
+test "a side that's so cramped that its noise overflows is an edge" {
+  x = each(1e-70, 1e-75, 1e-78, 1e-80, 1e-200, 5e-324)
+  expect is_good(estimate(t => t.exp(), x, 4, Bounds { low: 0.0 }), 1.0, 1e-3)
+}
+
+test "there's no highest order, until the numbers overflow" {
+  expect smooth(estimate(x => x.exp(), 0.0, 40)).error > 1.0
+  expect estimate(x => x.exp(), 0.0, Int.max_value()) fails :overflow
+}
+
+test "a derivative can be differentiated in turn" {
+  mixed = estimate(y => smooth(estimate(x => (x * y).sin(), 1.0)).value, 2.0)
+  expect is_good(mixed, 2.0.cos() - 2.0 * 2.0.sin(), 1e-8)
+
+  // The inner failure is the function's own, and isn't mistaken for an edge of the outer search.
+  expect estimate(y => smooth(estimate(x => x, y, 0)).value, 2.0) fails :order_below_one
+}
+
+type Answers = List<F64> where 1 <= it.size <= 12
+
+test "a function that returns anything at all causes no panic" (
+  answers: Answers,
+  x: F64,
+  order: SmallOrder,
+) {
+  var calls = List<u64>()
+  _ = estimate(point => {
+    calls.push(point.bits())
+    answers[calls.size % answers.size]
+  }, x, order) catch _ {}
+
+  expect Set.of(calls).size == calls.size
+}
+
 type SmallOrder = Int where -1 <= it <= 4
 
 test "the function is never called out of bounds" (

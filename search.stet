@@ -27,7 +27,12 @@ pub type Outcome = found(Estimate) | no_room | not_finite(F64) | overflow | unse
 pub type Search { x: F64, steps: List<F64>, samples: Samples, noise: F64 = 0.0 }
 
 // What one stencil saw on its way down. If it had to skip its last step, `obstacle` says why.
-data Descent { rows: List<Row> = [], steps_taken: Int = 0, obstacle: Outcome? = none }
+data Descent {
+  rows: List<Row> = [],
+  steps_taken: Int = 0,
+  met_edge: Bool = false,
+  obstacle: Outcome? = none,
+}
 
 // Measures how noisy f is around x. Returns none if f isn't finite at x.
 pub fn Search.start<E>(f: fn(F64) -> F64 fails E, x: F64, bounds: Bounds) -> Search? fails E {
@@ -59,17 +64,19 @@ pub fn Search.run<E>(edit self, f: fn(F64) -> F64 fails E, side: Side, order: In
 }
 
 fn outcome_of(descent: Descent, side: Side) -> Outcome {
-  if verdict.choose(descent.rows) is some(choice) {
-    if not choice.error.is_finite() { return :overflow }
-    row = descent.rows[choice.index]
-    return :found(Estimate { value: row.value, error: choice.error, step: row.step, side })
-  }
+  choice = verdict.choose(descent.rows)
+    else return unless_cramped(descent, descent.obstacle else :unsettled)
+  if not choice.error.is_finite() { return unless_cramped(descent, :overflow) }
 
-  if descent.steps_taken < fewest_telling_steps {
-    :no_room
-  } else {
-    descent.obstacle else :unsettled
-  }
+  row = descent.rows[choice.index]
+  :found(Estimate { value: row.value, error: choice.error, step: row.step, side })
+}
+
+// Blames the bounds for a failure, if they only left steps that were too few to settle, or so small
+// that their noise overflows.
+fn unless_cramped(descent: Descent, failure: Outcome) -> Outcome {
+  usable_steps = if failure is :overflow { descent.rows.size } else { descent.steps_taken }
+  if descent.met_edge and usable_steps < fewest_telling_steps { :no_room } else { failure }
 }
 
 // Returns a step that's small enough to see the function's shape, going by its one-sided slopes.
@@ -97,7 +104,11 @@ fn Search.descend<E>(edit self, f: fn(F64) -> F64 fails E, stencil: Stencil, det
   var tableau = Tableau(stencil, @noise), descent = Descent {}
   for step in @steps {
     points = stencil.points(@x, step)
-    values = @samples.at(f, points) else continue
+    values = @samples.at(f, points) else {
+      descent.met_edge = true
+      continue
+    }
+
     descent.steps_taken += 1
     row = tableau.add(step, points, values) else {
       descent.obstacle = obstacle_in(points, values)
