@@ -20,6 +20,7 @@ pub fn Fraction.new(numerator: Integer, denominator: Integer) -> Fraction {
   // Reducing a fraction doesn't change its value.
   claim result.numerator.value() * denominator.value()
     == numerator.value() * result.denominator.value()
+  claim result.denominator.value() > 0
 
   common = numerator.magnitude.gcd(denominator.magnitude)
   divisor = Integer.from_sign_and_magnitude(denominator.negative, common)
