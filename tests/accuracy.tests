@@ -3,6 +3,7 @@
 
 import derivatives { Bounds }
 import random { Rng }
+import ./helpers { between, hermite, power_of_ten }
 
 // The shapes of function. In each, k is a parameter.
 type Shape =
@@ -57,23 +58,6 @@ fn falling_factorial(k: F64, count: Int) -> F64 {
   var product = 1.0
   for i in 0..count { product *= k - F64(i) }
   product
-}
-
-fn hermite(x: F64, degree: Int) -> F64 {
-  var before = 0.0, current = 1.0
-  for i in 0..degree {
-    next = 2.0 * x * current - 2.0 * F64(i) * before
-    before = current
-    current = next
-  }
-
-  current
-}
-
-fn between(edit rng: Rng, low: F64, high: F64) -> F64 { low + (high - low) * rng.float() }
-
-fn power_of_ten(edit rng: Rng, low: F64, high: F64) -> F64 {
-  10.0.pow(between(edit rng, low, high))
 }
 
 fn draw(edit rng: Rng, shape: Shape) -> Case {
