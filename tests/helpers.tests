@@ -1,6 +1,12 @@
-// What the tests of drawn problems share.
+// What the tests in this folder share.
 
+import derivatives { Derivative }
 import random { Rng }
+
+// Whether a result is smooth, has the truth within its error, and has an error below the tolerance.
+pub fn covers(result: Derivative, truth: F64, tolerance: F64 = F64.infinity()) -> Bool {
+  result is :smooth(found) and found.value.is_near(truth, found.error) and found.error < tolerance
+}
 
 pub fn hermite(x: F64, degree: Int) -> F64 {
   var before = 0.0, current = 1.0

@@ -1,0 +1,38 @@
+// The price of a call option, which levels off to 0 on one side and to a straight line on the
+// other.
+
+import derivatives { Bounds, Derivative }
+import ./helpers { covers }
+
+const strike = 100.0
+const interest = 0.03
+
+data Call { spot: F64, volatility: F64, days: F64 }
+
+fn Call.new(spot: F64, volatility: F64, days: F64) -> Call { Call { spot, volatility, days } }
+
+fn Call.years(self) -> F64 { @days / 365.0 }
+
+fn Call.spread(self) -> F64 { @volatility * @years().sqrt() }
+
+fn Call.discounted_strike(self) -> F64 { strike * (-interest * @years()).exp() }
+
+// Returns how many standard deviations a spot price is above the strike.
+fn Call.deviations(self, spot: F64) -> F64 {
+  ((spot / strike).ln() + (interest + @volatility.powi(2) / 2.0) * @years()) / @spread()
+}
+
+fn Call.price(self, spot: F64) -> F64 {
+  d = @deviations(spot)
+  spot * normal(d) - @discounted_strike() * normal(d - @spread())
+}
+
+fn normal(z: F64) -> F64 { (-z / 2.0.sqrt()).erfc() / 2.0 }
+
+fn Call.estimate(self, order: Int) -> Derivative {
+  derivatives.estimate(spot => @price(spot), @spot, order, Bounds { low: 0.0 })
+}
+
+test "a price that has all but reached its line has a slope" {
+  expect covers(Call(110.0, 0.2, 2.0).estimate(1), 0.9999999999463722, 1e-8)
+}
