@@ -1,7 +1,89 @@
 // Tries smooth curves in their tails, where they level off to a flat or a straight line.
 
 import derivatives { Unsettled, estimate }
-import ./helpers { covers }
+import random { Rng }
+import ./helpers { between, covers, power_of_ten }
+
+// The ways to level off. Each goes to 0 as u grows.
+type Shape =
+  | decay     // exp(-u)
+  | logistic  // 1 / (1 + exp(u))
+  | softplus  // ln(1 + exp(-u))
+  | bell      // exp(-u^2)
+  | erfc      // erfc(u)
+  | gompertz  // exp(-exp(u))
+
+fn Shape.at(self, u: F64) -> F64 {
+  match self {
+    :decay => (-u).exp()
+    :logistic => 1.0 / (1.0 + u.exp())
+    :softplus => max(-u, 0.0) + (-u.abs()).exp().log1p()
+    :bell => (-u * u).exp()
+    :erfc => u.erfc()
+    :gompertz => (-u.exp()).exp()
+  }
+}
+
+// Returns the u at which the shape has fallen to about exp(-depth).
+fn Shape.reach(self, depth: F64) -> F64 {
+  match self {
+    :decay | :logistic | :softplus => depth
+    :bell | :erfc => depth.sqrt()
+    :gompertz => depth.ln()
+  }
+}
+
+// A shape on top of a straight line, and a point x in its tail. A negative width turns it around.
+data Tail { shape: Shape, center: F64, width: F64, level: F64, slope: F64, x: F64 }
+
+fn Tail.u(self, x: F64) -> F64 { (x - @center) / @width }
+
+fn Tail.at(self, x: F64) -> F64 { @level + @slope * x + @shape.at(@u(x)) }
+
+// Returns the rounding of the largest term of the value at the point.
+fn Tail.rounding(self) -> F64 {
+  F64.epsilon() * max(max(@level.abs(), (@slope * @x).abs()), @shape.at(@u(@x)))
+}
+
+fn signed_power_of_ten(edit rng: Rng, low: F64, high: F64) -> F64 {
+  sign = if rng.below(2) == 0 { 1.0 } else { -1.0 }
+  sign * power_of_ten(edit rng, low, high)
+}
+
+// The depths run from where the curve is plain to see, to far below its rounding.
+fn draw(edit rng: Rng, shape: Shape) -> Tail {
+  center = signed_power_of_ten(edit rng, -2.0, 3.0)
+  width = signed_power_of_ten(edit rng, -3.0, 2.0)
+  level = signed_power_of_ten(edit rng, -2.0, 2.0)
+  slope = if rng.below(2) == 0 { 0.0 } else { signed_power_of_ten(edit rng, -2.0, 1.0) }
+  x = center + width * shape.reach(between(edit rng, 3.0, 50.0))
+  Tail { shape, center, width, level, slope, x }
+}
+
+test "a smooth tail is never refused" {
+  set_time_limit(120s)
+  shape = each(Shape.all)
+  order = each(1..=4)
+  var rng = random.new(2027)
+  for _ in 0..400 {
+    tail = draw(edit rng, shape)
+    _ = estimate(x => tail.at(x), tail.x, order)
+  }
+}
+
+test "a jump in any tail is refused, on the side that has it" {
+  set_time_limit(120s)
+  shape = each(Shape.all)
+  var rng = random.new(2027)
+  for _ in 0..100 {
+    tail = draw(edit rng, shape)
+    jump = tail.rounding() * signed_power_of_ten(edit rng, 6.0, 12.0)
+    expect estimate(
+      x => tail.at(x) + (if x > tail.x { jump } else { 0.0 }),
+      tail.x,
+    ) fails :unsettled(Unsettled { order: 1, side: :right })
+  }
+}
 
 test "a curve that levels off isn't taken for a jump" {
   expect covers(estimate(x => (x - 100.0).tanh(), 113.0), 2.0436356112e-11, 1e-10)
