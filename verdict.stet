@@ -85,6 +85,12 @@ fn drift_rate(rows: [Row], loud_end: Int) -> F64? {
 // drift too, but that one stops dead once the stencil is clear of it.
 fn has_faded(recent: [Row], rate: F64) -> Bool {
   [first, .., last] = recent else panic("a window has several rows")
+
+  // Rounding can't catch up with a jump, whose drift grows as fast as it does. So if such a drift
+  // has gone quiet, it came from a curve that levels off within the larger steps.
+  jump_rate = (first.step / recent[1].step).powi(first.order)
+  if rate > 0.95 * jump_rate { return false }
+
   kept_going = last.gap >= 0.1 * first.gap * rate.powi(recent.size - 1)
   kept_going and loudness(last) < min(10.0 * loud_ratio, 0.8 * loudness(first))
 }
