@@ -36,3 +36,16 @@ fn Call.estimate(self, order: Int) -> Derivative {
 test "a price that has all but reached its line has a slope" {
   expect covers(Call(110.0, 0.2, 2.0).estimate(1), 0.9999999999463722, 1e-8)
 }
+
+test "a price that has all but reached its line has no kink" {
+  expect covers(Call(130.0, 0.2, 14.0).estimate(1), 0.9999999999924609, 1e-8)
+}
+
+test "a price that has all but reached its line still curves" {
+  expect covers(Call(107.0, 0.2, 1.0).estimate(2), 2.7817722373e-10, 1e-6)
+}
+
+test "at the money, the estimates are as accurate as any" {
+  expect covers(Call(100.0, 0.2, 30.0).estimate(1), 0.5285688375454997, 1e-11)
+  expect covers(Call(100.0, 0.2, 30.0).estimate(2), 0.06939854938306252, 1e-10)
+}

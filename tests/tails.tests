@@ -89,6 +89,11 @@ test "a curve that levels off isn't taken for a jump" {
   expect covers(estimate(x => (x - 100.0).tanh(), 113.0), 2.0436356112e-11, 1e-10)
 }
 
+test "a curve that levels off isn't taken for the line that it approaches" {
+  expect covers(estimate(x => 1.0 + (-x * x).exp(), 5.55), -4.6555093152e-13, 1e-10)
+  expect covers(estimate(x => x.erf(), 5.35, 2), -4.4796597507e-12, 1e-8)
+}
+
 test "a real kink in a tail is reported" {
   result = estimate(x => (x - 100.0).tanh() + 1e-9 * (x - 113.0).abs(), 113.0)
   :kink(kink) = result else panic("expected a kink")
