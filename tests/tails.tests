@@ -1,8 +1,9 @@
 // Tries smooth curves in their tails, where they level off to a flat or a straight line.
 
 import derivatives { Unsettled, estimate }
+import math { pi }
 import random { Rng }
-import ./helpers { between, covers, power_of_ten }
+import ./helpers { between, covers, hermite, power_of_ten }
 
 // The ways to level off. Each goes to 0 as u grows.
 type Shape =
@@ -22,6 +23,35 @@ fn Shape.at(self, u: F64) -> F64 {
     :erfc => u.erfc()
     :gompertz => (-u.exp()).exp()
   }
+}
+
+// Needs u to be at least 3 for the logistic and softplus shapes, and an order of at least 1.
+fn Shape.derivative(self, u: F64, order: Int) -> F64 {
+  match self {
+    :decay => (-1.0).powi(order) * (-u).exp()
+    :logistic => logistic_derivative(u, order)
+    :softplus => -logistic_derivative(u, order - 1)
+    :bell => bell_derivative(u, order)
+    :erfc => -2.0 / pi.sqrt() * bell_derivative(u, order - 1)
+    :gompertz => {
+      t = -u.exp()
+      t * t.exp() * [1.0, 1.0 + t, 1.0 + t * (3.0 + t), 1.0 + t * (7.0 + t * (6.0 + t))][order - 1]
+    }
+  }
+}
+
+fn bell_derivative(u: F64, order: Int) -> F64 {
+  (-1.0).powi(order) * hermite(u, order) * (-u * u).exp()
+}
+
+// Differentiates the series exp(-u) - exp(-2 u) + exp(-3 u) - …
+fn logistic_derivative(u: F64, order: Int) -> F64 {
+  var total = 0.0
+  for k in reverse 1..30 {
+    total -= (-1.0).powi(k) * F64(-k).powi(order) * (F64(-k) * u).exp()
+  }
+
+  total
 }
 
 // Returns the u at which the shape has fallen to about exp(-depth).
@@ -45,6 +75,14 @@ fn Tail.rounding(self) -> F64 {
   F64.epsilon() * max(max(@level.abs(), (@slope * @x).abs()), @shape.at(@u(@x)))
 }
 
+fn Tail.truth(self, order: Int) -> F64 {
+  curve = @shape.derivative(@u(@x), order) / @width.powi(order)
+  if order == 1 { @slope + curve } else { curve }
+}
+
+// This is the limit that README.md gives.
+fn Tail.is_lost_in_rounding(self) -> Bool { @shape.at(@u(@x)) < 100.0 * @rounding() }
+
 fn signed_power_of_ten(edit rng: Rng, low: F64, high: F64) -> F64 {
   sign = if rng.below(2) == 0 { 1.0 } else { -1.0 }
   sign * power_of_ten(edit rng, low, high)
@@ -60,14 +98,46 @@ fn draw(edit rng: Rng, shape: Shape) -> Tail {
   Tail { shape, center, width, level, slope, x }
 }
 
-test "a smooth tail is never refused" {
+test "a smooth tail gets a smooth estimate, with the truth within its error" {
   set_time_limit(120s)
   shape = each(Shape.all)
   order = each(1..=4)
   var rng = random.new(2027)
   for _ in 0..400 {
     tail = draw(edit rng, shape)
-    _ = estimate(x => tail.at(x), tail.x, order)
+    result = estimate(x => tail.at(x), tail.x, order)
+    expect result is :smooth(_)
+    expect covers(result, tail.truth(order)) or tail.is_lost_in_rounding()
+  }
+}
+
+// An error that was always huge would cover the truth too.
+test "the error of a tail's slope is in proportion to its rounding" {
+  shape = each(Shape.all)
+  var rng = random.new(2027), errors = List<F64>()
+  for _ in 0..100 {
+    tail = draw(edit rng, shape)
+    :smooth(found) = estimate(x => tail.at(x), tail.x) else panic("a false kink for {tail}")
+    errors.push(found.error * tail.width.abs() / tail.rounding())
+  }
+
+  errors.sort_by(error => error)
+  expect errors[50] <= 1e4
+}
+
+test "a kink in any tail is found, with both slopes" {
+  set_time_limit(120s)
+  shape = each(Shape.all)
+  var rng = random.new(2027)
+  for _ in 0..100 {
+    tail = draw(edit rng, shape)
+    bend = tail.rounding() / tail.width * power_of_ten(edit rng, 9.0, 12.0)
+    result = estimate(x => tail.at(x) + bend * (x - tail.x).abs(), tail.x, 1 + rng.below(2))
+    :kink(kink) = result else panic("missed a bend of {bend} in {tail}")
+    expect kink.order == 1
+    if tail.is_lost_in_rounding() { continue }
+    expect kink.left.value.is_near(tail.truth(1) - bend, kink.left.error)
+    expect kink.right.value.is_near(tail.truth(1) + bend, kink.right.error)
   }
 }
 
