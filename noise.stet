@@ -17,27 +17,20 @@ const roughest_noise = 1e-3
 // Stairs have a true slope on each tread, so they have to be finer still to be smoothed over.
 const roughest_stairs = 1e-5
 
-// Returns 0 if the rows say nothing about the noise.
-pub fn measure(rows: [Row]) -> F64 {
-  if plateau_level(rows) is some(level) { return level }
-
-  // Noise that's too slight for a plateau still shows in the error. That has a margin of its own,
-  // which would otherwise be applied twice.
+// Noise that's too slight for a plateau still shows in the error. That has a margin of its own,
+// which would otherwise be applied twice. Returns 0 if the rows say nothing about the noise.
+pub fn slight_level(rows: [Row]) -> F64 {
   choice = verdict.choose(rows) else return 0.0
   choice.error / rows[choice.index].gain / 2.0
 }
 
 // Looks for a stretch of erratic rows, which a smaller step didn't improve.
-fn plateau_level(rows: [Row]) -> F64? {
+pub fn plateau_level(rows: [Row]) -> F64? {
   rough = verdict.before_quiet_end(rows)
   if rough.size < window + 2 { return none }
 
-  // Ripples fade away as the step shrinks, while stairs end all at once.
   turns_quiet = rough.size < rows.size
-  if turns_quiet
-      and 50.0 * roughness(rough.last_items(2)) <= roughness(rough.last_items(window + 2)) {
-    return none
-  }
+  if turns_quiet and dies_down(rough) { return none }
 
   // A jump or a kink near the point makes a plateau too, but a steady one.
   start = plateau_start(rough)
@@ -51,6 +44,13 @@ fn plateau_level(rows: [Row]) -> F64? {
   } else {
     none
   }
+}
+
+// Ripples and tails fade away as the step shrinks, while stairs end all at once. A faint tail has
+// only a little way to fall before it meets the rounding.
+fn dies_down(rough: [Row]) -> Bool {
+  fall = if verdict.is_loud(rough[rough.size - 1]) { 50.0 } else { 4.0 }
+  fall * roughness(rough.last_items(2)) <= roughness(rough.last_items(window + 2))
 }
 
 // Going back from the smallest step, the gaps fall as the noise is magnified less, until the

@@ -4,6 +4,7 @@ import ./noise
 import ./samples { Bounds, Samples }
 import ./stencil { Side, Stencil }
 import ./tableau { Row, Tableau }
+import ./tail
 import ./verdict
 
 // Each step is about 1.73 times the next. Halving would reuse points, but then a periodic function
@@ -24,7 +25,24 @@ pub data Estimate {
 pub type Outcome = found(Estimate) | no_room | not_finite(F64) | overflow | unsettled
 
 // Every stencil goes down the same steps, so that they share their samples.
-pub type Search { x: F64, steps: List<F64>, samples: Samples, noise: F64 = 0.0 }
+pub type Search {
+  x: F64,
+  steps: List<F64>,
+  samples: Samples,
+  noise: F64 = 0.0,
+  widest: WidestSteps = WidestSteps {},
+}
+
+// A row from a wider step than its side's would have stepped over a tail, so it doesn't count.
+data WidestSteps { left: F64 = F64.infinity(), right: F64 = F64.infinity() }
+
+fn WidestSteps.on(self, side: Side) -> F64 {
+  match side {
+    :left => @left
+    :right => @right
+    :central => min(@left, @right)
+  }
+}
 
 // What one stencil saw on its way down. If it had to skip its last step, `obstacle` says why.
 data Descent {
@@ -34,7 +52,8 @@ data Descent {
   obstacle: Outcome? = none,
 }
 
-// Measures how noisy f is around x. Returns none if f isn't finite at x.
+// Measures how noisy f is around x, and how wide a step may be. Returns none if f isn't finite at
+// x.
 pub fn Search.start<E>(f: fn(F64) -> F64 fails E, x: F64, bounds: Bounds) -> Search? fails E {
   require bounds.allows(x)
 
@@ -44,13 +63,26 @@ pub fn Search.start<E>(f: fn(F64) -> F64 fails E, x: F64, bounds: Bounds) -> Sea
 
   // Both sides go by the larger measure, since a side that's cramped by an edge may see no noise at
   // all: exp(x) - 1 is exactly 0 from 0 to 1e-16.
-  var level = 0.0
-  for side in [Side.left, :right] {
-    level = max(level, noise.measure(search.slope_descent(f, side).rows))
-  }
+  left = search.slope_descent(f, :left)
+  right = search.slope_descent(f, :right)
+  search.noise =
+    max(noise.plateau_level(left.rows) else 0.0, noise.plateau_level(right.rows) else 0.0)
 
-  search.noise = level
+  // A faint tail would pass for slight noise, so it has to be found first.
+  search.widest = search.widest_steps(f)
+  search.noise =
+    max(search.noise, max(search.slight_noise(left, :left), search.slight_noise(right, :right)))
   search
+}
+
+fn Search.widest_steps<E>(edit self, f: fn(F64) -> F64 fails E) -> WidestSteps fails E {
+  left = @slope_descent(f, :left).rows
+  right = @slope_descent(f, :right).rows
+  WidestSteps { left: tail.widest_step(left, right), right: tail.widest_step(right, left) }
+}
+
+fn Search.slight_noise(self, slope: Descent, side: Side) -> F64 {
+  noise.slight_level(slope.rows.filter(row => row.step <= @widest.on(side)))
 }
 
 // Estimates a derivative from one side, or from both at once.
@@ -116,6 +148,7 @@ fn Search.descend<E>(edit self, f: fn(F64) -> F64 fails E, stencil: Stencil, det
     }
 
     descent.obstacle = none
+    if step > @widest.on(stencil.side) { continue }
     descent.rows.push(row)
     if step <= detail and verdict.is_finished(descent.rows) { break }
   }

@@ -20,6 +20,7 @@ data Line { step: F64, magnitude: F64, entries: List<Entry> }
 // The best entry of a line.
 pub data Row {
   order: Int,
+  column: Int,  // How many terms of the error were canceled.
   step: F64,
   value: F64,
   rounding: F64,
@@ -88,6 +89,7 @@ fn Tableau.row(self, column: Int) -> Row {
   entry = newest.entries[column]
   Row {
     order: @stencil.order,
+    column,
     step: newest.step,
     value: entry.value,
     rounding: entry.rounding,

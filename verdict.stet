@@ -31,7 +31,7 @@ pub fn is_finished(rows: [Row]) -> Bool {
 pub fn choose(rows: [Row]) -> Choice? {
   // A row before the last loud one can have a tiny error and still be wrong, as when the step is
   // far longer than the function's period.
-  loud_end = if rows.find_last_where(row => is_loud(row)) is some(at) { at + 1 } else { 0 }
+  loud_end = end_of_loud(rows)
   drift = drift_rate(rows, loud_end)
   approaches_limit = if drift is some(rate) {
     rate <= slowest_drift
@@ -51,11 +51,21 @@ pub fn choose(rows: [Row]) -> Choice? {
 
   // If rounding took over before even one digit had settled, the value may have had far to go. The
   // next row is closer, and its larger error leaves more room.
-  if loud_end > 0 and best.index == loud_end and best.error > 0.25 * rows[best.index].value.abs() {
+  was_moving = loud_end > 0 or not is_quiet(rows[0])
+  if was_moving and best.index == loud_end and best.error > 0.25 * rows[best.index].value.abs() {
     return Choice { index: loud_end + 1, error: error_at(rows, loud_end + 1, loud_end, drift) }
   }
 
   best
+}
+
+// Whether the rows have come to rest, with no drift left for the rounding to hide.
+pub fn has_settled(rows: [Row]) -> Bool {
+  ends_quietly(rows) and drift_rate(rows, end_of_loud(rows)) is none
+}
+
+fn end_of_loud(rows: [Row]) -> Int {
+  if rows.find_last_where(row => is_loud(row)) is some(at) { at + 1 } else { 0 }
 }
 
 fn error_at(rows: [Row], at: Int, loud_end: Int, drift: F64?) -> F64 {
@@ -99,11 +109,11 @@ fn has_faded(recent: [Row], rate: F64) -> Bool {
 // higher order the noise grows faster, so the later rows do less to confirm a value.
 fn margin(order: Int) -> F64 { 2.0 + F64(order) }
 
-fn loudness(row: Row) -> F64 { row.gap / row.rounding }
+pub fn loudness(row: Row) -> F64 { row.gap / row.rounding }
 
 fn is_quiet(row: Row) -> Bool { row.gap <= row.rounding }
 
-fn is_loud(row: Row) -> Bool { row.gap > loud_ratio * row.rounding }
+pub fn is_loud(row: Row) -> Bool { row.gap > loud_ratio * row.rounding }
 
 // Returns the rows that come before the final quiet run, which is all of them if there's none.
 pub fn before_quiet_end(rows: [Row]) -> [Row] {

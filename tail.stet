@@ -1,0 +1,58 @@
+// Recognizes a point in the tail of a curve, where it has all but leveled off to a straight line.
+//
+// A step that's much wider than the tail lands on the line, and gives the line's derivative. Its
+// rounding is tiny too, so that row would be the one to report, though only a smaller step can see
+// the curve. The rows of the one-sided slopes show how small.
+
+import ./tableau { Row }
+import ./verdict
+
+// Noise that's too slight to be measured seldom makes a gap this many times its rounding.
+const telling_ratio = 5.0
+
+// The gaps can fall twice as a stencil gets clear of a kink or a jump, but not this often.
+const fading_falls = 3
+
+// Returns the widest step that can be trusted on one side, given the rows of its slope and of the
+// opposite side's. It's infinite if they show no tail.
+pub fn widest_step(rows: [Row], opposite: [Row]) -> F64 {
+  if not verdict.has_settled(rows) { return F64.infinity() }
+  min(past_hump(rows) else F64.infinity(), opposite_scale(rows, opposite) else F64.infinity())
+}
+
+// At wide steps, the point's distance from the line looks like a jump, so the gaps grow. They peak
+// at about the tail's width, and two steps later they're a fair measure of the error again.
+fn past_hump(rows: [Row]) -> F64? {
+  for at in reverse 1..rows.size - 2 {
+    if has_grown(rows[at - 1], rows[at]) { return rows[at + 2].step }
+  }
+
+  none
+}
+
+// Whether a gap is larger than the one before, and too large or too steady to be noise.
+fn has_grown(before: Row, row: Row) -> Bool {
+  ratio = if row.trend is none { telling_ratio } else { 1.0 }
+  row.gap > before.gap and min(verdict.loudness(before), verdict.loudness(row)) > ratio
+}
+
+// Further out, rounding hides that distance, and one side looks perfectly straight. The curve then
+// only shows on the opposite side, and the straight one can't claim to know better at a wider step.
+fn opposite_scale(rows: [Row], opposite: [Row]) -> F64? {
+  if not verdict.has_settled(opposite) { return none }
+  curve = verdict.before_quiet_end(opposite)
+  is_straight = rows[verdict.before_quiet_end(rows).size].column == 0
+  if is_straight and fades_away(curve) { 4.0 * opposite[curve.size].step } else { none }
+}
+
+// Whether the rows end in a gradual fall from a loud one.
+fn fades_away(rows: [Row]) -> Bool {
+  last_loud = rows.find_last_where(row => verdict.is_loud(row)) else return false
+  var falls = 0
+  for at in 1..rows.size {
+    falls = if rows[at].gap < rows[at - 1].gap { falls + 1 } else { 0 }
+    if falls >= fading_falls and at - falls <= last_loud <= at { return true }
+  }
+
+  false
+}
