@@ -49,3 +49,8 @@ test "at the money, the estimates are as accurate as any" {
   expect covers(Call(100.0, 0.2, 30.0).estimate(1), 0.5285688375454997, 1e-11)
   expect covers(Call(100.0, 0.2, 30.0).estimate(2), 0.06939854938306252, 1e-10)
 }
+
+test "a tiny price has derivatives" {
+  expect covers(Call(80.0, 0.1, 14.0).estimate(2), 3.5854020143e-29, 1e-6)
+  expect covers(Call(51.0, 0.4, 1.0).estimate(1), 4.99370023475839e-227, 1e-230)
+}

@@ -178,3 +178,8 @@ test "a real jump in a tail is refused" {
     113.0,
   ) fails :unsettled(Unsettled { order: 1, side: :right })
 }
+
+test "a slope that underflows still has an error" {
+  width = 93.01009022991803
+  expect covers(estimate(x => (x / width).exp(), -68786.65379134906), 5e-324)
+}
