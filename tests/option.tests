@@ -2,6 +2,7 @@
 // other.
 
 import derivatives { Bounds, Derivative }
+import math { pi }
 import ./helpers { covers }
 
 const strike = 100.0
@@ -31,6 +32,35 @@ fn normal(z: F64) -> F64 { (-z / 2.0.sqrt()).erfc() / 2.0 }
 
 fn Call.estimate(self, order: Int) -> Derivative {
   derivatives.estimate(spot => @price(spot), @spot, order, Bounds { low: 0.0 })
+}
+
+// Returns the slope for order 1, and the second derivative for order 2.
+fn Call.truth(self, order: Int) -> F64 {
+  d = @deviations(@spot)
+  if order == 1 { return normal(d) }
+  (-d * d / 2.0).exp() / ((2.0 * pi).sqrt() * @spot * @spread())
+}
+
+// This is the limit that README.md gives. In the money, the price is above its line by the price of
+// a put.
+fn Call.is_lost_in_rounding(self) -> Bool {
+  d = @deviations(@spot)
+  put = @discounted_strike() * normal(@spread() - d) - @spot * normal(-d)
+  price = @price(@spot)
+  min(price, put) < 100.0 * F64.epsilon() * max(price, F64.smallest_normal())
+}
+
+test "every row of a table of prices is smooth, with the truth within its error" {
+  set_time_limit(120s)
+  volatility = each(0.1, 0.2, 0.4)
+  days = each(1.0, 2.0, 7.0, 14.0, 30.0, 90.0)
+  order = each(1, 2)
+  for spot in 50..=200 {
+    call = Call(F64(spot), volatility, days)
+    result = call.estimate(order)
+    expect result is :smooth(_)
+    expect covers(result, call.truth(order)) or call.is_lost_in_rounding()
+  }
 }
 
 test "a price that has all but reached its line has a slope" {

@@ -17,7 +17,7 @@ type Shape =
 fn Shape.at(self, u: F64) -> F64 {
   match self {
     :decay => (-u).exp()
-    :logistic => 1.0 / (1.0 + u.exp())
+    :logistic => (-max(u, 0.0)).exp() / (1.0 + (-u.abs()).exp())
     :softplus => max(-u, 0.0) + (-u.abs()).exp().log1p()
     :bell => (-u * u).exp()
     :erfc => u.erfc()
@@ -72,7 +72,8 @@ fn Tail.at(self, x: F64) -> F64 { @level + @slope * x + @shape.at(@u(x)) }
 
 // Returns the rounding of the largest term of the value at the point.
 fn Tail.rounding(self) -> F64 {
-  F64.epsilon() * max(max(@level.abs(), (@slope * @x).abs()), @shape.at(@u(@x)))
+  line = max(@level.abs(), (@slope * @x).abs())
+  F64.epsilon() * max(line, max(@shape.at(@u(@x)), F64.smallest_normal()))
 }
 
 fn Tail.truth(self, order: Int) -> F64 {
@@ -98,16 +99,30 @@ fn draw(edit rng: Rng, shape: Shape) -> Tail {
   Tail { shape, center, width, level, slope, x }
 }
 
+fn expect_smooth(tail: Tail, order: Int) {
+  result = estimate(x => tail.at(x), tail.x, order)
+  expect result is :smooth(found) and found.error > 0.0
+  expect covers(result, tail.truth(order)) or tail.is_lost_in_rounding()
+}
+
 test "a smooth tail gets a smooth estimate, with the truth within its error" {
   set_time_limit(120s)
   shape = each(Shape.all)
   order = each(1..=4)
   var rng = random.new(2027)
-  for _ in 0..400 {
-    tail = draw(edit rng, shape)
-    result = estimate(x => tail.at(x), tail.x, order)
-    expect result is :smooth(_)
-    expect covers(result, tail.truth(order)) or tail.is_lost_in_rounding()
+  for _ in 0..400 { expect_smooth(draw(edit rng, shape), order) }
+}
+
+test "a tail that levels off to zero is smooth and covered, all the way to underflow" {
+  set_time_limit(120s)
+  shape = each(Shape.all)
+  order = each(1, 2)
+  (shallowest, deepest) = each((3.0, 700.0), (700.0, 760.0))
+  var rng = random.new(2027)
+  for _ in 0..100 {
+    var tail = Tail { ..draw(edit rng, shape), level: 0.0, slope: 0.0 }
+    tail.x = tail.center + tail.width * shape.reach(between(edit rng, shallowest, deepest))
+    expect_smooth(tail, order)
   }
 }
 
