@@ -17,6 +17,12 @@ const roughest_noise = 1e-3
 // Stairs have a true slope on each tread, so they have to be finer still to be smoothed over.
 const roughest_stairs = 1e-5
 
+// How many further rows are searched for stray values.
+pub const stray_rows = 2 * window
+
+// exp(-z) is off by about z roundings, and underflows before z is 1,000. This leaves a margin.
+const loudest_stray = 1e4
+
 // Noise that's too slight for a plateau still shows in the error. That has a margin of its own,
 // which would otherwise be applied twice. Returns 0 if the rows say nothing about the noise.
 pub fn slight_level(rows: [Row]) -> F64 {
@@ -35,7 +41,7 @@ pub fn plateau_level(rows: [Row]) -> F64? {
   // A jump or a kink near the point makes a plateau too, but a steady one.
   start = plateau_start(rough)
   plateau = rough[start..]
-  if 5 * plateau.count(row => row.trend is not none) > 2 * plateau.size { return none }
+  if is_steady(plateau) { return none }
 
   level = level_from(plateau)
   size = rough[..start + 1].map(row => row.magnitude).max() else panic("start is a row")
@@ -44,6 +50,21 @@ pub fn plateau_level(rows: [Row]) -> F64? {
   } else {
     none
   }
+}
+
+// A tiny value is often the difference of two nearly equal ones, whose errors cancel at most points
+// but not at every one. Quiet rows then prove little, so this goes by the worst of the last rows.
+pub fn stray_level(rows: [Row]) -> F64? {
+  last = rows.last_items(stray_rows)
+  if last.size < stray_rows or last.any(row => verdict.loudness(row) > loudest_stray) {
+    return none
+  }
+
+  margin * roughness(last)
+}
+
+pub fn is_steady(rows: [Row]) -> Bool {
+  5 * rows.count(row => row.trend is not none) > 2 * rows.size
 }
 
 // Ripples and tails fade away as the step shrinks, while stairs end all at once. A faint tail has

@@ -24,5 +24,8 @@ pub fn Samples.at<E>(edit self, f: fn(F64) -> F64 fails E, points: [F64]) -> Lis
   values
 }
 
+// Returns the finite values that the function has returned so far.
+pub fn Samples.seen(self) -> List<F64> { @values.values().filter(value => value.is_finite()) }
+
 // Claims can't name a closure's calls, so they name this function's.
 pub fn call<E>(f: fn(F64) -> F64 fails E, point: F64) -> F64 fails E { f(point) }

@@ -52,8 +52,7 @@ data Descent {
   obstacle: Outcome? = none,
 }
 
-// Measures how noisy f is around x, and how wide a step may be. Returns none if f isn't finite at
-// x.
+// Measures f's noise around x, and how wide a step may be. Returns none if f(x) isn't finite.
 pub fn Search.start<E>(f: fn(F64) -> F64 fails E, x: F64, bounds: Bounds) -> Search? fails E {
   require bounds.allows(x)
 
@@ -65,14 +64,39 @@ pub fn Search.start<E>(f: fn(F64) -> F64 fails E, x: F64, bounds: Bounds) -> Sea
   // all: exp(x) - 1 is exactly 0 from 0 to 1e-16.
   left = search.slope_descent(f, :left)
   right = search.slope_descent(f, :right)
+  height = tail.height_above_zero(center[0], search.samples.seen(), left.met_edge or right.met_edge)
   search.noise =
-    max(noise.plateau_level(left.rows) else 0.0, noise.plateau_level(right.rows) else 0.0)
+    max(search.gross_noise(f, left, :left, height), search.gross_noise(f, right, :right, height))
 
   // A faint tail would pass for slight noise, so it has to be found first.
   search.widest = search.widest_steps(f)
   search.noise =
     max(search.noise, max(search.slight_noise(left, :left), search.slight_noise(right, :right)))
   search
+}
+
+// Returns the noise that stands out from the rounding on one side, or 0. There's a `height` if x is
+// in a tail that levels off to zero.
+fn Search.gross_noise<E>(
+  edit self,
+  f: fn(F64) -> F64 fails E,
+  slope: Descent,
+  side: Side,
+  height: F64?,
+) -> F64 fails E {
+  plateau = noise.plateau_level(slope.rows) else 0.0
+  if height is none { return plateau }
+
+  last = slope.rows.last() else return plateau
+  deeper = last.step * (-log_step_ratio * F64(noise.stray_rows)).exp()
+  rows = @slope_descent(f, side, deeper).rows
+  stray = noise.stray_level(rows) else return plateau
+
+  // If the stray value is f(x) itself, it looks like a jump from either side. But a central slope
+  // gives f(x) no weight, so only a real jump unsettles that too.
+  is_jump = noise.is_steady(rows.last_items(noise.stray_rows))
+    and outcome_of(@slope_descent(f, :central), :central) is :unsettled
+  if is_jump { plateau } else { max(plateau, stray) }
 }
 
 fn Search.widest_steps<E>(edit self, f: fn(F64) -> F64 fails E) -> WidestSteps fails E {
@@ -125,9 +149,14 @@ fn Search.detail<E>(edit self, f: fn(F64) -> F64 fails E, side: Side) -> F64 fai
   step
 }
 
-fn Search.slope_descent<E>(edit self, f: fn(F64) -> F64 fails E, side: Side) -> Descent fails E {
+fn Search.slope_descent<E>(
+  edit self,
+  f: fn(F64) -> F64 fails E,
+  side: Side,
+  detail: F64 = F64.infinity(),
+) -> Descent fails E {
   stencil = Stencil.of(side, 1) else panic("a slope's weights are small")
-  @descend(f, stencil, F64.infinity())
+  @descend(f, stencil, detail)
 }
 
 // Doesn't stop at a step that's larger than `detail`.

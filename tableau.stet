@@ -125,5 +125,6 @@ fn Tableau.rounding_bound(self, step: F64, points: [F64], values: [F64]) -> F64 
     total += weight.abs() * max(from_value + from_point, max(@noise, smallest_float))
   }
 
-  @stencil.per_step(total, step)
+  // The difference is rounded too, which matters where it underflows.
+  max(@stencil.per_step(total, step), smallest_float)
 }

@@ -13,6 +13,10 @@ const telling_ratio = 5.0
 // The gaps can fall twice as a stencil gets clear of a kink or a jump, but not this often.
 const fading_falls = 3
 
+// In a tail that levels off to zero, the values around the point differ from its own by this
+// factor.
+const vanishing_ratio = 1e3
+
 // Returns the widest step that can be trusted on one side, given the rows of its slope and of the
 // opposite side's. It's infinite if they show no tail.
 pub fn widest_step(rows: [Row], opposite: [Row]) -> F64 {
@@ -55,4 +59,15 @@ fn fades_away(rows: [Row]) -> Bool {
   }
 
   false
+}
+
+// If the point is in a tail that levels off to zero, returns how high the curve was seen to rise.
+// `center` is the value at the point. An edge may hide either the rise or the fall.
+pub fn height_above_zero(center: F64, values: [F64], is_near_edge: Bool) -> F64? {
+  if center == 0.0 { return none }
+  height = try values.map(value => value.abs()).max()
+  rises = height > vanishing_ratio * center.abs()
+  falls = values.any(value => vanishing_ratio * value.abs() < center.abs())
+  is_tail = if is_near_edge { rises or falls } else { rises and falls }
+  if is_tail { height } else { none }
 }
