@@ -198,3 +198,8 @@ test "a slope that underflows still has an error" {
   width = 93.01009022991803
   expect covers(estimate(x => (x / width).exp(), -68786.65379134906), 5e-324)
 }
+
+test "a tail that's left by a subtraction isn't taken for a staircase" {
+  expect covers(estimate(x => 1.0 - 1.0 / (1.0 + (-x).exp()), 29.0), -((-29.0).exp()), 1e-12)
+  expect covers(estimate(x => 1.0 - x.tanh(), 14.5), -4.0 * (-29.0).exp(), 1e-11)
+}
