@@ -126,6 +126,20 @@ test "a tail that levels off to zero is smooth and covered, all the way to under
   }
 }
 
+test "taking a tail's level away from it leaves its derivatives" {
+  set_time_limit(120s)
+  shape = each(Shape.all)
+  order = each(1, 2)
+  var rng = random.new(2027)
+  for _ in 0..200 {
+    x = shape.reach(between(edit rng, 3.0, 50.0))
+    tail = Tail { shape, center: 0.0, width: 1.0, level: 1.0, slope: 0.0, x }
+    result = estimate(t => tail.at(t) - tail.level, x, order)
+    expect result is :smooth(_)
+    expect covers(result, tail.truth(order)) or tail.is_lost_in_rounding()
+  }
+}
+
 // An error that was always huge would cover the truth too.
 test "the error of a tail's slope is in proportion to its rounding" {
   shape = each(Shape.all)
