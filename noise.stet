@@ -30,8 +30,9 @@ pub fn slight_level(rows: [Row]) -> F64 {
   choice.error / rows[choice.index].gain / 2.0
 }
 
-// Looks for a stretch of erratic rows, which a smaller step didn't improve.
-pub fn plateau_level(rows: [Row]) -> F64? {
+// Looks for a stretch of erratic rows, which a smaller step didn't improve. In a tail that levels
+// off to zero, `height` is how high the curve rises.
+pub fn plateau_level(rows: [Row], height: F64?) -> F64? {
   rough = verdict.before_quiet_end(rows)
   if rough.size < window + 2 { return none }
 
@@ -42,6 +43,13 @@ pub fn plateau_level(rows: [Row]) -> F64? {
   start = plateau_start(rough)
   plateau = rough[start..]
   if is_steady(plateau) { return none }
+
+  // A tail's rows see little of the function's size, and its shape never makes their gaps climb. So
+  // its stairs are measured where they end, and compared with its height.
+  if turns_quiet and height is some(top) {
+    stairs = margin * roughness(rough.last_items(window))
+    if stairs <= roughest_stairs * top { return stairs }
+  }
 
   level = level_from(plateau)
   size = rough[..start + 1].map(row => row.magnitude).max() else panic("start is a row")

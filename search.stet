@@ -84,7 +84,7 @@ fn Search.gross_noise<E>(
   side: Side,
   height: F64?,
 ) -> F64 fails E {
-  plateau = noise.plateau_level(slope.rows) else 0.0
+  plateau = noise.plateau_level(slope.rows, height) else 0.0
   if height is none { return plateau }
 
   last = slope.rows.last() else return plateau
