@@ -217,3 +217,20 @@ test "a tail that's left by a subtraction isn't taken for a staircase" {
   expect covers(estimate(x => 1.0 - 1.0 / (1.0 + (-x).exp()), 29.0), -((-29.0).exp()), 1e-12)
   expect covers(estimate(x => 1.0 - x.tanh(), 14.5), -4.0 * (-29.0).exp(), 1e-11)
 }
+
+test "a tail in single precision has no kink, though few steps can see it" {
+  width = each(0.5, 0.75, 1.0)
+  for i in 0..250 {
+    x = width * (0.08 + 0.0002 * F64(i))
+    result = estimate(t => F64(F32(60.0 + (-width / max(t, 0.0)).exp())), x, 2)
+    expect result is :smooth(_)
+  }
+}
+
+test "a tail that's barely wider than the smallest steps isn't refused" {
+  center = each(100.0, 500.0)
+  for i in 0..100 {
+    x = center + 1e-2 / (700.0 + 0.4 * F64(i))
+    expect estimate(t => (-1e-2 / max(t - center, 0.0)).exp(), x) is :smooth(_)
+  }
+}
