@@ -13,8 +13,7 @@ const telling_ratio = 5.0
 // The gaps can fall twice as a stencil gets clear of a kink or a jump, but not this often.
 const fading_falls = 3
 
-// In a tail that levels off to zero, the values around the point differ from its own by this
-// factor.
+// A tail that levels off to zero rises and falls by at least this factor around the point.
 const vanishing_ratio = 1e3
 
 // Returns the widest step that can be trusted on one side, given the rows of its slope and of the
@@ -49,16 +48,24 @@ fn opposite_scale(rows: [Row], opposite: [Row]) -> F64? {
   if is_straight and fades_away(curve) { 4.0 * opposite[curve.size].step } else { none }
 }
 
-// Whether the rows end in a gradual fall from a loud one.
+// Whether the gaps fall gradually, as they stop being loud. If the tail is nearly as wide as the
+// first step, the rows may be too few to show all of that fall.
 fn fades_away(rows: [Row]) -> Bool {
   last_loud = rows.find_last_where(row => verdict.is_loud(row)) else return false
+  enough = min(fading_falls, rows.size - 1)
   var falls = 0
   for at in 1..rows.size {
-    falls = if rows[at].gap < rows[at - 1].gap { falls + 1 } else { 0 }
-    if falls >= fading_falls and at - falls <= last_loud <= at { return true }
+    falls = if has_fallen(rows[..at], rows[at]) { falls + 1 } else { 0 }
+    if falls >= enough and at - falls <= last_loud <= at { return true }
   }
 
   false
+}
+
+// A higher column has a smaller gap anyway, so it's no fair comparison.
+fn has_fallen(earlier: [Row], row: Row) -> Bool {
+  before = earlier.last_where(other => other.column <= row.column) else return false
+  row.gap < before.gap
 }
 
 // If the point is in a tail that levels off to zero, returns how high the curve was seen to rise.

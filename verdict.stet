@@ -36,7 +36,7 @@ pub fn choose(rows: [Row]) -> Choice? {
   approaches_limit = if drift is some(rate) {
     rate <= slowest_drift
   } else {
-    ends_quietly(rows) or rows.size - loud_end >= 2 * window
+    ends_near_rounding(rows) or rows.size - loud_end >= 2 * window
   }
 
   if not approaches_limit { return none }
@@ -88,7 +88,7 @@ fn drift_rate(rows: [Row], loud_end: Int) -> F64? {
   trends = recent.filter_map(row => row.trend)
   if 2 * trends.size <= window { return none }
   rate = try trends.max()
-  if has_faded(recent, rate) or not ends_quietly(rows) { rate } else { none }
+  if has_faded(recent, rate) or not ends_near_rounding(rows) { rate } else { none }
 }
 
 // Whether the rounding caught up with a drift that was still going. A kink near the point makes a
@@ -123,6 +123,12 @@ pub fn before_quiet_end(rows: [Row]) -> [Row] {
   } else {
     rows[..0]
   }
+}
+
+// A row may come from a lower column, for its smaller rounding, and so just miss being quiet. If
+// the steps run out there, that's no sign of a jump.
+fn ends_near_rounding(rows: [Row]) -> Bool {
+  rows.size >= quiet_run and rows.last_items(quiet_run).all(row => loudness(row) <= 3.0)
 }
 
 fn ends_quietly(rows: [Row]) -> Bool {
