@@ -68,8 +68,14 @@ pub fn Search.start<E>(f: fn(F64) -> F64 fails E, x: F64, bounds: Bounds) -> Sea
   search.noise =
     max(search.gross_noise(f, left, :left, height), search.gross_noise(f, right, :right, height))
 
-  // A faint tail would pass for slight noise, so it has to be found first.
-  search.widest = search.widest_steps(f)
+  // A faint tail would pass for slight noise, so it has to be found first. Any gross noise
+  // changes the rows that it's found in.
+  search.widest = if search.noise == 0.0 {
+    widest_steps(left.rows, right.rows)
+  } else {
+    widest_steps(search.slope_descent(f, :left).rows, search.slope_descent(f, :right).rows)
+  }
+
   search.noise =
     max(search.noise, max(search.slight_noise(left, :left), search.slight_noise(right, :right)))
   search
@@ -99,9 +105,7 @@ fn Search.gross_noise<E>(
   if is_jump { plateau } else { max(plateau, stray) }
 }
 
-fn Search.widest_steps<E>(edit self, f: fn(F64) -> F64 fails E) -> WidestSteps fails E {
-  left = @slope_descent(f, :left).rows
-  right = @slope_descent(f, :right).rows
+fn widest_steps(left: [Row], right: [Row]) -> WidestSteps {
   WidestSteps { left: tail.widest_step(left, right), right: tail.widest_step(right, left) }
 }
 
