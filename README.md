@@ -41,7 +41,8 @@ Bounds include their ends, and either end can be left out. If `f` fails, the cal
 It takes differences on the left, on the right and centrally, shrinks the step and extrapolates until rounding noise takes over. It measures that noise, so `f` may lose digits or work in single precision.
 
 - **Accuracy.** A well-behaved slope has about 11 digits or more, and each further order costs one or two. The error is an estimate, and is usually ten or more times the real one. From about order 8 few digits are left, and the error can be too small. If it's as large as the value, rely on neither.
-- **Cost.** A slope takes 20 to 50 calls of `f`, or about 100 if `f` is noisy, and order n about n times that. Where x is 0 or tiny, it can take hundreds or more. No point is asked for twice.
+- **Tails.** Where a smooth curve levels off to a flat or straight line, you get a smooth estimate, whose error grows as the digits run out. If the curve departs from that line by less than about a hundred times the rounding of its values, the error can be too small, though there's still no kink and no failure. That rounding includes any digits that `f` loses, and on a sloping line the rounding of x times the slope. If `f` subtracts the line itself, as in `(1 + 1/x²) - 1`, what's left can be so coarse that it's taken for a staircase, with a slope of 0. So compute a small quantity directly.
+- **Cost.** A slope takes 20 to 50 calls of `f`, or about 100 if `f` is noisy, and order n about n times that. A tail that levels off to zero takes about 25 more. Where x is 0 or tiny, it can take hundreds or more. No point is asked for twice.
 - **Scale.** The first step is 0.4 times the larger of |x| and 1. Detail that's much narrower can go unseen, if it leaves no trace at the points that are sampled. Bounds close around x make the search start there.
 
 ## Weights
@@ -59,4 +60,5 @@ The proofs are for calls that return, apart from the first, and are checked for 
 **Only tested:**
 - The weights' values, against published tables, and by differentiating polynomials exactly with generated stencils.
 - That the true derivative is within the error, and that the error is small. tests/accuracy.tests tries 16,000 drawn problems of orders 1 to 4, with noise, edges and nearby kinks. No method that only samples a function can guarantee this.
+- That tails are smooth, with the truth within the error. tests/tails.tests draws 14,400 of them, and tests/option.tests tries 2,718 option prices at orders 1 and 2. In longer runs, the error was too small for about 1 in 1,000 tails that oscillate as they fade, and 1 in 3,000 drawn option prices.
 - That real kinks are found, that jumps and cusps are refused, and that stencils turn one-sided near an edge.
