@@ -51,14 +51,14 @@ It takes differences on the left, on the right and centrally, shrinks the step a
 ## What's proved
 - Your function is only called at finite points within your bounds, whatever it returns (proved.stet).
 - A kink holds a left and a right estimate that differ by more than their errors. A smooth result is only given after one comparison for each order, and a comparison never passes two estimates that differ by more than that. Finding the estimates to compare is only tested.
-- `weights.exact` returns one weight for each offset, and fails only if the order is negative, the offsets are too few, or one is repeated.
+- The fractions from `weights.exact` give the exact derivative of every polynomial whose degree is below the number of offsets. It returns one weight for each offset, and fails only if the order is negative, the offsets are too few, or one is repeated.
 
 The proofs are for calls that return, apart from the first, and are checked for a function that doesn't fail.
 
 **Checked on every call:** an estimate's value and error are finite, and reducing a fraction leaves no remainder, so it keeps its value.
 
 **Only tested:**
-- The weights' values, against published tables, and by differentiating polynomials exactly with generated stencils.
+- That fractions are in their lowest terms, and the values from `weights.rounded`.
 - That the true derivative is within the error, and that the error is small. tests/accuracy.tests tries 16,000 drawn problems of orders 1 to 4, with noise, edges and nearby kinks. No method that only samples a function can guarantee this.
 - That tails are smooth, with the truth within the error. tests/tails.tests draws 14,400 of them, and tests/option.tests tries 2,718 option prices at orders 1 and 2. In longer runs, the error was too small for about 1 in 1,000 tails that oscillate as they fade, and 1 in 3,000 drawn option prices.
 - That real kinks are found, that jumps and cusps are refused, and that stencils turn one-sided near an edge.

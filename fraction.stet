@@ -4,6 +4,7 @@ import big { Integer }
 
 // A fraction in its lowest terms, with a positive denominator, so that `==` compares values.
 pub type Fraction { pub readonly numerator: Integer, pub readonly denominator: Integer }
+  claim @denominator.value() > 0
 
 pub Fraction is Equal
 
@@ -20,7 +21,6 @@ pub fn Fraction.new(numerator: Integer, denominator: Integer) -> Fraction {
   // Reducing a fraction doesn't change its value.
   claim result.numerator.value() * denominator.value()
     == numerator.value() * result.denominator.value()
-  claim result.denominator.value() > 0
 
   common = numerator.magnitude.gcd(denominator.magnitude)
   divisor = Integer.from_sign_and_magnitude(denominator.negative, common)

@@ -6,6 +6,8 @@
 
 pub module
 
+part proofs/weights
+
 import big { Integer }
 import ./fraction
 
@@ -36,10 +38,15 @@ pub Problem is Shown {
 pub fn exact(offsets: [Int], order: Int) -> List<Fraction> fails Problem {
   claim succeeds == (0 <= order < offsets.size and are_distinct(offsets))
   claim if succeeds { result.size == offsets.size }
+  claim if succeeds { are_exact(result, offsets, order) }
 
   check_stencil(offsets, order)
-  quotients = lagrange_weights(offsets.map(offset => Integer.from_int(offset)), order)
-  quotients.map(quotient => Fraction(quotient.dividend, quotient.divisor))
+  prove are_distinct(offsets)
+  nodes = offsets.map(offset => Integer.from_int(offset))
+  prove values_of(nodes) == offsets
+  weights = lagrange_weights(nodes, order).map(weight => Fraction(weight.dividend, weight.divisor))
+  proof lagrange_weights_are_exact(weights, offsets, order)
+  weights
 }
 
 // Returns a weight for each offset, which needn't be whole. Each is the F64 nearest to the exact
@@ -77,6 +84,46 @@ fn to_whole(x: F64, shift: Size) -> Integer {
   whole.shl(shift - places)
 }
 
+// The weights give the derivative at 0 of every polynomial that has a coefficient for each offset.
+// Its leading coefficients may be 0, so that covers the lower degrees.
+spec fn are_exact(weights: [Fraction], offsets: [Int], order: Int) -> Bool {
+  every polynomial: List<Int> {
+    sum = weighted_sum(weights, offsets, polynomial)
+    if polynomial.size == offsets.size {
+      sum.top == derivative_at_zero(polynomial, order) * sum.bottom
+    }
+  }
+}
+
+// Evaluates a polynomial, whose coefficients start with the highest power's.
+spec fn value_at(polynomial: [Int], t: Int) -> Int {
+  last = polynomial.last() else return 0
+  value_at(polynomial[..polynomial.size - 1], t) * t + last
+}
+
+spec fn derivative_at_zero(polynomial: [Int], order: Int) -> Int {
+  factorial_of(order) * (polynomial.get(polynomial.size - 1 - order) else 0)
+}
+
+spec fn factorial_of(n: Int) -> Int {
+  if n <= 0 { 1 } else { factorial_of(n - 1) * n }
+}
+
+spec data Ratio { top: Int, bottom: Int }
+
+// Adds up each weight times the polynomial's value at its offset, as fractions.
+spec fn weighted_sum(weights: [Fraction], offsets: [Int], polynomial: [Int]) -> Ratio {
+  claim result.bottom > 0
+
+  weight = weights.last() else return Ratio { top: 0, bottom: 1 }
+  sum = weighted_sum(weights[..weights.size - 1], offsets, polynomial)
+  term = weight.numerator.value() * value_at(polynomial, offsets.get(weights.size - 1) else 0)
+  Ratio {
+    top: sum.top * weight.denominator.value() + term * sum.bottom,
+    bottom: sum.bottom * weight.denominator.value(),
+  }
+}
+
 spec fn are_distinct(offsets: [Int]) -> Bool {
   every i in 0..offsets.size {
     every j in 0..i { offsets[i] != offsets[j] }
@@ -98,10 +145,20 @@ data Quotient { dividend: Integer, divisor: Integer }
 // others. That polynomial is the product of (t - other) / (node - other) over the other nodes.
 fn lagrange_weights(nodes: [Integer], order: Int) -> List<Quotient> {
   require 0 <= order < nodes.size
+  spec values = values_of(nodes)
+  claim result.size == nodes.size
+  claim every i, weight in result {
+    weight.dividend.value() == derivative_at_zero(basis(values, values[i]), order)
+      and weight.divisor.value() == distances(values[i], values)
+  }
 
   product = polynomial_with_roots(nodes)
   var factorial = Integer.from_int(1)
-  for factor in 1..=order { factorial = factorial.mul_int(factor) }
+  for factor in 1..order + 1 {
+    invariant factorial.value() == factorial_of(factor - 1)
+
+    factorial = factorial.mul_int(factor)
+  }
 
   nodes.map(node => Quotient {
     dividend: coefficient_without_root(product, node, order).mul(factorial),
@@ -111,21 +168,44 @@ fn lagrange_weights(nodes: [Integer], order: Int) -> List<Quotient> {
 
 // Returns the coefficients of the product of (t - root), with the highest power first.
 fn polynomial_with_roots(roots: [Integer]) -> List<Integer> {
+  claim values_of(result) == with_roots(values_of(roots))
+
   var coefficients: List<Integer> = [Integer.from_int(1)]
-  for root in roots {
-    coefficients.push(Integer.from_int(0))
-    for i in reverse 1..coefficients.size {
-      coefficients[i] = coefficients[i].sub(coefficients[i - 1].mul(root))
-    }
+  for at, root in roots {
+    invariant values_of(coefficients) == with_roots(values_of(roots)[..at])
+
+    multiply_by_root(edit coefficients, root)
   }
 
   coefficients
 }
 
+// Multiplies a polynomial by (t - root).
+fn multiply_by_root(edit coefficients: List<Integer>, root: Integer) {
+  claim values_of(coefficients) == times_root(values_of(old coefficients), root.value())
+
+  spec product = times_root(values_of(coefficients), root.value())
+  coefficients.push(Integer.from_int(0))
+  spec before = coefficients
+  for i in reverse 1..coefficients.size {
+    invariant coefficients.size == before.size
+    invariant every j, coefficient in coefficients {
+      coefficient.value() == if j < i { before[j].value() } else { product[j] }
+    }
+
+    coefficients[i] = coefficients[i].sub(coefficients[i - 1].mul(root))
+  }
+}
+
 // Returns the coefficient of t^power in polynomial / (t - root), by synthetic division.
 fn coefficient_without_root(polynomial: [Integer], root: Integer, power: Int) -> Integer {
+  claim result.value()
+    == value_at(values_of(polynomial)[..polynomial.size - 1 - power], root.value())
+
   var carry = Integer.from_int(0)
-  for coefficient in polynomial[..polynomial.size - 1 - power] {
+  for at, coefficient in polynomial[..polynomial.size - 1 - power] {
+    invariant carry.value() == value_at(values_of(polynomial)[..at], root.value())
+
     carry = carry.mul(root).add(coefficient)
   }
 
@@ -133,8 +213,13 @@ fn coefficient_without_root(polynomial: [Integer], root: Integer, power: Int) ->
 }
 
 fn product_of_distances(node: Integer, nodes: [Integer]) -> Integer {
+  claim result.value() == distances(node.value(), values_of(nodes))
+
   var product = Integer.from_int(1)
-  for other in nodes {
+  for at, other in nodes {
+    invariant product.value() == distances(node.value(), values_of(nodes)[..at])
+
+    proof other.equals_by_value(node)
     if other != node { product = product.mul(node.sub(other)) }
   }
 
