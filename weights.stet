@@ -171,11 +171,7 @@ fn polynomial_with_roots(roots: [Integer]) -> List<Integer> {
   claim values_of(result) == with_roots(values_of(roots))
 
   var coefficients: List<Integer> = [Integer.from_int(1)]
-  for at, root in roots {
-    invariant values_of(coefficients) == with_roots(values_of(roots)[..at])
-
-    multiply_by_root(edit coefficients, root)
-  }
+  for root in roots { multiply_by_root(edit coefficients, root) }
 
   coefficients
 }
@@ -188,7 +184,6 @@ fn multiply_by_root(edit coefficients: List<Integer>, root: Integer) {
   coefficients.push(Integer.from_int(0))
   spec before = coefficients
   for i in reverse 1..coefficients.size {
-    invariant coefficients.size == before.size
     invariant every j, coefficient in coefficients {
       coefficient.value() == if j < i { before[j].value() } else { product[j] }
     }
@@ -203,9 +198,7 @@ fn coefficient_without_root(polynomial: [Integer], root: Integer, power: Int) ->
     == value_at(values_of(polynomial)[..polynomial.size - 1 - power], root.value())
 
   var carry = Integer.from_int(0)
-  for at, coefficient in polynomial[..polynomial.size - 1 - power] {
-    invariant carry.value() == value_at(values_of(polynomial)[..at], root.value())
-
+  for coefficient in polynomial[..polynomial.size - 1 - power] {
     carry = carry.mul(root).add(coefficient)
   }
 
@@ -216,9 +209,7 @@ fn product_of_distances(node: Integer, nodes: [Integer]) -> Integer {
   claim result.value() == distances(node.value(), values_of(nodes))
 
   var product = Integer.from_int(1)
-  for at, other in nodes {
-    invariant product.value() == distances(node.value(), values_of(nodes)[..at])
-
+  for other in nodes {
     proof other.equals_by_value(node)
     if other != node { product = product.mul(node.sub(other)) }
   }

@@ -90,17 +90,11 @@ proof fn too_many_roots(polynomial: [Int], roots: [Int]) {
     quotient = without_root(polynomial, root)
     prove every i in 0..others.size { value_at(quotient, others[i]) == 0 } by {
       division_with_remainder(polynomial, root, others[i])
-      prove others[i] != root
     }
 
     too_many_roots(quotient, others)
     prove every i in 0..=polynomial.size { value_at(polynomial[..i], root) == 0 } by {
       if 0 < i < polynomial.size { prove quotient[i - 1] == 0 }
-    }
-
-    prove every i in 0..polynomial.size { polynomial[i] == 0 } by {
-      prove value_at(polynomial[..i + 1], root)
-        == value_at(polynomial[..i], root) * root + polynomial[i]
     }
   }
 }
@@ -131,7 +125,6 @@ proof fn times_root_at(polynomial: [Int], root: Int, t: Int) {
     times_root_at(polynomial[..last], root, t)
     longer = times_root(polynomial, root)[..last + 1]
     shorter = times_root(polynomial[..last], root)
-    prove longer[..last] == shorter[..last]
     prove value_at(longer, t) == value_at(shorter, t) + polynomial[last]
     prove slope_at(longer, t) == slope_at(shorter, t)
   }
@@ -146,8 +139,6 @@ proof fn with_roots_at(roots: [Int], t: Int) {
     others = roots[..roots.size - 1]
     with_roots_at(others, t)
     times_root_at(with_roots(others), root, t)
-    prove not others.has(root)
-    prove roots.has(t) == (others.has(t) or t == root)
   }
 }
 
@@ -162,7 +153,6 @@ proof fn basis_at_node(nodes: [Int], own: Int, at: Int) {
   } else {
     with_roots_at(nodes, nodes[at])
     division_with_remainder(with_roots(nodes), nodes[own], nodes[at])
-    prove nodes[at] != nodes[own]
   }
 }
 
@@ -228,7 +218,6 @@ proof fn interpolant_is_the_polynomial(polynomial: [Int], nodes: [Int], at: Int)
   }
 
   too_many_roots(difference, nodes)
-  prove difference[at] == 0
 }
 
 spec fn are_lagrange_weights(weights: [Fraction], nodes: [Int], order: Int) -> Bool {
@@ -249,7 +238,6 @@ proof fn partial_sum(weights: [Fraction], nodes: [Int], order: Int, polynomial: 
     partial_sum(weights, nodes, order, polynomial, count - 1)
     node = nodes[count - 1]
     weight = weights[count - 1]
-    prove weights[..count][..count - 1] == weights[..count - 1]
     before = weighted_sum(weights[..count - 1], nodes, polynomial)
     earlier = derivative_at_zero(interpolant(polynomial, nodes, count - 1), order)
     own = derivative_at_zero(basis(nodes, node), order)
@@ -287,7 +275,6 @@ proof fn whole_sum(weights: [Fraction], nodes: [Int], order: Int, polynomial: [I
 
   partial_sum(weights, nodes, order, polynomial, nodes.size)
   interpolant_is_the_polynomial(polynomial, nodes, nodes.size - 1 - order)
-  prove weights[..nodes.size] == weights
   prove sum.top * scale(nodes, nodes.size)
     == derivative_at_zero(polynomial, order) * sum.bottom * scale(nodes, nodes.size)
 }
