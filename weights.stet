@@ -52,6 +52,8 @@ pub fn exact(offsets: [Int], order: Int) -> List<Fraction> fails Problem {
 // Returns a weight for each offset, which needn't be whole. Each is the F64 nearest to the exact
 // weight, however close together the offsets are.
 pub fn rounded(offsets: [F64], order: Int) -> List<F64> fails Problem {
+  claim (succeeds or fails :overflow)
+    == (0 <= order < offsets.size and are_finite_and_distinct(offsets))
   claim if succeeds { result.size == offsets.size }
 
   if offsets.find_where(offset => not offset.is_finite()) is some(index) { fail :not_finite(index) }
@@ -127,6 +129,12 @@ spec fn weighted_sum(weights: [Fraction], offsets: [Int], polynomial: [Int]) -> 
 spec fn are_distinct(offsets: [Int]) -> Bool {
   every i in 0..offsets.size {
     every j in 0..i { offsets[i] != offsets[j] }
+  }
+}
+
+spec fn are_finite_and_distinct(offsets: [F64]) -> Bool {
+  every i in 0..offsets.size {
+    offsets[i].is_finite() and every j in 0..i { offsets[i] != offsets[j] }
   }
 }
 
