@@ -53,17 +53,26 @@ pub fn estimate<E>(
 ) -> Derivative fails Problem | E {
   claim before samples.call(_, point) { point.is_finite() and bounds.low <= point <= bounds.high }
 
-  // A kink is reported if the sides disagree at some order, and only then.
+  // A kink holds the estimates that were found on the two sides, and they disagree. At each lower
+  // order they agreed.
   claim if succeeds and result is :kink(kink) {
     1 <= kink.order <= order
       and kink.left.side == :left
       and kink.right.side == :right
-      and (kink.left.value - kink.right.value).abs() > kink.left.error + kink.right.error
+      and are_apart(kink.left, kink.right)
+      and was_found(kink.left, kink.order)
+      and was_found(kink.right, kink.order)
+      and sides_agree_up_to(kink.order - 1)
   }
 
-  claim if succeeds and result is :smooth(_) {
-    kink_between.calls.size == order
-      and every kink_between(_, _, _) returned found { found is none }
+  // A smooth result is an estimate that was found for this order, and the sides agreed at every
+  // order. A central one agrees with each of them too.
+  claim if succeeds and result is :smooth(found) {
+    sides_agree_up_to(order) and was_found(found, order)
+  }
+
+  claim if succeeds and result is :smooth(found) and found.side == :central {
+    agrees_with(found, :left, order) and agrees_with(found, :right, order)
   }
 
   if order < 1 { fail Problem.order_below_one }
@@ -72,18 +81,88 @@ pub fn estimate<E>(
   var probe = Search.start(f, x, bounds) else fail Problem.not_finite(x)
   var sides = List<Estimate>()
   for lower in 1..=order {
+    invariant sides_agree_up_to(lower - 1)
+
     left = one_sided(probe.run(f, :left, lower), :left, lower)
     right = one_sided(probe.run(f, :right, lower), :right, lower)
     if kink_between(left, right, lower) is some(kink) { return :kink(kink) }
     sides = [left, right].filter_map(side => side)
     if sides.is_empty() { fail Problem.no_room }
+    prove if left is some(found) {
+      any side in sides { identical(side, found) }
+    }
+
+    prove if right is some(found) {
+      any side in sides { identical(side, found) }
+    }
+
+    prove every side in sides { side.side != :central and was_found(side, lower) }
+    prove sides_agree_at(lower)
+    prove is_among(sides, :left, lower) and is_among(sides, :right, lower)
   }
+
+  prove every side in sides { side.side != :central and was_found(side, order) }
+  prove sides_agree_up_to(order)
+  prove is_among(sides, :left, order) and is_among(sides, :right, order)
 
   if probe.run(f, :central, order) is :found(central) and is_preferable(central, sides) {
     return :smooth(central)
   }
 
   :smooth(sides.min_by(side => side.error) else panic("one side had room"))
+}
+
+spec fn are_apart(a: Estimate, b: Estimate) -> Bool {
+  (a.value - b.value).abs() > a.error + b.error
+}
+
+spec fn was_found(estimate: Estimate, order: Int) -> Bool {
+  any Search.run(_, _, side, sought) returned :found(found) {
+    side == estimate.side and sought == order and identical(found, estimate)
+  }
+}
+
+spec fn sides_agree_up_to(highest: Int) -> Bool {
+  every order in 1..=highest { sides_agree_at(order) }
+}
+
+// Both sides were searched, and gave estimates that agree, unless one of them had no room.
+spec fn sides_agree_at(order: Int) -> Bool {
+  any Search.run(_, _, left_side, left_order) returned left {
+    any Search.run(_, _, right_side, right_order) returned right {
+      (left_side, left_order) == (:left, order)
+        and (right_side, right_order) == (:right, order)
+        and is_smooth(left, right)
+    }
+  }
+}
+
+spec fn is_smooth(left: Outcome, right: Outcome) -> Bool {
+  match (left, right) {
+    (:found(a), :found(b)) => not are_apart(a, b)
+    (:found(_), :no_room) | (:no_room, :found(_)) => true
+    else => false
+  }
+}
+
+spec fn agrees_with(central: Estimate, side: Side, order: Int) -> Bool {
+  any Search.run(_, _, searched, sought) returned outcome {
+    searched == side
+      and sought == order
+      and if outcome is :found(found) { not are_apart(central, found) } else { outcome is :no_room }
+  }
+}
+
+spec fn is_among(sides: [Estimate], side: Side, order: Int) -> Bool {
+  any Search.run(_, _, searched, sought) returned outcome {
+    searched == side
+      and sought == order
+      and if outcome is :found(found) {
+        any listed in sides { identical(listed, found) }
+      } else {
+        outcome is :no_room
+      }
+  }
 }
 
 fn kink_between(left: Estimate?, right: Estimate?, order: Int) -> Kink? {
