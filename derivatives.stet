@@ -75,6 +75,24 @@ pub fn estimate<E>(
     agrees_with(found, :left, order) and agrees_with(found, :right, order)
   }
 
+  // It only refuses for the reason that it gives, so one side with room is enough.
+  claim if fails :order_below_one { order < 1 }
+  claim if fails :out_of_bounds { not (x.is_finite() and bounds.low <= x <= bounds.high) }
+  claim if fails :no_room {
+    any lower in 1..=order { has_no_room(:left, lower) and has_no_room(:right, lower) }
+  }
+
+  claim if fails :overflow { Search.run returned :overflow }
+  claim if fails :not_finite(_) {
+    Search.start returned none or Search.run returned :not_finite(_)
+  }
+
+  claim if fails :unsettled(stuck) {
+    stuck.order <= order
+      and Search.run(side: stuck.side, order: stuck.order) returned :unsettled
+      and sides_agree_up_to(stuck.order - 1)
+  }
+
   if order < 1 { fail Problem.order_below_one }
   if not bounds.allows(x) { fail Problem.out_of_bounds }
 
@@ -87,6 +105,9 @@ pub fn estimate<E>(
     right = one_sided(probe.run(f, :right, lower), :right, lower)
     if kink_between(left, right, lower) is some(kink) { return :kink(kink) }
     sides = [left, right].filter_map(side => side)
+    prove if left is none { has_no_room(:left, lower) }
+    prove if right is none { has_no_room(:right, lower) }
+    prove if sides.is_empty() { left is none and right is none }
     if sides.is_empty() { fail Problem.no_room }
     prove if left is some(found) {
       any side in sides { identical(side, found) }
@@ -151,6 +172,10 @@ spec fn agrees_with(central: Estimate, side: Side, order: Int) -> Bool {
       and sought == order
       and if outcome is :found(found) { not are_apart(central, found) } else { outcome is :no_room }
   }
+}
+
+spec fn has_no_room(side: Side, order: Int) -> Bool {
+  Search.run(side: side, order: order) returned :no_room
 }
 
 spec fn is_among(sides: [Estimate], side: Side, order: Int) -> Bool {
