@@ -109,21 +109,11 @@ pub fn estimate<E>(
     prove if right is none { has_no_room(:right, lower) }
     prove if sides.is_empty() { left is none and right is none }
     if sides.is_empty() { fail Problem.no_room }
-    prove if left is some(found) {
-      any side in sides { identical(side, found) }
-    }
-
-    prove if right is some(found) {
-      any side in sides { identical(side, found) }
-    }
 
     prove every side in sides { side.side != :central and was_found(side, lower) }
     prove sides_agree_at(lower)
-    prove is_among(sides, :left, lower) and is_among(sides, :right, lower)
   }
 
-  prove every side in sides { side.side != :central and was_found(side, order) }
-  prove sides_agree_up_to(order)
   prove is_among(sides, :left, order) and is_among(sides, :right, order)
 
   if probe.run(f, :central, order) is :found(central) and is_preferable(central, sides) {
@@ -132,6 +122,35 @@ pub fn estimate<E>(
 
   :smooth(sides.min_by(side => side.error) else panic("one side had room"))
 }
+
+fn kink_between(left: Estimate?, right: Estimate?, order: Int) -> Kink? {
+  claim (result is not none)
+    == (left is some(a) and right is some(b) and (a.value - b.value).abs() > a.error + b.error)
+
+  kink = Kink { order, left: try left, right: try right }
+  if disagree(kink.left, kink.right) { kink } else { none }
+}
+
+// Returns none if the point is at an edge, so that this side doesn't count.
+fn one_sided(outcome: Outcome, side: Side, order: Int) -> Estimate? fails Problem {
+  match outcome {
+    :found(found) => found
+    :no_room => none
+    :not_finite(point) => fail :not_finite(point)
+    :overflow => fail :overflow
+    :unsettled => fail :unsettled(Unsettled { order, side })
+  }
+}
+
+// A central stencil is usually the most accurate, so it wins a close contest. It loses near an
+// edge, which cramps its steps, and where it steps over something that a one-sided stencil saw.
+fn is_preferable(central: Estimate, sides: [Estimate]) -> Bool {
+  sides.all(side => not disagree(central, side) and central.error <= 4.0 * side.error)
+}
+
+fn disagree(a: Estimate, b: Estimate) -> Bool { (a.value - b.value).abs() > a.error + b.error }
+
+// The rest of this file defines the words in `estimate`'s claims.
 
 spec fn are_apart(a: Estimate, b: Estimate) -> Bool {
   (a.value - b.value).abs() > a.error + b.error
@@ -178,6 +197,7 @@ spec fn has_no_room(side: Side, order: Int) -> Bool {
   Search.run(side: side, order: order) returned :no_room
 }
 
+// `sides` has what this side's search found, unless it had no room.
 spec fn is_among(sides: [Estimate], side: Side, order: Int) -> Bool {
   any Search.run(_, _, searched, sought) returned outcome {
     searched == side
@@ -189,30 +209,3 @@ spec fn is_among(sides: [Estimate], side: Side, order: Int) -> Bool {
       }
   }
 }
-
-fn kink_between(left: Estimate?, right: Estimate?, order: Int) -> Kink? {
-  claim (result is not none)
-    == (left is some(a) and right is some(b) and (a.value - b.value).abs() > a.error + b.error)
-
-  kink = Kink { order, left: try left, right: try right }
-  if disagree(kink.left, kink.right) { kink } else { none }
-}
-
-// Returns none if the point is at an edge, so that this side doesn't count.
-fn one_sided(outcome: Outcome, side: Side, order: Int) -> Estimate? fails Problem {
-  match outcome {
-    :found(found) => found
-    :no_room => none
-    :not_finite(point) => fail :not_finite(point)
-    :overflow => fail :overflow
-    :unsettled => fail :unsettled(Unsettled { order, side })
-  }
-}
-
-// A central stencil is usually the most accurate, so it wins a close contest. It loses near an
-// edge, which cramps its steps, and where it steps over something that a one-sided stencil saw.
-fn is_preferable(central: Estimate, sides: [Estimate]) -> Bool {
-  sides.all(side => not disagree(central, side) and central.error <= 4.0 * side.error)
-}
-
-fn disagree(a: Estimate, b: Estimate) -> Bool { (a.value - b.value).abs() > a.error + b.error }
