@@ -33,12 +33,12 @@ Bounds include their ends, and either end can be left out. If `f` fails, the cal
 | Problem | Meaning |
 |-|-|
 | `order_below_one`, `out_of_bounds` | The order is below 1, or x isn't a finite number within the bounds. |
-| `no_room` | The bounds are too close to x on both sides. |
+| `no_room` | The bounds are too close to x on both sides. Up to order 4, room of 1e-10 times x on one side is enough. |
 | `not_finite(point)` | `f` is NaN or infinite at x, or all along one side of it. If that side is outside its domain, give a bound. |
 | `unsettled(Unsettled { order, side })` | The estimates approach no limit, as at a jump or a vertical tangent. To get the other side's, put a bound at x. |
 | `overflow` | The derivative or its error is too large for an F64. |
 
-It takes differences on the left, on the right and centrally, shrinks the step and extrapolates until rounding noise takes over. It measures that noise, so `f` may lose digits or work in single precision.
+It takes differences on the left, on the right and centrally, shrinks the step and extrapolates until rounding noise takes over. It measures that noise, so `f` may lose digits or work in single precision. Its values then come in stairs, and the bounds have to leave room for a couple of hundred of those on one side, or you may get the slope of one stair, which is 0.
 
 - **Accuracy.** A well-behaved slope has about 11 digits or more, and each further order costs one or two. The error is an estimate, and is usually ten or more times the real one. From about order 8 few digits are left, and the error can be too small. If it's as large as the value, rely on neither.
 - **Tails.** Where a smooth curve levels off to a flat or straight line, you get a smooth estimate, whose error grows as the digits run out. If the curve departs from that line by less than about a hundred times the rounding of its values, the error can be too small, though there's still no kink and no failure. That rounding includes any digits that `f` loses, and on a sloping line the rounding of x times the slope. If `f` subtracts the line itself, as in `(1 + 1/x²) - 1`, what's left can be so coarse that it's taken for a staircase, with a slope of 0. So compute a small quantity directly.

@@ -1,9 +1,11 @@
 // Compares estimates with derivatives that are known in closed form, on thousands of drawn
 // problems.
 
-import derivatives { Bounds }
+import derivatives { Bounds, Unsettled }
 import random { Rng }
-import ./helpers { between, hermite, power_of_ten }
+import ./helpers {
+  Ends, between, covers, draw_bounds, estimate_within, hermite, power_of_ten, room_around,
+}
 
 // The shapes of function. In each, k is a parameter.
 type Shape =
@@ -121,7 +123,52 @@ test "the truth is within the error, and the error is small" {
   expect errors[200] <= typical_error(shape, order)
 }
 
-// Longer runs of the test above found each of these.
+test "an upper bound does as well as a lower one" {
+  set_time_limit(120s)
+  shape = each(Shape.all)
+  order = each(1..=4)
+  var rng = random.new(2028), errors = List<F64>()
+  for _ in 0..100 {
+    var case = draw(edit rng, shape)
+    case.bounds = Bounds { high: case.x + (case.x - case.bounds.low) }
+    errors.push(checked_relative_error(case, order))
+  }
+
+  errors.sort_by(error => error)
+  expect errors[50] <= typical_error(shape, order)
+}
+
+// Two of the shapes come out as stairs. By the rule in NOTES.md, those only count as noise if
+// they're low, and if the bounds leave room for enough of them.
+fn Case.shows_its_stairs(self) -> Bool {
+  size = @at(@x).abs()
+  height = match @shape {
+    :single => size * F64(F32.epsilon())
+    :cancelled => (@k + 1.0) * F64.epsilon()
+    else => return false
+  }
+
+  room = room_around(@x, @bounds)
+  rise = @truth(1).abs() * min(room, 1.0)
+  room.is_finite() and (rise < 200.0 * height or height > 1e-6 * size)
+}
+
+test "the truth is within the error wherever the bounds are" {
+  set_time_limit(120s)
+  shape = each(Shape.all)
+  order = each(1..=4)
+  ends = each(Ends.all)
+  var rng = random.new(2028)
+  for _ in 0..100 {
+    var case = draw(edit rng, shape)
+    case.bounds = draw_bounds(edit rng, ends, case.x, case.x)
+    if case.shows_its_stairs() { continue }
+    result = estimate_within(x => case.at(x), case.x, order, case.bounds) else continue
+    expect covers(result, case.truth(order))
+  }
+}
+
+// Longer runs of the first test found each of these.
 test "problems that once went wrong" {
   (case, order) = each(
     // The drift from a nearby kink was taken for an infinite slope, and its plateau for noise.
@@ -165,6 +212,30 @@ test "a kink of any size above the noise is found, with both slopes" {
     expect kink.order == 1
     expect kink.left.value.is_near(at.cos() - bend, kink.left.error)
     expect kink.right.value.is_near(at.cos() + bend, kink.right.error)
+  }
+}
+
+test "a kink or a jump is still found between bounds" {
+  set_time_limit(120s)
+  var rng = random.new(2028)
+  for _ in 0..200 {
+    at = between(edit rng, -3.0, 3.0)
+    size = power_of_ten(edit rng, -4.0, 2.0)
+    low = at - power_of_ten(edit rng, -6.0, 1.0)
+    high = at + power_of_ten(edit rng, -6.0, 1.0)
+    bounds = Bounds { low, high }
+    result =
+      derivatives.estimate(x => x.sin() + size * (x - at).abs(), at, 1 + rng.below(3), bounds)
+    :kink(kink) = result else panic("missed a bend of {size} at {at}, from {low} to {high}")
+    expect kink.order == 1
+    expect kink.left.value.is_near(at.cos() - size, kink.left.error)
+    expect kink.right.value.is_near(at.cos() + size, kink.right.error)
+    expect derivatives.estimate(
+      x => x.sin() + (if x < at { size } else { 0.0 }),
+      at,
+      1,
+      bounds,
+    ) fails :unsettled(Unsettled { order: 1, side: :left })
   }
 }
 

@@ -1,6 +1,6 @@
 // What the tests in this folder share.
 
-import derivatives { Derivative }
+import derivatives { Bounds, Derivative }
 import random { Rng }
 
 // Whether a result is smooth, has the truth within its error, and has an error below the tolerance.
@@ -23,4 +23,29 @@ pub fn between(edit rng: Rng, low: F64, high: F64) -> F64 { low + (high - low) *
 
 pub fn power_of_ten(edit rng: Rng, low: F64, high: F64) -> F64 {
   10.0.pow(between(edit rng, low, high))
+}
+
+// Which ends a drawn problem's bounds have.
+pub type Ends = low | high | both
+
+// Each end is anywhere from x itself to ten times `scale` away.
+pub fn draw_bounds(edit rng: Rng, ends: Ends, x: F64, scale: F64) -> Bounds {
+  low = x - scale.abs() * power_of_ten(edit rng, -17.0, 1.0)
+  high = x + scale.abs() * power_of_ten(edit rng, -17.0, 1.0)
+  match ends {
+    :low => Bounds { low }
+    :high => Bounds { high }
+    :both => Bounds { low, high }
+  }
+}
+
+// Returns the distance to the further bound.
+pub fn room_around(x: F64, bounds: Bounds) -> F64 { max(x - bounds.low, bounds.high - x) }
+
+// Returns none if there's no room, which it only allows within the limit that README.md gives.
+pub fn estimate_within(f: fn(F64) -> F64, x: F64, order: Int, bounds: Bounds) -> Derivative? {
+  derivatives.estimate(f, x, order, bounds) catch :no_room {
+    expect room_around(x, bounds) < 1e-10 * x.abs()
+    return none
+  }
 }
