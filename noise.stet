@@ -76,10 +76,15 @@ pub fn is_steady(rows: [Row]) -> Bool {
 }
 
 // Ripples and tails fade away as the step shrinks, while stairs end all at once. A faint tail has
-// only a little way to fall before it meets the rounding.
+// only a little way to fall before it meets the rounding, but it falls at every step.
 fn dies_down(rough: [Row]) -> Bool {
-  fall = if verdict.is_loud(rough[rough.size - 1]) { 50.0 } else { 4.0 }
+  faint_fall = if keeps_falling(rough.last_items(window - 1)) { 2.0 } else { 4.0 }
+  fall = if verdict.is_loud(rough[rough.size - 1]) { 50.0 } else { faint_fall }
   fall * roughness(rough.last_items(2)) <= roughness(rough.last_items(window + 2))
+}
+
+fn keeps_falling(rows: [Row]) -> Bool {
+  every at in 1..rows.size { roughness(rows[at..]) < roughness(rows[at - 1..]) }
 }
 
 // Going back from the smallest step, the gaps fall as the noise is magnified less, until the

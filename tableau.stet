@@ -9,7 +9,7 @@ import ./stencil { Stencil }
 // Further columns reach back to steps so much larger that they add nothing.
 const most_columns = 8
 
-const smallest_float = 5e-324
+pub const smallest_float = 5e-324
 
 // An estimate, a bound on how far noise in the function's values could have moved it, and how far
 // it could move if each value were off by 1.

@@ -4,7 +4,7 @@
 // rounding is tiny too, so that row would be the one to report, though only a smaller step can see
 // the curve. The rows of the one-sided slopes show how small.
 
-import ./tableau { Row }
+import ./tableau { Row, smallest_float }
 import ./verdict
 
 // Noise that's too slight to be measured seldom makes a gap this many times its rounding.
@@ -20,7 +20,8 @@ const vanishing_ratio = 1e3
 // opposite side's. It's infinite if they show no tail.
 pub fn widest_step(rows: [Row], opposite: [Row]) -> F64 {
   if not verdict.has_settled(rows) { return F64.infinity() }
-  min(past_hump(rows) else F64.infinity(), opposite_scale(rows, opposite) else F64.infinity())
+  limits = [past_hump(rows), opposite_scale(rows, opposite), past_underflow(rows)]
+  limits.filter_map(limit => limit).min() else F64.infinity()
 }
 
 // At wide steps, the point's distance from the line looks like a jump, so the gaps grow. They peak
@@ -37,6 +38,14 @@ fn past_hump(rows: [Row]) -> F64? {
 fn has_grown(before: Row, row: Row) -> Bool {
   ratio = if row.trend is none { telling_ratio } else { 1.0 }
   row.gap > before.gap and min(verdict.loudness(before), verdict.loudness(row)) > ratio
+}
+
+// A tail that's both tiny and wide has differences that underflow at the larger steps, which hides
+// its hump. If any gap shows at all, only the steps without underflow are trusted.
+fn past_underflow(rows: [Row]) -> F64? {
+  first = try rows.find_where(row => row.rounding > smallest_float)
+  is_hidden = rows[..first].any(row => row.gap > 0.0)
+  if is_hidden and rows.size - first >= verdict.window { rows[first].step } else { none }
 }
 
 // Further out, rounding hides that distance, and one side looks perfectly straight. The curve then

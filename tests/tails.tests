@@ -1,9 +1,9 @@
 // Tries smooth curves in their tails, where they level off to a flat or a straight line.
 
-import derivatives { Unsettled, estimate }
+import derivatives { Bounds, Unsettled, estimate }
 import math { pi }
 import random { Rng }
-import ./helpers { between, covers, hermite, power_of_ten }
+import ./helpers { Ends, between, covers, draw_bounds, estimate_within, hermite, power_of_ten }
 
 // The ways to level off. Each goes to 0 as u grows.
 type Shape =
@@ -124,6 +124,86 @@ test "a tail that levels off to zero is smooth and covered, all the way to under
     tail.x = tail.center + tail.width * shape.reach(between(edit rng, shallowest, deepest))
     expect_smooth(tail, order)
   }
+}
+
+// A bound may hide the side where the curve is plain to see, which matters most if it's faint.
+type Depth = varied | faint | tiny | underflowing
+
+fn draw_at_depth(edit rng: Rng, shape: Shape, depth: Depth) -> Tail {
+  var tail = draw(edit rng, shape)
+  if depth is :tiny | :underflowing { tail = Tail { ..tail, level: 0.0, slope: 0.0 } }
+  fall = match depth {
+    :varied => return tail
+    :faint => {
+      far = Tail { ..tail, x: tail.center + tail.width * shape.reach(30.0) }
+      -(far.rounding() * power_of_ten(edit rng, 2.0, 3.0)).ln()
+    }
+    :tiny => between(edit rng, 3.0, 700.0)
+    :underflowing => between(edit rng, 725.0, 745.0)
+  }
+
+  Tail { ..tail, x: tail.center + tail.width * shape.reach(fall) }
+}
+
+test "a tail is smooth and covered wherever the bounds are" {
+  set_time_limit(120s)
+  shape = each(Shape.all)
+  depth = each(Depth.all)
+  ends = each(Ends.all)
+  var rng = random.new(2028)
+  for _ in 0..100 {
+    tail = draw_at_depth(edit rng, shape, depth)
+    bounds = draw_bounds(edit rng, ends, tail.x, tail.width)
+    order = 1 + rng.below(if tail.level == 0.0 { 2 } else { 4 })
+    result = estimate_within(x => tail.at(x), tail.x, order, bounds) else continue
+    expect result is :smooth(found) and found.error > 0.0
+    expect covers(result, tail.truth(order)) or tail.is_lost_in_rounding()
+  }
+}
+
+test "a faint tail at an edge isn't taken for noise on its line" {
+  (tail, order) = each(
+    (
+      Tail {
+        shape: :softplus,
+        center: -5.963495670202421,
+        width: 0.03183182922343295,
+        level: -0.04645261502818469,
+        slope: 0.0,
+        x: -4.865929320444664,
+      },
+      3,
+    ),
+    (
+      Tail {
+        shape: :decay,
+        center: -8.776506793355319,
+        width: 0.04829154572781005,
+        level: 0.19360016448489703,
+        slope: -5.346559920723882,
+        x: -7.478282516594973,
+      },
+      1,
+    ),
+    (
+      Tail {
+        shape: :gompertz,
+        center: 5.600739396521721,
+        width: 3.0093440290970674,
+        level: -0.02272727612154649,
+        slope: 0.033436045218146714,
+        x: 15.974233310582967,
+      },
+      3,
+    ),
+  )
+
+  expect covers(estimate(x => tail.at(x), tail.x, order, Bounds { low: tail.x }), tail.truth(order))
+}
+
+test "a wide tail at an edge keeps its slope where the differences underflow" {
+  result = estimate(x => (-x / 81.0).exp(), 59635.0, bounds: Bounds { low: 59635.0 })
+  expect covers(result, -((-59635.0 / 81.0).exp()) / 81.0, 1e-321)
 }
 
 test "taking a tail's level away from it leaves its derivatives" {
