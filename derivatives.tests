@@ -43,6 +43,26 @@ test "the step follows the function's scale" {
   expect is_good(estimate(x => x, F64.max_value()), 1.0, 1e-13)
 }
 
+test "the function was called at the reported step, on the reported side" {
+  bounds = each(Bounds {}, Bounds { low: 0.7 }, Bounds { high: 0.7 })
+  order = each(1..=4)
+  var calls = List<F64>()
+  found = smooth(
+    estimate(x => {
+      calls.push(x)
+      x.exp()
+    }, 0.7, order, bounds)
+  )
+
+  (first, last) = match found.side {
+    :left => (-order, 0)
+    :right => (0, order)
+    :central => (-order.ceil_div(2), order.ceil_div(2))
+  }
+
+  expect every offset in first..=last { calls.has(0.7 + F64(offset) * found.step) }
+}
+
 test "the stencil turns one-sided at an edge, and near one" {
   room = each(0.0, 1e-15, 1e-9, 1e-4)
   above = estimate(x => x.exp(), 0.0, bounds: Bounds { low: -room })
