@@ -17,10 +17,10 @@
 10. Weights for offsets that aren't whole are worked out exactly for the floats that I gave, and each is rounded once, to the nearest float.
 
 ## Other rules that a user would notice
-- Stairs lower than about 1e-5 of the function's size count as noise, and the slope is that of the curve that they follow. Taller ones are real, and have the slope of a tread. So `floor` has slope 0 at 5,000.5, and slope 1 at 1e7 + 0.5 unless the bounds leave fewer than about a hundred stairs on each side. In a tail that levels off to zero, the size is that of the largest value that was sampled.
+- Stairs lower than about 1e-5 of the function's size count as noise, and the slope is that of the curve that they follow. Taller ones are real, and have the slope of a tread. Their height is measured from a few samples, so from about 2e-6 to 1e-4 it can go either way. So `floor` has slope 0 at 5,000.5, and slope 1 at 1e7 + 0.5 unless the bounds leave fewer than about a hundred stairs on each side. In a tail that levels off to zero, the size is that of the largest value that was sampled.
 - In such a tail, a stray value that's off by up to some tens of thousands of roundings counts as noise, even at x itself. So does a jump that small, if x is on an edge.
-- Roughness above about 1e-3 of the function's size isn't taken for noise, and the call fails as unsettled.
+- Roughness above about 1e-3 of the function's size isn't taken for noise, and the call fails as unsettled. From about 2e-4 to 5e-3 it can go either way.
 - The smallest step is 2^-44 of |x|, or at 0 about 1e-30 of the first step. A side with too little room for a few such steps is an edge, and isn't checked for a kink.
-- A kink so close to x that rounding hides the distance is reported as being at x.
+- A kink so close to x that rounding hides the distance is reported as being at x. One that's a little further, up to about 1e-12 of |x|, leaves too few steps that are clear of it, and the call fails as unsettled.
 - A NaN or an infinity that a smaller step avoids isn't a failure.
 - Order 0 is refused by `estimate`, and gives interpolation weights in `weights`.
