@@ -42,7 +42,7 @@ It takes differences on the left, on the right and centrally, shrinks the step a
 
 - **Accuracy.** A well-behaved slope has about 11 digits or more, and each further order costs one or two. The error is an estimate, and is usually ten or more times the real one. From about order 8 few digits are left, and the error can be too small. If it's as large as the value, rely on neither.
 - **Tails.** Where a smooth curve levels off to a flat or straight line, you get a smooth estimate, whose error grows as the digits run out. If the curve departs from that line by less than about a hundred times the rounding of its values, the error can be too small, though there's still no kink and no failure. That rounding includes any digits that `f` loses, and on a sloping line the rounding of x times the slope. If `f` subtracts the line itself, as in `(1 + 1/x²) - 1`, what's left can be so coarse that it's taken for a staircase, with a slope of 0. So compute a small quantity directly.
-- **Cost.** A slope takes 20 to 50 calls of `f`, or about 100 if `f` is noisy, and order n about n times that. A tail that levels off to zero takes about 25 more. Where x is 0 or tiny, it can take hundreds or more. No point is asked for twice.
+- **Cost.** A slope takes 20 to 30 calls of `f`, or about 100 if `f` is noisy, and each further order about 20 more. If `f`'s detail is narrower than the first step, each factor of ten adds about 8 calls for each order. A tail that levels off to zero takes about 30 more. A jump, or a function that's 0 all around, takes a little over 100. Where x is 0 or tiny, it can take hundreds or thousands. No point is asked for twice.
 - **Scale.** The first step is 0.4 times the larger of |x| and 1. Detail that's much narrower can go unseen, if it leaves no trace at the points that are sampled. Bounds close around x make the search start there.
 
 ## Weights
