@@ -2,7 +2,7 @@
 // these, so they show how the package does on functions that it hasn't met. Keep it that way: if
 // one fails, move that case to accuracy.tests before you tune for it.
 
-import derivatives
+import derivatives { Bounds }
 import random { Rng }
 import ./helpers { Ends, between, covers, draw_bounds, estimate_within, power_of_ten }
 
@@ -166,5 +166,27 @@ test "a kink in any derivative of a formula is reported at its own order" {
     expect kink.order == kinked
     expect kink.left.value.is_near(case.truth(kinked), kink.left.error)
     expect kink.right.value.is_near(case.truth(kinked) + factorial * size, kink.right.error)
+  }
+}
+
+// These approach their lines as a power of the distance does, unlike the tails in tails.tests.
+test "a slow tail is smooth and covered, with or without bounds" {
+  set_time_limit(120s)
+  curve = each(Curve.arctangent, Curve.bump, Curve.hyperbola)
+  order = each(1..=4)
+  ends = each<Ends?>(none, :low, :high, :both)
+  var rng = random.new(2028)
+  for _ in 0..50 {
+    scale = power_of_ten(edit rng, -4.0, 4.0)
+    formula = Formula.sum(:curve(curve, draw(edit rng, 0, scale)), draw(edit rng, 0, scale * 1e6))
+    case = Case { formula, scale, x: scale * power_of_ten(edit rng, 1.0, 6.0) }
+    bounds = if ends is some(chosen) {
+      draw_bounds(edit rng, chosen, case.x, case.x)
+    } else {
+      Bounds {}
+    }
+
+    result = estimate_within(x => case.at(x), case.x, order, bounds) else continue
+    expect covers(result, case.truth(order))
   }
 }
