@@ -206,6 +206,11 @@ test "a wide tail at an edge keeps its slope where the differences underflow" {
   expect covers(result, -((-59635.0 / 81.0).exp()) / 81.0, 1e-321)
 }
 
+test "a slope isn't refused because all but its last steps underflow" {
+  x = 1e12 * F64(each(1..=20))
+  expect covers(estimate(t => 1e-310 * (t / 1e12).sin(), x), 1e-310 * (x / 1e12).cos() / 1e12)
+}
+
 test "taking a tail's level away from it leaves its derivatives" {
   set_time_limit(120s)
   shape = each(Shape.all)

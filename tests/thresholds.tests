@@ -105,6 +105,19 @@ test "a jump that small is only noise if x is on an edge" {
   }
 }
 
+test "an upper edge makes the same allowance" {
+  for i in 0..20 {
+    x = -20.0 - 0.25 * F64(i)
+    result = estimate(t => off_by(t.exp(), 3e4, t < x), x, 1, Bounds { high: x })
+    expect covers(result, x.exp(), 1e-6 * x.exp())
+  }
+}
+
+test "a curve that only falls a hundredfold isn't such a tail" {
+  x = each(8.0, 10.0, 12.0)
+  expect estimate(t => off_by((-t).exp(), 3e4, t == x), x) fails :unsettled(_)
+}
+
 test "a kink is at x if rounding hides the distance, and beside x if some steps are clear of it" {
   for i in 0..20 {
     x = 0.5 + 0.13 * F64(i)
