@@ -1,7 +1,7 @@
 # Notes
 
 ## Open questions about the spec
-- **Does the rule on tails outrank the rule on stairs?** They clash where a subtraction leaves a tail as coarse stairs, and the curve never rises far above them at the points that are sampled, as with `(1 + 1/x²) - 1` at 1e6. Those values could as well be a real staircase's, so the rule on stairs stands, and the slope is that of a tread.
+- **Does the rule on tails outrank the rule on stairs?** They clash where a subtraction leaves a tail as coarse stairs, and the curve never rises far above them at the points that are sampled, as with `(1 + 1/x²) - 1` at 1e6, or `1 - tanh(x)` with a lower bound at x = 14. Those values could as well be a real staircase's, so the rule on stairs stands, and the slope is that of a tread.
 - **Should low stairs count as noise when the bounds only hold a few of them?** It takes about a hundred stairs on one side to tell them from real ones. With fewer, the slope may be a tread's, with a tiny error, or the call may fail as unsettled. That's right for `floor`, but it breaks rule 3 for a single-precision function whose bounds are both within about 1e-5 of x. No method could do better on a single tread, so there has to be some limit, and I left this one.
 
 ## Rules that must always hold
@@ -17,7 +17,7 @@
 10. Weights for offsets that aren't whole are worked out exactly for the floats that I gave, and each is rounded once, to the nearest float.
 
 ## Other rules that a user would notice
-- Stairs lower than about 1e-5 of the function's size count as noise, and the slope is that of the curve that they follow. Taller ones are real, and have the slope of a tread. Their height is measured from a few samples, so from about 2e-6 to 1e-4 it can go either way. So `floor` has slope 0 at 5,000.5, and slope 1 at 1e7 + 0.5 unless the bounds leave fewer than about a hundred stairs on each side. In a tail that levels off to zero, the size is that of the largest value that was sampled.
+- Stairs lower than about 1e-5 of the function's size count as noise, and the slope is that of the curve that they follow. Taller ones are real, and have the slope of a tread. So `floor` has slope 0 at 5,000.5, and slope 1 at 1e7 + 0.5 unless the bounds leave fewer than about a hundred stairs on each side. Their height is measured from a few samples, so from about 2e-6 to 1e-4 it can go either way. In a tail that levels off to zero, the size is that of the largest value that was sampled.
 - In such a tail, a stray value that's off by up to some tens of thousands of roundings counts as noise, even at x itself. So does a jump that small, if x is on an edge.
 - Roughness above about 1e-3 of the function's size isn't taken for noise, and the call fails as unsettled. From about 2e-4 to 5e-3 it can go either way.
 - The smallest step is 2^-44 of |x|, or at 0 about 1e-30 of the first step. A side with too little room for a few such steps is an edge, and isn't checked for a kink.

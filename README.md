@@ -41,7 +41,7 @@ Bounds include their ends, and either end can be left out. If `f` fails, the cal
 It takes differences on the left, on the right and centrally, shrinks the step and extrapolates until rounding noise takes over. It measures that noise, so `f` may lose digits or work in single precision. Its values then come in stairs, and the bounds have to leave room for a couple of hundred of those on one side, or you may get the slope of one stair, which is 0.
 
 - **Accuracy.** A well-behaved slope has about 11 digits or more, and each further order costs one or two. The error is an estimate, and is usually ten or more times the real one. From about order 8 few digits are left, and the error can be too small. If it's as large as the value, rely on neither.
-- **Tails.** Where a smooth curve levels off to a flat or straight line, you get a smooth estimate, whose error grows as the digits run out. If the curve departs from that line by less than about a hundred times the rounding of its values, the error can be too small, though there's still no kink and no failure. That rounding includes any digits that `f` loses, and on a sloping line the rounding of x times the slope. If `f` subtracts the line itself, as in `(1 + 1/x²) - 1`, what's left can be so coarse that it's taken for a staircase, with a slope of 0. So compute a small quantity directly.
+- **Tails.** Where a smooth curve levels off to a flat or straight line, you get a smooth estimate, whose error grows as the digits run out. If the curve departs from that line by less than about a hundred times the rounding of its values, the error can be too small, though there's still no kink and no failure. That rounding includes any digits that `f` loses, and on a sloping line the rounding of x times the slope. If `f` subtracts the line itself, as in `(1 + 1/x²) - 1`, what's left can be so coarse that it's taken for a staircase, with a slope of 0. That's likelier if a bound hides the side where the curve rises. So compute a small quantity directly.
 - **Cost.** A slope takes 20 to 30 calls of `f`, or about 100 if `f` is noisy, and each further order about 20 more. If `f`'s detail is narrower than the first step, each factor of ten adds about 8 calls for each order. A tail that levels off to zero takes about 30 more. A jump, or a function that's 0 all around, takes a little over 100. Where x is 0 or tiny, it can take hundreds or thousands. No point is asked for twice.
 - **Scale.** The first step is 0.4 times the larger of |x| and 1. Detail that's much narrower can go unseen, if it leaves no trace at the points that are sampled. Bounds close around x make the search start there.
 
@@ -50,15 +50,24 @@ It takes differences on the left, on the right and centrally, shrinks the step a
 
 ## What's proved
 - Your function is only called at finite points within your bounds, whatever it returns (proved.stet).
-- A kink holds a left and a right estimate that differ by more than their errors. A smooth result is only given after one comparison for each order, and a comparison never passes two estimates that differ by more than that. Finding the estimates to compare is only tested.
-- The fractions from `weights.exact` give the exact derivative of every polynomial whose degree is below the number of offsets. It returns one weight for each offset, and fails only if the order is negative, the offsets are too few, or one is repeated.
+- A kink holds the estimates that were found on the left and the right, and they differ by more than their errors. At each lower order they didn't, or one side had no room.
+- A smooth result is one of the estimates that were found for your order. At every order up to it both sides were searched, and either they agreed within their errors or one had no room. A central estimate also agrees with each side's.
+- A failure has the cause that it names. `no_room` means that neither side had room at some order, and `unsettled` names a search that didn't settle, after the lower orders had passed.
+- The fractions from `weights.exact` give the exact derivative of every polynomial whose degree is below the number of offsets. There's one for each offset, and the call fails only if the order is negative, the offsets are too few, or one is repeated.
+- `weights.rounded` returns one weight for each offset. It refuses those same stencils and offsets that aren't finite, and otherwise can only fail with `overflow`.
 
-The proofs are for calls that return, apart from the first, and are checked for a function that doesn't fail.
+The proofs about `estimate` stop at the search. What a search finds on a side, and whether it's right to say that there's no room or no limit, is only tested. They're checked for a function that doesn't fail. All but the first are for calls that return or fail, so they don't rule out a panic. The proofs about weights rely on the claims of Stet's `big` package.
 
 **Checked on every call:** an estimate's value and error are finite, and reducing a fraction leaves no remainder, so it keeps its value.
 
 **Only tested:**
-- That fractions are in their lowest terms, and the values from `weights.rounded`.
-- That the true derivative is within the error, and that the error is small. tests/accuracy.tests tries 16,000 drawn problems of orders 1 to 4, with noise, edges and nearby kinks. No method that only samples a function can guarantee this.
-- That tails are smooth, with the truth within the error. tests/tails.tests draws 14,400 of them, and tests/option.tests tries 2,718 option prices at orders 1 and 2. In longer runs, the error was too small for about 1 in 1,000 tails that oscillate as they fade, and 1 in 3,000 drawn option prices.
+- That fractions are in their lowest terms.
+- That `weights.rounded` gives the nearest floats, and only overflows when it has to. It shares the proved arithmetic, but not the conversions from and to floats. tests/rounded.tests compares it with a model, for crowded, huge and subnormal offsets, and for ties.
+- That the true derivative is within the error, and that the error is small. No method that only samples a function can guarantee this. tests/accuracy.tests tries about 30,000 drawn problems of orders 1 to 4, with noise, nearby kinks, and a bound at either end or both. tests/formulas.tests tries 7,700 drawn formulas, which no constant was tuned on.
+- That tails are smooth, with the truth within the error. tests/tails.tests draws over 20,000 of them, a third with bounds, and tests/option.tests tries 2,718 option prices at orders 1 and 2. In longer runs, the error was too small for:
+  - about 1 in 1,000 tails that oscillate as they fade, and 1 in 3,000 drawn option prices
+  - about 1 in 10,000 faint tails at order 4, by less than a factor of two, where the error was larger than the value
+  - a tail at an edge beyond 1e12, whose slope was below 1e-320
 - That real kinks are found, that jumps and cusps are refused, and that stencils turn one-sided near an edge.
+- That your function's own failure reaches you, and that no point is asked for twice.
+- The reported step (search.tests), the thresholds for what counts as noise (tests/thresholds.tests), and the counts of calls (tests/cost.tests).

@@ -201,6 +201,24 @@ test "a faint tail at an edge isn't taken for noise on its line" {
   expect covers(estimate(x => tail.at(x), tail.x, order, Bounds { low: tail.x }), tail.truth(order))
 }
 
+// A longer run found this. The tail is as wide as the first steps, and their rounding already hides
+// a fourth derivative, so the error is a little too small. README.md says to rely on neither.
+test "a faint tail with no digits left has an error that's larger than its value" {
+  tail = Tail {
+    shape: :decay,
+    center: -2.2719459870947794,
+    width: 0.08405735806125321,
+    level: -0.27581658405679876,
+    slope: 0.0,
+    x: 0.46767479938672807,
+  }
+
+  result = estimate(x => tail.at(x), tail.x, 4, Bounds { low: tail.x })
+  expect result is :smooth(found)
+    and found.error > found.value.abs()
+    and found.value.is_near(tail.truth(4), 2.0 * found.error)
+}
+
 test "a wide tail at an edge keeps its slope where the differences underflow" {
   result = estimate(x => (-x / 81.0).exp(), 59635.0, bounds: Bounds { low: 59635.0 })
   expect covers(result, -((-59635.0 / 81.0).exp()) / 81.0, 1e-321)
