@@ -35,6 +35,7 @@ pub fn Fraction.to_float(self) -> F64? { @numerator.divide_to_float(@denominator
 
 fn divide_exactly(number: Integer, divisor: Integer) -> Integer {
   claim result.value() * divisor.value() == number.value()
+  claim if number.negative == divisor.negative and not number.is_zero() { result.value() > 0 }
 
   division = number.div_rem_truncated(divisor) else panic("a common divisor isn't zero")
   if not division.remainder.is_zero() { panic("a common divisor leaves no remainder") }
