@@ -17,6 +17,9 @@ const roughest_noise = 1e-3
 // Stairs have a true slope on each tread, so they have to be finer still to be smoothed over.
 const roughest_stairs = 1e-5
 
+// Rows that are this much smoother than a plateau's level don't share its noise.
+const clear_ratio = 1e3
+
 // How many further rows are searched for stray values.
 pub const stray_rows = 2 * window
 
@@ -58,6 +61,23 @@ pub fn plateau_level(rows: [Row], height: F64?) -> F64? {
   } else {
     none
   }
+}
+
+// Whether the rows' plateau is too brief to show if it's steady. It may then come from a knot near
+// the point, where one smooth piece of the function meets another.
+pub fn is_brief(rows: [Row]) -> Bool {
+  rough = verdict.before_quiet_end(rows)
+  rough.size < rows.size and rough.size - plateau_start(rough) <= 2 * window
+}
+
+// Noise is everywhere, but a knot only disturbs the stencils that span it. So this looks for a
+// smooth row among those of a stencil that leaves out the point, at the steps before the plateau's
+// last ones. A flat row doesn't count, since it may only be on a tread.
+pub fn is_clear_beyond(rows: [Row], beyond: [Row], level: F64) -> Bool {
+  nearest = verdict.before_quiet_end(rows).last_items(window)[0].step
+  beyond.any(
+    row => row.step >= nearest and row.value != 0.0 and clear_ratio * row.gap / row.gain < level
+  )
 }
 
 // A tiny value is often the difference of two nearly equal ones, whose errors cancel at most points

@@ -90,7 +90,7 @@ fn Search.gross_noise<E>(
   side: Side,
   height: F64?,
 ) -> F64 fails E {
-  plateau = noise.plateau_level(slope.rows, height) else 0.0
+  plateau = @plateau_noise(f, slope.rows, side, height)
   if height is none { return plateau }
 
   last = slope.rows.last() else return plateau
@@ -103,6 +103,21 @@ fn Search.gross_noise<E>(
   is_jump = noise.is_steady(rows.last_items(noise.stray_rows))
     and outcome_of(@slope_descent(f, :central), :central) is :unsettled
   if is_jump { plateau } else { max(plateau, stray) }
+}
+
+// Returns the level of the rows' plateau, or 0 if they have none, or it comes from a knot.
+fn Search.plateau_noise<E>(
+  edit self,
+  f: fn(F64) -> F64 fails E,
+  rows: [Row],
+  side: Side,
+  height: F64?,
+) -> F64 fails E {
+  level = noise.plateau_level(rows, height) else return 0.0
+  if not noise.is_brief(rows) { return level }
+
+  beyond = @descend(f, Stencil.beyond(side), F64.infinity())
+  if noise.is_clear_beyond(rows, beyond.rows, level) { 0.0 } else { level }
 }
 
 fn widest_steps(left: [Row], right: [Row]) -> WidestSteps {

@@ -33,6 +33,14 @@ pub fn Stencil.of(side: Side, order: Int) -> Stencil? {
   Stencil { side, order, offsets, weights: rounded }
 }
 
+// Returns a slope's stencil that starts one step out on a side, and so leaves out the point itself.
+pub fn Stencil.beyond(side: Side) -> Stencil {
+  require side != :central
+
+  first = if side == :left { -2.0 } else { 1.0 }
+  Stencil { side, order: 1, offsets: [first, first + 1.0], weights: [-1.0, 1.0] }
+}
+
 pub fn Stencil.points(self, x: F64, step: F64) -> List<F64> {
   @offsets.map(offset => x + offset * step)
 }

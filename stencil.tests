@@ -5,6 +5,8 @@ fn stencil(side: Side, order: Int) -> Stencil {
 expect stencil(:left, 2).points(1.0, 0.25) == [0.5, 0.75, 1.0]
 expect stencil(:right, 1).points(1.0, 0.25) == [1.0, 1.25]
 expect stencil(:central, 3).points(0.0, 1.0) == [-2.0, -1.0, 0.0, 1.0, 2.0]
+expect Stencil.beyond(:left).points(1.0, 0.25) == [0.5, 0.75]
+expect Stencil.beyond(:right).points(1.0, 0.25) == [1.25, 1.5]
 expect stencil(:central, 2).per_step(1e-300, 1e-200).is_near(1e100, 1e85)
 
 test "a stencil gives the highest derivative of a power" {
