@@ -253,3 +253,11 @@ test "a jump or a cusp is never given a slope" {
     expect derivatives.estimate(x => x.sin() + (x - at).abs().pow(power), at) fails :unsettled(_)
   }
 }
+
+// The treads of these stairs aren't flat, since they follow the curve that's added to them.
+fn curve_with_stairs(x: F64, k: F64) -> F64 { x.exp() + F64(F32(1.0 + k * x.sin())) }
+
+test "a term in single precision isn't left out of a sum's slope" {
+  (x, k) = (-1.9706104429096545, 0.03656226211859935)
+  expect covers(derivatives.estimate(t => curve_with_stairs(t, k), x), x.exp() + k * x.cos(), 1e-4)
+}
