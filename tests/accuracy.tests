@@ -261,3 +261,18 @@ test "a term in single precision isn't left out of a sum's slope" {
   (x, k) = (-1.9706104429096545, 0.03656226211859935)
   expect covers(derivatives.estimate(t => curve_with_stairs(t, k), x), x.exp() + k * x.cos(), 1e-4)
 }
+
+test "low stairs count as noise when a curve is added to them" {
+  set_time_limit(120s)
+  order = each(1, 2)
+  var rng = random.new(2029)
+  for _ in 0..500 {
+    x = between(edit rng, -3.0, 3.0)
+    k = power_of_ten(edit rng, -2.0, 0.0)
+    level = power_of_ten(edit rng, 2.0, 9.0)
+    rounded = derivatives.estimate(t => curve_with_stairs(t, k), x, order)
+    expect covers(rounded, x.exp() + k * sine_derivative(x, order))
+    cancelled = derivatives.estimate(t => t.exp() + ((level + t.sin()) - level), x, order)
+    expect covers(cancelled, x.exp() + sine_derivative(x, order))
+  }
+}
