@@ -20,6 +20,9 @@ const roughest_stairs = 1e-5
 // Rows that are this much smoother than a plateau's level don't share its noise.
 const clear_ratio = 1e3
 
+// When a step first fits on a tread, the roughness falls by at least this factor.
+const cliff_ratio = 1e4
+
 // How many further rows are searched for stray values.
 pub const stray_rows = 2 * window
 
@@ -36,7 +39,7 @@ pub fn slight_level(rows: [Row]) -> F64 {
 // Looks for a stretch of erratic rows, which a smaller step didn't improve. In a tail that levels
 // off to zero, `height` is how high the curve rises.
 pub fn plateau_level(rows: [Row], height: F64?) -> F64? {
-  rough = verdict.before_quiet_end(rows)
+  rough = rough_part(rows)
   if rough.size < window + 2 { return none }
 
   turns_quiet = rough.size < rows.size
@@ -66,7 +69,7 @@ pub fn plateau_level(rows: [Row], height: F64?) -> F64? {
 // Whether the rows' plateau is too brief to show if it's steady. It may then come from a knot near
 // the point, where one smooth piece of the function meets another.
 pub fn is_brief(rows: [Row]) -> Bool {
-  rough = verdict.before_quiet_end(rows)
+  rough = rough_part(rows)
   rough.size < rows.size and rough.size - plateau_start(rough) <= 2 * window
 }
 
@@ -74,7 +77,7 @@ pub fn is_brief(rows: [Row]) -> Bool {
 // smooth row among those of a stencil that leaves out the point, at the steps before the plateau's
 // last ones. A flat row doesn't count, since it may only be on a tread.
 pub fn is_clear_beyond(rows: [Row], beyond: [Row], level: F64) -> Bool {
-  nearest = verdict.before_quiet_end(rows).last_items(window)[0].step
+  nearest = rough_part(rows).last_items(window)[0].step
   beyond.any(
     row => row.step >= nearest and row.value != 0.0 and clear_ratio * row.gap / row.gain < level
   )
@@ -93,6 +96,19 @@ pub fn stray_level(rows: [Row]) -> F64? {
 
 pub fn is_steady(rows: [Row]) -> Bool {
   5 * rows.count(row => row.trend is not none) > 2 * rows.size
+}
+
+// Returns the rows before those that turn quiet. A tread that's curved takes a few more rows to do
+// so, which would look like roughness that dies down. So they end at a cliff, if they have one.
+fn rough_part(rows: [Row]) -> [Row] {
+  rough = verdict.before_quiet_end(rows)
+  if rough.size == rows.size { return rough }
+
+  for at in reverse max(window + 2, rough.size - window)..rough.size {
+    if roughness(rough[at - 1..at]) > cliff_ratio * roughness(rough[at..]) { return rough[..at] }
+  }
+
+  rough
 }
 
 // Ripples and tails fade away as the step shrinks, while stairs end all at once. A faint tail has
