@@ -2,6 +2,7 @@
 
 import ./noise
 import ./samples { Bounds, Samples }
+import ./single
 import ./stencil { Side, Stencil }
 import ./tableau { Row, Tableau }
 import ./tail
@@ -60,13 +61,19 @@ pub fn Search.start<E>(f: fn(F64) -> F64 fails E, x: F64, bounds: Bounds) -> Sea
   center = search.samples.at(f, [x]) else panic("x is within the bounds")
   if not center[0].is_finite() { return none }
 
+  var left = search.slope_descent(f, :left), right = search.slope_descent(f, :right)
+  if single.has_rounded(search.samples.seen()) {
+    search.allow_for_single(f, center[0])
+    left = search.slope_descent(f, :left)
+    right = search.slope_descent(f, :right)
+  }
+
   // Both sides go by the larger measure, since a side that's cramped by an edge may see no noise at
   // all: exp(x) - 1 is exactly 0 from 0 to 1e-16.
-  left = search.slope_descent(f, :left)
-  right = search.slope_descent(f, :right)
   height = tail.height_above_zero(center[0], search.samples.seen(), left.met_edge or right.met_edge)
-  search.noise =
+  gross =
     max(search.gross_noise(f, left, :left, height), search.gross_noise(f, right, :right, height))
+  search.noise = max(search.noise, gross)
 
   // A faint tail would pass for slight noise, so it has to be found first. Any gross noise
   // changes the rows that it's found in.
@@ -79,6 +86,17 @@ pub fn Search.start<E>(f: fn(F64) -> F64 fails E, x: F64, bounds: Bounds) -> Sea
   search.noise =
     max(search.noise, max(search.slight_noise(left, :left), search.slight_noise(right, :right)))
   search
+}
+
+// Counts the rounding of f's values as noise. If it rounds its point too, this drops the steps that
+// fit on one tread, where the slope is an artifact.
+fn Search.allow_for_single<E>(edit self, f: fn(F64) -> F64 fails E, center: F64) fails E {
+  @noise = single.rounding(center)
+  left = @slope_descent(f, :left)
+  right = @slope_descent(f, :right)
+  if single.tread_width(@x, left.rows, right.rows) is some(width) {
+    @steps.retain(step => step > width)
+  }
 }
 
 // Returns the noise that stands out from the rounding on one side, or 0. There's a `height` if x is

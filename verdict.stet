@@ -4,7 +4,7 @@
 import ./tableau { Row }
 
 // Rounding has taken over once this many rows in a row are quiet.
-const quiet_run = 3
+pub const quiet_run = 3
 
 // A row whose gap is this many times its rounding shows the function's shape, and not noise.
 const loud_ratio = 20.0
