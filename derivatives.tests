@@ -211,6 +211,13 @@ test "a derivative that can't be had is a failure" {
   expect estimate(x => 1.0 / x, 1e-200) fails :overflow
 }
 
+test "a slope that's too large isn't blamed on the bounds" {
+  expect estimate(x => 1e308 * (100.0 * x).sin(), 0.0, 1, Bounds {
+    low: -0.1,
+    high: 0.1,
+  }) fails :overflow
+}
+
 data Broken {}
 
 test "the function's own failure ends the search" {
