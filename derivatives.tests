@@ -218,6 +218,24 @@ test "a slope that's too large isn't blamed on the bounds" {
   }) fails :overflow
 }
 
+test "a derivative that's too large is an overflow, wherever the bounds are" {
+  (order, x) = each((1, 1e-200), (2, 1e-120), (3, 1e-90), (4, 1e-70))
+  room = each(1e-2, 0.5, 10.0, 1e30) * x
+  (below, above) = each((room, room), (0.0, room), (room, 0.0))
+  bounds = Bounds { low: x - below, high: x + above }
+  expect estimate(t => 1.0 / t, x, order, bounds) fails :overflow
+}
+
+test "a side whose slope is too large isn't passed over as an edge" {
+  bounds = Bounds { low: -each(1e-1, 1e-5, 1e-100) }
+  expect estimate(
+    t => if t < 0.0 { 1e308 * (100.0 * t).sin() } else { t },
+    0.0,
+    1,
+    bounds,
+  ) fails :overflow
+}
+
 data Broken {}
 
 test "the function's own failure ends the search" {
