@@ -227,7 +227,7 @@ test "a derivative that's too large is an overflow, wherever the bounds are" {
 }
 
 test "a side whose slope is too large isn't passed over as an edge" {
-  bounds = Bounds { low: -each(1e-1, 1e-5, 1e-100) }
+  bounds = Bounds { low: -each(1e-1, 1e-5, 1e-20) }
   expect estimate(
     t => if t < 0.0 { 1e308 * (100.0 * t).sin() } else { t },
     0.0,

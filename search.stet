@@ -51,6 +51,7 @@ data Descent {
   steps_taken: Int = 0,
   met_edge: Bool = false,
   obstacle: Outcome? = none,
+  is_too_steep: Bool = false,  // Whether a difference overflowed that was more than noise.
 }
 
 // Measures f's noise around x, and how wide a step may be. Returns none if f(x) isn't finite.
@@ -168,6 +169,8 @@ fn outcome_of(descent: Descent, side: Side) -> Outcome {
 // Blames the bounds for a failure, if they only left steps that were too few to settle, or so small
 // that their noise overflows.
 fn unless_cramped(descent: Descent, failure: Outcome) -> Outcome {
+  if failure is :overflow and descent.is_too_steep { return failure }
+
   usable_steps = if failure is :overflow { descent.rows.size } else { descent.steps_taken }
   if descent.met_edge and usable_steps < fewest_telling_steps { :no_room } else { failure }
 }
@@ -210,6 +213,7 @@ fn Search.descend<E>(edit self, f: fn(F64) -> F64 fails E, stencil: Stencil, det
     descent.steps_taken += 1
     row = tableau.add(step, points, values) else {
       descent.obstacle = obstacle_in(points, values)
+      if tableau.is_too_steep(step, points, values) { descent.is_too_steep = true }
       continue
     }
 

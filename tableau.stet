@@ -9,6 +9,9 @@ import ./stencil { Stencil }
 // Further columns reach back to steps so much larger that they add nothing.
 const most_columns = 8
 
+// A difference that's this many times its rounding is the function's own.
+const steep_ratio = 100.0
+
 pub const smallest_float = 5e-324
 
 // An estimate, a bound on how far noise in the function's values could have moved it, and how far
@@ -112,9 +115,20 @@ fn Tableau.change(self, column: Int, age: Int) -> F64 {
   @line(age).entries[column].value - @line(age + 1).entries[column].value
 }
 
+// Whether the plain difference overflows, and not just because a tiny step magnifies its rounding.
+pub fn Tableau.is_too_steep(self, step: F64, points: [F64], values: [F64]) -> Bool {
+  not @stencil.apply(values, step).is_finite()
+    and @stencil.apply(values, 1.0).abs() > steep_ratio * @rounding_of_sum(step, points, values)
+}
+
+// The difference is rounded too, which matters where it underflows.
+fn Tableau.rounding_bound(self, step: F64, points: [F64], values: [F64]) -> F64 {
+  max(@stencil.per_step(@rounding_of_sum(step, points, values), step), smallest_float)
+}
+
 // Supposes that each value is off in its last place, and that its point is too. A function such as
 // sin(1000 * x) rounds its argument before it does anything else.
-fn Tableau.rounding_bound(self, step: F64, points: [F64], values: [F64]) -> F64 {
+fn Tableau.rounding_of_sum(self, step: F64, points: [F64], values: [F64]) -> F64 {
   var rise = 0.0
   for i in 1..values.size { rise = max(rise, (values[i] - values[i - 1]).abs()) }
 
@@ -125,6 +139,5 @@ fn Tableau.rounding_bound(self, step: F64, points: [F64], values: [F64]) -> F64 
     total += weight.abs() * max(from_value + from_point, max(@noise, smallest_float))
   }
 
-  // The difference is rounded too, which matters where it underflows.
-  max(@stencil.per_step(total, step), smallest_float)
+  total
 }
