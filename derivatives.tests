@@ -73,6 +73,10 @@ test "the stencil turns one-sided at an edge, and near one" {
 
 expect smooth(estimate(x => x.exp(), 0.0, bounds: Bounds { low: -1.0, high: 1.0 })).side == :central
 
+test "the sign of a zero is kept, where it picks the side of a branch cut" {
+  expect is_good(estimate(y => y.atan2(-1.0), -0.0, 1, Bounds { high: -0.0 }), -1.0, 1e-10)
+}
+
 test "a kink gives both slopes" {
   expect is_kink(estimate(x => x.abs(), 0.0), 1, -1.0, 1.0)
   expect is_kink(estimate(x => max(x, 0.0), 0.0), 1, 0.0, 1.0)
