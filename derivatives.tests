@@ -175,6 +175,19 @@ test "a function that returns anything at all causes no panic" (
   expect Set.of(calls).size == calls.size
 }
 
+test "the only call that equals the point is at the point itself" (drawn: F64, order: SmallOrder) {
+  x = each(drawn, 0.0, -0.0)
+  var calls = List<F64>()
+  _ = estimate(point => {
+    calls.push(point)
+    point.atan()
+  }, x, order) catch _ {
+    return
+  }
+
+  expect calls.filter(point => point == x).map(point => point.bits()) == [x.bits()]
+}
+
 type SmallOrder = Int where -1 <= it <= 4
 
 test "the function is never called out of bounds" (
