@@ -41,8 +41,9 @@ pub fn Stencil.beyond(side: Side) -> Stencil {
   Stencil { side, order: 1, offsets: [first, first + 1.0], weights: [-1.0, 1.0] }
 }
 
+// Adding an offset of 0 would turn -0 into 0, which a function can tell apart.
 pub fn Stencil.points(self, x: F64, step: F64) -> List<F64> {
-  @offsets.map(offset => x + offset * step)
+  @offsets.map(offset => if offset == 0.0 { x } else { x + offset * step })
 }
 
 // Returns the derivative that the values at the stencil's points suggest. The weights add up to 0,
