@@ -72,3 +72,10 @@ test "a slight kink nearby doesn't shift the slope" {
   x = -2.405603940662445
   expect covers(estimate(t => t.exp() - 1.7e-5 * (t + 2.4045).abs(), x), x.exp() + 1.7e-5, 1e-9)
 }
+
+// A longer run found this.
+test "a kink is seen for what it is, though few steps are wide enough to get beyond it" {
+  x = 1.7080153962521418
+  curve = Joined { frequency: 1.8624528, knot: x + 0.00524234, size: 1.4948e-4, degree: 1, x }
+  expect covers(estimate(t => curve.at(t), x), curve.truth(1))
+}
