@@ -20,6 +20,9 @@ const roughest_stairs = 1e-5
 // Rows that are this much smoother than a plateau's level don't share its noise.
 const clear_ratio = 1e3
 
+// The last rough row comes about this many rows after the last step that reaches past a knot.
+const spanning_rows = 4
+
 // When a step first fits on a tread, the roughness falls by at least this factor.
 const cliff_ratio = 1e4
 
@@ -77,7 +80,7 @@ pub fn is_brief(rows: [Row]) -> Bool {
 // smooth row among those of a stencil that leaves out the point, at the steps before the plateau's
 // last ones. A flat row doesn't count, since it may only be on a tread.
 pub fn is_clear_beyond(rows: [Row], beyond: [Row], level: F64) -> Bool {
-  nearest = rough_part(rows).last_items(window)[0].step
+  nearest = rough_part(rows).last_items(spanning_rows)[0].step
   beyond.any(
     row => row.step >= nearest and row.value != 0.0 and clear_ratio * row.gap / row.gain < level
   )
