@@ -2,7 +2,9 @@
 
 ## Open questions about the spec
 - **Does the rule on tails outrank the rule on stairs?** They clash where a subtraction leaves a tail as coarse stairs, and the curve never rises far above them at the points that are sampled, as with `(1 + 1/x²) - 1` at 1e6, or `1 - tanh(x)` with a lower bound at x = 14. Those values could as well be a real staircase's, so the rule on stairs stands, and the slope is that of a tread.
-- **Should low stairs count as noise when the bounds only hold a few of them?** It takes about a hundred stairs on one side to tell them from real ones. With fewer, the slope may be a tread's, with a tiny error, or the call may fail as unsettled. That's right for `floor`, but it breaks rule 3 for a single-precision function whose bounds are both within about 1e-5 of x. No method could do better on a single tread, so there has to be some limit, and I left this one.
+- **Should other stairs that a subtraction leaves count as noise?** Outside tails too, a small difference of large numbers can have stairs that are tall beside it, and it then gets a tread's derivative, with a tiny error. `1/sqrt(1 - (x/3e8)²) - 1` has slope 0 ± 1e-23 at 1,000, where the formula's is 1e-14, and `x - sin(x)` can have a third derivative of 0 near 4e-10, where it's 1. The values can't tell them from real stairs. The alternative is an argument by which the caller says how noisy the function is, which would settle the other questions here too.
+- **Should low stairs count as noise when the steps only hold a few of them?** It takes about a hundred stairs on one side, within the bounds and the first step, to tell them from real ones. With fewer, the slope may be a tread's, with a tiny error, or the call may fail as unsettled. That's right for `floor`, but it breaks rule 3 for a rounded function, unless it's recognized as single precision. No method could do better on a single tread, so there has to be some limit.
+- **Should a finely spaced table have the slope of its curve, or of a segment?** If a function interpolates between knots that are closer than about 1e-2 of its scale, their corners count as noise, as low stairs do. You get the derivatives of the curve that the table follows, and the segment's own slope can be hundreds of errors away. That breaks rule 3 as it's written. The alternative is to follow the segment, whose second derivative is 0, and to report a kink at every knot. Bounds close around x do that today.
 
 ## Rules that must always hold
 1. My function is never called outside the bounds that I gave.
@@ -18,9 +20,11 @@
 
 ## Other rules that a user would notice
 - Stairs lower than about 1e-5 of the function's size count as noise, and the slope is that of the curve that they follow. Taller ones are real, and have the slope of a tread. So `floor` has slope 0 at 5,000.5, and slope 1 at 1e7 + 0.5 unless the bounds leave fewer than about a hundred stairs on each side. Their height is measured from a few samples, so from about 2e-6 to 1e-4 it can go either way. In a tail that levels off to zero, the size is that of the largest value that was sampled.
-- In such a tail, a stray value that's off by up to some tens of thousands of roundings counts as noise, even at x itself. So does a jump that small, if x is on an edge.
-- Roughness above about 1e-3 of the function's size isn't taken for noise, and the call fails as unsettled. From about 2e-4 to 5e-3 it can go either way.
-- The smallest step is 2^-44 of |x|, or at 0 about 1e-30 of the first step. A side with too little room for a few such steps is an edge, and isn't checked for a kink.
+- A function is taken to work in single precision if all its sampled values are F32s, and one of them has more than 20 binary digits and isn't a whole number up to 2^24. An F32's rounding then counts as noise, however few stairs there are. So do the stairs that come from rounding x to an F32, until they're as tall as the roughness that makes a call fail. About 1 in 16 single treads has too few digits to be recognized.
+- In a tail that levels off to zero, a stray value that's off by up to some tens of thousands of roundings counts as noise, even at x itself. So does a jump that small, if x is on an edge.
+- Roughness above about 1e-3 of the function's size isn't taken for noise, and the call fails as unsettled. From about 2e-4 to 5e-3 it can go either way. A smooth ripple below about 1e-10 of that size is sometimes taken for noise too.
+- The smallest step is 2^-44 of |x|, or at 0 about 1e-30 of the first step. A side with too little room for a few such steps is an edge, and isn't checked for a kink or a jump.
 - A kink so close to x that rounding hides the distance is reported as being at x. One that's a little further, up to about 1e-12 of |x|, leaves too few steps that are clear of it, and the call fails as unsettled.
+- Rounding also hides the distance to a knot, where one smooth piece meets another, if the pieces are within about a hundred roundings of each other at x. For a cubic spline that's about 1e-5 from the knot. You may then get a kink at a lower order than the knot's, whose sides barely differ, or too small an error.
 - A NaN or an infinity that a smaller step avoids isn't a failure.
 - Order 0 is refused by `estimate`, and gives interpolation weights in `weights`.
