@@ -1,24 +1,25 @@
 # Notes
 
-## Open questions about the spec
-- **Does the rule on tails outrank the rule on stairs?** They clash where a subtraction leaves a tail as coarse stairs, and the curve never rises far above them at the points that are sampled, as with `(1 + 1/x²) - 1` at 1e6, or `1 - tanh(x)` with a lower bound at x = 14. Those values could as well be a real staircase's, so the rule on stairs stands, and the slope is that of a tread.
-- **Should other stairs that a subtraction leaves count as noise?** Outside tails too, a small difference of large numbers can have stairs that are tall beside it, and it then gets a tread's derivative, with a tiny error. `1/sqrt(1 - (x/3e8)²) - 1` has slope 0 ± 1e-23 at 1,000, where the formula's is 1e-14, and `x - sin(x)` can have a third derivative of 0 near 4e-10, where it's 1. The values can't tell them from real stairs. The alternative is an argument by which the caller says how noisy the function is, which would settle the other questions here too.
-- **Should low stairs count as noise when the steps only hold a few of them?** It takes about a hundred stairs on one side, within the bounds and the first step, to tell them from real ones. With fewer, the slope may be a tread's, with a tiny error, or the call may fail as unsettled. That's right for `floor`, but it breaks rule 3 for a rounded function, unless it's recognized as single precision. No method could do better on a single tread, so there has to be some limit.
-- **Should a finely spaced table have the slope of its curve, or of a segment?** If a function interpolates between knots that are closer than about 1e-2 of its scale, their corners count as noise, as low stairs do. You get the derivatives of the curve that the table follows, and the segment's own slope can be hundreds of errors away. That breaks rule 3 as it's written. The alternative is to follow the segment, whose second derivative is 0, and to report a kink at every knot. Bounds close around x do that today.
-
 ## Rules that must always hold
-1. My function is never called outside the bounds that I gave.
+1. My function is never called outside the bounds that I gave, whatever noise I state.
 2. The weights for whole-number offsets are exact: they give the derivative of every polynomial that the stencil has enough points to pin down.
-3. The true derivative is within the reported error of the estimate, for a function that's smooth near the point, and an order at which floats have digits left. That holds in a tail too, unless the curve is within about a hundred roundings of the line that it approaches.
+3. The true derivative is within the reported error of the estimate, for a function that's smooth near the point, and an order at which floats have digits left. That holds in a tail too, unless the curve is within about a hundred roundings of the line that it approaches. If I state no noise, it has these limits too:
+   - Stairs that a subtraction leaves may give a tread's derivative. That's so in a tail as well, since the rule on stairs outranks the rule on tails.
+   - So may stairs that are too few to recognize, which is fewer than about a hundred on one side, within the bounds and the first step.
+   - A finely spaced table gives the derivatives of the curve that it follows, and not those of a segment.
 4. I'm told of a kink when the left and right estimates disagree by more than their errors, and only then, and I get both.
 5. At or near an edge I still get an estimate, from the side that has room.
-6. I never get a NaN or an infinity as an answer. If there's no answer the call fails and says why, and if my function fails I get its own failure.
+6. I never get a NaN or an infinity as an answer. If there's no answer the call fails and says why, and if my function fails I get its own failure. The point that `not_finite` names is one where my function returned a NaN or an infinity.
 7. A smooth function isn't called a kink, or refused as unsettled, because it levels off. Real kinks and jumps are reported in a tail too.
 8. A kink is reported at the lowest order that has one, up to the order that I asked for.
 9. A jump or a vertical tangent is a failure, which names the side and the order that didn't settle.
 10. Weights for offsets that aren't whole are worked out exactly for the floats that I gave, and each is rounded once, to the nearest float.
+11. If my function stays within the noise that I state of a smooth curve, that curve's derivative is within the reported error, within README.md's limits on scale and order. Stairs, ripples and roughness within that noise never cause a kink or a failure as unsettled, however large the noise is, and however few stairs the bounds hold.
+12. The noise that I state is the least that's allowed for. Kinks and jumps that stand well clear of it are still reported.
+13. A noise of 0 is the same as none, and changes no answer and no count of calls. One that's negative, NaN or infinite is refused before my function is called, after the order and the point have been checked.
 
 ## Other rules that a user would notice
+The thresholds here are for stairs and roughness that no stated noise covers.
 - Stairs lower than about 1e-5 of the function's size count as noise, and the slope is that of the curve that they follow. Taller ones are real, and have the slope of a tread. So `floor` has slope 0 at 5,000.5, and slope 1 at 1e7 + 0.5 unless the bounds leave fewer than about a hundred stairs on each side. Their height is measured from a few samples, so from about 2e-6 to 1e-4 it can go either way. In a tail that levels off to zero, the size is that of the largest value that was sampled.
 - A function is taken to work in single precision if all its sampled values are F32s, and one of them has more than 20 binary digits and isn't a whole number up to 2^24. An F32's rounding then counts as noise, however few stairs there are. So do the stairs that come from rounding x to an F32, until they're as tall as the roughness that makes a call fail. About 1 in 16 single treads has too few digits to be recognized.
 - In a tail that levels off to zero, a stray value that's off by up to some tens of thousands of roundings counts as noise, even at x itself. So does a jump that small, if x is on an edge.
