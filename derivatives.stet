@@ -83,8 +83,11 @@ pub fn estimate<E>(
   }
 
   claim if fails :overflow { Search.run returned :overflow }
-  claim if fails :not_finite(_) {
-    Search.start returned none or Search.run returned :not_finite(_)
+
+  // The search's own claims say that the function wasn't finite at such a point.
+  claim if fails :not_finite(point) {
+    (Search.start returned none and identical(point, x))
+      or any Search.run returned :not_finite(named) { identical(named, point) }
   }
 
   claim if fails :unsettled(stuck) {

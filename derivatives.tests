@@ -228,6 +228,39 @@ test "a derivative that can't be had is a failure" {
   expect estimate(x => 1.0 / x, 1e-200) fails :overflow
 }
 
+test "not_finite names the point itself, or one on the side that's outside the domain" {
+  expect estimate(x => 1.0 / (x - 3.0), 3.0) fails :not_finite(point) and point == 3.0
+  expect estimate(x => (x - 3.0).sqrt(), 3.0) fails :not_finite(point) and point < 3.0
+  expect estimate(x => (3.0 - x).pow(2.5), 3.0) fails :not_finite(point) and point > 3.0
+}
+
+test "not_finite names a point where the function returned a NaN or an infinity" {
+  bad = each(F64.nan(), F64.infinity(), -F64.infinity())
+  x = each(-0.0, 3.0, -7e5, 1e-9)
+  order = each(1, 3)
+
+  // This is the sign of t - x where the function isn't finite.
+  sign = each(-1.0, 0.0, 1.0)
+  var culprits = List<u64>()
+  expect estimate(t => {
+    is_bad = if sign == 0.0 { t == x } else { sign * (t - x) > 0.0 }
+    if is_bad { culprits.push(t.bits()) }
+    if is_bad { bad } else { t.atan() }
+  }, x, order) fails :not_finite(point) and culprits.has(point.bits())
+}
+
+// The function turns bad partway, so the stencil that meets it has finite values too.
+test "not_finite names such a point at a higher order too" {
+  good_calls = each(0..70)
+  var calls = List<u64>()
+  _ = estimate(t => {
+    calls.push(t.bits())
+    if calls.size > good_calls { F64.nan() } else { t.exp() }
+  }, 3.0, 4) catch :not_finite(point) {
+    expect calls[good_calls..].has(point.bits())
+  }
+}
+
 test "a slope that's too large isn't blamed on the bounds" {
   expect estimate(x => 1e308 * (100.0 * x).sin(), 0.0, 1, Bounds {
     low: -0.1,

@@ -14,6 +14,19 @@ pub fn Samples.new(bounds: Bounds) -> Samples { Samples { bounds, values: Map() 
 // Returns f's value at each point. If any point is out of bounds, it calls nothing and returns
 // none.
 pub fn Samples.at<E>(edit self, f: fn(F64) -> F64 fails E, points: [F64]) -> List<F64>? fails E {
+  claim if succeeds and result is some(found) {
+    found.size == points.size
+      and every i in 0..points.size { identical(@value_at(points[i]), some(found[i])) }
+  }
+
+  // Whatever is new in the record is what the function returned there.
+  claim every bits, recorded in @values {
+    identical((old self).values.get(bits), some(recorded))
+      or any call(_, point) returned value { point.bits() == bits and identical(value, recorded) }
+  }
+
+  claim if succeeds and result is none { identical(self, old self) }
+
   if not points.all(point => @bounds.allows(point)) { return none }
 
   var values = List<F64>()
@@ -23,6 +36,9 @@ pub fn Samples.at<E>(edit self, f: fn(F64) -> F64 fails E, points: [F64]) -> Lis
 
   values
 }
+
+// What the function returned at a point, if it has been called there.
+pub spec fn Samples.value_at(self, point: F64) -> F64? { @values.get(point.bits()) }
 
 // Returns the finite values that the function has returned so far.
 pub fn Samples.seen(self) -> List<F64> { @values.values().filter(value => value.is_finite()) }

@@ -57,6 +57,9 @@ data Descent {
 // Measures f's noise around x, and how wide a step may be. Returns none if f(x) isn't finite.
 pub fn Search.start<E>(f: fn(F64) -> F64 fails E, x: F64, bounds: Bounds) -> Search? fails E {
   require bounds.allows(x)
+  claim if succeeds and result is none {
+    any samples.call(_, point) returned value { identical(point, x) and not value.is_finite() }
+  }
 
   var search = Search { x, steps: steps_around(x, bounds), samples: Samples(bounds) }
   center = search.samples.at(f, [x]) else panic("x is within the bounds")
@@ -151,6 +154,9 @@ fn Search.slight_noise(self, slope: Descent, side: Side) -> F64 {
 pub fn Search.run<E>(edit self, f: fn(F64) -> F64 fails E, side: Side, order: Int) -> Outcome
     fails E {
   claim if succeeds and result is :found(found) { found.side == side }
+  claim if succeeds and result is :not_finite(point) {
+    @samples.value_at(point) is some(value) and not value.is_finite()
+  }
 
   stencil = Stencil.of(side, order) else return :overflow
   detail = @detail(f, side)
