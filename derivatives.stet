@@ -21,6 +21,7 @@ pub data Kink { order: Int, left: Estimate, right: Estimate }
 pub type Problem =
   | order_below_one
   | out_of_bounds    // The point isn't a finite number within the bounds.
+  | invalid_noise    // The stated noise is negative, NaN or infinite.
   | no_room          // The bounds are too close to the point on both sides.
   | not_finite(F64)  // The function is infinite or NaN here, and a smaller step didn't help.
   | overflow         // The derivative or its error is too large for an F64.
@@ -35,6 +36,7 @@ pub Problem is Shown {
     match self {
       :order_below_one => "the order of a derivative has to be at least 1"
       :out_of_bounds => "the point isn't a finite number within the bounds"
+      :invalid_noise => "the noise has to be a finite number that isn't negative"
       :no_room => "the bounds leave no room for a stencil"
       :not_finite(point) => "the function isn't finite at {point}"
       :overflow => "the derivative or its error is too large for an F64"
@@ -45,11 +47,13 @@ pub Problem is Shown {
 }
 
 // Estimates the derivative of f at x, and only calls f within the bounds. If f fails, so does this.
+// `noise` is the most that any of f's values may be off from the curve that's meant.
 pub fn estimate<E>(
   f: fn(F64) -> F64 fails E,
   x: F64,
   order: Int = 1,
   bounds: Bounds = Bounds {},
+  noise: F64 = 0.0,
 ) -> Derivative fails Problem | E {
   claim before samples.call(_, point) { point.is_finite() and bounds.low <= point <= bounds.high }
 
@@ -75,9 +79,22 @@ pub fn estimate<E>(
     agrees_with(found, :left, order) and agrees_with(found, :right, order)
   }
 
+  // A noise that makes no sense is refused before f is called, but after the order and the point.
+  claim if not (noise.is_finite() and noise >= 0.0) {
+    samples.call never called
+      and if order < 1 {
+        fails :order_below_one
+      } else if x.is_finite() and bounds.low <= x <= bounds.high {
+        fails :invalid_noise
+      } else {
+        fails :out_of_bounds
+      }
+  }
+
   // It only refuses for the reason that it gives, so one side with room is enough.
   claim if fails :order_below_one { order < 1 }
   claim if fails :out_of_bounds { not (x.is_finite() and bounds.low <= x <= bounds.high) }
+  claim if fails :invalid_noise { not (noise.is_finite() and noise >= 0.0) }
   claim if fails :no_room {
     any lower in 1..=order { has_no_room(:left, lower) and has_no_room(:right, lower) }
   }
@@ -98,6 +115,7 @@ pub fn estimate<E>(
 
   if order < 1 { fail Problem.order_below_one }
   if not bounds.allows(x) { fail Problem.out_of_bounds }
+  if not noise.is_finite() or noise < 0.0 { fail Problem.invalid_noise }
 
   var probe = Search.start(f, x, bounds) else fail Problem.not_finite(x)
   var sides = List<Estimate>()

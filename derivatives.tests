@@ -165,12 +165,14 @@ test "a function that returns anything at all causes no panic" (
   answers: Answers,
   x: F64,
   order: SmallOrder,
+  drawn: F64,
 ) {
+  noise = each(0.0, drawn.abs())
   var calls = List<u64>()
   _ = estimate(point => {
     calls.push(point.bits())
     answers[calls.size % answers.size]
-  }, x, order) catch _ {}
+  }, x, order, noise: noise) catch _ {}
 
   expect Set.of(calls).size == calls.size
 }
@@ -195,18 +197,16 @@ test "the function is never called out of bounds" (
   below: F64,
   above: F64,
   order: SmallOrder,
+  drawn: F64,
 ) {
+  noise = each(0.0, drawn.abs())
   (low, high) = each((x - below.abs(), x + above.abs()), (below, above))
   var calls = List<F64>()
-  _ = estimate(
-    point => {
-      calls.push(point)
-      point.atan()
-    },
-    x,
-    order,
-    Bounds { low, high },
-  ) catch _ {}
+  _ = estimate(point => {
+    calls.push(point)
+    point.atan()
+  }, x, order, Bounds { low, high }, noise) catch _ {}
+
   expect calls.all(point => point.is_finite() and low <= point <= high)
 }
 
@@ -218,6 +218,19 @@ test "bad arguments are refused" {
     low: 1.0,
     high: each(1.0, 1.0 + 1e-15),
   }) fails :no_room
+}
+
+test "a noise that's negative, NaN or infinite is refused before the function is called" {
+  noise = each(-0.005, -5e-324, F64.nan(), F64.infinity(), -F64.infinity())
+  var calls = 0
+  expect estimate(x => {
+    calls += 1
+    x.exp()
+  }, 1.0, noise: noise) fails :invalid_noise
+
+  expect calls == 0
+  expect estimate(x => x.exp(), 1.0, 0, noise: noise) fails :order_below_one
+  expect estimate(x => x.exp(), 1.0, 1, Bounds { low: 2.0 }, noise) fails :out_of_bounds
 }
 
 test "a derivative that can't be had is a failure" {

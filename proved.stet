@@ -11,16 +11,22 @@ pub port BlackBox {
 pub data Refused {}
 
 // The claim sees every call of the closure, by whatever route the package makes it.
-pub fn estimate_black_box(x: F64, order: Int, bounds: Bounds) -> Derivative {
+pub fn estimate_black_box(x: F64, order: Int, bounds: Bounds, noise: F64) -> Derivative {
   claim before BlackBox.at(point) { point.is_finite() and bounds.low <= point <= bounds.high }
 
-  derivatives.estimate(point => BlackBox.at(point), x, order, bounds)
+  derivatives.estimate(point => BlackBox.at(point), x, order, bounds, noise)
 }
 
 // The same holds for a function that may fail at any call. This also has `estimate`'s own claims
 // proved for such a function.
-pub fn estimate_failing_box(x: F64, order: Int, bounds: Bounds) -> Derivative {
+pub fn estimate_failing_box(x: F64, order: Int, bounds: Bounds, noise: F64) -> Derivative {
   claim before BlackBox.try_at(point) { point.is_finite() and bounds.low <= point <= bounds.high }
 
-  derivatives.estimate(point => BlackBox.try_at(point) else fail Refused {}, x, order, bounds)
+  derivatives.estimate(
+    point => BlackBox.try_at(point) else fail Refused {},
+    x,
+    order,
+    bounds,
+    noise,
+  )
 }
