@@ -1,0 +1,56 @@
+// Everyday functions that round their result or lose digits, with their noise stated.
+
+import derivatives { Bounds, Unsettled, estimate }
+import ./helpers { covers }
+
+fn cents(amount: F64) -> F64 { (100.0 * amount).round() / 100.0 }
+
+// The monthly payment on a loan over 60 months, at a yearly rate.
+fn payment(loan: F64, rate: F64) -> F64 {
+  cents(loan * (rate / 12.0) / (1.0 - (1.0 + rate / 12.0).powi(-60)))
+}
+
+const rates = Bounds { low: 0.001, high: 0.2 }
+
+test "a payment that's rounded to cents has the derivatives of its formula" {
+  expect covers(estimate(r => payment(10_000.0, r), 0.05, 1, rates, 0.005), 458.143995, 10.0)
+  expect covers(estimate(r => payment(10_000.0, r), 0.05, 2, rates, 0.005), 685.6569)
+}
+
+test "with no noise stated, it has the slope of a tread" {
+  expect estimate(r => payment(10_000.0, r), 0.05, 1, rates) is :smooth(flat) and flat.value == 0.0
+}
+
+test "a price with tax has the slope of its line, even if the bounds hold a single tread" {
+  expect covers(estimate(x => cents(1.0725 * x), 19.99, noise: 0.005), 1.0725, 0.05)
+  tread = Bounds { low: 19.989, high: 19.991 }
+  expect covers(estimate(x => cents(1.0725 * x), 19.99, 1, tread, 0.005), 1.0725)
+}
+
+test "the stairs that a subtraction leaves count as noise, in a tail too" {
+  dilation = estimate(x => 1.0 / (1.0 - (x / 3e8).powi(2)).sqrt() - 1.0, 1000.0, noise: 3e-16)
+  expect covers(dilation, 1.1111111e-14, 1e-15)
+  tail = estimate(x => 1.0 - x.tanh(), 14.0, 1, Bounds { low: 14.0 }, 3e-16)
+  expect covers(tail, -2.76576e-12, 1e-12) and tail is :smooth(found) and found.side == :right
+}
+
+test "a smooth ripple within the noise counts as noise" {
+  expect covers(estimate(x => x.sin() + 0.01 * (1e9 * x).sin(), 1.0, noise: 0.01), 0.540302, 0.5)
+}
+
+test "a kink and a jump are still reported in a function that's rounded" {
+  :kink(kink) =
+    estimate(x => cents(max(x - 100.0, 0.0)), 100.0, noise: 0.005) else panic("missed the kink")
+  expect kink.order == 1
+  expect kink.left.value.is_near(0.0, kink.left.error)
+  expect kink.right.value.is_near(1.0, kink.right.error)
+  expect estimate(
+    x => cents(1.0725 * x) + (if x > 20.0 { 10.0 } else { 0.0 }),
+    20.0,
+    noise: 0.005,
+  ) fails :unsettled(Unsettled { order: 1, side: :right })
+}
+
+test "more noise than was stated is still measured" {
+  expect covers(estimate(x => (1e8 * x.exp()).round() / 1e8, 1.0, noise: 1e-15), 2.718281828, 1e-4)
+}
