@@ -4,7 +4,8 @@
 import derivatives { Bounds, Unsettled }
 import random { Rng }
 import ./helpers {
-  Ends, between, covers, draw_bounds, estimate_within, hermite, power_of_ten, room_around,
+  Ends, between, covers, draw_bounds, estimate_within, falling_factorial, hermite, power_of_ten,
+  room_around, sine_derivative,
 }
 
 // The shapes of function. In each, k is a parameter.
@@ -52,14 +53,6 @@ fn Case.truth(self, order: Int) -> F64 {
     :near_jump | :jittered => @x.exp()
     :cancelled => sine_derivative(@x, order)
   }
-}
-
-fn sine_derivative(x: F64, order: Int) -> F64 { [x.sin(), x.cos(), -x.sin(), -x.cos()][order % 4] }
-
-fn falling_factorial(k: F64, count: Int) -> F64 {
-  var product = 1.0
-  for i in 0..count { product *= k - F64(i) }
-  product
 }
 
 fn draw(edit rng: Rng, shape: Shape) -> Case {

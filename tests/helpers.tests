@@ -19,6 +19,16 @@ pub fn hermite(x: F64, degree: Int) -> F64 {
   current
 }
 
+pub fn sine_derivative(x: F64, order: Int) -> F64 {
+  [x.sin(), x.cos(), -x.sin(), -x.cos()][order % 4]
+}
+
+pub fn falling_factorial(k: F64, count: Int) -> F64 {
+  var product = 1.0
+  for i in 0..count { product *= k - F64(i) }
+  product
+}
+
 pub fn between(edit rng: Rng, low: F64, high: F64) -> F64 { low + (high - low) * rng.float() }
 
 pub fn power_of_ten(edit rng: Rng, low: F64, high: F64) -> F64 {
