@@ -117,7 +117,7 @@ pub fn estimate<E>(
   if not bounds.allows(x) { fail Problem.out_of_bounds }
   if not noise.is_finite() or noise < 0.0 { fail Problem.invalid_noise }
 
-  var probe = Search.start(f, x, bounds) else fail Problem.not_finite(x)
+  var probe = Search.start(f, x, bounds, noise) else fail Problem.not_finite(x)
   var sides = List<Estimate>()
   for lower in 1..=order {
     invariant sides_agree_up_to(lower - 1)

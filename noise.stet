@@ -32,6 +32,20 @@ pub const stray_rows = 2 * window
 // exp(-z) is off by about z roundings, and underflows before z is 1,000. This leaves a margin.
 const loudest_stray = 1e4
 
+// Noise can move a one-sided slope by just its rounding bound, and floats add a little to that.
+const slack = 1.05
+
+// Whether a measured level stands for more noise than was stated. It may only be larger by its
+// margin, and then the stated noise explains every gap that's well past the function's shape.
+pub fn exceeds(rows: [Row], measured: F64, stated: F64) -> Bool {
+  if measured <= stated { return false }
+  if measured > slack * margin * stated { return true }
+
+  last_shaped = rows.find_last_where(row => row.gap > measured * row.gain)
+  shape_end = if last_shaped is some(at) { at + 1 } else { 0 }
+  any at in shape_end + window..rows.size { rows[at].gap > slack * stated * rows[at].gain }
+}
+
 // Noise that's too slight for a plateau still shows in the error. That has a margin of its own,
 // which would otherwise be applied twice. Returns 0 if the rows say nothing about the noise.
 pub fn slight_level(rows: [Row]) -> F64 {

@@ -16,6 +16,10 @@ const log_step_ratio = 0.55
 // function.
 const fewest_telling_steps = 10
 
+// A stated noise keeps the steps wide. A one-sided difference can pause there on its way to the
+// limit, and the noise hides that it moves on, so its error is widened by this factor.
+const one_sided_margin = 2.0
+
 pub data Estimate {
   value: F64,
   error: F64,  // The true derivative is very likely within this distance of the value.
@@ -31,6 +35,7 @@ pub type Search {
   steps: List<F64>,
   samples: Samples,
   noise: F64 = 0.0,
+  is_noise_stated: Bool = false,
   widest: WidestSteps = WidestSteps {},
 }
 
@@ -54,8 +59,14 @@ data Descent {
   is_too_steep: Bool = false,  // Whether a difference overflowed that was more than noise.
 }
 
-// Measures f's noise around x, and how wide a step may be. Returns none if f(x) isn't finite.
-pub fn Search.start<E>(f: fn(F64) -> F64 fails E, x: F64, bounds: Bounds) -> Search? fails E {
+// Measures f's noise around x, and how wide a step may be. The noise is at least the stated one.
+// Returns none if f(x) isn't finite.
+pub fn Search.start<E>(
+  f: fn(F64) -> F64 fails E,
+  x: F64,
+  bounds: Bounds,
+  stated: F64 = 0.0,
+) -> Search? fails E {
   require bounds.allows(x)
   claim if succeeds and result is none {
     any samples.call(_, point) returned value { identical(point, x) and not value.is_finite() }
@@ -67,10 +78,13 @@ pub fn Search.start<E>(f: fn(F64) -> F64 fails E, x: F64, bounds: Bounds) -> Sea
 
   var left = search.slope_descent(f, :left), right = search.slope_descent(f, :right)
   if single.has_rounded(search.samples.seen()) {
-    search.allow_for_single(f, center[0])
+    search.allow_for_single(f, center[0], stated)
     left = search.slope_descent(f, :left)
     right = search.slope_descent(f, :right)
   }
+
+  // An F32's rounding is as sure as a noise that's stated.
+  known = max(stated, search.noise)
 
   // Both sides go by the larger measure, since a side that's cramped by an edge may see no noise at
   // all: exp(x) - 1 is exactly 0 from 0 to 1e-16.
@@ -89,18 +103,33 @@ pub fn Search.start<E>(f: fn(F64) -> F64 fails E, x: F64, bounds: Bounds) -> Sea
 
   search.noise =
     max(search.noise, max(search.slight_noise(left, :left), search.slight_noise(right, :right)))
+  if stated > 0.0 { search.allow_for_stated(known, left.rows, right.rows) }
   search
 }
 
+// Goes by the stated noise, unless the slopes' rows show more. The limits on the steps then have to
+// go too, since they may have come from a ripple that's within it.
+fn Search.allow_for_stated(edit self, stated: F64, left: [Row], right: [Row]) {
+  @is_noise_stated = true
+  if not noise.exceeds(left, @noise, stated) and not noise.exceeds(right, @noise, stated) {
+    @noise = stated
+    @widest = WidestSteps {}
+  }
+}
+
 // Counts the rounding of f's values as noise. If it rounds its point too, this drops the steps that
-// fit on one tread, where the slope is an artifact.
-fn Search.allow_for_single<E>(edit self, f: fn(F64) -> F64 fails E, center: F64) fails E {
-  @noise = single.rounding(center)
+// fit on one tread, where the slope is an artifact, unless the stated noise covers those stairs.
+fn Search.allow_for_single<E>(edit self, f: fn(F64) -> F64 fails E, center: F64, stated: F64)
+    fails E {
+  @noise = max(single.rounding(center), stated)
   left = @slope_descent(f, :left)
   right = @slope_descent(f, :right)
   if single.tread_width(@x, left.rows, right.rows) is some(width) {
     @steps.retain(step => step > width)
   }
+
+  // The rest of the noise is measured as if none were stated.
+  @noise = single.rounding(center)
 }
 
 // Returns the noise that stands out from the rounding on one side, or 0. There's a `height` if x is
@@ -123,7 +152,7 @@ fn Search.gross_noise<E>(
   // If the stray value is f(x) itself, it looks like a jump from either side. But a central slope
   // gives f(x) no weight, so only a real jump unsettles that too.
   is_jump = noise.is_steady(rows.last_items(noise.stray_rows))
-    and outcome_of(@slope_descent(f, :central), :central) is :unsettled
+    and @outcome_of(@slope_descent(f, :central), :central) is :unsettled
   if is_jump { plateau } else { max(plateau, stray) }
 }
 
@@ -160,16 +189,18 @@ pub fn Search.run<E>(edit self, f: fn(F64) -> F64 fails E, side: Side, order: In
 
   stencil = Stencil.of(side, order) else return :overflow
   detail = @detail(f, side)
-  outcome_of(@descend(f, stencil, detail), side)
+  @outcome_of(@descend(f, stencil, detail), side)
 }
 
-fn outcome_of(descent: Descent, side: Side) -> Outcome {
-  choice = verdict.choose(descent.rows)
+fn Search.outcome_of(self, descent: Descent, side: Side) -> Outcome {
+  choice = verdict.choose(descent.rows, @is_noise_stated)
     else return unless_cramped(descent, descent.obstacle else :unsettled)
-  if not choice.error.is_finite() { return unless_cramped(descent, :overflow) }
+  margin = if @is_noise_stated and side != :central { one_sided_margin } else { 1.0 }
+  error = margin * choice.error
+  if not error.is_finite() { return unless_cramped(descent, :overflow) }
 
   row = descent.rows[choice.index]
-  :found(Estimate { value: row.value, error: choice.error, step: row.step, side })
+  :found(Estimate { value: row.value, error, step: row.step, side })
 }
 
 // Blames the bounds for a failure, if they only left steps that were too few to settle, or so small
@@ -187,7 +218,7 @@ fn Search.detail<E>(edit self, f: fn(F64) -> F64 fails E, side: Side) -> F64 fai
   var step = F64.infinity()
   for slope_side in [Side.left, :right] {
     if side != slope_side and side != :central { continue }
-    if outcome_of(@slope_descent(f, slope_side), slope_side) is :found(slope) {
+    if @outcome_of(@slope_descent(f, slope_side), slope_side) is :found(slope) {
       step = min(step, 4.0 * slope.step)
     }
   }

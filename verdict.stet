@@ -28,7 +28,7 @@ pub fn is_finished(rows: [Row]) -> Bool {
 }
 
 // Returns the row to report, or none if the rows don't approach a limit.
-pub fn choose(rows: [Row]) -> Choice? {
+pub fn choose(rows: [Row], is_noise_stated: Bool = false) -> Choice? {
   // A row before the last loud one can have a tiny error and still be wrong, as when the step is
   // far longer than the function's period.
   loud_end = end_of_loud(rows)
@@ -50,8 +50,9 @@ pub fn choose(rows: [Row]) -> Choice? {
   }
 
   // If rounding took over before even one digit had settled, the value may have had far to go. The
-  // next row is closer, and its larger error leaves more room.
-  was_moving = loud_end > 0 or not is_quiet(rows[0])
+  // next row is closer, and its larger error leaves more room. A stated noise has no margin, so it
+  // can keep the first row from being quiet all by itself.
+  was_moving = loud_end > 0 or not (is_quiet(rows[0]) or is_noise_stated)
   if was_moving and best.index == loud_end and best.error > 0.25 * rows[best.index].value.abs() {
     return Choice { index: loud_end + 1, error: error_at(rows, loud_end + 1, loud_end, drift) }
   }

@@ -105,7 +105,7 @@ test "the curve's derivative is within the error, however large the noise is" {
 // An error that was always huge would cover the truth too.
 test "the error is as small as the noise allows" {
   (digits, order, typical_error) =
-    each((-9.0, 1, 2e-7), (-9.0, 2, 2e-5), (-6.0, 1, 1e-4), (-6.0, 2, 1e-2), (-3.0, 1, 5e-2))
+    each((-9.0, 1, 5e-7), (-9.0, 2, 2e-5), (-6.0, 1, 1e-4), (-6.0, 2, 1e-2), (-3.0, 1, 5e-2))
   flaw = each(Flaw.stairs, Flaw.jitter, Flaw.ripple)
   var rng = random.new(2030), errors = List<F64>()
   for _ in 0..50 {
