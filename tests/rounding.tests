@@ -34,6 +34,11 @@ test "the stairs that a subtraction leaves count as noise, in a tail too" {
   expect covers(tail, -2.76576e-12, 1e-12) and tail is :smooth(found) and found.side == :right
 }
 
+test "a logarithm that's rounded to cents isn't taken for a vertical tangent near 0" {
+  x = each(1e-2, 1e-3, 1e-4, 1e-6)
+  expect covers(estimate(t => cents(t.ln()), x, 1, Bounds { low: x }, 0.005), 1.0 / x)
+}
+
 test "a smooth ripple within the noise counts as noise" {
   expect covers(estimate(x => x.sin() + 0.01 * (1e9 * x).sin(), 1.0, noise: 0.01), 0.540302, 0.5)
 }

@@ -2,15 +2,17 @@
 
 import derivatives { Bounds, Derivative, Unsettled, estimate }
 import random { Rng }
-import ./helpers { between, covers, falling_factorial, power_of_ten, sine_derivative }
+import ./helpers { between, covers, falling_factorial, hermite, power_of_ten, sine_derivative }
 
 // The shapes of curve. In each, k is a parameter.
 type Shape =
-  | line    // k x
-  | wave    // sin(k x)
-  | raised  // 1000 + sin(k x)
-  | growth  // exp(k x)
-  | power   // x^k
+  | line       // k x
+  | wave       // sin(k x)
+  | raised     // 1000 + sin(k x)
+  | growth     // exp(k x)
+  | power      // x^k
+  | bell       // exp(-(k x)^2)
+  | logarithm  // ln(x)
 
 // The ways in which a value can be off.
 type Flaw =
@@ -40,6 +42,12 @@ fn Case.curve(self, t: F64, order: Int) -> F64 {
     :raised => (if order == 0 { 1000.0 } else { 0.0 }) + @k.powi(order) * sine_derivative(u, order)
     :growth => @k.powi(order) * u.exp()
     :power => falling_factorial(@k, order) * t.pow(@k) / t.powi(order)
+    :bell => (-@k).powi(order) * hermite(u, order) * (-u * u).exp()
+    :logarithm => if order == 0 {
+      t.ln()
+    } else {
+      falling_factorial(-1.0, order - 1) / t.powi(order)
+    }
   }
 }
 
@@ -60,13 +68,16 @@ fn Case.result(self, order: Int) -> Derivative { estimate(t => @at(t), @x, order
 
 fn Case.is_covered(self, order: Int) -> Bool { covers(@result(order), @curve(@x, order)) }
 
-// Draws a curve with no bounds, and a noise from 10^least to 10^most times its size.
+// Draws a curve that's no narrower than the first steps, with no bounds, and a noise from 10^least
+// to 10^most times its size.
 fn draw(edit rng: Rng, shape: Shape, flaw: Flaw, least: F64, most: F64) -> Case {
   x = between(edit rng, -3.0, 3.0)
   k = between(edit rng, 0.3, 3.0)
   case = match shape {
     :line | :wave | :raised | :growth => Case { shape, k, x }
     :power => Case { shape, k: -k, x: power_of_ten(edit rng, 0.0, 6.0) }
+    :bell => Case { shape, k: k / 3.0, x }
+    :logarithm => Case { shape, k, x: power_of_ten(edit rng, 0.0, 6.0) }
   }
 
   size = if shape is :growth | :power { case.curve(case.x, 0) } else { 1.0 }
@@ -97,6 +108,38 @@ test "the curve's derivative is within the error, however large the noise is" {
   var rng = random.new(2030)
   for i in 0..240 {
     drawn = draw(edit rng, shape, flaw, -12.0, 4.0)
+    case = with_bounds(edit rng, drawn)
+    expect case.is_covered(1 + i % 4)
+  }
+}
+
+// Curves whose detail is much narrower than the first step.
+type Narrow = fast_wave | spike | tail | bell_tail | pole | logarithm
+
+// Draws one whose detail is from 30 to 1e10 times the noise, which is mostly near the low end.
+fn draw_narrow(edit rng: Rng, narrow: Narrow, flaw: Flaw) -> Case {
+  k = power_of_ten(edit rng, 1.0, 4.0)
+  case = match narrow {
+    :fast_wave => Case { shape: :wave, k, x: between(edit rng, -3.0, 3.0) }
+    :spike => Case { shape: :bell, k, x: between(edit rng, -1.0, 1.0) / k }
+    :tail => Case { shape: :growth, k: -1.0, x: between(edit rng, 3.0, 40.0) }
+    :bell_tail => Case { shape: :bell, k: 1.0, x: between(edit rng, 1.0, 6.0) }
+    :pole => Case { shape: :power, k: -between(edit rng, 0.5, 3.0), x: 1.0 / k }
+    :logarithm => Case { shape: :logarithm, k, x: 1.0 / k }
+  }
+
+  size = if narrow is :fast_wave | :logarithm { 1.0 } else { case.curve(case.x, 0) }
+  noise = size / 30.0 * 10.0.pow(-8.5 * rng.float().powi(3))
+  Case { ..case, flaw, noise, frequency: power_of_ten(edit rng, 0.0, 9.0) }
+}
+
+test "so is that of a narrow curve or a tail, if it stands above the noise" {
+  set_time_limit(120s)
+  narrow = each(Narrow.all)
+  flaw = each(Flaw.all)
+  var rng = random.new(2030)
+  for i in 0..160 {
+    drawn = draw_narrow(edit rng, narrow, flaw)
     case = with_bounds(edit rng, drawn)
     expect case.is_covered(1 + i % 4)
   }
