@@ -122,6 +122,7 @@ pub fn estimate<E>(
   for lower in 1..=order {
     invariant sides_agree_up_to(lower - 1)
 
+    probe.prepare(f, lower)
     left = one_sided(probe.run(f, :left, lower), :left, lower)
     right = one_sided(probe.run(f, :right, lower), :right, lower)
     if kink_between(left, right, lower) is some(kink) { return :kink(kink) }

@@ -35,15 +35,16 @@ const loudest_stray = 1e4
 // Noise can move a one-sided slope by just its rounding bound, and floats add a little to that.
 const slack = 1.05
 
-// Whether a measured level stands for more noise than was stated. It may only be larger by its
-// margin, and then the stated noise explains every gap that's well past the function's shape.
-pub fn exceeds(rows: [Row], measured: F64, stated: F64) -> Bool {
-  if measured <= stated { return false }
-  if measured > slack * margin * stated { return true }
+// Returns the noise to go by when some is stated. A measured level has a margin, and its first rows
+// may have held a faint part of the function's shape. So it only counts as far as the later ones
+// bear it out, and not at all if the stated noise explains those.
+pub fn at_least(stated: F64, measured: F64, rows: [Row]) -> F64 {
+  noisy = rows.filter(row => row.gap <= measured * row.gain)
+  first = rough_part(rows).count(row => row.gap <= measured * row.gain) / 2
+  if first == noisy.size { return stated }
 
-  last_shaped = rows.find_last_where(row => row.gap > measured * row.gain)
-  shape_end = if last_shaped is some(at) { at + 1 } else { 0 }
-  any at in shape_end + window..rows.size { rows[at].gap > slack * stated * rows[at].gain }
+  later = roughness(noisy[first..])
+  if later > slack * stated { min(margin * later, measured) } else { stated }
 }
 
 // Noise that's too slight for a plateau still shows in the error. That has a margin of its own,

@@ -2,6 +2,7 @@
 
 import ./noise
 import ./samples { Bounds, Samples }
+import ./shape
 import ./single
 import ./stencil { Side, Stencil }
 import ./tableau { Row, Tableau }
@@ -39,7 +40,8 @@ pub type Search {
   widest: WidestSteps = WidestSteps {},
 }
 
-// A row from a wider step than its side's would have stepped over a tail, so it doesn't count.
+// A row from a wider step than its side's would have stepped over a tail or a narrow curve, so it
+// doesn't count.
 data WidestSteps { left: F64 = F64.infinity(), right: F64 = F64.infinity() }
 
 fn WidestSteps.on(self, side: Side) -> F64 {
@@ -83,15 +85,16 @@ pub fn Search.start<E>(
     right = search.slope_descent(f, :right)
   }
 
-  // An F32's rounding is as sure as a noise that's stated.
-  known = max(stated, search.noise)
-
   // Both sides go by the larger measure, since a side that's cramped by an edge may see no noise at
   // all: exp(x) - 1 is exactly 0 from 0 to 1e-16.
   height = tail.height_above_zero(center[0], search.samples.seen(), left.met_edge or right.met_edge)
-  gross =
-    max(search.gross_noise(f, left, :left, height), search.gross_noise(f, right, :right, height))
-  search.noise = max(search.noise, gross)
+  (left_plateau, left_stray) = search.gross_noise(f, left, :left, height)
+  (right_plateau, right_stray) = search.gross_noise(f, right, :right, height)
+
+  // An F32's rounding and stray values needn't show in these rows, so no stated noise overrules
+  // them.
+  least = max(search.noise, max(left_stray, right_stray))
+  search.noise = max(least, max(left_plateau, right_plateau))
 
   // A faint tail would pass for slight noise, so it has to be found first. Any gross noise
   // changes the rows that it's found in.
@@ -103,18 +106,53 @@ pub fn Search.start<E>(
 
   search.noise =
     max(search.noise, max(search.slight_noise(left, :left), search.slight_noise(right, :right)))
-  if stated > 0.0 { search.allow_for_stated(known, left.rows, right.rows) }
+  if stated > 0.0 {
+    search.allow_for_stated(f, max(stated, least), left.rows, right.rows)
+  }
+
   search
 }
 
 // Goes by the stated noise, unless the slopes' rows show more. The limits on the steps then have to
 // go too, since they may have come from a ripple that's within it.
-fn Search.allow_for_stated(edit self, stated: F64, left: [Row], right: [Row]) {
+fn Search.allow_for_stated<E>(
+  edit self,
+  f: fn(F64) -> F64 fails E,
+  stated: F64,
+  left: [Row],
+  right: [Row],
+) fails E {
   @is_noise_stated = true
-  if not noise.exceeds(left, @noise, stated) and not noise.exceeds(right, @noise, stated) {
-    @noise = stated
-    @widest = WidestSteps {}
+  @noise = max(noise.at_least(stated, @noise, left), noise.at_least(stated, @noise, right))
+  if @noise == stated { @widest = WidestSteps {} }
+
+  // With this much noise, a few rows can be quiet by chance. So look at every step that was
+  // sampled.
+  deepest = [left, right].filter_map(rows => rows.last()?.step).min() else F64.infinity()
+  @narrow_to_shape(f, 1, deepest)
+}
+
+// Gets ready to search at this order. A curve may have a shape that only a higher order shows.
+pub fn Search.prepare<E>(edit self, f: fn(F64) -> F64 fails E, order: Int) fails E {
+  if @is_noise_stated and order > 1 {
+    detail = @detail(f, :central)
+    @narrow_to_shape(f, order, detail)
   }
+}
+
+// Limits the steps to the curve's width. That may only show on one side, but it holds for both.
+fn Search.narrow_to_shape<E>(edit self, f: fn(F64) -> F64 fails E, order: Int, detail: F64)
+    fails E {
+  var limit = F64.infinity()
+  for side in [Side.left, :right] {
+    stencil = Stencil.of(side, order) else return
+    widest = shape.widest_step(@descend(f, stencil, detail).rows)
+
+    // Bends that last until the steps run out come from a slight jump, or noise that wasn't stated.
+    if @steps.count(step => step <= widest) >= fewest_telling_steps { limit = min(limit, widest) }
+  }
+
+  @widest = WidestSteps { left: min(@widest.left, limit), right: min(@widest.right, limit) }
 }
 
 // Counts the rounding of f's values as noise. If it rounds its point too, this drops the steps that
@@ -132,28 +170,28 @@ fn Search.allow_for_single<E>(edit self, f: fn(F64) -> F64 fails E, center: F64,
   @noise = single.rounding(center)
 }
 
-// Returns the noise that stands out from the rounding on one side, or 0. There's a `height` if x is
-// in a tail that levels off to zero.
+// Returns the noise that stands out from the rounding on one side, as a plateau and as stray
+// values. Either may be 0. There's a `height` if x is in a tail that levels off to zero.
 fn Search.gross_noise<E>(
   edit self,
   f: fn(F64) -> F64 fails E,
   slope: Descent,
   side: Side,
   height: F64?,
-) -> F64 fails E {
+) -> (F64, F64) fails E {
   plateau = @plateau_noise(f, slope.rows, side, height)
-  if height is none { return plateau }
+  if height is none { return (plateau, 0.0) }
 
-  last = slope.rows.last() else return plateau
+  last = slope.rows.last() else return (plateau, 0.0)
   deeper = last.step * (-log_step_ratio * F64(noise.stray_rows)).exp()
   rows = @slope_descent(f, side, deeper).rows
-  stray = noise.stray_level(rows) else return plateau
+  stray = noise.stray_level(rows) else return (plateau, 0.0)
 
   // If the stray value is f(x) itself, it looks like a jump from either side. But a central slope
   // gives f(x) no weight, so only a real jump unsettles that too.
   is_jump = noise.is_steady(rows.last_items(noise.stray_rows))
     and @outcome_of(@slope_descent(f, :central), :central) is :unsettled
-  if is_jump { plateau } else { max(plateau, stray) }
+  (plateau, if is_jump { 0.0 } else { stray })
 }
 
 // Returns the level of the rows' plateau, or 0 if they have none, or it comes from a knot.

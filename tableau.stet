@@ -12,6 +12,9 @@ const most_columns = 8
 // A difference that's this many times its rounding is the function's own.
 const steep_ratio = 100.0
 
+// A smooth curve's bends fall as fast as the step does. One that falls by this much is on its way.
+const fading_ratio = 1.2
+
 pub const smallest_float = 5e-324
 
 // An estimate, a bound on how far noise in the function's values could have moved it, and how far
@@ -19,6 +22,9 @@ pub const smallest_float = 5e-324
 data Entry { value: F64, rounding: F64, gain: F64 }
 
 data Line { step: F64, magnitude: F64, entries: List<Entry> }
+
+// How much a column changed at a step, and whether that's less than it did a few steps before.
+pub data Bend { size: F64, rounding: F64, is_fading: Bool }
 
 // The best entry of a line.
 pub data Row {
@@ -31,6 +37,8 @@ pub data Row {
   magnitude: F64,  // The size of the function's largest value on the stencil.
   gap: F64,        // How far the value is from those of its column at the previous steps.
   trend: F64?,     // The ratio of each change to the one before, if that's steady.
+  bend: Bend,
+  plain_bend: Bend,  // That of column 0, which has the least rounding.
 }
 
 pub type Tableau { stencil: Stencil, noise: F64, lines: List<Line> = [] }
@@ -59,8 +67,9 @@ pub fn Tableau.add(edit self, step: F64, points: [F64], values: [F64]) -> Row? {
   if @lines.size > most_columns { _ = @lines.remove(0) }
   if @lines.size < 3 { return none }
 
-  rows = List.filled_by(@line(2).entries.size, column => @row(column))
-  rows.filter(row => (row.gap + row.rounding).is_finite()).min_by(row => row.gap + row.rounding)
+  columns = List.filled_by(@line(2).entries.size, column => column)
+  best = try columns.filter(column => @doubt(column).is_finite()).min_by(column => @doubt(column))
+  @row(best)
 }
 
 // Returns the line that was added `age` lines before the newest.
@@ -83,12 +92,17 @@ fn Tableau.extrapolate(self, step: F64, difference: Entry) -> List<Entry> {
   entries
 }
 
+fn Tableau.doubt(self, column: Int) -> F64 { @gap(column) + @line(0).entries[column].rounding }
+
+// Two entries can agree by chance, so the change before has to be small too, once it's scaled down
+// as the column's error should be.
+fn Tableau.gap(self, column: Int) -> F64 {
+  expected_fall = (@line(1).step / @line(0).step).powi(@stencil.side.power * (column + 1))
+  max(@change(column, 0).abs(), @change(column, 1).abs() / expected_fall)
+}
+
 fn Tableau.row(self, column: Int) -> Row {
-  // Two entries can agree by chance, so the change before has to be small too, once it's scaled
-  // down as the column's error should be.
   newest = @line(0)
-  expected_fall = (@line(1).step / newest.step).powi(@stencil.side.power * (column + 1))
-  gap = max(@change(column, 0).abs(), @change(column, 1).abs() / expected_fall)
   entry = newest.entries[column]
   Row {
     order: @stencil.order,
@@ -98,9 +112,25 @@ fn Tableau.row(self, column: Int) -> Row {
     rounding: entry.rounding,
     gain: entry.gain,
     magnitude: newest.magnitude,
-    gap,
+    gap: @gap(column),
     trend: @trend(column) else @trend(column + 1),
+    bend: @bend(column),
+    plain_bend: @bend(0),
   }
+}
+
+// Noise blurs the fall from one step to the next, so this looks further back. A bend that has
+// just grown by more than the noise isn't fading, whatever came before.
+fn Tableau.bend(self, column: Int) -> Bend {
+  oldest = @lines.count(line => column < line.entries.size) - 2
+  size = @change(column, 0).abs()
+  rounding = @line(0).entries[column].rounding
+  has_fallen = any age in min(3, oldest)..=oldest {
+    @change(column, age).abs() >= fading_ratio.powi(age) * size
+  }
+
+  has_grown = size - rounding > @change(column, 1).abs() + @line(1).entries[column].rounding
+  Bend { size, rounding, is_fading: has_fallen and not has_grown }
 }
 
 fn Tableau.trend(self, column: Int) -> F64? {

@@ -65,6 +65,21 @@ pub fn has_settled(rows: [Row]) -> Bool {
   ends_quietly(rows) and drift_rate(rows, end_of_loud(rows)) is none
 }
 
+// Whether the rows drift, and may go on doing so for all that a stated noise shows. A curve that's
+// only steep, such as ln(x) near 0, has a bend that falls short of the drift, even with the noise.
+pub fn drifts_on(rows: [Row]) -> Bool {
+  loud_end = end_of_loud(rows)
+  rate = drift_rate(rows, loud_end) else return false
+  last_loud = rows[loud_end - 1]
+  var expected = min(last_loud.gap, last_loud.plain_bend.size)
+  for row in rows[loud_end..] {
+    expected *= rate
+    if row.plain_bend.size + row.plain_bend.rounding < expected / 2.0 { return false }
+  }
+
+  true
+}
+
 fn end_of_loud(rows: [Row]) -> Int {
   if rows.find_last_where(row => is_loud(row)) is some(at) { at + 1 } else { 0 }
 }

@@ -4,12 +4,12 @@ import derivatives
 import random
 import ./helpers { between }
 
-fn calls(f: fn(F64) -> F64, x: F64, order: Int = 1) -> Int {
+fn calls(f: fn(F64) -> F64, x: F64, order: Int = 1, noise: F64 = 0.0) -> Int {
   var count = 0
   _ = derivatives.estimate(t => {
     count += 1
     f(t)
-  }, x, order) catch :unsettled(_) {}
+  }, x, order, noise: noise) catch :unsettled(_) {}
 
   count
 }
@@ -43,6 +43,18 @@ test "a noisy slope takes about 100 calls, and each further order about 20 more"
     expect calls(t => F64(F32(t.sin())), x, order) <= limit
     expect calls(t => (1e6 + t.sin()) - 1e6, x, order) <= limit
     expect calls(t => t.exp() + 1e-8 * random.new(t.bits()).float(), x, order) <= limit
+  }
+}
+
+test "stating the noise takes no more calls than measuring it" {
+  order = each(1..=4)
+  var rng = random.new(2030)
+  for _ in 0..50 {
+    x = between(edit rng, 0.5, 3.0)
+    limit = 100 + 20 * order
+    expect calls(t => (100.0 * t.exp()).round() / 100.0, x, order, 0.005) <= limit
+    expect calls(t => t.exp() + 1e-8 * random.new(t.bits()).float(), x, order, 1e-8) <= limit
+    expect calls(t => t.exp(), x, order, 1e-8) <= 5 + 25 * order
   }
 }
 

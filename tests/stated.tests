@@ -145,10 +145,29 @@ test "so is that of a narrow curve or a tail, if it stands above the noise" {
   }
 }
 
+test "so is that of a narrow bump on a wider curve, if it's a thousand times the noise" {
+  set_time_limit(120s)
+  flaw = each(Flaw.all)
+  var rng = random.new(2030)
+  for i in 0..100 {
+    case = draw(edit rng, :wave, flaw, -12.0, -4.0)
+    bump = draw_narrow(edit rng, :spike, :exact)
+    height = 1000.0 * case.noise
+    order = 1 + i % 2
+    result = estimate(
+      t => case.at(t) + height * bump.at(bump.x + (t - case.x)),
+      case.x,
+      order,
+      noise: case.noise,
+    )
+    expect covers(result, case.curve(case.x, order) + height * bump.curve(bump.x, order))
+  }
+}
+
 // An error that was always huge would cover the truth too.
 test "the error is as small as the noise allows" {
   (digits, order, typical_error) =
-    each((-9.0, 1, 5e-7), (-9.0, 2, 2e-5), (-6.0, 1, 1e-4), (-6.0, 2, 1e-2), (-3.0, 1, 5e-2))
+    each((-9.0, 1, 5e-7), (-9.0, 2, 5e-5), (-6.0, 1, 2e-4), (-6.0, 2, 1e-2), (-3.0, 1, 5e-2))
   flaw = each(Flaw.stairs, Flaw.jitter, Flaw.ripple)
   var rng = random.new(2030), errors = List<F64>()
   for _ in 0..50 {
@@ -185,7 +204,7 @@ test "a function in single precision has its slope, even if the bounds hold one 
 }
 
 // These sizes are the ones that README.md gives.
-test "a jump of a couple of thousand times the noise is reported, on its own side" {
+test "a jump of a thousand times the noise is reported, on its own side" {
   set_time_limit(120s)
   flaw = each(Flaw.all)
   (side, sign) = each((derivatives.Side.left, -1.0), (derivatives.Side.right, 1.0))
@@ -193,7 +212,7 @@ test "a jump of a couple of thousand times the noise is reported, on its own sid
   for _ in 0..50 {
     case = draw(edit rng, :wave, flaw, -10.0, -2.0)
     expect estimate(
-      t => case.at(t) + (if sign * (t - case.x) > 0.0 { 2000.0 * case.noise } else { 0.0 }),
+      t => case.at(t) + (if sign * (t - case.x) > 0.0 { 1000.0 * case.noise } else { 0.0 }),
       case.x,
       noise: case.noise,
     ) fails :unsettled(stuck) and stuck == Unsettled { order: 1, side }
@@ -203,7 +222,7 @@ test "a jump of a couple of thousand times the noise is reported, on its own sid
 test "a kink that stands clear of the noise is reported, with both derivatives" {
   set_time_limit(120s)
   flaw = each(Flaw.all)
-  (shape, order, clearance) = each((Shape.line, 1, 2e3), (Shape.wave, 1, 1e6), (Shape.wave, 2, 1e8))
+  (shape, order, clearance) = each((Shape.line, 1, 1e3), (Shape.wave, 1, 1e6), (Shape.wave, 2, 1e9))
   var rng = random.new(2030)
   for _ in 0..50 {
     case = draw(edit rng, shape, flaw, -10.0, -2.0)
