@@ -21,6 +21,9 @@ const fewest_telling_steps = 10
 // limit, and the noise hides that it moves on, so its error is widened by this factor.
 const one_sided_margin = 2.0
 
+// Where the noise is this many times what was stated, the statement tells nothing.
+const negligible_ratio = 100.0
+
 pub data Estimate {
   value: F64,
   error: F64,  // The true derivative is very likely within this distance of the value.
@@ -107,24 +110,30 @@ pub fn Search.start<E>(
   search.noise =
     max(search.noise, max(search.slight_noise(left, :left), search.slight_noise(right, :right)))
   if stated > 0.0 {
-    search.allow_for_stated(f, max(stated, least), left.rows, right.rows)
+    search.allow_for_stated(f, stated, least, left.rows, right.rows)
   }
 
   search
 }
 
-// Goes by the stated noise, unless the slopes' rows show more. The limits on the steps then have to
-// go too, since they may have come from a ripple that's within it.
+// Goes by the stated noise, or `least`, unless the slopes' rows show more.
 fn Search.allow_for_stated<E>(
   edit self,
   f: fn(F64) -> F64 fails E,
   stated: F64,
+  least: F64,
   left: [Row],
   right: [Row],
 ) fails E {
+  known = max(stated, least)
+  level = max(noise.at_least(known, @noise, left), noise.at_least(known, @noise, right))
+  if level > negligible_ratio * stated { return }
+
   @is_noise_stated = true
-  @noise = max(noise.at_least(stated, @noise, left), noise.at_least(stated, @noise, right))
-  if @noise == stated { @widest = WidestSteps {} }
+  @noise = level
+
+  // The limits on the steps may have come from a ripple that's within the noise.
+  if level == known { @widest = WidestSteps {} }
 
   // With this much noise, a few rows can be quiet by chance. So look at every step that was
   // sampled.

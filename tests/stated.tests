@@ -286,3 +286,12 @@ test "a noise of 0 changes no answer and no call" {
     expect case.record(1 + i % 4, zero) == case.record(1 + i % 4, none)
   }
 }
+
+test "nor does one that's far below the function's own rounding" {
+  flaw = each(Flaw.exact, Flaw.jitter)
+  var rng = random.new(2030)
+  for i in 0..50 {
+    case = draw(edit rng, :growth, flaw, -12.0, -7.0)
+    expect case.record(1 + i % 4, 1e-30) == case.record(1 + i % 4, none)
+  }
+}
