@@ -34,6 +34,24 @@ test "the stairs that a subtraction leaves count as noise, in a tail too" {
   expect covers(tail, -2.76576e-12, 1e-12) and tail is :smooth(found) and found.side == :right
 }
 
+test "a vertical tangent is a failure, and so is a curve that the noise can't tell from one" {
+  (x, noise) = each((0.0, 1e-4), (1e-12, 1e-7))
+  expect estimate(t => t.sqrt(), x, 1, Bounds { low: 0.0 }, noise) fails :unsettled(_)
+  expect covers(estimate(t => t.sqrt(), 1e-12, 1, Bounds { low: 0.0 }, 1e-8), 5e5)
+}
+
+test "a noise whose error overflows is a failure" {
+  expect covers(estimate(x => x.exp(), 1.0, 2, noise: 1e300), 1.0.exp())
+  expect estimate(x => x.exp(), 1.0, noise: F64.max_value()) fails :overflow
+  expect estimate(
+    x => x.exp(),
+    1.0,
+    1,
+    Bounds { low: 0.9, high: 1.1 },
+    F64.max_value(),
+  ) fails :no_room
+}
+
 test "a logarithm that's rounded to cents isn't taken for a vertical tangent near 0" {
   x = each(1e-2, 1e-3, 1e-4, 1e-6)
   expect covers(estimate(t => cents(t.ln()), x, 1, Bounds { low: x }, 0.005), 1.0 / x)
