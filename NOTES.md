@@ -1,5 +1,8 @@
 # Notes
 
+## Open questions about the spec
+- **Should a curve that the stated noise can't tell from a vertical tangent get an estimate?** sqrt(x) at 1e-12, with a noise of 1e-7, is smooth, and the noise hides its slope, so rule 11 asks for an estimate. But its values could as well be those of a vertical tangent at x, for which no error is large enough, and which rule 9 makes a failure. Rule 9 is older and stands, so the call fails as unsettled.
+
 ## Rules that must always hold
 1. My function is never called outside the bounds that I gave, whatever noise I state.
 2. The weights for whole-number offsets are exact: they give the derivative of every polynomial that the stencil has enough points to pin down.
@@ -12,9 +15,9 @@
 6. I never get a NaN or an infinity as an answer. If there's no answer the call fails and says why, and if my function fails I get its own failure. The point that `not_finite` names is one where my function returned a NaN or an infinity.
 7. A smooth function isn't called a kink, or refused as unsettled, because it levels off. Real kinks and jumps are reported in a tail too.
 8. A kink is reported at the lowest order that has one, up to the order that I asked for.
-9. A jump or a vertical tangent is a failure, which names the side and the order that didn't settle.
+9. A jump or a vertical tangent is a failure, which names the side and the order that didn't settle. If I state a noise, it has to stand clear of that.
 10. Weights for offsets that aren't whole are worked out exactly for the floats that I gave, and each is rounded once, to the nearest float.
-11. If my function stays within the noise that I state of a smooth curve, that curve's derivative is within the reported error, within README.md's limits on scale and order. Stairs, ripples and roughness within that noise never cause a kink or a failure as unsettled, however large the noise is, and however few stairs the bounds hold.
+11. If my function stays within the noise that I state of a smooth curve, that curve's derivative is within the reported error, within README.md's limits on scale and order. Stairs, ripples and roughness within that noise never cause a kink or a failure as unsettled, however large the noise is, and however few stairs the bounds hold. The exception is a curve that it can't tell from a vertical tangent.
 12. The noise that I state is the least that's allowed for. Kinks and jumps that stand well clear of it are still reported.
 13. A noise of 0 is the same as none, and changes no answer and no count of calls. One that's negative, NaN or infinite is refused before my function is called, after the order and the point have been checked.
 
@@ -27,5 +30,8 @@ The thresholds here are for stairs and roughness that no stated noise covers.
 - The smallest step is 2^-44 of |x|, or at 0 about 1e-30 of the first step. A side with too little room for a few such steps is an edge, and isn't checked for a kink or a jump.
 - A kink so close to x that rounding hides the distance is reported as being at x. One that's a little further, up to about 1e-12 of |x|, leaves too few steps that are clear of it, and the call fails as unsettled.
 - Rounding also hides the distance to a knot, where one smooth piece meets another, if the pieces are within about a hundred roundings of each other at x. For a cubic spline that's about 1e-5 from the knot. You may then get a kink at a lower order than the knot's, whose sides barely differ, or too small an error.
+- A stated noise that's about a hundredth of the measured one, or less, changes nothing. One that's too small, where the rest can't be measured, may give a huge error, a tread's derivative or a failure as unsettled.
+- With a stated noise, a one-sided estimate has twice the margin, and narrow detail or a kink near x limits the steps on both sides, which costs digits.
+- A noise so large that the error overflows fails with `overflow`, or with `no_room` if there's a bound within the first steps on both sides.
 - A NaN or an infinity that a smaller step avoids isn't a failure.
 - Order 0 is refused by `estimate`, and gives interpolation weights in `weights`.

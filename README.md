@@ -23,8 +23,10 @@ fn main() {
 [-1, 1]
 ```
 
+**If your function rounds its result, or subtracts nearly equal numbers, state its noise.** Otherwise you may get the slope of one stair, which is 0, with a tiny error. See [Stating the noise](#stating-the-noise).
+
 ## Estimates
-`estimate(f, x, order = 1, bounds = Bounds {})` returns one of these:
+`estimate(f, x, order = 1, bounds = Bounds {}, noise = 0.0)` returns one of these:
 - `:smooth(Estimate { value, error, step, side })`. The side is `:central`, or `:left` or `:right` where a one-sided stencil did better, as it does near an edge.
 - `:kink(Kink { order, left, right })`, with an Estimate from each side, at the lowest order where they differ by more than their errors added together.
 
@@ -33,31 +35,51 @@ Bounds include their ends, and either end can be left out. If `f` fails, the cal
 | Problem | Meaning |
 |-|-|
 | `order_below_one`, `out_of_bounds` | The order is below 1, or x isn't a finite number within the bounds. |
-| `no_room` | The bounds are too close to x on both sides. Up to order 4, room of 1e-10 times x on one side is enough, unless it's so narrow that the error overflows, as it can below about 1e-70. In single precision, leave 1e-4 times x. |
-| `not_finite(point)` | `f` is NaN or infinite at x, or all along one side of it. If that side is outside its domain, give a bound. |
+| `invalid_noise` | The noise is negative, NaN or infinite. A bad order or point is reported first. |
+| `no_room` | The bounds are too close to x on both sides. Up to order 4, room of 1e-10 times x on one side is enough, unless it's so narrow that the error overflows, as it can below about 1e-70, or with a huge noise. In single precision, leave 1e-4 times x, or state the noise. |
+| `not_finite(point)` | `f` is NaN or infinite at x, or all along one side of it, and was so at this point. If that side is outside its domain, give a bound. |
 | `unsettled(Unsettled { order, side })` | The estimates approach no limit, as at a jump or a vertical tangent. To get the other side's, put a bound at x. |
 | `overflow` | The derivative or its error is too large for an F64. |
 
-It takes differences on the left, on the right and centrally, shrinks the step and extrapolates until rounding noise takes over. It measures that noise, so `f` may lose digits or work in single precision. Its values then come in stairs. Single precision is recognized if you return the F32's value unchanged. Other stairs have to be below about 1e-5 of the function's size, and a couple of hundred of them have to fit on one side, within the bounds and the first step. Otherwise you may get the slope of one stair, which is 0.
+It takes differences on the left, on the right and centrally, shrinks the step and extrapolates until rounding noise takes over. It measures that noise, so `f` may lose digits or work in single precision. Its values then come in stairs. Single precision is recognized if you return the F32's value unchanged. Other stairs have to be below about 1e-5 of the function's size, and a couple of hundred of them have to fit on one side, within the bounds and the first step. For any others, state the noise.
 
 - **Accuracy.** A well-behaved slope has about 11 digits or more, and each further order costs one or two. The error is an estimate, and is usually ten or more times the real one. From about order 8 few digits are left, and the error can be too small. If it's as large as the value, rely on neither.
-- **Tails.** Where a smooth curve levels off to a flat or straight line, you get a smooth estimate, whose error grows as the digits run out. If the curve departs from that line by less than about a hundred times the rounding of its values, the error can be too small, though there's still no kink and no failure. That rounding includes any digits that `f` loses, and on a sloping line the rounding of x times the slope. If `f` subtracts the line itself, as in `(1 + 1/x²) - 1`, what's left can be so coarse that it's taken for a staircase, with a slope of 0. That's likelier if a bound hides the side where the curve rises. So compute a small quantity directly.
+- **Tails.** Where a smooth curve levels off to a flat or straight line, you get a smooth estimate, whose error grows as the digits run out. If the curve departs from that line by less than about a hundred times the rounding of its values, the error can be too small, though there's still no kink and no failure. That rounding includes any digits that `f` loses, and on a sloping line the rounding of x times the slope. If `f` subtracts the line itself, as in `(1 + 1/x²) - 1`, what's left can be so coarse that it's taken for a staircase, with a slope of 0. That's likelier if a bound hides the side where the curve rises. So state the noise, or compute a small quantity directly.
 - **Splines and tables.** Near a knot you get the derivative of the piece that x is on. So close that rounding hides the distance, you may get a kink. If the knots are closer together than about 1e-2 of the function's scale, you may get the derivative of the curve that they follow.
-- **Cost.** A slope takes 20 to 30 calls of `f`, or about 100 if `f` is noisy, and each further order about 20 more. If `f`'s detail is narrower than the first step, each factor of ten adds about 8 calls for each order. A tail that levels off to zero takes about 30 more. A jump, or a function that's 0 all around, takes a little over 100. Where x is 0 or tiny, it can take hundreds or thousands. No point is asked for twice.
+- **Cost.** A slope takes 20 to 30 calls of `f`, or about 100 if `f` is noisy, whether or not you state that, and each further order about 20 more. If `f`'s detail is narrower than the first step, each factor of ten adds about 8 calls for each order. A tail that levels off to zero takes about 30 more. A jump, or a function that's 0 all around, takes a little over 100. Where x is 0 or tiny, it can take hundreds or thousands. No point is asked for twice.
 - **Scale.** The first step is 0.4 times the larger of |x| and 1. Detail that's much narrower can go unseen, if it leaves no trace at the points that are sampled. Bounds close around x make the search start there.
+
+## Stating the noise
+`noise` is the most that any value may be off from the curve that you mean, in the function's own units.
+
+```stet
+fn price_with_tax(price: F64) -> F64 { (107.25 * price).round() / 100.0 }
+
+derivatives.estimate(price_with_tax, 19.99, noise: 0.005)  // 1.0726 ± 0.0088
+derivatives.estimate(x => 1.0 - x.tanh(), 14.0, noise: 3e-16)
+```
+- For a rounded result, it's half the last place, so 0.005 for cents. If you round more than once, add them up.
+- For a subtraction, it's about 3e-16 times the numbers that you subtract, and not their difference.
+
+You then get that curve's derivative, at every order and at an edge too. Stairs, ripples and roughness within the noise count as noise, however few stairs the bounds hold. If the noise hides the derivative, you get a smooth estimate with a large error. Where more noise is measured than you stated, the measure counts. But tall stairs and heavy roughness can't be measured, so it's safer to state too much than too little.
+
+- **Kinks and jumps** are reported if they stand clear of the noise. A jump has to be 100 to 1,000 times the noise. At a kink, the slopes have to differ by more than their errors. Between straight lines, that's about 500 times the noise, divided by the larger of |x| and 1. On a curve, or between close bounds, the steps are smaller and it takes more: from 1e3 times the noise on a sine with a noise of 1e-3, to 1e5 or 1e6 times with one of 1e-10. A kink at a higher order takes much more again. A smaller jump or kink passes for noise.
+- **Scale.** Detail that's narrower than the first step, such as a fast wave, a spike or a tail, has to be about 30 times the noise to be seen. On top of a wider curve, it can take 1,000 times. If it's fainter, the error can be too small. Bounds close around x make the search start there.
+- **Vertical tangents** are failures if they stand clear of the noise, as that of sqrt(x) at 0 does with a noise of 1e-4. So is a curve that the noise can't tell from one. That's sqrt(x) so near 0 that its value is below about 100 times the noise, or x^0.9 below 1,000 times. It goes for a vertical tangent in a derivative too, such as x^1.5 at order 2, below 10,000 times.
 
 ## Weights
 `weights.exact(offsets, order)` takes whole numbers, and returns a `Fraction` for each, with a `numerator` and a `denominator` of any size, and `to_float()`. `weights.rounded(offsets, order)` takes any finite floats, and returns the F64 nearest to each exact weight. Offsets have to be distinct, and there have to be more of them than the order. For a step h, the derivative is about the sum of `weight * f(x + offset * h)`, divided by h to the power of the order.
 
 ## What's proved
-- Your function is only called at finite points within your bounds, whatever it returns, and even if it fails (proved.stet).
+- Your function is only called at finite points within your bounds, whatever it returns and whatever noise you state, and even if it fails (proved.stet).
+- A noise that's negative, NaN or infinite is refused before your function is called, unless the order or the point is refused first. No other noise gets `invalid_noise`.
 - A kink holds the estimates that were found on the left and the right, and they differ by more than their errors. At each lower order they didn't, or one side had no room.
 - A smooth result is one of the estimates that were found for your order. At every order up to it both sides were searched, and either they agreed within their errors or one had no room. A central estimate also agrees with each side's.
-- A failure has the cause that it names. `no_room` means that neither side had room at some order, and `unsettled` names a search that didn't settle, after the lower orders had passed.
+- A failure has the cause that it names. `no_room` means that neither side had room at some order, and `unsettled` names a search that didn't settle, after the lower orders had passed. `not_finite` names a point at which your function returned a NaN or an infinity. That's proved in parts, from the call to the record of samples, and from that record to the failure.
 - The fractions from `weights.exact` give the exact derivative of every polynomial whose degree is below the number of offsets. There's one for each offset, and the call fails only if the order is negative, the offsets are too few, or one is repeated.
 - `weights.rounded` returns one weight for each offset. It refuses those same stencils and offsets that aren't finite, and otherwise can only fail with `overflow`.
 
-The proofs about `estimate` stop at the search. What a search finds on a side, and whether it's right to say that there's no room or no limit, is only tested. So are which of the estimates is the most accurate, and the point that `not_finite` names. Apart from the first, they're only proved in full for a function that doesn't fail, and they don't rule out a panic. The proofs about weights rely on the claims of Stet's `big` package.
+The proofs about `estimate` stop at the search. What a search finds on a side, and whether it's right to say that there's no room or no limit, is only tested. So is which of the estimates is the most accurate. Apart from the first, they're only proved in full for a function that doesn't fail, and they don't rule out a panic. The proofs about weights rely on the claims of Stet's `big` package.
 
 **Checked on every call:** an estimate's value and error are finite, and reducing a fraction leaves no remainder, so it keeps its value.
 
@@ -69,6 +91,11 @@ The proofs about `estimate` stop at the search. What a search finds on a side, a
   - about 1 in 1,000 tails that oscillate as they fade, and 1 in 3,000 drawn option prices
   - about 1 in 10,000 faint tails at order 4, by less than a factor of two, where the error was larger than the value
   - a tail at an edge beyond 1e12, whose slope was below 1e-320
+- All that a stated noise does to the answer. tests/stated.tests draws about 16,000 curves with six kinds of noise, of up to 1e4 times their size, at orders 1 to 4 and with any bounds. It also tries kinks, jumps and vertical tangents, and that a noise of 0 changes nothing. In longer runs, the error was too small for:
+  - up to about 1 in 1,000 narrow bumps of 1,000 times the noise on a wider curve, and 1 in 250 of 100 times
+  - about 1 in 1,000 curves like 1/(1 + x²) at an edge, at order 3 or so, by a small factor
+  - a tail whose differences underflow
+- That more noise than you stated is measured (tests/stated.tests). In a longer run, stating half of it very rarely gave a needlessly large error.
 - That a knot near the point isn't taken for a kink or for noise (tests/pieces.tests). In longer runs, about 1 in 20,000 slopes missed. Fewer than 1 in 100 higher derivatives do, by a false kink or too small an error.
 - That single precision is recognized (tests/single.tests). At an edge, about 1 in 2,000 slopes in a longer run were just outside their error, or were refused.
 - That real kinks are found, that jumps and cusps are refused, and that stencils turn one-sided near an edge.
