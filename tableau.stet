@@ -67,9 +67,16 @@ pub fn Tableau.add(edit self, step: F64, points: [F64], values: [F64]) -> Row? {
   if @lines.size > most_columns { _ = @lines.remove(0) }
   if @lines.size < 3 { return none }
 
-  columns = List.filled_by(@line(2).entries.size, column => column)
-  best = try columns.filter(column => @doubt(column).is_finite()).min_by(column => @doubt(column))
-  @row(best)
+  var best: Int? = none, least = F64.infinity()
+  for column in 0..@line(2).entries.size {
+    doubt = @gap(column) + @line(0).entries[column].rounding
+    if doubt < least {
+      best = column
+      least = doubt
+    }
+  }
+
+  @row(try best)
 }
 
 // Returns the line that was added `age` lines before the newest.
@@ -91,8 +98,6 @@ fn Tableau.extrapolate(self, step: F64, difference: Entry) -> List<Entry> {
 
   entries
 }
-
-fn Tableau.doubt(self, column: Int) -> F64 { @gap(column) + @line(0).entries[column].rounding }
 
 // Two entries can agree by chance, so the change before has to be small too, once it's scaled down
 // as the column's error should be.
