@@ -1,10 +1,10 @@
 # Notes
 
 ## Open questions about the spec
-- **Should a curve that the stated noise can't tell from a vertical tangent get an estimate?** sqrt(x) at 1e-12, with a noise of 1e-7, is smooth, and the noise hides its slope, so rule 11 asks for an estimate. But its values could as well be those of a vertical tangent at x, for which no error is large enough, and which rule 9 makes a failure. Rule 9 is older and stands, so the call fails as unsettled.
+- **What is a mixed entry if two quadrants disagree, and a third doesn't settle or isn't finite?** The ticket has a rule for each, and doesn't say which wins. It gives the kink first, so the entry is a kink.
 
 ## Rules that must always hold
-1. My function is never called outside the bounds that I gave, whatever noise I state.
+1. My function is only called where every coordinate is finite and within the bounds that I gave, whatever noise I state, and never twice at one point in a request.
 2. The weights for whole-number offsets are exact: they give the derivative of every polynomial that the stencil has enough points to pin down.
 3. The true derivative is within the reported error of the estimate, for a function that's smooth near the point, and an order at which floats have digits left. That holds in a tail too, unless the curve is within about a hundred roundings of the line that it approaches. If I state no noise, it has these limits too:
    - Stairs that a subtraction leaves may give a tread's derivative. That's so in a tail as well, since the rule on stairs outranks the rule on tails.
@@ -17,9 +17,15 @@
 8. A kink is reported at the lowest order that has one, up to the order that I asked for.
 9. A jump or a vertical tangent is a failure, which names the side and the order that didn't settle. If I state a noise, it has to stand clear of that.
 10. Weights for offsets that aren't whole are worked out exactly for the floats that I gave, and each is rounded once, to the nearest float.
-11. If my function stays within the noise that I state of a smooth curve, that curve's derivative is within the reported error, within README.md's limits on scale and order. Stairs, ripples and roughness within that noise never cause a kink or a failure as unsettled, however large the noise is, and however few stairs the bounds hold. The exception is a curve that it can't tell from a vertical tangent.
+11. If my function stays within the noise that I state of a smooth curve, that curve's derivative is within the reported error, within README.md's limits on scale and order. Stairs, ripples and roughness within that noise never cause a kink or a failure as unsettled, however large the noise is, and however few stairs the bounds hold. The exception is a curve that it can't tell from a vertical tangent, which is a failure.
 12. The noise that I state is the least that's allowed for. Kinks and jumps that stand well clear of it are still reported.
 13. A noise of 0 is the same as none, and changes no answer and no count of calls. One that's negative, NaN or infinite is refused before my function is called, after the order and the point have been checked.
+14. A gradient's entry is exactly what `estimate` gives when the other variables are held fixed, and a Hessian's diagonal is exactly that at order 2. A Jacobian's row is that output's gradient, with that output's noise, and one call serves all the outputs.
+15. The Hessian is exactly symmetric. Where my function is smooth near the point, each true mixed derivative is within its error, within README.md's limits. That holds on an edge and in a corner too, and noise and tails are treated as for one variable.
+16. A well-behaved mixed entry has about eight digits, however far apart its variables' scales are, and adds at most 300 calls.
+17. If either variable's diagonal entry is a kink or a problem, the mixed entry has no estimate, and names that variable, or the earlier one if both are. Otherwise it's a kink if two quadrants differ by more than their errors added together, and I get both. If a quadrant's estimates approach no limit, it's unsettled, and names the quadrant.
+18. With several variables, no room, unsettled, not finite and overflow belong to the entry that met them, and spoil no other. Not finite names the whole point.
+19. The whole request fails only if my function does, with its own failure, or if the number of outputs changes or isn't that of the noises, or else before any call. Those last reasons are checked in this order: the point is empty, the bounds aren't one for each variable, a coordinate isn't finite or within its bounds (the first is named), and a noise is invalid.
 
 ## Other rules that a user would notice
 The thresholds here are for stairs and roughness that no stated noise covers.
