@@ -1,0 +1,30 @@
+// The only module that calls the user's function of several variables.
+
+import ./samples { Bounds }
+
+// The point that a request is about, and the function's value there.
+pub type Origin { pub readonly point: List<F64>, pub readonly bounds: List<Bounds>, value: F64 }
+  where bounds.size == point.size
+
+pub fn Origin.sample<E>(f: fn([F64]) -> F64 fails E, point: [F64], bounds: [Bounds]) -> Origin
+    fails E {
+  Origin { point, bounds, value: f(point) }
+}
+
+// Returns the point, with one of its coordinates changed to t.
+pub fn Origin.moved(self, variable: Int, t: F64) -> List<F64> {
+  var point = copy @point
+  point[variable] = t
+  point
+}
+
+// What the function has returned where only one variable has left the origin.
+pub type Axis { variable: Int, values: Map<u64, F64> }
+
+pub fn Axis.new(origin: Origin, variable: Int) -> Axis {
+  Axis { variable, values: Map.of_pairs([(origin.point[variable].bits(), origin.value)]) }
+}
+
+pub fn Axis.at<E>(edit self, f: fn([F64]) -> F64 fails E, origin: Origin, t: F64) -> F64 fails E {
+  @values.get_or_insert_by(t.bits(), () => f(origin.moved(@variable, t)))
+}

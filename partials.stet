@@ -1,0 +1,100 @@
+// Estimates the derivatives of a function of several variables.
+
+pub module
+
+import ./derivatives { Bounds, Estimate, Kink, Problem, Unsettled }
+import ./origin { Axis, Origin }
+
+// A derivative in one variable, while the others are held fixed. It's what `derivatives.estimate`
+// returns, or else the problem that it met.
+pub type Partial =
+  | smooth(Estimate)
+  | kink(Kink)
+  | no_room
+  | unsettled(Unsettled)
+  | not_finite(List<F64>)  // The whole point where the function was infinite or NaN.
+  | overflow
+
+// Why a whole request failed. Variables are numbered from 0.
+pub type Refusal =
+  | empty_point
+  | wrong_bounds_count  // There are bounds, but not one for each variable.
+  | out_of_bounds(Int)  // The first variable that isn't a finite number within its bounds.
+  | invalid_noise       // A stated noise is negative, NaN or infinite.
+
+pub Refusal is Shown {
+  fn text(self) -> Text {
+    match self {
+      :empty_point => "the point has no coordinates"
+      :wrong_bounds_count => "there have to be bounds for each variable, or for none"
+      :out_of_bounds(variable) => "variable {variable} isn't a finite number within its bounds"
+      :invalid_noise => "a noise has to be a finite number that isn't negative"
+    }
+  }
+}
+
+// Estimates f's slope in each variable, and only calls f within the bounds. If f fails, so does
+// this. `noise` is the most that any of f's values may be off from the surface that's meant.
+pub fn gradient<E>(
+  f: fn([F64]) -> F64 fails E,
+  point: [F64],
+  bounds: [Bounds]? = none,
+  noise: F64 = 0.0,
+) -> List<Partial> fails Refusal | E {
+  limits = checked_bounds(point, bounds)
+  if not is_valid(noise) { fail Refusal.invalid_noise }
+
+  origin = Origin.sample(f, point, limits)
+  var entries = List<Partial>()
+  for variable in 0..point.size {
+    var axis = Axis(origin, variable)
+    entries.push(partial(t => axis.at(f, origin, t), origin, variable, 1, noise))
+  }
+
+  entries
+}
+
+// Returns the bounds of each variable, if the point is within them.
+fn checked_bounds(point: [F64], bounds: [Bounds]?) -> List<Bounds> fails Refusal {
+  if point.is_empty() { fail :empty_point }
+
+  limits = if bounds is some(given) { copy given } else { List.filled(point.size, Bounds {}) }
+  if limits.size != point.size { fail :wrong_bounds_count }
+  for variable, x in point {
+    if not limits[variable].allows(x) { fail :out_of_bounds(variable) }
+  }
+
+  limits
+}
+
+fn is_valid(noise: F64) -> Bool { noise.is_finite() and noise >= 0.0 }
+
+// `along` is the function with every other variable held at the origin.
+fn partial<E>(
+  along: fn(F64) -> F64 fails E,
+  origin: Origin,
+  variable: Int,
+  order: Int,
+  noise: F64,
+) -> Partial fails E {
+  derivative = derivatives.estimate(
+    along,
+    origin.point[variable],
+    order,
+    origin.bounds[variable],
+    noise,
+  ) catch Problem(problem) {
+    return match problem {
+      :no_room => :no_room
+      :unsettled(stuck) => :unsettled(stuck)
+      :not_finite(t) => :not_finite(origin.moved(variable, t))
+      :overflow => :overflow
+      :order_below_one | :out_of_bounds | :invalid_noise => panic("the request was checked")
+    }
+  }
+
+  match derivative {
+    :smooth(found) => :smooth(found)
+    :kink(kink) => :kink(kink)
+  }
+}

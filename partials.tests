@@ -1,0 +1,135 @@
+import ./derivatives { Derivative }
+
+fn Partial.covers(self, truth: F64, tolerance: F64 = F64.infinity()) -> Bool {
+  self is :smooth(found) and found.value.is_near(truth, found.error) and found.error < tolerance
+}
+
+fn cover(row: [Partial], truths: [F64], tolerance: F64 = F64.infinity()) -> Bool {
+  row.size == truths.size and every i in 0..row.size { row[i].covers(truths[i], tolerance) }
+}
+
+fn rosenbrock(p: [F64]) -> F64 { (1.0 - p[0]).powi(2) + 100.0 * (p[1] - p[0] * p[0]).powi(2) }
+
+// The monthly payment on a loan over five years, given its amount and its yearly rate.
+fn payment(p: [F64]) -> F64 {
+  monthly = p[1] / 12.0
+  (100.0 * p[0] * monthly / (1.0 - (1.0 + monthly).powi(-60))).round() / 100.0
+}
+
+const loan = [10_000.0, 0.05]
+const loan_bounds = [Bounds {}, Bounds { low: 0.001, high: 0.2 }]
+
+fn creased(p: [F64]) -> F64 { p[0].abs() + p[1] * p[2] + p[1] * p[1] }
+
+test "a gradient has a slope for each variable" {
+  expect cover(gradient(rosenbrock, [-1.2, 1.0]), [-215.6, -88.0], 1e-8)
+}
+
+test "a gradient allows for the stated noise" {
+  expect cover(gradient(payment, loan, loan_bounds, 0.005), [0.01887123, 458.143995], 2.0)
+}
+
+test "a kink in one variable leaves the other slopes" {
+  slopes = gradient(creased, [0.0, 2.0, 3.0])
+  expect slopes[0] is :kink(kink)
+    and kink.left.value.is_near(-1.0, kink.left.error)
+    and kink.right.value.is_near(1.0, kink.right.error)
+  expect cover(slopes[1..], [7.0, 2.0])
+}
+
+test "so does a variable with no room" {
+  slopes =
+    gradient(creased, [0.0, 2.0, 3.0], [Bounds {}, Bounds {}, Bounds { low: 3.0, high: 3.0 }])
+  expect slopes[1].covers(7.0) and slopes[2] == :no_room
+}
+
+test "each problem belongs to the entry that met it" {
+  slopes = gradient(
+    p => p[0].floor() + (p[1] - 3.0).sqrt() + 1e308 * (100.0 * p[2]).sin() + p[3].exp(),
+    [1.0, 3.0, 0.0, 0.0],
+  )
+
+  expect slopes[0] == :unsettled(Unsettled { order: 1, side: :left })
+  expect slopes[1] is :not_finite(at) and at[0] == 1.0 and at[1] < 3.0 and at[2..] == [0.0, 0.0]
+  expect slopes[2] == :overflow
+  expect slopes[3].covers(1.0)
+}
+
+test "a NaN at the point itself is each entry's problem" {
+  expect gradient(_ => F64.nan(), [1.0, 2.0]) == [:not_finite([1.0, 2.0]), :not_finite([1.0, 2.0])]
+}
+
+// Has a kink, a jump, stairs and an edge of its domain, each where a coordinate is 1.
+fn awkward(p: [F64]) -> F64 {
+  (p[0] - 1.0).abs() * p[1] + p[1].floor() + (100.0 * p[0] * p[2]).round() / 100.0 + p[2].acos()
+}
+
+// Returns what `estimate` gives for one variable, in the form of an entry.
+fn alone(point: [F64], variable: Int, order: Int, bounds: Bounds, noise: F64) -> Partial {
+  before = point[..variable]
+  after = point[variable + 1..]
+  result: Derivative = derivatives.estimate(
+    t => awkward(before + [t] + after),
+    point[variable],
+    order,
+    bounds,
+    noise,
+  ) catch problem {
+    return match problem {
+      :no_room => :no_room
+      :unsettled(stuck) => :unsettled(stuck)
+      :not_finite(t) => :not_finite(before + [t] + after)
+      else => panic("unexpected: {problem}")
+    }
+  }
+
+  match result {
+    :smooth(found) => :smooth(found)
+    :kink(kink) => :kink(kink)
+  }
+}
+
+fn each_bounds(point: [F64]) -> List<Bounds> {
+  (below, above) = each((9.0, 9.0), (0.0, 1e-3), (1.0, 0.0), (0.0, 0.0))
+  point.map(x => Bounds { low: x - below, high: x + above })
+}
+
+test "a slope is exactly what estimate gives" {
+  point = [each(1.0, -0.0), each(1.0, 0.3), each(1.0, 0.2)]
+  bounds = each_bounds(point)
+  noise = each(0.0, 0.005)
+  expect gradient(awkward, point, bounds, noise)
+    == List.filled_by(3, i => alone(point, i, 1, bounds[i], noise))
+}
+
+fn never_called(_point: [F64]) -> F64 { panic("the function was called") }
+
+const zero_to_two = List.filled(3, Bounds { low: 0.0, high: 2.0 })
+
+test "a bad request is refused before any call, for the first of its faults" {
+  expect gradient(never_called, []) fails :empty_point
+  expect gradient(never_called, [], zero_to_two, -1.0) fails :empty_point
+  expect gradient(never_called, [1.0, 2.0], zero_to_two) fails :wrong_bounds_count
+  expect gradient(never_called, [1.0, 9.0], zero_to_two[..0], -1.0) fails :wrong_bounds_count
+  expect gradient(never_called, [1.0, F64.nan(), 5.0], zero_to_two, -1.0) fails :out_of_bounds(1)
+  expect gradient(never_called, [1.0, 2.0, 5.0], zero_to_two) fails :out_of_bounds(2)
+  expect gradient(never_called, [F64.infinity()]) fails :out_of_bounds(0)
+  noise = each(-1.0, F64.nan(), F64.infinity())
+  expect gradient(never_called, [1.0, 2.0], noise: noise) fails :invalid_noise
+}
+
+// A function that calls `estimate` itself fails with the same type as an entry's problems.
+test "the function's own failure ends the request, even if it's a Problem" {
+  last = each(1, 2, 40)
+  var calls = 0
+  expect gradient(
+    p => {
+      calls += 1
+      if calls == last { fail Problem.no_room }
+      (p[0] * p[1]).exp()
+    },
+    [1.0, 2.0],
+  ) fails Problem.no_room
+
+  expect calls == last
+}
