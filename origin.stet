@@ -1,14 +1,18 @@
-// The only module that calls the user's function of several variables.
+// The only module that calls the user's function of several variables. Here such a function always
+// returns a list of outputs.
 
 import ./samples { Bounds }
 
-// The point that a request is about, and the function's value there.
-pub type Origin { pub readonly point: List<F64>, pub readonly bounds: List<Bounds>, value: F64 }
-  where bounds.size == point.size
+// The point that a request is about, and the function's outputs there.
+pub type Origin {
+  pub readonly point: List<F64>,
+  pub readonly bounds: List<Bounds>,
+  pub readonly outputs: List<F64>,
+} where bounds.size == point.size
 
-pub fn Origin.sample<E>(f: fn([F64]) -> F64 fails E, point: [F64], bounds: [Bounds]) -> Origin
+pub fn Origin.sample<E>(f: fn([F64]) -> List<F64> fails E, point: [F64], bounds: [Bounds]) -> Origin
     fails E {
-  Origin { point, bounds, value: f(point) }
+  Origin { point, bounds, outputs: f(point) }
 }
 
 // Returns the point, with one of its coordinates changed to t.
@@ -19,12 +23,20 @@ pub fn Origin.moved(self, variable: Int, t: F64) -> List<F64> {
 }
 
 // What the function has returned where only one variable has left the origin.
-pub type Axis { variable: Int, values: Map<u64, F64> }
+pub type Axis { variable: Int, outputs: Map<u64, List<F64>> }
 
 pub fn Axis.new(origin: Origin, variable: Int) -> Axis {
-  Axis { variable, values: Map.of_pairs([(origin.point[variable].bits(), origin.value)]) }
+  Axis { variable, outputs: Map.of_pairs([(origin.point[variable].bits(), origin.outputs)]) }
 }
 
-pub fn Axis.at<E>(edit self, f: fn([F64]) -> F64 fails E, origin: Origin, t: F64) -> F64 fails E {
-  @values.get_or_insert_by(t.bits(), () => f(origin.moved(@variable, t)))
+// Returns one output, where the variable is t. It's none if the number of outputs has changed.
+pub fn Axis.at<E>(
+  edit self,
+  f: fn([F64]) -> List<F64> fails E,
+  origin: Origin,
+  t: F64,
+  output: Int,
+) -> F64? fails E {
+  outputs = @outputs.get_or_insert_by(t.bits(), () => f(origin.moved(@variable, t)))
+  if outputs.size == origin.outputs.size { outputs[output] } else { none }
 }

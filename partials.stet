@@ -21,6 +21,8 @@ pub type Refusal =
   | wrong_bounds_count  // There are bounds, but not one for each variable.
   | out_of_bounds(Int)  // The first variable that isn't a finite number within its bounds.
   | invalid_noise       // A stated noise is negative, NaN or infinite.
+  | wrong_noise_count   // There are noises, but not one for each output.
+  | outputs_changed     // The function didn't return the same number of outputs each time.
 
 pub Refusal is Shown {
   fn text(self) -> Text {
@@ -29,6 +31,8 @@ pub Refusal is Shown {
       :wrong_bounds_count => "there have to be bounds for each variable, or for none"
       :out_of_bounds(variable) => "variable {variable} isn't a finite number within its bounds"
       :invalid_noise => "a noise has to be a finite number that isn't negative"
+      :wrong_noise_count => "there has to be a noise for each output, or for none"
+      :outputs_changed => "the function's number of outputs changed between calls"
     }
   }
 }
@@ -41,17 +45,41 @@ pub fn gradient<E>(
   bounds: [Bounds]? = none,
   noise: F64 = 0.0,
 ) -> List<Partial> fails Refusal | E {
+  jacobian(at => [f(at)], point, bounds, [noise])[0]
+}
+
+// Returns the gradient of each of f's outputs, as a row. Each output has its own noise.
+pub fn jacobian<E>(
+  f: fn([F64]) -> List<F64> fails E,
+  point: [F64],
+  bounds: [Bounds]? = none,
+  noises: [F64]? = none,
+) -> List<List<Partial>> fails Refusal | E {
   limits = checked_bounds(point, bounds)
-  if not is_valid(noise) { fail Refusal.invalid_noise }
+  if noises is some(given) and not given.all(is_valid) { fail Refusal.invalid_noise }
 
   origin = Origin.sample(f, point, limits)
-  var entries = List<Partial>()
+  stated = if noises is some(given) { copy given } else { List.filled(origin.outputs.size, 0.0) }
+  if stated.size != origin.outputs.size { fail Refusal.wrong_noise_count }
+
+  // Every output's search goes down the same steps, so they share the calls along an axis.
+  var rows = List.filled(stated.size, List<Partial>())
   for variable in 0..point.size {
     var axis = Axis(origin, variable)
-    entries.push(partial(t => axis.at(f, origin, t), origin, variable, 1, noise))
+    for output, noise in stated {
+      rows[output].push(
+        partial(
+          t => axis.at(f, origin, t, output) else fail Refusal.outputs_changed,
+          origin,
+          variable,
+          1,
+          noise,
+        )
+      )
+    }
   }
 
-  entries
+  rows
 }
 
 // Returns the bounds of each variable, if the point is within them.

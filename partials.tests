@@ -133,3 +133,58 @@ test "the function's own failure ends the request, even if it's a Problem" {
 
   expect calls == last
 }
+
+test "a Jacobian has a row for each output" {
+  rows = jacobian(p => [p[0] * p[1].cos(), p[0] * p[1].sin(), p[0]], [2.0, 0.5])
+  expect rows.size == 3
+  expect cover(rows[0], [0.5.cos(), -2.0 * 0.5.sin()], 1e-10)
+  expect cover(rows[1], [0.5.sin(), 2.0 * 0.5.cos()], 1e-10)
+  expect cover(rows[2], [1.0, 0.0], 1e-10)
+  expect jacobian(_ => [], [1.0]).is_empty()
+}
+
+test "a NaN in one output spoils no other row" {
+  rows = jacobian(p => [p[0], (p[1] - 3.0).sqrt(), F64.nan()], [1.0, 3.0])
+  expect cover(rows[0], [1.0, 0.0])
+  expect rows[1][0].covers(0.0)
+  expect rows[1][1] is :not_finite(at) and at.size == 2 and at[0] == 1.0 and at[1] < 3.0
+  expect rows[2].all(entry => entry == :not_finite([1.0, 3.0]))
+}
+
+test "each output has its own noise" {
+  rows = jacobian(p => [payment(p), p[0] * p[1]], loan, loan_bounds, [0.005, 0.0])
+  expect rows[0] == gradient(payment, loan, loan_bounds, 0.005)
+  expect cover(rows[1], [0.05, 10_000.0], 1e-6)
+}
+
+fn noted(point: [F64], edit calls: List<List<u64>>) -> [F64] {
+  calls.push(point.map(x => x.bits()))
+  point
+}
+
+test "a row is exactly its output's gradient, and one call serves every row" {
+  point = [each(1.0, -0.0), 0.3, each(1.0, 0.2)]
+  bounds = each_bounds(point)
+  var together = List<List<u64>>(), apart = List<List<u64>>()
+  rows = jacobian(p => [awkward(noted(p, edit together)), creased(p)], point, bounds, [0.005, 0.0])
+  expect rows[0] == gradient(p => awkward(noted(p, edit apart)), point, bounds, 0.005)
+  expect rows[1] == gradient(p => creased(noted(p, edit apart)), point, bounds)
+  expect Set.of(together) == Set.of(apart) and together.size == Set.of(together).size
+}
+
+test "a Jacobian fails if the number of outputs changes" {
+  elsewhere = each(0, 1, 3)
+  expect jacobian(p => List.filled(if p == [1.0, 2.0] { 2 } else { elsewhere }, p[0]), [
+    1.0, 2.0,
+  ]) fails :outputs_changed
+}
+
+test "a Jacobian fails unless there's a noise for each output" {
+  noises = List.filled(each(0, 1, 3), 0.0)
+  expect jacobian(p => [p[0], p[1]], [1.0, 2.0], noises: noises) fails :wrong_noise_count
+}
+
+test "any invalid noise is refused before the outputs are counted" {
+  expect jacobian(p => [never_called(p)], [1.0], noises: [0.0, 0.1, -1.0]) fails :invalid_noise
+  expect jacobian(p => [never_called(p)], [F64.nan()], noises: [-1.0]) fails :out_of_bounds(0)
+}
