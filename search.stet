@@ -286,7 +286,7 @@ fn Search.slope_descent<E>(
 // Doesn't stop at a step that's larger than `detail`.
 fn Search.descend<E>(edit self, f: fn(F64) -> F64 fails E, stencil: Stencil, detail: F64) -> Descent
     fails E {
-  var tableau = Tableau(stencil, @noise), descent = Descent {}
+  var tableau = Tableau(stencil.order, stencil.side), descent = Descent {}
   for step in @steps {
     points = stencil.points(@x, step)
     values = @samples.at(f, points) else {
@@ -295,9 +295,9 @@ fn Search.descend<E>(edit self, f: fn(F64) -> F64 fails E, stencil: Stencil, det
     }
 
     descent.steps_taken += 1
-    row = tableau.add(step, points, values) else {
+    row = tableau.add(step, stencil.difference(step, points, values, @noise)) else {
       descent.obstacle = obstacle_in(points, values)
-      if tableau.is_too_steep(step, points, values) { descent.is_too_steep = true }
+      if stencil.is_too_steep(step, points, values, @noise) { descent.is_too_steep = true }
       continue
     }
 

@@ -3,19 +3,13 @@
 // Each step adds a line. Column 0 holds the plain difference, and each further column cancels one
 // more term of its error, at the price of more rounding noise.
 
-import math
-import ./stencil { Stencil }
+import ./stencil { Difference, Side }
 
 // Further columns reach back to steps so much larger that they add nothing.
 const most_columns = 8
 
-// A difference that's this many times its rounding is the function's own.
-const steep_ratio = 100.0
-
 // A smooth curve's bends fall as fast as the step does. One that falls by this much is on its way.
 const fading_ratio = 1.2
-
-pub const smallest_float = 5e-324
 
 // An estimate, a bound on how far noise in the function's values could have moved it, and how far
 // it could move if each value were off by 1.
@@ -41,29 +35,25 @@ pub data Row {
   plain_bend: Bend,  // That of column 0, which has the least rounding.
 }
 
-pub type Tableau { stencil: Stencil, noise: F64, lines: List<Line> = [] }
+pub type Tableau { order: Int, side: Side, lines: List<Line> = [] }
 
-// `noise` is how far the function's values are known to be off, apart from their own rounding.
-pub fn Tableau.new(take stencil: Stencil, noise: F64 = 0.0) -> Tableau {
-  Tableau { stencil, noise }
-}
+pub fn Tableau.new(order: Int, side: Side) -> Tableau { Tableau { order, side } }
 
-// Adds the function's values at a smaller step. There's no row until a column has three entries to
+// Adds the difference at a smaller step. There's no row until a column has three entries to
 // compare. A value that isn't finite, or an overflow, starts the tableau afresh.
-pub fn Tableau.add(edit self, step: F64, points: [F64], values: [F64]) -> Row? {
-  difference = Entry {
-    value: @stencil.apply(values, step),
-    rounding: @rounding_bound(step, points, values),
-    gain: @stencil.per_step(math.sum_of(@stencil.weights, weight => weight.abs()), step),
-  }
-
+pub fn Tableau.add(edit self, step: F64, difference: Difference) -> Row? {
   if not difference.value.is_finite() or not difference.rounding.is_finite() {
     @lines.clear()
     return none
   }
 
-  magnitude = values.map(value => value.abs()).max() else panic("a stencil has points")
-  @lines.push(Line { step, magnitude, entries: @extrapolate(step, difference) })
+  Difference { value, rounding, gain, magnitude } = difference
+  @lines.push(Line {
+    step,
+    magnitude,
+    entries: @extrapolate(step, Entry { value, rounding, gain }),
+  })
+
   if @lines.size > most_columns { _ = @lines.remove(0) }
   if @lines.size < 3 { return none }
 
@@ -88,7 +78,7 @@ fn Tableau.extrapolate(self, step: F64, difference: Entry) -> List<Entry> {
   for column in 0..min(@lines.size, most_columns - 1) {
     fine = entries[column]
     coarse = @line(0).entries[column]
-    pull = 1.0 / ((@line(column).step / step).powi(@stencil.side.power) - 1.0)
+    pull = 1.0 / ((@line(column).step / step).powi(@side.power) - 1.0)
     entries.push(Entry {
       value: fine.value + (fine.value - coarse.value) * pull,
       rounding: fine.rounding + (fine.rounding + coarse.rounding) * pull,
@@ -102,7 +92,7 @@ fn Tableau.extrapolate(self, step: F64, difference: Entry) -> List<Entry> {
 // Two entries can agree by chance, so the change before has to be small too, once it's scaled down
 // as the column's error should be.
 fn Tableau.gap(self, column: Int) -> F64 {
-  expected_fall = (@line(1).step / @line(0).step).powi(@stencil.side.power * (column + 1))
+  expected_fall = (@line(1).step / @line(0).step).powi(@side.power * (column + 1))
   max(@change(column, 0).abs(), @change(column, 1).abs() / expected_fall)
 }
 
@@ -110,7 +100,7 @@ fn Tableau.row(self, column: Int) -> Row {
   newest = @line(0)
   entry = newest.entries[column]
   Row {
-    order: @stencil.order,
+    order: @order,
     column,
     step: newest.step,
     value: entry.value,
@@ -148,31 +138,4 @@ fn Tableau.trend(self, column: Int) -> F64? {
 // Returns how a column changed when the line of this age was added.
 fn Tableau.change(self, column: Int, age: Int) -> F64 {
   @line(age).entries[column].value - @line(age + 1).entries[column].value
-}
-
-// Whether the plain difference overflows, and not just because a tiny step magnifies its rounding.
-pub fn Tableau.is_too_steep(self, step: F64, points: [F64], values: [F64]) -> Bool {
-  not @stencil.apply(values, step).is_finite()
-    and @stencil.apply(values, 1.0).abs() > steep_ratio * @rounding_of_sum(step, points, values)
-}
-
-// The difference is rounded too, which matters where it underflows.
-fn Tableau.rounding_bound(self, step: F64, points: [F64], values: [F64]) -> F64 {
-  max(@stencil.per_step(@rounding_of_sum(step, points, values), step), smallest_float)
-}
-
-// Supposes that each value is off in its last place, and that its point is too. A function such as
-// sin(1000 * x) rounds its argument before it does anything else.
-fn Tableau.rounding_of_sum(self, step: F64, points: [F64], values: [F64]) -> F64 {
-  var rise = 0.0
-  for i in 1..values.size { rise = max(rise, (values[i] - values[i - 1]).abs()) }
-
-  var total = 0.0
-  for i, weight in @stencil.weights {
-    from_value = F64.epsilon() * values[i].abs()
-    from_point = F64.epsilon() * (points[i].abs() / step) * rise
-    total += weight.abs() * max(from_value + from_point, max(@noise, smallest_float))
-  }
-
-  total
 }

@@ -1,13 +1,14 @@
-import ./stencil { Side }
+import ./stencil { Stencil }
 
 // Returns the rows for a slope at 1, as the step halves from 0.5.
 fn rows_of(f: fn(F64) -> F64, side: Side, count: Int) -> List<Row> {
   stencil = Stencil.of(side, 1) else panic("the order is small")
-  var tableau = Tableau(stencil), rows = List<Row>()
+  var tableau = Tableau(1, side), rows = List<Row>()
   for i in 0..count {
     step = 0.5.ldexp(-i)
     points = stencil.points(1.0, step)
-    if tableau.add(step, points, points.map(x => f(x))) is some(row) { rows.push(row) }
+    difference = stencil.difference(step, points, points.map(x => f(x)), 0.0)
+    if tableau.add(step, difference) is some(row) { rows.push(row) }
   }
 
   rows

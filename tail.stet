@@ -4,7 +4,8 @@
 // rounding is tiny too, so that row would be the one to report, though only a smaller step can see
 // the curve. The rows of the one-sided slopes show how small.
 
-import ./tableau { Row, smallest_float }
+import ./stencil { smallest_float }
+import ./tableau { Row }
 import ./verdict
 
 // Noise that's too slight to be measured seldom makes a gap this many times its rounding.
