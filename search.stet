@@ -279,8 +279,7 @@ fn Search.slope_descent<E>(
   side: Side,
   detail: F64 = F64.infinity(),
 ) -> Descent fails E {
-  stencil = Stencil.of(side, 1) else panic("a slope's weights are small")
-  @descend(f, stencil, detail)
+  @descend(f, Stencil.slope(side), detail)
 }
 
 // Doesn't stop at a step that's larger than `detail`.

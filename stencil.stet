@@ -4,7 +4,7 @@ import math
 import ./weights
 
 // A difference that's this many times its rounding is the function's own.
-const steep_ratio = 100.0
+pub const steep_ratio = 100.0
 
 pub const smallest_float = 5e-324
 
@@ -45,6 +45,10 @@ pub fn Stencil.of(side: Side, order: Int) -> Stencil? {
   }
 
   Stencil { side, order, offsets, weights: rounded }
+}
+
+pub fn Stencil.slope(side: Side) -> Stencil {
+  Stencil.of(side, 1) else panic("a slope's weights are small")
 }
 
 // Returns a slope's stencil that starts one step out on a side, and so leaves out the point itself.
