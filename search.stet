@@ -15,11 +15,11 @@ const log_step_ratio = 0.55
 
 // With fewer steps than this inside the bounds, a failure to settle says nothing about the
 // function.
-const fewest_telling_steps = 10
+pub const fewest_telling_steps = 10
 
 // A stated noise keeps the steps wide. A one-sided difference can pause there on its way to the
 // limit, and the noise hides that it moves on, so its error is widened by this factor.
-const one_sided_margin = 2.0
+pub const one_sided_margin = 2.0
 
 // Where the noise is this many times what was stated, the statement tells nothing.
 const negligible_ratio = 100.0
@@ -36,10 +36,10 @@ pub type Outcome = found(Estimate) | no_room | not_finite(F64) | overflow | unse
 // Every stencil goes down the same steps, so that they share their samples.
 pub type Search {
   x: F64,
-  steps: List<F64>,
+  pub readonly steps: List<F64>,
   samples: Samples,
-  noise: F64 = 0.0,
-  is_noise_stated: Bool = false,
+  pub readonly noise: F64 = 0.0,
+  pub readonly is_noise_stated: Bool = false,
   widest: WidestSteps = WidestSteps {},
 }
 
@@ -273,6 +273,21 @@ fn Search.detail<E>(edit self, f: fn(F64) -> F64 fails E, side: Side) -> F64 fai
   step
 }
 
+// Returns the widest step that's within the function's scale on one side, or none if that side has
+// no slope. It's where the extrapolation began for the first row that's no longer loud.
+pub fn Search.reach<E>(edit self, f: fn(F64) -> F64 fails E, side: Side) -> F64? fails E {
+  rows = @slope_descent(f, side).rows
+  if verdict.choose(rows, @is_noise_stated) is none { return none }
+
+  row = rows[min(verdict.end_of_loud(rows), rows.size - 1)]
+  first = max(@position_of(row) - row.column, @position_of(rows[0])) - 2
+  @steps[first]
+}
+
+fn Search.position_of(self, row: Row) -> Int {
+  @steps.find(row.step) else panic("a row comes from one of the steps")
+}
+
 fn Search.slope_descent<E>(
   edit self,
   f: fn(F64) -> F64 fails E,
@@ -285,7 +300,7 @@ fn Search.slope_descent<E>(
 // Doesn't stop at a step that's larger than `detail`.
 fn Search.descend<E>(edit self, f: fn(F64) -> F64 fails E, stencil: Stencil, detail: F64) -> Descent
     fails E {
-  var tableau = Tableau(stencil.order, stencil.side), descent = Descent {}
+  var tableau = Tableau(stencil.order, stencil.side.power), descent = Descent {}
   for step in @steps {
     points = stencil.points(@x, step)
     values = @samples.at(f, points) else {

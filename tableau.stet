@@ -3,7 +3,7 @@
 // Each step adds a line. Column 0 holds the plain difference, and each further column cancels one
 // more term of its error, at the price of more rounding noise.
 
-import ./stencil { Difference, Side }
+import ./stencil { Difference }
 
 // Further columns reach back to steps so much larger that they add nothing.
 const most_columns = 8
@@ -35,9 +35,10 @@ pub data Row {
   plain_bend: Bend,  // That of column 0, which has the least rounding.
 }
 
-pub type Tableau { order: Int, side: Side, lines: List<Line> = [] }
+// `power` is that of the stencil's side.
+pub type Tableau { order: Int, power: Int, lines: List<Line> = [] }
 
-pub fn Tableau.new(order: Int, side: Side) -> Tableau { Tableau { order, side } }
+pub fn Tableau.new(order: Int, power: Int) -> Tableau { Tableau { order, power } }
 
 // Adds the difference at a smaller step. There's no row until a column has three entries to
 // compare. A value that isn't finite, or an overflow, starts the tableau afresh.
@@ -78,7 +79,7 @@ fn Tableau.extrapolate(self, step: F64, difference: Entry) -> List<Entry> {
   for column in 0..min(@lines.size, most_columns - 1) {
     fine = entries[column]
     coarse = @line(0).entries[column]
-    pull = 1.0 / ((@line(column).step / step).powi(@side.power) - 1.0)
+    pull = 1.0 / ((@line(column).step / step).powi(@power) - 1.0)
     entries.push(Entry {
       value: fine.value + (fine.value - coarse.value) * pull,
       rounding: fine.rounding + (fine.rounding + coarse.rounding) * pull,
@@ -92,7 +93,7 @@ fn Tableau.extrapolate(self, step: F64, difference: Entry) -> List<Entry> {
 // Two entries can agree by chance, so the change before has to be small too, once it's scaled down
 // as the column's error should be.
 fn Tableau.gap(self, column: Int) -> F64 {
-  expected_fall = (@line(1).step / @line(0).step).powi(@side.power * (column + 1))
+  expected_fall = (@line(1).step / @line(0).step).powi(@power * (column + 1))
   max(@change(column, 0).abs(), @change(column, 1).abs() / expected_fall)
 }
 

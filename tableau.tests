@@ -1,9 +1,9 @@
-import ./stencil { Stencil }
+import ./stencil { Side, Stencil }
 
 // Returns the rows for a slope at 1, as the step halves from 0.5.
 fn rows_of(f: fn(F64) -> F64, side: Side, count: Int) -> List<Row> {
   stencil = Stencil.of(side, 1) else panic("the order is small")
-  var tableau = Tableau(1, side), rows = List<Row>()
+  var tableau = Tableau(1, side.power), rows = List<Row>()
   for i in 0..count {
     step = 0.5.ldexp(-i)
     points = stencil.points(1.0, step)

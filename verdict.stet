@@ -80,7 +80,7 @@ pub fn drifts_on(rows: [Row]) -> Bool {
   true
 }
 
-fn end_of_loud(rows: [Row]) -> Int {
+pub fn end_of_loud(rows: [Row]) -> Int {
   if rows.find_last_where(row => is_loud(row)) is some(at) { at + 1 } else { 0 }
 }
 

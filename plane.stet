@@ -1,0 +1,92 @@
+// Runs a mixed derivative's stencil down the steps of two variables at once.
+//
+// Both steps shrink by the same ratio, so the error is a series in either one of them. The tableau
+// and the verdict then work as they do for a second derivative in one variable.
+
+import ./cross { Arm, Cross }
+import ./ladder { Ladder, Noise }
+import ./search { fewest_telling_steps, one_sided_margin }
+import ./stencil { Side, Stencil }
+import ./tableau { Row, Tableau }
+import ./verdict
+
+// In each pair, the earlier variable comes first.
+pub data MixedEstimate {
+  value: F64,
+  error: F64,           // The true derivative is very likely within this distance of the value.
+  steps: (F64, F64),    // The smallest spacings that the value was extrapolated from.
+  sides: (Side, Side),  // Where the stencil lay.
+} where value.is_finite() and error.is_finite() and error >= 0.0 and steps.0 > 0.0 and steps.1 > 0.0
+
+pub type Outcome = found(MixedEstimate) | no_room | not_finite(F64, F64) | overflow | unsettled
+
+pub type Plane { first: Ladder, second: Ladder, noise: Noise }
+
+pub fn Plane.new(take first: Ladder, take second: Ladder) -> Plane {
+  noise = first.noise.or_larger(second.noise)
+  Plane { first, second, noise }
+}
+
+// Returns the sides of the most balanced stencil that has room.
+pub fn Plane.middle(self) -> (Side, Side) { (@first.middle(), @second.middle()) }
+
+// What one stencil saw on its way down. If it had to skip its last step, `obstacle` says why.
+data Descent {
+  rows: List<Row> = [],
+  steps: List<(F64, F64)> = [],  // Those of each row.
+  steps_taken: Int = 0,
+  obstacle: Outcome? = none,
+  is_too_steep: Bool = false,  // Whether a difference overflowed that was more than noise.
+}
+
+// Estimates the mixed derivative from one side of each variable, or from both.
+pub fn Plane.run<E>(self, f: fn(F64, F64) -> F64 fails E, sides: (Side, Side)) -> Outcome fails E {
+  descent = @descend(f, sides)
+  choice = verdict.choose(descent.rows, @noise.is_stated)
+    else return @unless_cramped(descent, sides, descent.obstacle else :unsettled)
+  margin = if @noise.is_stated and sides != (:central, :central) { one_sided_margin } else { 1.0 }
+  error = margin * choice.error
+  if not error.is_finite() { return @unless_cramped(descent, sides, :overflow) }
+
+  value = descent.rows[choice.index].value
+  :found(MixedEstimate { value, error, steps: descent.steps[choice.index], sides })
+}
+
+// Blames the bounds for a failure, if they only left steps that were too few to settle, or so small
+// that their noise overflows.
+fn Plane.unless_cramped(self, descent: Descent, sides: (Side, Side), failure: Outcome) -> Outcome {
+  if descent.steps_taken == 0 { return :no_room }
+  if failure is :overflow and descent.is_too_steep { return failure }
+
+  usable_steps = if failure is :overflow { descent.rows.size } else { descent.steps_taken }
+  meets_edge = @first.meets_edge(sides.0) or @second.meets_edge(sides.1)
+  if meets_edge and usable_steps < fewest_telling_steps { :no_room } else { failure }
+}
+
+fn Plane.descend<E>(self, f: fn(F64, F64) -> F64 fails E, sides: (Side, Side)) -> Descent fails E {
+  (across, along) = (Stencil.slope(sides.0), Stencil.slope(sides.1))
+  (first_steps, second_steps) = (@first.steps_on(sides.0), @second.steps_on(sides.1))
+  var tableau = Tableau(2, min(sides.0.power, sides.1.power)), descent = Descent {}
+  for i in 0..min(first_steps.size, second_steps.size) {
+    (h, k) = (first_steps[i], second_steps[i])
+    cross = Cross.sample(f, Arm(across, @first.x, h), Arm(along, @second.x, k))
+    descent.steps_taken += 1
+    row = tableau.add(h, cross.difference(@noise.level)) else {
+      descent.obstacle = if cross.bad_point() is some((s, t)) {
+        :not_finite(s, t)
+      } else {
+        :overflow
+      }
+
+      if cross.is_too_steep(@noise.level) { descent.is_too_steep = true }
+      continue
+    }
+
+    descent.obstacle = none
+    descent.rows.push(row)
+    descent.steps.push((h, k))
+    if verdict.is_finished(descent.rows) { break }
+  }
+
+  descent
+}
