@@ -40,3 +40,40 @@ pub fn Axis.at<E>(
   outputs = @outputs.get_or_insert_by(t.bits(), () => f(origin.moved(@variable, t)))
   if outputs.size == origin.outputs.size { outputs[output] } else { none }
 }
+
+// Returns the value of a function that always has one output.
+pub fn Axis.value<E>(edit self, f: fn([F64]) -> List<F64> fails E, origin: Origin, t: F64) -> F64 fails E {
+  @at(f, origin, t, 0) else panic("the function has one output")
+}
+
+// What a function with one output has returned where two variables have both left the origin. No
+// other pair needs those points, so they can be forgotten once this pair is done.
+pub type Pair { first: Int, second: Int, values: Map<(u64, u64), F64> = Map() }
+
+pub fn Pair.new(first: Int, second: Int) -> Pair { Pair { first, second } }
+
+// Returns the whole point at which the two variables are s and t.
+pub fn Pair.point(self, origin: Origin, s: F64, t: F64) -> List<F64> {
+  var point = origin.moved(@first, s)
+  point[@second] = t
+  point
+}
+
+// Returns the value where the two variables are s and t. `axes` has each variable's axis.
+pub fn Pair.at<E>(
+  edit self,
+  f: fn([F64]) -> List<F64> fails E,
+  origin: Origin,
+  edit axes: [Axis],
+  s: F64,
+  t: F64,
+) -> F64 fails E {
+  if t.bits() == origin.point[@second].bits() { return axes[@first].value(f, origin, s) }
+  if s.bits() == origin.point[@first].bits() { return axes[@second].value(f, origin, t) }
+
+  key = (s.bits(), t.bits())
+  if @values.get(key) is some(known) { return known }
+  value = f(@point(origin, s, t))[0]
+  @values[key] = value
+  value
+}

@@ -3,7 +3,14 @@
 pub module
 
 import ./derivatives { Bounds, Estimate, Kink, Problem, Unsettled }
-import ./origin { Axis, Origin }
+import ./ladder { Ladder }
+import ./mixed
+import ./origin { Axis, Origin, Pair }
+import ./plane { Plane }
+
+pub type Mixed = mixed.Mixed
+pub type MixedEstimate = plane.MixedEstimate
+pub type MixedKink = mixed.MixedKink
 
 // A derivative in one variable, while the others are held fixed. It's what `derivatives.estimate`
 // returns, or else the problem that it met.
@@ -14,6 +21,9 @@ pub type Partial =
   | unsettled(Unsettled)
   | not_finite(List<F64>)  // The whole point where the function was infinite or NaN.
   | overflow
+
+// An entry of a Hessian.
+pub type Second = diagonal(Partial) | mixed(Mixed)
 
 // Why a whole request failed. Variables are numbered from 0.
 pub type Refusal =
@@ -80,6 +90,71 @@ pub fn jacobian<E>(
   }
 
   rows
+}
+
+// Estimates f's second derivatives, with a row and a column for each variable. The two entries for
+// a pair of variables are the same.
+pub fn hessian<E>(
+  f: fn([F64]) -> F64 fails E,
+  point: [F64],
+  bounds: [Bounds]? = none,
+  noise: F64 = 0.0,
+) -> List<List<Second>> fails Refusal | E {
+  limits = checked_bounds(point, bounds)
+  if not is_valid(noise) { fail Refusal.invalid_noise }
+
+  second_derivatives(at => [f(at)], point, limits, noise)
+}
+
+fn second_derivatives<E>(
+  f: fn([F64]) -> List<F64> fails E,
+  point: [F64],
+  bounds: [Bounds],
+  noise: F64,
+) -> List<List<Second>> fails E {
+  origin = Origin.sample(f, point, bounds)
+  var axes = List.filled_by(point.size, variable => Axis(origin, variable))
+  var ladders = List<Ladder?>(), rows = List<List<Second>>()
+
+  // Each variable adds a row and a column to the Hessian of those before it.
+  for variable, x in point {
+    diagonal = partial(t => axes[variable].value(f, origin, t), origin, variable, 2, noise)
+    ladders.push(
+      if diagonal is :smooth(_) {
+        Ladder.measure(t => axes[variable].value(f, origin, t), x, bounds[variable], noise)
+      } else {
+        none
+      }
+    )
+
+    var row = List<Second>()
+    for earlier in 0..variable {
+      entry = Second.mixed(mixed_entry(f, origin, edit axes, ladders, earlier, variable))
+      rows[earlier].push(entry)
+      row.push(entry)
+    }
+
+    row.push(:diagonal(diagonal))
+    rows.push(row)
+  }
+
+  rows
+}
+
+// A variable only has a ladder if its diagonal entry is smooth.
+fn mixed_entry<E>(
+  f: fn([F64]) -> List<F64> fails E,
+  origin: Origin,
+  edit axes: [Axis],
+  ladders: [Ladder?],
+  earlier: Int,
+  later: Int,
+) -> Mixed fails E {
+  first = ladders[earlier] else return :spoiled_by(earlier)
+  second = ladders[later] else return :spoiled_by(later)
+  var pair = Pair(earlier, later)
+  entry = mixed.estimate((s, t) => pair.at(f, origin, edit axes, s, t), Plane(first, second))
+  if entry is :not_finite([s, t]) { :not_finite(pair.point(origin, s, t)) } else { entry }
 }
 
 // Returns the bounds of each variable, if the point is within them.

@@ -1,4 +1,4 @@
-import ./derivatives { Derivative }
+import ./derivatives { Derivative, Side }
 
 fn Partial.covers(self, truth: F64, tolerance: F64 = F64.infinity()) -> Bool {
   self is :smooth(found) and found.value.is_near(truth, found.error) and found.error < tolerance
@@ -187,4 +187,177 @@ test "a Jacobian fails unless there's a noise for each output" {
 test "any invalid noise is refused before the outputs are counted" {
   expect jacobian(p => [never_called(p)], [1.0], noises: [0.0, 0.1, -1.0]) fails :invalid_noise
   expect jacobian(p => [never_called(p)], [F64.nan()], noises: [-1.0]) fails :out_of_bounds(0)
+}
+
+fn Second.covers(self, truth: F64, tolerance: F64 = F64.infinity()) -> Bool {
+  match self {
+    :diagonal(entry) => entry.covers(truth, tolerance)
+    :mixed(entry) => entry is :smooth(found)
+      and found.value.is_near(truth, found.error)
+      and found.error < tolerance
+  }
+}
+
+test "a Hessian has an entry for each pair of variables" {
+  rows = hessian(rosenbrock, [-1.2, 1.0])
+  expect rows.map(row => row.size) == [2, 2]
+  expect rows[0][0].covers(1330.0, 1e-5) and rows[0][1].covers(480.0, 1e-5)
+  expect rows[1][0].covers(480.0, 1e-5) and rows[1][1].covers(200.0, 1e-5)
+  expect hessian(p => p[0].exp(), [0.0]) is [[entry]] and entry.covers(1.0)
+}
+
+test "a Hessian is symmetric, and its diagonal is exactly what estimate gives" {
+  point = [each(1.0, -0.0), each(1.0, 0.3), each(1.0, 0.2)]
+  bounds = each_bounds(point)
+  noise = each(0.0, 0.005)
+  rows = hessian(awkward, point, bounds, noise)
+  for i in 0..3 {
+    expect rows[i][i] == :diagonal(alone(point, i, 2, bounds[i], noise))
+    expect every j in 0..i { rows[i][j] == rows[j][i] }
+  }
+}
+
+const unit_square = List.filled(2, Bounds { low: 0.0, high: 1.0 })
+const positive = List.filled(2, Bounds { low: 0.0 })
+
+test "in a corner, a mixed entry comes from the sides that have room" {
+  entry = hessian(p => (p[0] + 2.0 * p[1]).exp(), [0.0, 1.0], unit_square)[0][1]
+  expect entry.covers(2.0 * 2.0.exp(), 14.7e-6)
+  expect entry is :mixed(:smooth(found)) and found.sides == (:right, :left)
+}
+
+test "on an edge, the other variable's stencil is central" {
+  entry = hessian(p => (p[0] + 2.0 * p[1]).exp(), [0.5, 0.0], unit_square)[1][0]
+  expect entry.covers(2.0 * 0.5.exp(), 1e-7)
+  expect entry is :mixed(:smooth(found)) and found.sides == (:central, :right)
+}
+
+test "a mixed entry keeps its digits, whatever its variables' scales" {
+  rate = hessian(p => p[0] * (-10_000.0 / p[1]).exp(), [1e13, 300.0])
+  expect rate[0][1].covers((-10_000.0 / 300.0).exp() / 9.0, 3.7e-22)
+  saturation = hessian(p => p[0] / (p[1] + p[0]), [3e-6, 1e-6], positive)
+  expect saturation[0][1].covers(3.125e10, 3.125e4)
+  expect hessian(p => (1.0 - p[0] - p[1]).ln(), [0.4999, 0.5])[0][1].covers(-1e8, 100.0)
+}
+
+test "a mixed entry allows for the stated noise" {
+  expect hessian(payment, loan, loan_bounds, 0.005)[0][1].covers(0.0458144, 0.01)
+}
+
+test "a kink on the diagonal spoils only that variable's mixed entries" {
+  rows = hessian(creased, [0.0, 2.0, 3.0])
+  expect rows[0][0] is :diagonal(:kink(kink)) and kink.order == 1
+  expect rows[0][1..] == [:mixed(:spoiled_by(0)), :mixed(:spoiled_by(0))]
+  expect rows[1][2].covers(1.0)
+}
+
+test "so does a problem, and if both variables have one the earlier is named" {
+  rows = hessian(awkward, [0.5, 1.0, 1.0])
+  expect rows[0][1] == :mixed(:spoiled_by(1))
+  expect rows[0][2] == :mixed(:spoiled_by(2))
+  expect rows[2][1] == :mixed(:spoiled_by(1))
+}
+
+fn sign(found: MixedEstimate) -> F64 {
+  if found.sides.0 == found.sides.1 { 1.0 } else { -1.0 }
+}
+
+test "quadrants that disagree make a kink, unless the bounds leave only one" {
+  rows = hessian(p => (p[0] * p[1]).abs(), [0.0, 0.0])
+  expect rows[0][0].covers(0.0) and rows[1][1].covers(0.0)
+  :mixed(:kink(kink)) = rows[0][1] else panic("expected a kink")
+  expect sign(kink.one) == -sign(kink.other)
+  expect [kink.one, kink.other].all(found => found.value.is_near(sign(found), found.error))
+  expect hessian(p => (p[0] * p[1]).abs(), [0.0, 0.0], positive)[0][1].covers(1.0)
+}
+
+test "a quadrant with no limit is unsettled" {
+  rows = hessian(p => min(p[0], p[1]), [0.0, 0.0], positive)
+  expect rows[0][0].covers(0.0) and rows[1][1].covers(0.0)
+  expect rows[0][1] == :mixed(:unsettled(:right, :right))
+}
+
+// Whether the point is strictly inside a quadrant around (1, 2).
+fn is_inside(quadrant: (Side, Side), x: F64, y: F64) -> Bool {
+  (if quadrant.0 == :left { x < 1.0 } else { x > 1.0 })
+    and (if quadrant.1 == :left { y < 2.0 } else { y > 2.0 })
+}
+
+fn each_quadrant() -> (Side, Side) { (each(Side.left, Side.right), each(Side.left, Side.right)) }
+
+test "a jump in one quadrant names it, and spoils no other entry" {
+  quadrant = each_quadrant()
+  rows = hessian(
+    p => (p[0] * p[1] * p[2]).sin() + (if is_inside(quadrant, p[0], p[2]) { 1e-6 } else { 0.0 }),
+    [1.0, 0.0, 2.0],
+  )
+
+  expect rows[2][0] == :mixed(:unsettled(quadrant.0, quadrant.1))
+  expect rows[0][1].covers(2.0, 1e-7) and rows[1][2].covers(1.0, 1e-7)
+}
+
+test "a quadrant that isn't finite names a whole point in it" {
+  quadrant = each_quadrant()
+  bad = each(F64.nan(), F64.infinity())
+  rows =
+    hessian(p => if is_inside(quadrant, p[0], p[2]) { bad } else { p[0] * p[1] }, [1.0, 7.0, 2.0])
+  expect rows[0][2] is :mixed(:not_finite([x, y, z])) and is_inside(quadrant, x, z) and y == 7.0
+  expect rows[0][1].covers(1.0, 1e-7)
+}
+
+test "two quadrants that disagree make a kink, even if another has no limit" {
+  quadrant = each_quadrant()
+  rows = hessian(
+    p => ((p[0] - 1.0) * (p[1] - 2.0)).abs()
+      + (if is_inside(quadrant, p[0], p[1]) { 1.0 } else { 0.0 }),
+    [1.0, 2.0],
+  )
+
+  expect rows[0][1] is :mixed(:kink(_))
+}
+
+test "a mixed derivative that's too large is an overflow" {
+  rows = hessian(p => 1e300 * (1e10 * p[0]).sin() * (1e10 * p[1]).sin(), [0.0, 0.0])
+  expect rows[0][0].covers(0.0) and rows[0][1] == :mixed(:overflow)
+}
+
+fn chain(p: [F64]) -> F64 {
+  var total = 0.0
+  for i in 1..p.size { total += (p[i - 1] * p[i]).sin() }
+  total
+}
+
+test "ten variables take fewer than 15,000 calls, all at different points" {
+  point = List.filled_by(10, i => F64(i + 1) / 10.0)
+  var calls = List<List<u64>>()
+  rows = hessian(p => chain(noted(p, edit calls)), point)
+  expect calls.size < 15_000 and Set.of(calls).size == calls.size
+  expect rows[0][1].covers(0.02.cos() - 0.02 * 0.02.sin(), 1e-8)
+  expect every i in 0..10 {
+    every j in i + 2..10 { rows[i][j].covers(0.0, 1e-8) }
+  }
+}
+
+test "a Hessian is refused for the same reasons as a gradient" {
+  expect hessian(never_called, []) fails :empty_point
+  expect hessian(never_called, [1.0, 2.0], zero_to_two) fails :wrong_bounds_count
+  expect hessian(never_called, [1.0, F64.nan(), 5.0], zero_to_two, -1.0) fails :out_of_bounds(1)
+  expect hessian(never_called, [1.0, 2.0], noise: -1.0) fails :invalid_noise
+}
+
+test "a failure off the axes ends a Hessian, and is the function's own" {
+  var failures = 0
+  expect hessian(
+    p => {
+      if p[0] != 1.0 and p[1] != 2.0 {
+        failures += 1
+        fail Problem.overflow
+      }
+
+      p[0] * p[1]
+    },
+    [1.0, 2.0],
+  ) fails Problem.overflow
+
+  expect failures == 1
 }
