@@ -1,5 +1,6 @@
 // Estimates a mixed derivative from each quadrant around the point, and says which to report.
 
+import ./ladder { Ladder }
 import ./plane { MixedEstimate, Plane }
 import ./stencil { Side }
 
@@ -16,11 +17,21 @@ pub type Mixed =
 // The estimates from two quadrants, which differ by more than their errors added together.
 pub data MixedKink { one: MixedEstimate, other: MixedEstimate }
 
-const quadrants: [(Side, Side); 4] =
-  [(:left, :left), (:left, :right), (:right, :left), (:right, :right)]
+const quadrants: [(Side, Side); 4] = [
+  (:left, :left),
+  (:left, :right),
+  (:right, :left),
+  (:right, :right),
+]
 
 // Here f has just the two variables, so `not_finite` has just their coordinates.
-pub fn estimate<E>(f: fn(F64, F64) -> F64 fails E, plane: Plane) -> Mixed fails E {
+pub fn estimate<E>(
+  f: fn(F64, F64) -> F64 fails E,
+  first: Ladder,
+  second: Ladder,
+  stated: F64,
+) -> Mixed fails E {
+  plane = Plane.fit(f, first, second, stated)
   var estimates = List<MixedEstimate>(), problems = List<Mixed>()
   for quadrant in quadrants {
     match plane.run(f, quadrant) {

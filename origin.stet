@@ -42,7 +42,8 @@ pub fn Axis.at<E>(
 }
 
 // Returns the value of a function that always has one output.
-pub fn Axis.value<E>(edit self, f: fn([F64]) -> List<F64> fails E, origin: Origin, t: F64) -> F64 fails E {
+pub fn Axis.value<E>(edit self, f: fn([F64]) -> List<F64> fails E, origin: Origin, t: F64) -> F64
+    fails E {
   @at(f, origin, t, 0) else panic("the function has one output")
 }
 

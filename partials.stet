@@ -6,7 +6,7 @@ import ./derivatives { Bounds, Estimate, Kink, Problem, Unsettled }
 import ./ladder { Ladder }
 import ./mixed
 import ./origin { Axis, Origin, Pair }
-import ./plane { Plane }
+import ./plane
 
 pub type Mixed = mixed.Mixed
 pub type MixedEstimate = plane.MixedEstimate
@@ -129,7 +129,7 @@ fn second_derivatives<E>(
 
     var row = List<Second>()
     for earlier in 0..variable {
-      entry = Second.mixed(mixed_entry(f, origin, edit axes, ladders, earlier, variable))
+      entry = Second.mixed(mixed_entry(f, origin, edit axes, ladders, earlier, variable, noise))
       rows[earlier].push(entry)
       row.push(entry)
     }
@@ -149,11 +149,12 @@ fn mixed_entry<E>(
   ladders: [Ladder?],
   earlier: Int,
   later: Int,
+  noise: F64,
 ) -> Mixed fails E {
   first = ladders[earlier] else return :spoiled_by(earlier)
   second = ladders[later] else return :spoiled_by(later)
   var pair = Pair(earlier, later)
-  entry = mixed.estimate((s, t) => pair.at(f, origin, edit axes, s, t), Plane(first, second))
+  entry = mixed.estimate((s, t) => pair.at(f, origin, edit axes, s, t), first, second, noise)
   if entry is :not_finite([s, t]) { :not_finite(pair.point(origin, s, t)) } else { entry }
 }
 

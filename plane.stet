@@ -10,6 +10,13 @@ import ./stencil { Side, Stencil }
 import ./tableau { Row, Tableau }
 import ./verdict
 
+// Where the function is 0 all around, rounding never takes over. Each step costs four calls, so a
+// descent ends after this many rows that show no shape.
+const most_calm_rows = 24
+
+// A scale that's off by less than this factor does no harm.
+const refit_ratio = 4.0
+
 // In each pair, the earlier variable comes first.
 pub data MixedEstimate {
   value: F64,
@@ -22,9 +29,25 @@ pub type Outcome = found(MixedEstimate) | no_room | not_finite(F64, F64) | overf
 
 pub type Plane { first: Ladder, second: Ladder, noise: Noise }
 
-pub fn Plane.new(take first: Ladder, take second: Ladder) -> Plane {
-  noise = first.noise.or_larger(second.noise)
-  Plane { first, second, noise }
+// Fits each variable's ladder to a line beside its axis. Where that line lies depends on the other
+// variable's scale, so the first variable is fitted again if that was misjudged.
+pub fn Plane.fit<E>(
+  f: fn(F64, F64) -> F64 fails E,
+  first: Ladder,
+  second: Ladder,
+  stated: F64,
+) -> Plane fails E {
+  guess = second.nearby()
+  var across = first.beside(second).fitted(s => f(s, guess), stated)
+  x = across.nearby()
+  along = second.beside(first).fitted(t => f(x, t), stated)
+  y = along.nearby()
+  ratio = ((y - second.x) / (guess - second.x)).abs()
+  if not 1.0 / refit_ratio < ratio < refit_ratio {
+    across = first.beside(along).fitted(s => f(s, y), stated)
+  }
+
+  Plane { first: across, second: along, noise: across.noise.or_larger(along.noise) }
 }
 
 // Returns the sides of the most balanced stencil that has room.
@@ -85,7 +108,8 @@ fn Plane.descend<E>(self, f: fn(F64, F64) -> F64 fails E, sides: (Side, Side)) -
     descent.obstacle = none
     descent.rows.push(row)
     descent.steps.push((h, k))
-    if verdict.is_finished(descent.rows) { break }
+    calm_rows = descent.rows.size - verdict.end_of_loud(descent.rows)
+    if verdict.is_finished(descent.rows) or calm_rows == most_calm_rows { break }
   }
 
   descent

@@ -1,7 +1,12 @@
 import ./samples { Bounds }
 
 fn plane_at(f: fn(F64, F64) -> F64, x: F64, y: F64, bounds: Bounds = Bounds {}) -> Plane {
-  Plane(Ladder.measure(s => f(s, y), x, bounds, 0.0), Ladder.measure(t => f(x, t), y, bounds, 0.0))
+  Plane.fit(
+    f,
+    Ladder.measure(s => f(s, y), x, bounds, 0.0),
+    Ladder.measure(t => f(x, t), y, bounds, 0.0),
+    0.0,
+  )
 }
 
 fn growth(x: F64, y: F64) -> F64 { (x + 2.0 * y).exp() }

@@ -33,6 +33,10 @@ pub data Estimate {
 
 pub type Outcome = found(Estimate) | no_room | not_finite(F64) | overflow | unsettled
 
+// Where a descent can begin on one side. From `widest` on, the steps are within the function's
+// scale. The most accurate slope starts at `best`, which is smaller if the rounding shrinks too.
+pub data Reach { widest: F64, best: F64 }
+
 // Every stencil goes down the same steps, so that they share their samples.
 pub type Search {
   x: F64,
@@ -65,19 +69,20 @@ data Descent {
 }
 
 // Measures f's noise around x, and how wide a step may be. The noise is at least the stated one.
-// Returns none if f(x) isn't finite.
+// Returns none if f(x) isn't finite. It chooses its own steps, unless it's given some.
 pub fn Search.start<E>(
   f: fn(F64) -> F64 fails E,
   x: F64,
   bounds: Bounds,
   stated: F64 = 0.0,
+  take steps: List<F64>? = none,
 ) -> Search? fails E {
   require bounds.allows(x)
   claim if succeeds and result is none {
     any samples.call(_, point) returned value { identical(point, x) and not value.is_finite() }
   }
 
-  var search = Search { x, steps: steps_around(x, bounds), samples: Samples(bounds) }
+  var search = Search { x, steps: steps else steps_around(x, bounds), samples: Samples(bounds) }
   center = search.samples.at(f, [x]) else panic("x is within the bounds")
   if not center[0].is_finite() { return none }
 
@@ -273,15 +278,22 @@ fn Search.detail<E>(edit self, f: fn(F64) -> F64 fails E, side: Side) -> F64 fai
   step
 }
 
-// Returns the widest step that's within the function's scale on one side, or none if that side has
-// no slope. It's where the extrapolation began for the first row that's no longer loud.
-pub fn Search.reach<E>(edit self, f: fn(F64) -> F64 fails E, side: Side) -> F64? fails E {
-  rows = @slope_descent(f, side).rows
-  if verdict.choose(rows, @is_noise_stated) is none { return none }
+// Allows for noise that was found elsewhere.
+pub fn Search.allow_for(edit self, level: F64) { @noise = max(@noise, level) }
 
-  row = rows[min(verdict.end_of_loud(rows), rows.size - 1)]
-  first = max(@position_of(row) - row.column, @position_of(rows[0])) - 2
-  @steps[first]
+// Returns none if this side has no slope.
+pub fn Search.reach<E>(edit self, f: fn(F64) -> F64 fails E, side: Side) -> Reach? fails E {
+  rows = @slope_descent(f, side).rows
+  choice = try verdict.choose(rows, @is_noise_stated)
+  Reach {
+    widest: @first_step(rows, min(verdict.end_of_loud(rows), choice.index)),
+    best: @first_step(rows, choice.index),
+  }
+}
+
+// Returns the widest step that one of the rows rests on, as far as the limits on the steps allow.
+fn Search.first_step(self, rows: [Row], at: Int) -> F64 {
+  @steps[max(@position_of(rows[at]) - rows[at].column, @position_of(rows[0])) - 2]
 }
 
 fn Search.position_of(self, row: Row) -> Int {

@@ -1,7 +1,8 @@
 // Counts the calls of the user's function, against the figures that README.md gives.
 
-import derivatives
+import derivatives { Bounds }
 import random
+import derivatives/partials
 import ./helpers { between }
 
 fn calls(f: fn(F64) -> F64, x: F64, order: Int = 1, noise: F64 = 0.0) -> Int {
@@ -76,4 +77,76 @@ test "where x is 0 or tiny, it can take hundreds or thousands" {
   expect calls(t => t.exp(), each(0.0, 1e-200)) <= 30
   expect 200 <= calls(t => t * t, 0.0) <= 260
   expect 1000 <= calls(t => t.ln(), 1e-200) <= 1800
+}
+
+// Returns the calls that a mixed entry adds to those of its two diagonal entries.
+fn mixed_calls(
+  f: fn(F64, F64) -> F64,
+  x: F64,
+  y: F64,
+  noise: F64 = 0.0,
+  bounds: Bounds = Bounds {},
+) -> Int {
+  var count = 0
+  _ = partials.hessian(p => {
+    count += 1
+    f(p[0], p[1])
+  }, [x, y], [bounds, bounds], noise)
+
+  // The diagonal entries share the call at the point itself.
+  count += 1
+  _ = derivatives.estimate(s => {
+    count -= 1
+    f(s, y)
+  }, x, 2, bounds, noise)
+
+  _ = derivatives.estimate(t => {
+    count -= 1
+    f(x, t)
+  }, y, 2, bounds, noise)
+
+  count
+}
+
+test "a mixed entry adds at most about 100 calls, however far apart the scales are" {
+  (a, b) = (10.0.powi(each(-9, 0, 9)), 10.0.powi(each(-9, 0, 9)))
+  var rng = random.new(2031)
+  for _ in 0..20 {
+    (u, v) = (between(edit rng, 0.5, 2.0), between(edit rng, 0.5, 2.0))
+    expect mixed_calls((x, y) => (a * x * b * y).sin(), u / a, v / b) <= 130
+    expect mixed_calls((x, y) => (a * x + b * y).exp(), u / a, v / b) <= 130
+  }
+}
+
+test "a noisy one adds up to about 250" {
+  var rng = random.new(2031)
+  for _ in 0..50 {
+    (u, v) = (between(edit rng, 0.5, 2.0), between(edit rng, 0.5, 2.0))
+    expect mixed_calls((x, y) => F64(F32((x * y).sin())), u, v) <= 250
+    expect mixed_calls((x, y) => (1e6 + (x * y).sin()) - 1e6, u, v) <= 250
+    expect mixed_calls((x, y) => (100.0 * (x * y).exp()).round() / 100.0, u, v, 0.005) <= 250
+  }
+}
+
+test "it adds at most 300 where the function is 0 all around, or has a zero of any order" {
+  x = each(0.0, 1.0, 1e10)
+  bounds = each(Bounds {}, Bounds { low: x }, Bounds { low: x - 1e-3 })
+  expect mixed_calls((_, _) => 0.0, x, x, 0.0, bounds) <= 300
+  for m in 0..=4 {
+    for n in 0..=4 {
+      expect mixed_calls((s, t) => (s - x).powi(m) * (t - x).powi(n), x, x, 0.0, bounds) <= 300
+      expect mixed_calls((s, t) => (s - x).powi(m) + (t - x).powi(n), x, x, 0.0, bounds) <= 300
+    }
+  }
+}
+
+test "and where the axes hide a noise or the scales" {
+  k = 10.0.powi(each(0, 4, 9))
+  expect mixed_calls((x, y) => (k * x).sin() * (k * y).atan(), 0.0, 0.0) <= 300
+  expect mixed_calls((x, y) => (k * x * y).exp() - 1.0, 0.0, 0.0) <= 300
+}
+
+test "and for a polynomial whose scales are tiny" {
+  k = 10.0.powi(each(9, 20))
+  expect mixed_calls((x, y) => (k * x).powi(4) + (k * y).powi(4), 1.0 / k, 2.0 / k) <= 300
 }

@@ -2,6 +2,7 @@
 
 import derivatives { Bounds, Derivative }
 import random { Rng }
+import derivatives/partials { Second }
 
 // Whether a result is smooth, has the truth within its error, and has an error below the tolerance.
 pub fn covers(result: Derivative, truth: F64, tolerance: F64 = F64.infinity()) -> Bool {
@@ -58,4 +59,12 @@ pub fn estimate_within(f: fn(F64) -> F64, x: F64, order: Int, bounds: Bounds) ->
     expect room_around(x, bounds) < 1e-10 * x.abs()
     return none
   }
+}
+
+// Whether the mixed entry for the first two variables is smooth, has the truth within its error,
+// and has an error below the tolerance.
+pub fn mixed_covers(rows: [List<Second>], truth: F64, tolerance: F64 = F64.infinity()) -> Bool {
+  rows[0][1] is :mixed(:smooth(found))
+    and found.value.is_near(truth, found.error)
+    and found.error < tolerance
 }
