@@ -78,6 +78,9 @@ pub fn Ladder.fitted<E>(self, line: fn(F64) -> F64 fails E, stated: F64) -> Ladd
     reach = probe.reach(line, side) else continue
     if is_partial and is_near_end(steps, reach.widest) { continue }
 
+    // Within a stated noise, a cusp's slope can seem to settle, at steps that would hide the cusp.
+    if noise.is_stated and probe.run(line, side, 2) is :unsettled { continue }
+
     return @narrowed(if has_run_out(steps, reach) { reach.widest } else { reach.best }, noise)
   }
 

@@ -285,6 +285,13 @@ pub fn Search.allow_for(edit self, level: F64) { @noise = max(@noise, level) }
 pub fn Search.reach<E>(edit self, f: fn(F64) -> F64 fails E, side: Side) -> Reach? fails E {
   rows = @slope_descent(f, side).rows
   choice = try verdict.choose(rows, @is_noise_stated)
+
+  // A fractional power has no scale, and tiny steps would only let the rounding hide it.
+  if verdict.start_of_drift(rows) is some(at) {
+    step = @first_step(rows, at)
+    return Reach { widest: step, best: step }
+  }
+
   Reach {
     widest: @first_step(rows, min(verdict.end_of_loud(rows), choice.index)),
     best: @first_step(rows, choice.index),

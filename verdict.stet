@@ -80,6 +80,13 @@ pub fn drifts_on(rows: [Row]) -> Bool {
   true
 }
 
+// Returns the row at which a drift began, if the rows still had one when they stopped being loud.
+pub fn start_of_drift(rows: [Row]) -> Int? {
+  loud_end = end_of_loud(rows)
+  if drift_rate(rows, loud_end) is none { return none }
+  rows[..loud_end - window].find_last_where(row => row.trend is none) else 0
+}
+
 pub fn end_of_loud(rows: [Row]) -> Int {
   if rows.find_last_where(row => is_loud(row)) is some(at) { at + 1 } else { 0 }
 }

@@ -43,6 +43,12 @@ test "a variable at a zero of the function doesn't cramp the steps" {
   expect mixed_covers(hessian(p => p[1].powi(3) + p[0].sin() + p[0] * p[1], [0.0, x]), 1.0, 1e-8)
 }
 
+test "nor does a fractional power on an axis" {
+  level = each(0.0, 1.0)
+  rows = hessian(p => level + p[0].abs().pow(2.5) + p[1].sin() + p[0] * p[1], [0.0, 0.0])
+  expect mixed_covers(rows, 1.0, 1e-8)
+}
+
 test "a slope of 0 beside the axis leaves enough steps to settle" {
   rows = hessian(p => (4e7 * p[0]).powi(2).log1p() * (4e7 * p[1]).atan(), [0.0, 0.0])
   expect mixed_covers(rows, 0.0, 1e-8 * 4e7 * 4e7)

@@ -3,7 +3,8 @@
 
 import derivatives { Bounds, Derivative }
 import math { pi }
-import ./helpers { covers }
+import derivatives/partials { Second }
+import ./helpers { covers, mixed_covers }
 
 const strike = 100.0
 const interest = 0.03
@@ -83,4 +84,44 @@ test "at the money, the estimates are as accurate as any" {
 test "a tiny price has derivatives" {
   expect covers(Call(80.0, 0.1, 14.0).estimate(2), 3.5854020143e-29, 1e-6)
   expect covers(Call(51.0, 0.4, 1.0).estimate(1), 4.99370023475839e-227, 1e-230)
+}
+
+// Returns the Hessian in the spot price and the volatility, of a price that's rounded to this unit.
+fn Call.hessian(self, unit: F64) -> List<List<Second>> {
+  partials.hessian(
+    p => {
+      price = Call(p[0], p[1], @days).price(p[0])
+      if unit == 0.0 { price } else { (price / unit).round() * unit }
+    },
+    [@spot, @volatility],
+    [Bounds { low: 0.0 }, Bounds { low: 0.01 }],
+    unit / 2.0,
+  )
+}
+
+fn Call.mixed_truth(self) -> F64 {
+  d = @deviations(@spot)
+  -(-d * d / 2.0).exp() / (2.0 * pi).sqrt() * (d - @spread()) / @volatility
+}
+
+test "spot against volatility is smooth all over the table, with the truth within its error" {
+  set_time_limit(120s)
+  volatility = each(0.1, 0.2, 0.4)
+  days = each(1.0, 7.0, 30.0, 90.0)
+  for spot in 50..=200 by 3 {
+    call = Call(F64(spot), volatility, days)
+    rows = call.hessian(0.0)
+    expect rows[0][1] is :mixed(:smooth(_))
+    expect mixed_covers(rows, call.mixed_truth()) or call.is_lost_in_rounding()
+  }
+}
+
+test "so it is for a price in cents, near the money" {
+  set_time_limit(120s)
+  volatility = each(0.2, 0.4)
+  days = each(90.0, 365.0)
+  for spot in 85..=115 {
+    call = Call(F64(spot), volatility, days)
+    expect mixed_covers(call.hessian(0.01), call.mixed_truth())
+  }
 }
