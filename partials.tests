@@ -361,3 +361,89 @@ test "a failure off the axes ends a Hessian, and is the function's own" {
 
   expect failures == 1
 }
+
+type Answers = List<F64> where 1 <= it.size <= 12
+type Variables = List<(F64, F64, F64)> where it.size <= 3
+
+// Makes each kind of request. The function gives `answers` in turn wherever at least `moved` of the
+// coordinates have left the point, and is smooth elsewhere.
+fn expect_safe_calls(point: [F64], bounds: [Bounds], noise: F64, answers: [F64], moved: Int) {
+  var calls = List<List<u64>>()
+  match each(0..3) {
+    0 => _ = gradient(
+      p => answer(p, point, answers, moved, edit calls),
+      point,
+      bounds,
+      noise,
+    ) catch _ {}
+    1 => _ = hessian(
+      p => answer(p, point, answers, moved, edit calls),
+      point,
+      bounds,
+      noise,
+    ) catch _ {}
+    else => _ = jacobian(p => [answer(p, point, answers, moved, edit calls), p[0]], point, bounds, [
+      noise,
+      0.0,
+    ]) catch _ {}
+  }
+
+  // Adding 0 turns -0 into 0, so that the two don't count as different points.
+  points = calls.map(call => call.map(bits => F64.from_bits(bits)))
+  expect Set.of(points.map(p => p.map(x => (x + 0.0).bits()))).size == calls.size
+  for p in points {
+    expect p.size == point.size
+    expect every i in 0..p.size { p[i].is_finite() and bounds[i].low <= p[i] <= bounds[i].high }
+  }
+}
+
+fn answer(p: [F64], point: [F64], answers: [F64], moved: Int, edit calls: List<List<u64>>) -> F64 {
+  _ = noted(p, edit calls)
+  var count = 0, smooth = 1.0
+  for i, x in p {
+    if x != point[i] { count += 1 }
+    smooth *= (x / max(point[i].abs(), 1.0)).atan()
+  }
+
+  if count >= moved { answers[calls.size % answers.size] } else { smooth }
+}
+
+test "whatever the function returns, it's called within the bounds and never twice at a point" (
+  variables: Variables,
+  answers: Answers,
+  drawn: F64,
+) {
+  set_time_limit(120s)
+  bounds =
+    variables.map(((x, below, above)) => Bounds { low: x - below.abs(), high: x + above.abs() })
+  expect_safe_calls(
+    variables.map(variable => variable.0),
+    bounds,
+    each(0.0, drawn.abs()),
+    answers,
+    each(1, 2, 4),
+  )
+}
+
+test "that holds at the ends of the floats too" {
+  set_time_limit(120s)
+  point = [each(-0.0, 5e-324, 1e-300, F64.max_value()), each(0.0, -F64.max_value(), 1.0)]
+  bounds = if each(false, true) { [Bounds {}, Bounds {}] } else { each_bounds(point) }
+  expect_safe_calls(point, bounds, 0.0, [1e308, -1e308, 0.0], each(2, 3))
+}
+
+test "a noise so large that the error overflows is each entry's problem" {
+  rows = hessian(p => p[0] * p[1], [1.0, 2.0], noise: 1e308)
+  expect rows[0] == [:diagonal(:overflow), :mixed(:spoiled_by(0))]
+}
+
+test "a quadrant that's so cramped that its noise overflows is an edge" {
+  x = each(1e-100, 1e-170, 1e-200, 5e-324)
+  expect hessian(p => (p[0] + p[1]).exp(), [x, x], positive)[0][1].covers(1.0, 1e-6)
+}
+
+test "a mixed entry has no room if the bounds leave too few steps for it to settle" {
+  bounds = List.filled(2, Bounds { low: 1.0, high: 1.0 + 5e-12 })
+  rows = hessian(p => min(p[0], p[1]) - 1.0, [1.0, 1.0], bounds)
+  expect rows[0][0].covers(0.0) and rows[0][1] == :mixed(:no_room)
+}
