@@ -136,13 +136,16 @@ pub fn estimate<E>(
     prove sides_agree_at(lower)
   }
 
+  prove every side in sides { side.side != :central }
   prove is_among(sides, :left, order) and is_among(sides, :right, order)
 
   if probe.run(f, :central, order) is :found(central) and is_preferable(central, sides) {
     return :smooth(central)
   }
 
-  :smooth(sides.min_by(side => side.error) else panic("one side had room"))
+  best = sides.min_by(side => side.error) else panic("one side had room")
+  prove best.side != :central
+  :smooth(best)
 }
 
 fn kink_between(left: Estimate?, right: Estimate?, order: Int) -> Kink? {

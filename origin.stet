@@ -8,15 +8,23 @@ pub type Origin {
   pub readonly point: List<F64>,
   pub readonly bounds: List<Bounds>,
   pub readonly outputs: List<F64>,
-} where bounds.size == point.size
+} where is_within(point, bounds)
+
+fn is_within(point: [F64], bounds: [Bounds]) -> Bool {
+  bounds.size == point.size and every i in 0..point.size { bounds[i].allows(point[i]) }
+}
 
 pub fn Origin.sample<E>(f: fn([F64]) -> List<F64> fails E, point: [F64], bounds: [Bounds]) -> Origin
     fails E {
-  Origin { point, bounds, outputs: f(point) }
+  require is_within(point, bounds)
+
+  Origin { point, bounds, outputs: call(f, point) }
 }
 
 // Returns the point, with one of its coordinates changed to t.
 pub fn Origin.moved(self, variable: Int, t: F64) -> List<F64> {
+  require @bounds[variable].allows(t)
+
   var point = copy @point
   point[variable] = t
   point
@@ -29,22 +37,25 @@ pub fn Axis.new(origin: Origin, variable: Int) -> Axis {
   Axis { variable, outputs: Map.of_pairs([(origin.point[variable].bits(), origin.outputs)]) }
 }
 
-// Returns one output, where the variable is t. It's none if the number of outputs has changed.
+pub data OutputsChanged {}
+
+// Returns one output, where the variable is t.
 pub fn Axis.at<E>(
   edit self,
   f: fn([F64]) -> List<F64> fails E,
   origin: Origin,
   t: F64,
   output: Int,
-) -> F64? fails E {
-  outputs = @outputs.get_or_insert_by(t.bits(), () => f(origin.moved(@variable, t)))
-  if outputs.size == origin.outputs.size { outputs[output] } else { none }
+) -> F64 fails OutputsChanged | E {
+  outputs = @outputs.get_or_insert_by(t.bits(), () => call(f, origin.moved(@variable, t)))
+  if outputs.size != origin.outputs.size { fail OutputsChanged {} }
+  outputs[output]
 }
 
 // Returns the value of a function that always has one output.
 pub fn Axis.value<E>(edit self, f: fn([F64]) -> List<F64> fails E, origin: Origin, t: F64) -> F64
     fails E {
-  @at(f, origin, t, 0) else panic("the function has one output")
+  @at(f, origin, t, 0) catch OutputsChanged {} { panic("the function has one output") }
 }
 
 // What a function with one output has returned where two variables have both left the origin. No
@@ -55,6 +66,8 @@ pub fn Pair.new(first: Int, second: Int) -> Pair { Pair { first, second } }
 
 // Returns the whole point at which the two variables are s and t.
 pub fn Pair.point(self, origin: Origin, s: F64, t: F64) -> List<F64> {
+  require origin.bounds[@second].allows(t)
+
   var point = origin.moved(@first, s)
   point[@second] = t
   point
@@ -74,7 +87,10 @@ pub fn Pair.at<E>(
 
   key = (s.bits(), t.bits())
   if @values.get(key) is some(known) { return known }
-  value = f(@point(origin, s, t))[0]
+  value = call(f, @point(origin, s, t))[0]
   @values[key] = value
   value
 }
+
+// Claims can't name a closure's calls, so they name this function's.
+pub fn call<E>(f: fn([F64]) -> List<F64> fails E, point: [F64]) -> List<F64> fails E { f(point) }

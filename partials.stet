@@ -5,7 +5,7 @@ pub module
 import ./derivatives { Bounds, Estimate, Kink, Problem, Unsettled }
 import ./ladder { Ladder }
 import ./mixed
-import ./origin { Axis, Origin, Pair }
+import ./origin { Axis, Origin, OutputsChanged, Pair, call }
 import ./plane
 
 pub type Mixed = mixed.Mixed
@@ -55,6 +55,12 @@ pub fn gradient<E>(
   bounds: [Bounds]? = none,
   noise: F64 = 0.0,
 ) -> List<Partial> fails Refusal | E {
+  claim if first_fault(point, bounds, [noise]) is some(fault) {
+    call never called and fails Refusal(reason) and reason == fault
+  }
+
+  claim if succeeds { result.size == point.size }
+
   jacobian(at => [f(at)], point, bounds, [noise])[0]
 }
 
@@ -65,6 +71,20 @@ pub fn jacobian<E>(
   bounds: [Bounds]? = none,
   noises: [F64]? = none,
 ) -> List<List<Partial>> fails Refusal | E {
+  claim if first_fault(point, bounds, noises else []) is some(fault) {
+    call never called and fails Refusal(reason) and reason == fault
+  }
+
+  claim if fails Refusal(reason) {
+    first_fault(point, bounds, noises else []) == reason
+      or reason is :wrong_noise_count | :outputs_changed
+  }
+
+  claim if succeeds and noises is some(given) { result.size == given.size }
+  claim if succeeds {
+    every row in result { row.size == point.size }
+  }
+
   limits = checked_bounds(point, bounds)
   if noises is some(given) and not given.all(is_valid) { fail Refusal.invalid_noise }
 
@@ -75,17 +95,26 @@ pub fn jacobian<E>(
   // Every output's search goes down the same steps, so they share the calls along an axis.
   var rows = List.filled(stated.size, List<Partial>())
   for variable in 0..point.size {
+    invariant rows.size == stated.size and every row in rows { row.size == variable }
+
     var axis = Axis(origin, variable)
     for output, noise in stated {
-      rows[output].push(
-        partial(
-          t => axis.at(f, origin, t, output) else fail Refusal.outputs_changed,
-          origin,
-          variable,
-          1,
-          noise,
-        )
-      )
+      invariant rows.size == stated.size
+      invariant every i in 0..rows.size {
+        rows[i].size == if i < output { variable + 1 } else { variable }
+      }
+
+      entry = partial(
+        t => axis.at(f, origin, t, output),
+        origin,
+        variable,
+        1,
+        noise,
+      ) catch OutputsChanged {} {
+        fail Refusal.outputs_changed
+      }
+
+      rows[output].push(entry)
     }
   }
 
@@ -100,6 +129,14 @@ pub fn hessian<E>(
   bounds: [Bounds]? = none,
   noise: F64 = 0.0,
 ) -> List<List<Second>> fails Refusal | E {
+  claim if first_fault(point, bounds, [noise]) is some(fault) {
+    call never called and fails Refusal(reason) and reason == fault
+  }
+
+  claim if fails Refusal(reason) { first_fault(point, bounds, [noise]) == reason }
+
+  claim if succeeds { is_hessian(result, point.size) }
+
   limits = checked_bounds(point, bounds)
   if not is_valid(noise) { fail Refusal.invalid_noise }
 
@@ -112,12 +149,17 @@ fn second_derivatives<E>(
   bounds: [Bounds],
   noise: F64,
 ) -> List<List<Second>> fails E {
+  claim if succeeds { is_hessian(result, point.size) }
+
   origin = Origin.sample(f, point, bounds)
   var axes = List.filled_by(point.size, variable => Axis(origin, variable))
   var ladders = List<Ladder?>(), rows = List<List<Second>>()
 
   // Each variable adds a row and a column to the Hessian of those before it.
   for variable, x in point {
+    invariant is_hessian(rows, variable) and ladders.size == variable
+    invariant every i in 0..variable { (ladders[i] is not none) == is_smooth(rows[i][i]) }
+
     diagonal = partial(t => axes[variable].value(f, origin, t), origin, variable, 2, noise)
     ladders.push(
       if diagonal is :smooth(_) {
@@ -129,16 +171,52 @@ fn second_derivatives<E>(
 
     var row = List<Second>()
     for earlier in 0..variable {
-      entry = Second.mixed(mixed_entry(f, origin, edit axes, ladders, earlier, variable, noise))
-      rows[earlier].push(entry)
-      row.push(entry)
+      invariant row.size == earlier
+      invariant every i in 0..earlier {
+        row[i] is :mixed(entry)
+          and names_culprit(
+            entry,
+            i,
+            ladders[i] is not none,
+            variable,
+            ladders[variable] is not none,
+          )
+      }
+
+      row.push(:mixed(mixed_entry(f, origin, edit axes, ladders, earlier, variable, noise)))
     }
 
     row.push(:diagonal(diagonal))
-    rows.push(row)
+    add_row(edit rows, row)
   }
 
   rows
+}
+
+// Adds a row to a symmetric matrix, and the same entries as a column.
+fn add_row(edit rows: List<List<Second>>, take row: List<Second>) {
+  require row.size == rows.size + 1
+  proved require every other in rows { other.size == rows.size }
+  spec last = (old rows).size
+  claim rows.size == last + 1 and every other in rows { other.size == last + 1 }
+  claim every i in 0..last {
+    every j in 0..last { identical(rows[i][j], (old rows)[i][j]) }
+  }
+
+  claim every i in 0..=last {
+    identical(rows[last][i], (old row)[i]) and identical(rows[i][last], (old row)[i])
+  }
+
+  for i in 0..rows.size {
+    invariant rows.size == last
+    invariant every k in 0..last {
+      identical(rows[k][..], if k < i { (old rows)[k] + [row[k]] } else { (old rows)[k][..] })
+    }
+
+    rows[i].push(row[i])
+  }
+
+  rows.push(row)
 }
 
 // A variable only has a ladder if its diagonal entry is smooth.
@@ -151,6 +229,11 @@ fn mixed_entry<E>(
   later: Int,
   noise: F64,
 ) -> Mixed fails E {
+  require 0 <= earlier < later < ladders.size
+  claim if succeeds {
+    names_culprit(result, earlier, ladders[earlier] is not none, later, ladders[later] is not none)
+  }
+
   first = ladders[earlier] else return :spoiled_by(earlier)
   second = ladders[later] else return :spoiled_by(later)
   var pair = Pair(earlier, later)
@@ -160,6 +243,12 @@ fn mixed_entry<E>(
 
 // Returns the bounds of each variable, if the point is within them.
 fn checked_bounds(point: [F64], bounds: [Bounds]?) -> List<Bounds> fails Refusal {
+  claim fails == (first_fault(point, bounds, []) is not none)
+  claim if fails Refusal(reason) { first_fault(point, bounds, []) == reason }
+  claim if succeeds {
+    result.size == point.size and if bounds is some(given) { identical(result[..], given) }
+  }
+
   if point.is_empty() { fail :empty_point }
 
   limits = if bounds is some(given) { copy given } else { List.filled(point.size, Bounds {}) }
@@ -200,5 +289,55 @@ fn partial<E>(
   match derivative {
     :smooth(found) => :smooth(found)
     :kink(kink) => :kink(kink)
+  }
+}
+
+// The rest of this file defines the words in the claims.
+
+// Why a request has to be refused before any call, if it does.
+spec fn first_fault(point: [F64], bounds: [Bounds]?, noises: [F64]) -> Refusal? {
+  if point.size == 0 { return :empty_point }
+  if bounds is some(given) and given.size != point.size { return :wrong_bounds_count }
+  if range_list(0, point.size).find_where(i => not is_inside(point, bounds, i)) is some(variable) {
+    return :out_of_bounds(variable)
+  }
+
+  if every noise in noises { noise.is_finite() and noise >= 0.0 } { none } else { :invalid_noise }
+}
+
+spec fn is_inside(point: [F64], bounds: [Bounds]?, i: Int) -> Bool {
+  0 <= i < point.size
+    and point[i].is_finite()
+    and if bounds is some(given) { i < given.size and given[i].low <= point[i] <= given[i].high }
+}
+
+// The rows are square and symmetric, and each mixed entry follows from its two diagonal entries.
+spec fn is_hessian(rows: [List<Second>], size: Int) -> Bool {
+  rows.size == size
+    and (every row in rows { row.size == size })
+    and (every i in 0..size { rows[i][i] is :diagonal(_) })
+    and every j in 0..size {
+      every i in 0..j {
+        identical(rows[i][j], rows[j][i])
+          and rows[i][j] is :mixed(entry)
+          and names_culprit(entry, i, is_smooth(rows[i][i]), j, is_smooth(rows[j][j]))
+      }
+    }
+}
+
+spec fn is_smooth(entry: Second) -> Bool { entry is :diagonal(:smooth(_)) }
+
+// An entry is spoiled by the earlier variable that isn't smooth, and by none if both are.
+spec fn names_culprit(
+  entry: Mixed,
+  earlier: Int,
+  is_earlier_smooth: Bool,
+  later: Int,
+  is_later_smooth: Bool,
+) -> Bool {
+  if entry is :spoiled_by(culprit) {
+    if is_earlier_smooth { not is_later_smooth and culprit == later } else { culprit == earlier }
+  } else {
+    is_earlier_smooth and is_later_smooth
   }
 }
