@@ -99,7 +99,6 @@ pub fn jacobian<E>(
 
     var axis = Axis(origin, variable)
     for output, noise in stated {
-      invariant rows.size == stated.size
       invariant every i in 0..rows.size {
         rows[i].size == if i < output { variable + 1 } else { variable }
       }
@@ -207,14 +206,7 @@ fn add_row(edit rows: List<List<Second>>, take row: List<Second>) {
     identical(rows[last][i], (old row)[i]) and identical(rows[i][last], (old row)[i])
   }
 
-  for i in 0..rows.size {
-    invariant rows.size == last
-    invariant every k in 0..last {
-      identical(rows[k][..], if k < i { (old rows)[k] + [row[k]] } else { (old rows)[k][..] })
-    }
-
-    rows[i].push(row[i])
-  }
+  for i in 0..rows.size { rows[i].push(row[i]) }
 
   rows.push(row)
 }
