@@ -2,6 +2,7 @@
 
 ## Open questions about the spec
 - **What is a mixed entry if two quadrants disagree, and a third doesn't settle or isn't finite?** The ticket has a rule for each, and doesn't say which wins. It gives the kink first, so the entry is a kink.
+- **May a mixed entry take wider steps than `estimate` does?** The ticket asks for eight digits however far apart the scales are. But exp(x/1e6 + 1e6 y) at (0, 0) only gets five, since x's scale is far above the first step of 0.4, and its diagonal entry has one. More would take calls a long way from the point, where the function may fail, so the first step stays as it is. At x = 1e6 the entry has its eight digits.
 
 ## Rules that must always hold
 1. My function is only called where every coordinate is finite and within the bounds that I gave, whatever noise I state, and never twice at one point in a request.
@@ -22,7 +23,7 @@
 13. A noise of 0 is the same as none, and changes no answer and no count of calls. One that's negative, NaN or infinite is refused before my function is called, after the order and the point have been checked.
 14. A gradient's entry is exactly what `estimate` gives when the other variables are held fixed, and a Hessian's diagonal is exactly that at order 2. A Jacobian's row is that output's gradient, with that output's noise, and one call serves all the outputs.
 15. The Hessian is exactly symmetric. Where my function is smooth near the point, each true mixed derivative is within its error, within README.md's limits. That holds on an edge and in a corner too, and noise and tails are treated as for one variable.
-16. A well-behaved mixed entry has about eight digits, however far apart its variables' scales are, and adds at most 300 calls.
+16. A well-behaved mixed entry has about eight digits, however far apart its variables' scales are, and adds at most 300 calls. A scale far above both the variable's value and 1 costs digits, as it does for one variable.
 17. If either variable's diagonal entry is a kink or a problem, the mixed entry has no estimate, and names that variable, or the earlier one if both are. Otherwise it's a kink if two quadrants differ by more than their errors added together, and I get both. If a quadrant's estimates approach no limit, it's unsettled, and names the quadrant.
 18. With several variables, no room, unsettled, not finite and overflow belong to the entry that met them, and spoil no other. Not finite names the whole point.
 19. The whole request fails only if my function does, with its own failure, or if the number of outputs changes or isn't that of the noises, or else before any call. Those last reasons are checked in this order: the point is empty, the bounds aren't one for each variable, a coordinate isn't finite or within its bounds (the first is named), and a noise is invalid.
@@ -41,3 +42,7 @@ The thresholds here are for stairs and roughness that no stated noise covers.
 - A noise so large that the error overflows fails with `overflow`, or with `no_room` if there's a bound within the first steps on both sides.
 - A NaN or an infinity that a smaller step avoids isn't a failure.
 - Order 0 is refused by `estimate`, and gives interpolation weights in `weights`.
+- An empty list of bounds or noises counts as given, so it's refused unless it has the right length. A Jacobian of no outputs has no rows.
+- A Jacobian's noises are counted after the first call, so that refusal comes before a change in the number of outputs.
+- If several quadrants have problems, the first is reported, going left before right in the earlier variable and then in the later one.
+- On an edge, a mixed entry's stencil is usually central in the variable that has room on both sides.

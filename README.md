@@ -1,5 +1,5 @@
 # derivatives
-Estimates the slope, or a higher derivative, of a function that can only be called. It chooses its own steps, stays inside your bounds, says how far off it may be, and tells you when there's a kink. It also derives the exact weights of any stencil.
+Estimates the slope, or a higher derivative, of a function that can only be called. It chooses its own steps, stays inside your bounds, says how far off it may be, and tells you when there's a kink. It gives gradients, Jacobians and Hessians too, and derives the exact weights of any stencil.
 
 Add this folder to your program with `stet add DIR local/derivatives`. demo/main.stet is a longer example than this one.
 
@@ -67,6 +67,67 @@ You then get that curve's derivative, at every order and at an edge too. Stairs,
 - **Scale.** Detail that's narrower than the first step, such as a fast wave, a spike or a tail, has to be about 30 times the noise to be seen. On top of a wider curve, it can take 1,000 times. If it's fainter, the error can be too small. Bounds close around x make the search start there.
 - **Vertical tangents** are failures if they stand clear of the noise, as that of sqrt(x) at 0 does with a noise of 1e-4. So is a curve that the noise can't tell from one. That's sqrt(x) so near 0 that its value is below about 100 times the noise, or x^0.9 below 1,000 times. It goes for a vertical tangent in a derivative too, such as x^1.5 at order 2, below 10,000 times.
 
+## Several variables
+```stet
+import local/derivatives { Bounds }
+import local/derivatives/partials
+
+fn valley(p: [F64]) -> F64 { (1.0 - p[0]).powi(2) + 100.0 * (p[1] - p[0] * p[0]).powi(2) }
+
+fn main() {
+  for entry in partials.gradient(valley, [-1.2, 1.0]) {
+    if entry is :smooth(found) { Console.print("{found.value} ± {found.error}") }
+  }
+
+  rows = partials.jacobian(p => [p[0], (p[1] - 3.0).sqrt()], [1.0, 3.0])
+  Console.print("{rows[1][1]}")
+
+  bounds = [Bounds {}, Bounds { high: 1.0 }]
+  if partials.hessian(valley, [-1.2, 1.0], bounds)[0][1] is :mixed(:smooth(found)) {
+    Console.print("{found.value} ± {found.error}, from {found.sides}")
+  }
+}
+```
+```
+-215.60000000000002 ± 7.0898845068530745e-12
+-88.00000000000001 ± 1.0950048788295498e-12
+not_finite([1, 2.999999999999545])
+479.99999999999994 ± 5.94104875770866e-11, from (central, left)
+```
+Bounds are a list with one for each variable, and can be left out. Variables are numbered from 0.
+- `gradient(f, point, bounds, noise)` returns a `Partial` for each variable. That's exactly what `estimate` gives with the others held fixed: `:smooth` or `:kink`, or else its problem, which is `:no_room`, `:unsettled`, `:overflow` or `:not_finite(point)`, with the whole point.
+- `jacobian(f, point, bounds, noises)` is for a function that returns a list. It returns a row for each output, which is that output's gradient. `noises` has one for each output, and can be left out.
+- `hessian(f, point, bounds, noise)` returns a row for each variable. An entry is `:diagonal(Partial)`, which is exactly `estimate` at order 2, or `:mixed(Mixed)`.
+
+The two mixed entries for a pair of variables are the same, so in both of them, the earlier variable's step and side come first. A quadrant is a side of each variable.
+
+| Mixed | Meaning |
+|-|-|
+| `smooth(MixedEstimate { value, error, steps, sides })` | The quadrants that have room agree. |
+| `kink(MixedKink { one, other })` | These two quadrants' estimates differ by more than their errors added together. |
+| `spoiled_by(variable)` | This variable's diagonal entry is a kink or a problem, so there's no estimate. If both are, it's the earlier one. |
+| `unsettled(side, side)` | This quadrant's estimates approach no limit. |
+| `no_room`, `not_finite(point)`, `overflow` | As for one variable. If a quadrant is outside the function's domain, give bounds. |
+
+One bad entry costs you no other. The whole request only fails if `f` does, in the same way, or with a `Refusal`. The first four are checked in this order, before any call:
+
+| Refusal | Meaning |
+|-|-|
+| `empty_point` | The point has no coordinates. |
+| `wrong_bounds_count` | There are bounds, but not one for each variable. |
+| `out_of_bounds(variable)` | This is the first coordinate that isn't a finite number within its bounds. |
+| `invalid_noise` | A noise is negative, NaN or infinite. |
+| `wrong_noise_count` | There are noises, but not one for each output. |
+| `outputs_changed` | `f` didn't return the same number of outputs each time. |
+
+- **Cost.** A gradient takes an estimate's calls for each variable, so 20 to 30 each. One call serves all of a Jacobian's outputs, so it costs about as much as its hardest row. A Hessian takes about 45 calls for each variable, and adds up to about 130 for each pair. A pair adds up to 300 if `f` is noisy, is in a tail, or is flat along an axis. It can add more if it's unsettled, or if it's flat along both axes and also noisy or narrower than about 1e-5. No point is asked for twice in a request.
+- **Accuracy.** A well-behaved mixed entry has eight digits or more, and about seven on an edge or in a corner. Each variable gets steps of its own scale, so the scales can be any distance apart. But the first step is as above, so a variable whose scale is far larger than both its value and 1 costs digits, as it does on the diagonal.
+- **Noise and tails** are treated as for one variable, and a mixed entry is about as good as a second derivative. So **state the noise** if `f` rounds its result. An option price in cents, with a noise of 0.005, gives -0.9 ± 1.7 for spot against volatility, where the truth is -0.81. A stated noise can also hide that a quadrant has no limit, as it does for x y / hypot(x, y) at (0, 0). The error is then usually as large as the value.
+- **Limits.** All those for one variable apply, and each quadrant is only sampled along one line, so a crease that lies between those lines can go unseen. Where `f` is flat along an axis, as x sin(1000 y) is at x = 0, the scale and the noise are measured on a line beside it, and there are more limits:
+  - Detail has to stand above the noise on that line, which close bounds on the other variable keep near the axis.
+  - If `f` is noisy, a kink that's only near the point may be reported as a kink or as unsettled, or give too small an error.
+  - If both axes are flat, detail around the point that's narrower than about 1e-4, or wider if `f` is noisy, may do the same. Bounds close around the point make the search start there.
+
 ## Weights
 `weights.exact(offsets, order)` takes whole numbers, and returns a `Fraction` for each, with a `numerator` and a `denominator` of any size, and `to_float()`. `weights.rounded(offsets, order)` takes any finite floats, and returns the F64 nearest to each exact weight. Offsets have to be distinct, and there have to be more of them than the order. For a step h, the derivative is about the sum of `weight * f(x + offset * h)`, divided by h to the power of the order.
 
@@ -76,12 +137,16 @@ You then get that curve's derivative, at every order and at an edge too. Stairs,
 - A kink holds the estimates that were found on the left and the right, and they differ by more than their errors. At each lower order they didn't, or one side had no room.
 - A smooth result is one of the estimates that were found for your order. At every order up to it both sides were searched, and either they agreed within their errors or one had no room. A central estimate also agrees with each side's.
 - A failure has the cause that it names. `no_room` means that neither side had room at some order, and `unsettled` names a search that didn't settle, after the lower orders had passed. `not_finite` names a point at which your function returned a NaN or an infinity. That's proved in parts, from the call to the record of samples, and from that record to the failure.
+- A gradient or a Jacobian only calls your function at points of the right size, whose coordinates are finite and within their bounds. That proof may rely on the check that's made on every call, below.
+- A gradient, a Jacobian or a Hessian is refused before any call if its point, bounds or noises are bad, for the first fault in the order above. A Jacobian or a Hessian only gets one of those four refusals for that reason.
+- A gradient and each row of a Jacobian have an entry for each variable. A Hessian is square and exactly symmetric. A mixed entry is `spoiled_by` just when one of its diagonal entries isn't smooth, and names the earlier such variable.
+- Given what the four quadrants' searches found, a mixed entry is a kink just when two of them differ by more than their errors, and it holds two that do. It's only smooth if no quadrant met a problem, and is then a quadrant's estimate, or one that agrees with each. It has no room just when no quadrant has, and any other problem is one that a quadrant met. Those searches are only tested.
 - The fractions from `weights.exact` give the exact derivative of every polynomial whose degree is below the number of offsets. There's one for each offset, and the call fails only if the order is negative, the offsets are too few, or one is repeated.
 - `weights.rounded` returns one weight for each offset. It refuses those same stencils and offsets that aren't finite, and otherwise can only fail with `overflow`.
 
 The proofs about `estimate` stop at the search. What a search finds on a side, and whether it's right to say that there's no room or no limit, is only tested. So is which of the estimates is the most accurate. Apart from the first, they're only proved in full for a function that doesn't fail, and they don't rule out a panic. The proofs about weights rely on the claims of Stet's `big` package.
 
-**Checked on every call:** an estimate's value and error are finite, and reducing a fraction leaves no remainder, so it keeps its value.
+**Checked on every call:** each coordinate that a function of several variables is called with is finite and within its bounds, which for a Hessian isn't proved otherwise. An estimate's value and error are finite, and reducing a fraction leaves no remainder, so it keeps its value.
 
 **Only tested:**
 - That fractions are in their lowest terms.
@@ -98,6 +163,10 @@ The proofs about `estimate` stop at the search. What a search finds on a side, a
 - That more noise than you stated is measured (tests/stated.tests). In a longer run, stating half of it very rarely gave a needlessly large error.
 - That a knot near the point isn't taken for a kink or for noise (tests/pieces.tests). In longer runs, about 1 in 20,000 slopes missed. Fewer than 1 in 100 higher derivatives do, by a false kink or too small an error.
 - That single precision is recognized (tests/single.tests). At an edge, about 1 in 2,000 slopes in a longer run were just outside their error, or were refused.
+- That a gradient, a Jacobian's rows and a Hessian's diagonal are exactly what `estimate` gives, that `not_finite` names the right whole point, and that `wrong_noise_count` and `outputs_changed` are reported (partials.tests).
+- That the true mixed derivative is within its error, and that the error is small. tests/mixed.tests draws over 6,000 surfaces, with scales from 1e-8 to 1e8, any bounds, eight kinds of noise, and tails. It also tries kinks, jumps and cusps in each quadrant. tests/hidden.tests tries functions that are flat along an axis. In longer runs, leaving out problems whose gradient missed too, the error was too small for:
+  - about 1 in 1,000 surfaces in single precision, by a small factor
+  - up to about 1 in 150 noisy surfaces that are flat along an axis, apart from the limits above
 - That real kinks are found, that jumps and cusps are refused, and that stencils turn one-sided near an edge.
 - That your function's own failure reaches you, and that no point is asked for twice.
 - The reported step (search.tests), the thresholds for what counts as noise (tests/thresholds.tests), and the counts of calls (tests/cost.tests).

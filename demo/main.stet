@@ -1,6 +1,7 @@
 // A program that uses the package.
 
 import derivatives { Bounds, Derivative, Estimate }
+import derivatives/partials
 import derivatives/weights
 
 fn describe(estimate: Estimate) -> Text {
@@ -33,6 +34,13 @@ fn main() {
 
   _ = derivatives.estimate(x => x.sqrt(), 0.0, bounds: Bounds { low: 0.0 }) catch problem {
     Console.print("slope of sqrt at 0: {problem}")
+  }
+
+  rows = partials.hessian(p => p[0] * p[1].exp(), [2.0, 0.0], [Bounds {}, Bounds { low: 0.0 }])
+  if rows[0][1] is :mixed(:smooth(found)) {
+    Console.print(
+      "x exp(y) in x and y: {found.value.to_fixed(6)} ± {round_up(found.error)} {found.sides}"
+    )
   }
 
   Console.print("five-point weights: {weights.exact([-2, -1, 0, 1, 2], 1)}")

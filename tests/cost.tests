@@ -108,7 +108,7 @@ fn mixed_calls(
   count
 }
 
-test "a mixed entry adds at most about 100 calls, however far apart the scales are" {
+test "a mixed entry adds up to about 130 calls, however far apart the scales are" {
   (a, b) = (10.0.powi(each(-9, 0, 9)), 10.0.powi(each(-9, 0, 9)))
   var rng = random.new(2031)
   for _ in 0..20 {

@@ -61,3 +61,22 @@ test "a polynomial keeps its digits when both scales are tiny" {
     hessian(p => (k * p[0]).powi(4) + (k * p[1]).powi(4) + k * p[0] * k * p[1], [1.0 / k, 2.0 / k])
   expect mixed_covers(rows, k * k, 1e-8 * k * k)
 }
+
+// The scale of any line beside an axis is its distance from the point, until that's within the
+// width.
+test "detail around the point is found where both axes are flat, down to README.md's limit" {
+  k = 10.0.powi(each(0..=4))
+
+  // On top of a level, a narrow bell leaves no trace at the first steps, in one variable too.
+  (shape, level) = each((0, 0.0), (0, 1.0), (1, 0.0), (1, 1.0), (2, 0.0))
+  rows = hessian(
+    p => {
+      (u, v) = (k * p[0], k * p[1])
+      s = u * u + v * v
+      level + u * v * [1.0 / (1.0 + s), (1.0 + s).sqrt(), (-s).exp()][shape]
+    },
+    [0.0, 0.0],
+  )
+
+  expect mixed_covers(rows, k * k, 1e-6 * k * k)
+}
