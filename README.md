@@ -144,7 +144,7 @@ One bad entry costs you no other. The whole request only fails if `f` does, in t
 - The fractions from `weights.exact` give the exact derivative of every polynomial whose degree is below the number of offsets. There's one for each offset, and the call fails only if the order is negative, the offsets are too few, or one is repeated.
 - `weights.rounded` returns one weight for each offset. It refuses those same stencils and offsets that aren't finite, and otherwise can only fail with `overflow`.
 
-The proofs about `estimate` stop at the search. What a search finds on a side, and whether it's right to say that there's no room or no limit, is only tested. So is which of the estimates is the most accurate. Apart from the first, they're only proved in full for a function that doesn't fail, and they don't rule out a panic. The proofs about weights rely on the claims of Stet's `big` package.
+The proofs about `estimate` stop at the search. What a search finds on a side, and whether it's right to say that there's no room or no limit, is only tested. So is which of the estimates is the most accurate. Apart from the first, they're only proved in full for a function that doesn't fail, and they don't rule out a panic. Nor do those about several variables. The proofs about weights rely on the claims of Stet's `big` package.
 
 **Checked on every call:** each coordinate that a function of several variables is called with is finite and within its bounds, which for a Hessian isn't proved otherwise. An estimate's value and error are finite, and reducing a fraction leaves no remainder, so it keeps its value.
 
