@@ -1,8 +1,7 @@
 # Notes
 
 ## Open questions about the spec
-- **What is a mixed entry if two quadrants disagree, and a third doesn't settle or isn't finite?** The ticket has a rule for each, and doesn't say which wins. It gives the kink first, so the entry is a kink.
-- **May a mixed entry take wider steps than `estimate` does?** The ticket asks for eight digits however far apart the scales are. But exp(x/1e6 + 1e6 y) at (0, 0) only gets five, since x's scale is far above the first step of 0.4, and its diagonal entry has one. More would take calls a long way from the point, where the function may fail, so the first step stays as it is. At x = 1e6 the entry has its eight digits.
+None.
 
 ## Rules that must always hold
 1. My function is only called where every coordinate is finite and within the bounds that I gave, whatever noise I state, and never twice at one point in a request.
@@ -23,10 +22,13 @@
 13. A noise of 0 is the same as none, and changes no answer and no count of calls. One that's negative, NaN or infinite is refused before my function is called, after the order and the point have been checked.
 14. A gradient's entry is exactly what `estimate` gives when the other variables are held fixed, and a Hessian's diagonal is exactly that at order 2. A Jacobian's row is that output's gradient, with that output's noise, and one call serves all the outputs.
 15. The Hessian is exactly symmetric. Where my function is smooth near the point, each true mixed derivative is within its error, within README.md's limits. That holds on an edge and in a corner too, and noise and tails are treated as for one variable.
-16. A well-behaved mixed entry has about eight digits, however far apart its variables' scales are, and adds at most 300 calls. A scale far above both the variable's value and 1 costs digits, as it does for one variable.
-17. If either variable's diagonal entry is a kink or a problem, the mixed entry has no estimate, and names that variable, or the earlier one if both are. Otherwise it's a kink if two quadrants differ by more than their errors added together, and I get both. If a quadrant's estimates approach no limit, it's unsettled, and names the quadrant.
+16. A well-behaved mixed entry has about eight digits, however far apart its variables' scales are, and adds at most 300 calls. It takes no wider steps than one variable does, so a scale far above both the variable's value and 1 costs digits.
+17. If either variable's diagonal entry is a kink or a problem, the mixed entry has no estimate, and names that variable, or the earlier one if both are. Otherwise it's a kink if two quadrants differ by more than their errors added together, whatever a third does, and I get both. Failing that, if a quadrant's estimates approach no limit, it's unsettled, and names the quadrant.
 18. With several variables, no room, unsettled, not finite and overflow belong to the entry that met them, and spoil no other. Not finite names the whole point.
-19. The whole request fails only if my function does, with its own failure, or if the number of outputs changes or isn't that of the noises, or else before any call. Those last reasons are checked in this order: the point is empty, the bounds aren't one for each variable, a coordinate isn't finite or within its bounds (the first is named), and a noise is invalid.
+19. The whole request fails only if my function does, with its own failure, or if the number of outputs changes or isn't that of the noises, or else before any call. Those last reasons are checked in this order: the point is empty, the bounds aren't one for each variable, a coordinate isn't finite or within its bounds (the first is named), and a noise is invalid. Along a direction, these follow: it doesn't have one component for each variable, a component isn't finite (the first is named), every component is 0, and the order is below 1.
+20. Along a direction, I get the derivative of f(point + t × direction) in t at 0, in the forms of a gradient's entry, and the rules for one variable apply to it. The direction is used as I gave it, the step is in units of t, and the right side is where t is positive.
+21. A variable whose component is 0 stays exactly as it is in every call.
+22. A well-behaved slope along a direction takes fewer than 200 calls, however many variables there are.
 
 ## Other rules that a user would notice
 The thresholds here are for stairs and roughness that no stated noise covers.
