@@ -117,7 +117,19 @@ pub fn estimate<E>(
   if not bounds.allows(x) { fail Problem.out_of_bounds }
   if not noise.is_finite() or noise < 0.0 { fail Problem.invalid_noise }
 
-  var probe = Search.start(f, x, bounds, noise) else fail Problem.not_finite(x)
+  estimate_down(f, x, order, bounds, noise, search.steps_around(x, bounds))
+}
+
+// Estimates from these steps, for a request that has been checked.
+internal fn estimate_down<E>(
+  f: fn(F64) -> F64 fails E,
+  x: F64,
+  order: Int,
+  bounds: Bounds,
+  noise: F64,
+  take steps: List<F64>,
+) -> Derivative fails Problem | E {
+  var probe = Search.start(f, x, bounds, noise, steps) else fail Problem.not_finite(x)
   var sides = List<Estimate>()
   for lower in 1..=order {
     invariant sides_agree_up_to(lower - 1)

@@ -353,7 +353,7 @@ fn obstacle_in(points: [F64], values: [F64]) -> Outcome {
 
 // Returns the steps to try, from the largest. The function's own scale is unknown, so they start at
 // the larger of the two likely ones, |x| and 1.
-fn steps_around(x: F64, bounds: Bounds) -> List<F64> {
+pub fn steps_around(x: F64, bounds: Bounds) -> List<F64> {
   largest = 0.4 * max(x.abs(), 1.0)
 
   // A step has to span a few hundred floats, or the rounding of x + step would hide even a jump.
