@@ -92,5 +92,27 @@ pub fn Pair.at<E>(
   value
 }
 
+// What a function with one output has returned along a line. Rounding can take several positions on
+// it to one point, so this goes by the whole point.
+pub type Trail { values: Map<List<u64>, F64> }
+
+pub fn Trail.new(origin: Origin) -> Trail {
+  Trail { values: Map.of_pairs([(key_of(origin.point), origin.outputs[0])]) }
+}
+
+pub fn Trail.at<E>(
+  edit self,
+  f: fn([F64]) -> List<F64> fails E,
+  origin: Origin,
+  point: [F64],
+) -> F64 fails E {
+  require is_within(point, origin.bounds)
+
+  @values.get_or_insert_by(key_of(point), () => call(f, point)[0])
+}
+
+// Adding 0 turns -0 into 0, so that the two count as one point.
+fn key_of(point: [F64]) -> List<u64> { point.map(x => (x + 0.0).bits()) }
+
 // Claims can't name a closure's calls, so they name this function's.
 pub fn call<E>(f: fn([F64]) -> List<F64> fails E, point: [F64]) -> List<F64> fails E { f(point) }

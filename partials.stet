@@ -2,18 +2,19 @@
 
 pub module
 
-import ./derivatives { Bounds, Estimate, Kink, Problem, Unsettled }
+import ./derivatives { Bounds, Derivative, Estimate, Kink, Problem, Unsettled }
 import ./ladder { Ladder }
+import ./line { Line }
 import ./mixed
-import ./origin { Axis, Origin, OutputsChanged, Pair, call }
+import ./origin { Axis, Origin, OutputsChanged, Pair, Trail, call }
 import ./plane
 
 pub type Mixed = mixed.Mixed
 pub type MixedEstimate = plane.MixedEstimate
 pub type MixedKink = mixed.MixedKink
 
-// A derivative in one variable, while the others are held fixed. It's what `derivatives.estimate`
-// returns, or else the problem that it met.
+// A derivative in one variable, while the others are held fixed, or along one direction. It's what
+// `derivatives.estimate` returns, or else the problem that it met.
 pub type Partial =
   | smooth(Estimate)
   | kink(Kink)
@@ -28,11 +29,15 @@ pub type Second = diagonal(Partial) | mixed(Mixed)
 // Why a whole request failed. Variables are numbered from 0.
 pub type Refusal =
   | empty_point
-  | wrong_bounds_count  // There are bounds, but not one for each variable.
-  | out_of_bounds(Int)  // The first variable that isn't a finite number within its bounds.
-  | invalid_noise       // A stated noise is negative, NaN or infinite.
-  | wrong_noise_count   // There are noises, but not one for each output.
-  | outputs_changed     // The function didn't return the same number of outputs each time.
+  | wrong_bounds_count         // There are bounds, but not one for each variable.
+  | out_of_bounds(Int)         // The first variable that isn't a finite number within its bounds.
+  | invalid_noise              // A stated noise is negative, NaN or infinite.
+  | wrong_noise_count          // There are noises, but not one for each output.
+  | outputs_changed            // The function didn't return the same number of outputs each time.
+  | wrong_direction_count      // The direction doesn't have one component for each variable.
+  | direction_not_finite(Int)  // The first variable whose component is infinite or NaN.
+  | zero_direction             // Every component is 0.
+  | order_below_one
 
 pub Refusal is Shown {
   fn text(self) -> Text {
@@ -43,6 +48,10 @@ pub Refusal is Shown {
       :invalid_noise => "a noise has to be a finite number that isn't negative"
       :wrong_noise_count => "there has to be a noise for each output, or for none"
       :outputs_changed => "the function's number of outputs changed between calls"
+      :wrong_direction_count => "the direction has to have a component for each variable"
+      :direction_not_finite(variable) => "the direction isn't finite in variable {variable}"
+      :zero_direction => "every component of the direction is 0"
+      :order_below_one => "the order of a derivative has to be at least 1"
     }
   }
 }
@@ -233,6 +242,53 @@ fn mixed_entry<E>(
   if entry is :not_finite([s, t]) { :not_finite(pair.point(origin, s, t)) } else { entry }
 }
 
+// Estimates the derivative of f(point + t * direction) in t, at 0. The step is in units of t, and
+// the right side is where t is positive.
+pub fn directional<E>(
+  f: fn([F64]) -> F64 fails E,
+  point: [F64],
+  direction: [F64],
+  order: Int = 1,
+  bounds: [Bounds]? = none,
+  noise: F64 = 0.0,
+) -> Partial fails Refusal | E {
+  limits = checked_bounds(point, bounds)
+  if not is_valid(noise) { fail Refusal.invalid_noise }
+  if direction.size != point.size { fail Refusal.wrong_direction_count }
+  if direction.find_where(speed => not speed.is_finite()) is some(variable) {
+    fail Refusal.direction_not_finite(variable)
+  }
+
+  if direction.all(speed => speed == 0.0) { fail Refusal.zero_direction }
+  if order < 1 { fail Refusal.order_below_one }
+
+  along_line(at => [f(at)], point, direction, order, limits, noise)
+}
+
+fn along_line<E>(
+  f: fn([F64]) -> List<F64> fails E,
+  point: [F64],
+  direction: [F64],
+  order: Int,
+  bounds: [Bounds],
+  noise: F64,
+) -> Partial fails E {
+  path = Line(Origin.sample(f, point, bounds), direction)
+  var trail = Trail(path.origin)
+  derivative = derivatives.estimate_down(
+    position => trail.at(f, path.origin, path.point(position)),
+    path.start,
+    order,
+    path.bounds,
+    noise,
+    path.steps(),
+  ) catch Problem(problem) {
+    return problem_entry(problem, position => path.point(position))
+  }
+
+  entry_of(derivative)
+}
+
 // Returns the bounds of each variable, if the point is within them.
 fn checked_bounds(point: [F64], bounds: [Bounds]?) -> List<Bounds> fails Refusal {
   claim fails == (first_fault(point, bounds, []) is not none)
@@ -269,15 +325,23 @@ fn partial<E>(
     origin.bounds[variable],
     noise,
   ) catch Problem(problem) {
-    return match problem {
-      :no_room => :no_room
-      :unsettled(stuck) => :unsettled(stuck)
-      :not_finite(t) => :not_finite(origin.moved(variable, t))
-      :overflow => :overflow
-      :order_below_one | :out_of_bounds | :invalid_noise => panic("the request was checked")
-    }
+    return problem_entry(problem, t => origin.moved(variable, t))
   }
 
+  entry_of(derivative)
+}
+
+fn problem_entry(problem: Problem, whole_point: fn(F64) -> List<F64>) -> Partial {
+  match problem {
+    :no_room => :no_room
+    :unsettled(stuck) => :unsettled(stuck)
+    :not_finite(t) => :not_finite(whole_point(t))
+    :overflow => :overflow
+    :order_below_one | :out_of_bounds | :invalid_noise => panic("the request was checked")
+  }
+}
+
+fn entry_of(derivative: Derivative) -> Partial {
   match derivative {
     :smooth(found) => :smooth(found)
     :kink(kink) => :kink(kink)

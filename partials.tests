@@ -447,3 +447,110 @@ test "a mixed entry has no room if the bounds leave too few steps for it to sett
   rows = hessian(p => min(p[0], p[1]) - 1.0, [1.0, 1.0], bounds)
   expect rows[0][0].covers(0.0) and rows[0][1] == :mixed(:no_room)
 }
+
+test "a direction is used as it's given" {
+  (direction, order, truth) = each(
+    ([3.0, 4.0], 1, -998.8),
+    ([3.0, 4.0], 2, 26_690.0),
+    ([-6.0, -8.0], 1, 1_997.6),
+    ([-6.0, -8.0], 2, 106_760.0),
+  )
+
+  expect directional(rosenbrock, [-1.2, 1.0], direction, order).covers(truth, 1e-7 * truth.abs())
+}
+
+fn volume(p: [F64]) -> F64 { p[0] * p[1] * p[2] }
+
+test "a direction has a derivative of each order" {
+  (order, truth) = each((1, 11.0), (2, 12.0), (3, 6.0))
+  expect directional(volume, [1.0, 2.0, 3.0], [1.0, 1.0, 1.0], order).covers(truth, 1e-8)
+}
+
+test "a variable whose component is 0 stays exactly as it is" {
+  x = each(1.0, -0.0)
+  var calls = List<List<u64>>()
+  slope = directional(p => volume(noted(p, edit calls)), [x, 2.0, 3.0], [0.0, 1.0, each(0.0, -0.0)])
+  expect slope.covers(3.0 * x, 1e-10)
+  expect calls.all(at => at[0] == x.bits() and at[2] == 3.0.bits())
+}
+
+fn Partial.has_slopes(self, left: F64, right: F64) -> Bool {
+  self is :kink(kink)
+    and kink.order == 1
+    and kink.left.value.is_near(left, kink.left.error)
+    and kink.right.value.is_near(right, kink.right.error)
+}
+
+fn larger(p: [F64]) -> F64 { max(p[0], p[1]) }
+
+test "a direction that crosses a crease has a kink, whose right side is where t is positive" {
+  expect directional(larger, [1.0, 1.0], [1.0, -1.0]).has_slopes(-1.0, 1.0)
+  expect directional(larger, [1.0, 1.0], [2.0, 1.0]).has_slopes(1.0, 2.0)
+  expect directional(larger, [1.0, 1.0], [-2.0, -1.0]).has_slopes(-2.0, -1.0)
+  expect directional(larger, [1.0, 1.0], [1.0, 1.0]).covers(1.0, 1e-10)
+}
+
+test "a slope along a direction allows for the stated noise" {
+  expect directional(payment, loan, [1000.0, 0.01], noise: 0.005).covers(23.452674, 1.0)
+}
+
+test "a slope along 200 variables takes fewer than 200 calls" {
+  var calls = List<List<u64>>()
+  slope =
+    directional(p => chain(noted(p, edit calls)), List.filled(200, 0.5), List.filled(200, 1.0))
+  expect slope.covers(199.0 * 0.25.cos(), 1e-8)
+  expect calls.size < 200
+}
+
+test "a direction's problem is its answer, and not finite names the whole point" {
+  expect directional(p => (p[0] - p[1]).ln(), [1.0, 2.0], [1.0, 0.0]) == :not_finite([1.0, 2.0])
+  expect directional(p => (p[0] - p[1]).sqrt(), [2.0, 2.0, 7.0], [1.0, -1.0, 0.0])
+      is :not_finite([x, y, z])
+    and x < y
+    and z == 7.0
+  expect directional(p => p[0].floor() + p[1], [1.0, 2.0], [-1.0, 1.0])
+    == :unsettled(Unsettled { order: 1, side: :right })
+  expect directional(rosenbrock, [-1.2, 1.0], [3e200, 4e200], 2) == :overflow
+}
+
+test "at an edge, the side with room depends on the direction, and a corner may have none" {
+  (speed, side) = each((1.0, Side.right), (-1.0, Side.left))
+  slope = directional(p => (p[0] + 2.0 * p[1]).exp(), [0.0, 0.5], [speed, speed], 1, unit_square)
+  expect slope.covers(3.0 * speed * 1.0.exp(), 1e-8)
+    and slope is :smooth(found)
+    and found.side == side
+  expect directional(larger, [0.0, 1.0], [speed, speed], 1, unit_square) == :no_room
+}
+
+test "the function's own failure ends a request along a direction, whatever its type" {
+  expect directional(_ => fail Refusal.zero_direction, [1.0, 2.0], [1.0, 0.0]) fails :zero_direction
+  last = each(1, 2, 15)
+  var calls = 0
+  expect directional(p => {
+    calls += 1
+    if calls == last { fail Problem.no_room }
+    (p[0] * p[1]).exp()
+  }, [1.0, 2.0], [1.0, 1.0]) fails Problem.no_room
+
+  expect calls == last
+}
+
+test "a bad direction or order is refused before any call, for the first of its faults" {
+  point = [1.0, 2.0]
+  bad = each(F64.nan(), F64.infinity(), -F64.infinity())
+  expect directional(never_called, point, [1.0, 1.0, 1.0]) fails :wrong_direction_count
+  expect directional(never_called, point, [bad], 0) fails :wrong_direction_count
+  expect directional(never_called, point, [0.0, bad]) fails :direction_not_finite(1)
+  expect directional(never_called, point, [bad, bad], 0) fails :direction_not_finite(0)
+  expect directional(never_called, point, [0.0, each(0.0, -0.0)], 0) fails :zero_direction
+  expect directional(never_called, point, [1.0, 1.0], each(0, -1)) fails Refusal.order_below_one
+}
+
+test "a gradient's reasons for a refusal come before those" {
+  expect directional(never_called, [], [], 0) fails :empty_point
+  expect directional(never_called, [1.0, 2.0], [], 0, zero_to_two) fails :wrong_bounds_count
+  expect directional(never_called, [1.0, 5.0, 5.0], [], 0, zero_to_two, -1.0) fails :out_of_bounds(
+    1
+  )
+  expect directional(never_called, [1.0, 2.0], [0.0, 0.0], noise: -1.0) fails :invalid_noise
+}
