@@ -1,9 +1,6 @@
-// The line through a point along a direction, as a variable that a search can step along.
-//
-// A position on the line is `start + t`. A search expects rounding in proportion to its position,
-// and keeps its steps above that. So the start is the coordinate that rounds most finely, in units
-// of t, and is only 0 if that coordinate is.
+// The line through a point along a direction, and the steps in t that a search takes on it.
 
+import random
 import ./origin { Origin }
 import ./samples { Bounds }
 import ./search
@@ -11,32 +8,44 @@ import ./search
 // However short the direction is, a few steps in t have to fit in an F64.
 const largest_scale = 1e306
 
+// A variable's grain is its size in units of t. Rounding moves it along the line by about that
+// many epsilons. A search's grain is a power of two, so that adding a step to it is exact.
 pub type Line {
   pub readonly origin: Origin,
   direction: List<F64>,
-  scale: F64,  // The least t that moves a variable by the larger of its size and 1.
-  pub readonly start: F64,
-  pub readonly bounds: Bounds,  // The positions at which every variable is within its own.
+  room: Bounds,  // The values of t at which every variable is within its bounds.
+  pub readonly scale: F64,  // The least t that moves a variable by the larger of its size and 1.
+  pub readonly coarse_grain: F64,  // The largest grain, up to about the scale.
+  pub readonly fine_grain: F64,  // The smallest.
 }
 
 // The direction has to be finite, and not all 0.
 pub fn Line.new(take origin: Origin, direction: [F64]) -> Line {
   require direction.size == origin.point.size
 
-  var scale = largest_scale, start = largest_scale, low = -F64.infinity(), high = F64.infinity()
+  var scale = largest_scale, coarse = 0.0, fine = largest_scale, room = Bounds {}
   for variable, speed in direction {
     if speed == 0.0 { continue }
     x = origin.point[variable]
-    scale = min(scale, max(x.abs(), 1.0) / speed.abs())
-    if (x / speed).abs() < start.abs() { start = x / speed }
-
     ends = finite(origin.bounds[variable])
-    room = finite(Bounds { low: ends.low - x, high: ends.high - x })
-    low = max(low, min(room.low / speed, room.high / speed))
-    high = min(high, max(room.low / speed, room.high / speed))
+    shifts = finite(Bounds { low: ends.low - x, high: ends.high - x })
+    room.low = max(room.low, min(shifts.low / speed, shifts.high / speed))
+    room.high = min(room.high, max(shifts.low / speed, shifts.high / speed))
+
+    // A coordinate of 0 says nothing about its variable's size, but its bounds may.
+    scale = min(scale, max(x.abs(), 1.0) / speed.abs())
+    coarse = max(coarse, (if x == 0.0 { reach(shifts) } else { x.abs() }) / speed.abs())
+    fine = min(fine, x.abs() / speed.abs())
   }
 
-  Line { origin, direction, scale, start, bounds: Bounds { low: start + low, high: start + high } }
+  Line {
+    origin,
+    direction,
+    room,
+    scale,
+    coarse_grain: power_of_two_above(min(coarse, scale)),
+    fine_grain: power_of_two_above(fine),
+  }
 }
 
 // Returns the part of a range that floats can reach.
@@ -44,12 +53,34 @@ fn finite(bounds: Bounds) -> Bounds {
   Bounds { low: max(bounds.low, -F64.max_value()), high: min(bounds.high, F64.max_value()) }
 }
 
-// Returns the steps to try. The first moves no variable further than its own first step would.
-pub fn Line.steps(self) -> List<F64> { search.steps_around(@start, @bounds, @scale) }
+// Returns the distance from 0 to the further end of a range around it.
+fn reach(range: Bounds) -> F64 { max(-range.low, range.high) }
 
-// Returns the whole point at a position.
-pub fn Line.point(self, position: F64) -> List<F64> {
-  t = position - @start
+fn power_of_two_above(size: F64) -> F64 {
+  if size == 0.0 { 0.0 } else { 1.0.ldexp(size.frexp().1) }
+}
+
+// Returns the bounds on `grain + t`.
+pub fn Line.bounds(self, grain: F64) -> Bounds {
+  Bounds { low: grain + @room.low, high: grain + @room.high }
+}
+
+// Returns the steps for a search at this grain, up to `count` of them beside those that have no
+// room. The first moves no variable further than its own first step would.
+pub fn Line.steps(self, grain: F64, count: Int) -> List<F64> {
+  all = search.steps_around(grain, @bounds(grain), @scale)
+  all.first_items(all.count(step => step > reach(@room)) + count)
+}
+
+// Returns the steps at the coarse grain, and then those that only the fine one has.
+pub fn Line.all_steps(self) -> List<F64> {
+  coarse = search.steps_around(@coarse_grain, @bounds(@coarse_grain), @scale)
+  fine = search.steps_around(@fine_grain, @bounds(@fine_grain), @scale)
+  coarse + fine[min(coarse.size, fine.size)..]
+}
+
+// Returns the whole point at t.
+pub fn Line.point(self, t: F64) -> List<F64> {
   List.filled_by(@direction.size, variable => @coordinate(variable, t))
 }
 
@@ -62,5 +93,20 @@ fn Line.coordinate(self, variable: Int, t: F64) -> F64 {
 
   // At the very end of the line, rounding can carry a coordinate just past its bound.
   ends = finite(@origin.bounds[variable])
-  (x + t * speed).clamp(ends.low, ends.high)
+  scattered_sum(x, t * speed).clamp(ends.low, ends.high)
+}
+
+// Rounds x + shift up or down, as if at random, and never back to x. Rounding to the nearest float
+// would freeze a variable at small steps, and the search would find the other variables' slope
+// there, with a tiny error. This way the rounding shows at every step, and is measured as noise.
+fn scattered_sum(x: F64, shift: F64) -> F64 {
+  nearest = x + shift
+  lost = shift - (nearest - x)
+  if lost == 0.0 or not nearest.is_finite() { return nearest }
+
+  // A variable that would be frozen always errs the same way, so it needs a wider scatter.
+  var rng = random.new(shift.bits()), sum = nearest
+  floats = if nearest == x { 1 + rng.below(4) } else { rng.below(2) }
+  for _ in 0..floats { sum = sum.nextafter(F64.infinity().copysign(lost)) }
+  sum
 }

@@ -111,6 +111,9 @@ pub fn Trail.at<E>(
   @values.get_or_insert_by(key_of(point), () => call(f, point)[0])
 }
 
+// Returns how many calls there have been.
+pub fn Trail.size(self) -> Int { @values.size }
+
 // Adding 0 turns -0 into 0, so that the two count as one point.
 fn key_of(point: [F64]) -> List<u64> { point.map(x => (x + 0.0).bits()) }
 

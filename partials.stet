@@ -2,11 +2,12 @@
 
 pub module
 
+import ./attempts
 import ./derivatives { Bounds, Derivative, Estimate, Kink, Problem, Unsettled }
 import ./ladder { Ladder }
 import ./line { Line }
 import ./mixed
-import ./origin { Axis, Origin, OutputsChanged, Pair, Trail, call }
+import ./origin { Axis, Origin, OutputsChanged, Pair, call }
 import ./plane
 
 pub type Mixed = mixed.Mixed
@@ -262,31 +263,8 @@ pub fn directional<E>(
   if direction.all(speed => speed == 0.0) { fail Refusal.zero_direction }
   if order < 1 { fail Refusal.order_below_one }
 
-  along_line(at => [f(at)], point, direction, order, limits, noise)
-}
-
-fn along_line<E>(
-  f: fn([F64]) -> List<F64> fails E,
-  point: [F64],
-  direction: [F64],
-  order: Int,
-  bounds: [Bounds],
-  noise: F64,
-) -> Partial fails E {
-  path = Line(Origin.sample(f, point, bounds), direction)
-  var trail = Trail(path.origin)
-  derivative = derivatives.estimate_down(
-    position => trail.at(f, path.origin, path.point(position)),
-    path.start,
-    order,
-    path.bounds,
-    noise,
-    path.steps(),
-  ) catch Problem(problem) {
-    return problem_entry(problem, position => path.point(position))
-  }
-
-  entry_of(derivative)
+  origin = Origin.sample(at => [f(at)], point, limits)
+  attempts.estimate(at => [f(at)], Line(origin, direction), order, noise)
 }
 
 // Returns the bounds of each variable, if the point is within them.
@@ -331,7 +309,7 @@ fn partial<E>(
   entry_of(derivative)
 }
 
-fn problem_entry(problem: Problem, whole_point: fn(F64) -> List<F64>) -> Partial {
+internal fn problem_entry(problem: Problem, whole_point: fn(F64) -> List<F64>) -> Partial {
   match problem {
     :no_room => :no_room
     :unsettled(stuck) => :unsettled(stuck)
@@ -341,7 +319,7 @@ fn problem_entry(problem: Problem, whole_point: fn(F64) -> List<F64>) -> Partial
   }
 }
 
-fn entry_of(derivative: Derivative) -> Partial {
+internal fn entry_of(derivative: Derivative) -> Partial {
   match derivative {
     :smooth(found) => :smooth(found)
     :kink(kink) => :kink(kink)

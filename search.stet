@@ -352,14 +352,14 @@ fn obstacle_in(points: [F64], values: [F64]) -> Outcome {
 }
 
 // Returns the steps to try, from the largest. The function's own scale is unknown, so they start at
-// the larger of the two likely ones, |x| and the unit.
-pub fn steps_around(x: F64, bounds: Bounds, unit: F64 = 1.0) -> List<F64> {
-  largest = 0.4 * max(x.abs(), unit)
+// the larger of the two likely ones, |x| and 1, unless a scale is given.
+pub fn steps_around(x: F64, bounds: Bounds, scale: F64? = none) -> List<F64> {
+  largest = 0.4 * (scale else max(x.abs(), 1.0))
 
   // A step has to span a few hundred floats, or the rounding of x + step would hide even a jump.
   // Floats don't thin out like that around 0, where the steps end 30 digits below the first.
   room = min(max(bounds.high - x, x - bounds.low), largest)
-  floor = max(unit * F64.smallest_normal(), 256.0 * stencil.smallest_float)
+  floor = max((scale else 1.0) * F64.smallest_normal(), 256.0 * stencil.smallest_float)
   smallest = max(if x == 0.0 { room.ldexp(-100) } else { x.abs().ldexp(-44) }, floor)
   count = ((largest / smallest).ln() / log_step_ratio).to_int() else panic("the ratio is finite")
 

@@ -1,0 +1,218 @@
+// Compares derivatives along a direction with those that are known in closed form. Most of these
+// problems are about rounding, since the points on a line are seldom floats.
+
+import derivatives { Bounds, Unsettled }
+import random { Rng }
+import derivatives/partials { Partial, directional }
+import ./helpers { between, power_of_ten, sine_derivative }
+
+// Where the function stands at the point.
+type Level = raised | root | minimum
+
+// How the coordinates compare with their variables' widths.
+type Layout =
+  | ordinary
+  | scaled  // Each is about its width, which is from 1e-8 to 1e8.
+  | far     // Some are up to 1e10 widths from 0, so they round coarsely.
+  | zeros   // Some are 0.
+  | center  // All are 0.
+  | tiny    // They're as small as 1e-100 of their widths.
+
+// How the components compare with their variables' widths.
+type Heading =
+  | even
+  | uneven   // Some are as small as 1e-18 of the others, and hardly move their variables.
+  | contour  // The slopes cancel, as they do where a line search ends.
+
+data Variable { x: F64, width: F64, speed: F64, bounds: Bounds = Bounds {} }
+
+// A sine of a weighted sum of the variables' distances from the point.
+data Wave { phase: F64, weights: List<F64> }
+
+data Case { level: Level, variables: List<Variable>, waves: List<Wave> }
+
+fn Wave.sum_of(self, distances: [F64]) -> F64 {
+  var total = 0.0
+  for i, distance in distances { total += @weights[i] * distance }
+  total
+}
+
+// None of these forms cancels digits, so the function has next to no noise of its own.
+fn Case.at(self, p: [F64]) -> F64 {
+  distances = List.filled_by(p.size, i => (p[i] - @variables[i].x) / @variables[i].width)
+  var total = 0.0
+  for wave in @waves {
+    z = wave.sum_of(distances)
+    total += match @level {
+      :raised => 2.0 + (wave.phase + z).sin()
+      :root => 2.0 * (wave.phase + z / 2.0).cos() * (z / 2.0).sin()
+      :minimum => 2.0 * (z / 2.0).sin().powi(2)
+    }
+  }
+
+  total
+}
+
+fn Case.truth(self, order: Int) -> F64 {
+  speeds = @variables.map(variable => variable.speed / variable.width)
+  var total = 0.0
+  for wave in @waves {
+    factor = if @level == :minimum {
+      [-1.0, 0.0, 1.0, 0.0][order % 4]
+    } else {
+      sine_derivative(wave.phase, order)
+    }
+
+    total += factor * wave.sum_of(speeds).powi(order)
+  }
+
+  total
+}
+
+// Draws a number that's of about the size of 1, with either sign.
+fn ordinary(edit rng: Rng) -> F64 { [-1.0, 1.0][rng.below(2)] * between(edit rng, 0.3, 2.0) }
+
+fn draw_variable(edit rng: Rng, layout: Layout, is_slow: Bool) -> Variable {
+  width = if layout == :scaled { power_of_ten(edit rng, -8.0, 8.0) } else { 1.0 }
+  size = match layout {
+    :ordinary | :scaled => width
+    :far => if rng.chance(0.5) { power_of_ten(edit rng, 0.0, 10.0) } else { 1.0 }
+    :zeros => F64(rng.below(2))
+    :center => 0.0
+    :tiny => power_of_ten(edit rng, -100.0, 0.0)
+  }
+
+  pace = if is_slow { power_of_ten(edit rng, -18.0, 0.0) } else { 1.0 }
+  Variable { x: size * ordinary(edit rng), width, speed: pace * width * ordinary(edit rng) }
+}
+
+fn draw(edit rng: Rng, level: Level, layout: Layout, heading: Heading, count: Int) -> Case {
+  variables =
+    List.filled_by(count, i => draw_variable(edit rng, layout, heading == :uneven and i > 0))
+  waves = List.filled_by(2, _ => Wave {
+    phase: between(edit rng, -1.0, 1.0),
+    weights: List.filled_by(count, _ => ordinary(edit rng) / F64(count).sqrt()),
+  })
+
+  var case = Case { level, variables, waves }
+  if heading == :contour and level != :minimum {
+    case.variables[0].speed = 0.0
+    others = case.truth(1)
+    case.variables[0].speed = variables[0].width
+    pull = case.truth(1) - others
+    case.variables[0].speed *= -others / pull
+  }
+
+  case
+}
+
+// Returns the answer and the count of calls, once it has checked that no point was asked for twice
+// and that each was within the bounds.
+fn traced(
+  f: fn([F64]) -> F64,
+  variables: [Variable],
+  order: Int = 1,
+  noise: F64 = 0.0,
+) -> (Partial, Int) {
+  var seen = Set<List<u64>>(), calls = 0
+  answer = directional(
+    p => {
+      expect every i in 0..p.size { variables[i].bounds.allows(p[i]) }
+      seen.add(p.map(x => x.bits()))
+      calls += 1
+      f(p)
+    },
+    variables.map(variable => variable.x),
+    variables.map(variable => variable.speed),
+    order,
+    variables.map(variable => variable.bounds),
+    noise,
+  )
+
+  expect seen.size == calls
+  (answer, calls)
+}
+
+fn covers(answer: Partial, truth: F64, tolerance: F64 = F64.infinity()) -> Bool {
+  answer is :smooth(found) and found.value.is_near(truth, found.error) and found.error < tolerance
+}
+
+// An error that was always huge would cover the truth too, so the typical one has a limit.
+table typical_error(layout: Layout, order: Int) -> F64 {
+  :far | 1 => 1e-5
+  :far | _ => 1e-2
+  _    | 1 => 1e-11
+  _    | 2 => 1e-9
+  _    | _ => 1e-7
+}
+
+test "the truth is within a small error, and a slope takes fewer than 200 calls" {
+  set_time_limit(120s)
+  (level, layout, heading) = (each(Level.all), each(Layout.all), each(Heading.even, Heading.uneven))
+  order = each(1..=3)
+  var rng = random.new(2032), errors = List<F64>()
+  for i in 0..100 {
+    case = draw(edit rng, level, layout, heading, if i == 0 { 200 } else { 1 + rng.below(5) })
+    (answer, calls) = traced(p => case.at(p), case.variables, order)
+    expect order > 1 or calls < 200
+    :smooth(found) = answer else panic("{answer} for {case}")
+    expect found.value.is_near(case.truth(order), found.error)
+    errors.push(found.error)
+  }
+
+  errors.sort_by(error => error)
+  expect errors[50] <= typical_error(layout, order)
+}
+
+test "a variable that rounds coarsely isn't left out" {
+  far = each(1.0, 1e3, 1e6, 1e9)
+  point = [each(0.0, 1e-9, 0.3), far]
+  expect covers(directional(p => (p[0] - point[0]) + (p[1] - far), point, [0.7, 0.9]), 1.6, 1e-4)
+  bowl = directional(p => (p[0] - point[0]).powi(2) + (p[1] - far).powi(2), point, [0.7, 0.9], 2)
+  expect covers(bowl, 2.6, 1e-2)
+}
+
+test "nor is one that's too slow to move" {
+  expect covers(
+    directional(p => p[0] + 1e8 * (p[1] - 1.0), [1.0, 1.0], [1.0, 1e-16]),
+    1.0 + 1e-8,
+    1e-4,
+  )
+}
+
+test "a jump or a cusp is found, however finely another variable rounds" {
+  point = [each(0.0, 1e-40, 1e-3, 1.0), 1.0]
+  expect directional(p => p[0] + p[1].floor(), point, [1.0, each(2.0, 1e-3, 1e-9, 1e-20)])
+    == :unsettled(Unsettled { order: 1, side: :left })
+
+  // A cusp has to stand clear of its variable's rounding, so that variable can't be as slow.
+  direction = [1.0, each(2.0, 1e-3, 1e-6)]
+  expect directional(p => p[0] + (p[1] - 1.0).abs().sqrt(), point, direction) is :unsettled(_)
+}
+
+test "so is a jump between two variables, which rounding can put in either order" {
+  x = each(0.0, 1e-40, 1e-3, 1.0)
+  (fast, slow) = each((2.0, 1.0), (2.0, 1e-10), (1e-3, 1e-10), (0.31, 0.3), (2.0, -1.0))
+  jump = Partial.unsettled(Unsettled { order: 1, side: :right })
+  expect directional(
+    p => p[0] + (if p[1] > p[2] { 1.0 } else { 0.0 }),
+    [x, 1.0, 1.0],
+    [1.0, fast, slow],
+  ) == jump
+  expect directional(p => if p[0] - x > p[1] - 1.0 { 1.0 } else { 0.0 }, [x, 1.0], [fast, slow])
+    == jump
+}
+
+test "a narrow function keeps its digits beside a wide variable" {
+  width = each(1e-3, 1e-6, 1e-9, 1e-12, 1e-18, 1e-24)
+  expect covers(
+    directional(p => p[0].ln() + p[1], [width, 1.0], [1.0, 1.0]),
+    1.0 / width + 1.0,
+    1e-9 / width,
+  )
+  expect covers(
+    directional(p => (p[0] / width).atan() * p[1], [0.0, 2.0], [1.0, 1.0]),
+    2.0 / width,
+    1e-9 / width,
+  )
+}
