@@ -21,39 +21,61 @@ const good_error = 1e-11
 // When a jump ends, the function's rise falls by at least this factor in one step.
 const cliff_ratio = 100.0
 
+// How many points beside the line are tried, and how many roundings away. That's nearer than the
+// usual steps reach, but far enough that a jump stands clear of the noise that it's taken for.
+const nudges = 6
+const nudge_size = 4096.0
+
 data TooCostly {}
 
 pub fn estimate<E>(f: fn([F64]) -> List<F64> fails E, path: Line, order: Int, noise: F64) -> Partial
     fails E {
   var trail = Trail(path.origin)
-  first = attempt(
-    t => value_at(f, path, edit trail, t),
-    path,
-    path.coarse_grain,
-    path.steps(path.coarse_grain, usual_steps),
-    order,
-    noise,
-  )
-
+  first = first_look(t => value_at(f, path, edit trail, path.point(t)), path, order, noise)
   if first is :smooth(found) and not is_blurred(found, path) { return first }
-  if first is :unsettled(stuck)
-      and is_jump_lost(t => value_at(f, path, edit trail, t), path, stuck.side) {
-    return first
+
+  if first is :unsettled(stuck) {
+    rounding = rounding_noise(point => value_at(f, path, edit trail, point), path)
+    second =
+      first_look(t => value_at(f, path, edit trail, path.point(t)), path, order, noise + rounding)
+    if second is :smooth(_) | :kink(_) { return second }
+    if is_jump_lost(t => value_at(f, path, edit trail, path.point(t)), path, stuck.side) {
+      return first
+    }
   }
 
   // If there's an estimate already, more digits aren't worth going over the limit.
   look_closer(t => {
     if first is :smooth(_) and trail.size() >= most_calls * order { fail TooCostly {} }
-    value_at(f, path, edit trail, t)
+    value_at(f, path, edit trail, path.point(t))
   }, path, order, noise) catch TooCostly {} {
     first
   }
 }
 
-fn value_at<E>(f: fn([F64]) -> List<F64> fails E, path: Line, edit trail: Trail, t: F64) -> F64
-    fails E {
+fn value_at<E>(
+  f: fn([F64]) -> List<F64> fails E,
+  path: Line,
+  edit trail: Trail,
+  point: [F64],
+) -> F64 fails E {
   // allow(slow-guard): checking the bounds costs no more than making the point.
-  trail.at(f, path.origin, path.point(t))
+  trail.at(f, path.origin, point)
+}
+
+fn first_look<E>(along: fn(F64) -> F64 fails E, path: Line, order: Int, noise: F64) -> Partial
+    fails E {
+  attempt(along, path, path.coarse_grain, path.steps(path.coarse_grain, usual_steps), order, noise)
+}
+
+// Returns how far rounding a point can move the function. Along a level line, such as a constraint
+// that's met, that can be all there is to see. Only points beside the line can tell it from detail.
+fn rounding_noise<E>(f: fn([F64]) -> F64 fails E, path: Line) -> F64 fails E {
+  rises = List.filled_by(
+    nudges,
+    draw => (f(path.nudged(nudge_size, draw)) - path.origin.outputs[0]).abs(),
+  )
+  (rises.filter(rise => rise.is_finite()).max() else 0.0) / nudge_size * 2.0
 }
 
 // Whether an estimate lacks digits because the function is narrow. A slope of 0 can improve at

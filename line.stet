@@ -84,6 +84,24 @@ pub fn Line.point(self, t: F64) -> List<F64> {
   List.filled_by(@direction.size, variable => @coordinate(variable, t))
 }
 
+// Returns a point beside the origin, where each moving variable is off by up to this many of its
+// roundings. Variables that move as one stay equal.
+pub fn Line.nudged(self, roundings: F64, draw: Int) -> List<F64> {
+  List.filled_by(@direction.size, variable => {
+    (x, speed) = (@origin.point[variable], @direction[variable])
+    if speed == 0.0 { return x }
+
+    var rng = random.stream(3 * i128(x.bits()) + i128(speed.bits()), draw)
+    rounding = max(F64.epsilon() * x.abs(), F64.epsilon() * @coarse_grain * speed.abs())
+    @confined(variable, x + (2.0 * rng.float() - 1.0) * roundings * rounding)
+  })
+}
+
+fn Line.confined(self, variable: Int, x: F64) -> F64 {
+  ends = finite(@origin.bounds[variable])
+  x.clamp(ends.low, ends.high)
+}
+
 fn Line.coordinate(self, variable: Int, t: F64) -> F64 {
   x = @origin.point[variable]
   speed = @direction[variable]
@@ -92,8 +110,7 @@ fn Line.coordinate(self, variable: Int, t: F64) -> F64 {
   if speed == 0.0 or t == 0.0 { return x }
 
   // At the very end of the line, rounding can carry a coordinate just past its bound.
-  ends = finite(@origin.bounds[variable])
-  scattered_sum(x, t * speed).clamp(ends.low, ends.high)
+  @confined(variable, scattered_sum(x, t * speed))
 }
 
 // Rounds x + shift up or down, as if at random, and never back to x. Rounding to the nearest float

@@ -216,3 +216,38 @@ test "a narrow function keeps its digits beside a wide variable" {
     1e-9 / width,
   )
 }
+
+test "where the slopes cancel, the error allows for each of them" {
+  set_time_limit(120s)
+  level = each(Level.raised, Level.root)
+  layout = each(Layout.ordinary, Layout.scaled, Layout.far, Layout.zeros)
+  order = each(1, 2)
+  var rng = random.new(2032)
+  for _ in 0..100 {
+    case = draw(edit rng, level, layout, :contour, 2 + rng.below(4))
+    (answer, calls) = traced(p => case.at(p), case.variables, order)
+    expect covers(answer, case.truth(order))
+    expect order > 1 or calls < 200
+  }
+}
+
+test "a constraint that's met all along the line has a slope of 0" {
+  size = each(0.0, 1e-3, 1.0, 1e6)
+  var rng = random.new(2032), errors = List<F64>()
+  for _ in 0..100 {
+    (a, b, x) = (ordinary(edit rng), ordinary(edit rng), size * ordinary(edit rng))
+    variables = [Variable { x, width: 1.0, speed: b }, Variable { x: size, width: 1.0, speed: -a }]
+    (answer, calls) = traced(p => a * (p[0] - x) + b * (p[1] - size), variables)
+    expect covers(answer, 0.0) and calls < 200
+    if answer is :smooth(found) { errors.push(found.error) }
+  }
+
+  // Now and then the rounding is 0 at several small steps, and the search stops there.
+  errors.sort_by(error => error)
+  expect errors[97] < 1e-13 * max(100.0 * size, 1.0)
+}
+
+test "a slow variable's rounding is noise, even where it's too rough to be measured" {
+  slope = directional(p => p[0] + 1e13 * (p[1] - 1.0), [1.0, 1.0], [1.0, 1e-15])
+  expect covers(slope, 1.01, 1.0)
+}
