@@ -15,10 +15,16 @@ const usual_steps = 48
 // A step that's this small a part of the line's scale means that the function is narrow.
 const narrow_ratio = 1e-4
 
-// An estimate whose error is this small a part of it needs no more digits.
-const good_error = 1e-11
+// A variable that's this small a part of the line's scale is below all the usual steps.
+const tiny_ratio = 1e-11
 
-// When a jump ends, the function's rise falls by at least this factor in one step.
+// Errors, as parts of the value. A good one needs no more digits, and a fair one shows that the
+// steps weren't far too small for the function.
+const good_error = 1e-11
+const fair_error = 1e-6
+
+// A jump's rise is level for at least this many steps, and falls by this factor when it ends.
+const level_steps = 3
 const cliff_ratio = 100.0
 
 // How many points beside the line are tried, and how many roundings away. That's nearer than the
@@ -31,24 +37,34 @@ data TooCostly {}
 pub fn estimate<E>(f: fn([F64]) -> List<F64> fails E, path: Line, order: Int, noise: F64) -> Partial
     fails E {
   var trail = Trail(path.origin)
-  first = first_look(t => value_at(f, path, edit trail, path.point(t)), path, order, noise)
-  if first is :smooth(found) and not is_blurred(found, path) { return first }
-
+  var first = first_look(t => value_at(f, path, edit trail, path.point(t)), path, order, noise)
   if first is :unsettled(stuck) {
-    rounding = rounding_noise(point => value_at(f, path, edit trail, point), path)
-    second =
-      first_look(t => value_at(f, path, edit trail, path.point(t)), path, order, noise + rounding)
-    if second is :smooth(_) | :kink(_) { return second }
-    if is_jump_lost(t => value_at(f, path, edit trail, path.point(t)), path, stuck.side) {
+    level = noise + rounding_noise(point => value_at(f, path, edit trail, point), path)
+    again = first_look(t => value_at(f, path, edit trail, path.point(t)), path, order, level)
+    if again is :kink(_) { return again }
+    if again is :smooth(_) {
+      first = again
+    } else if is_jump_lost(t => value_at(f, path, edit trail, path.point(t)), path, stuck.side) {
       return first
     }
   }
 
-  // If there's an estimate already, more digits aren't worth going over the limit.
-  look_closer(t => {
-    if first is :smooth(_) and trail.size() >= most_calls * order { fail TooCostly {} }
-    value_at(f, path, edit trail, path.point(t))
-  }, path, order, noise) catch TooCostly {} {
+  :smooth(found) = first
+    else return look_closer(t => value_at(f, path, edit trail, path.point(t)), path, order, noise)
+
+  // There's an estimate already, so a better one isn't worth going over the limit.
+  used_every_step = trail.size() > 2 * usual_steps
+  refined(
+    t => {
+      if trail.size() >= most_calls * order { fail TooCostly {} }
+      value_at(f, path, edit trail, path.point(t))
+    },
+    path,
+    order,
+    noise,
+    found,
+    used_every_step,
+  ) catch TooCostly {} {
     first
   }
 }
@@ -65,7 +81,7 @@ fn value_at<E>(
 
 fn first_look<E>(along: fn(F64) -> F64 fails E, path: Line, order: Int, noise: F64) -> Partial
     fails E {
-  attempt(along, path, path.coarse_grain, path.steps(path.coarse_grain, usual_steps), order, noise)
+  attempt(along, path, path.coarse_grain, path.first_steps(usual_steps), order, noise)
 }
 
 // Returns how far rounding a point can move the function. Along a level line, such as a constraint
@@ -78,15 +94,33 @@ fn rounding_noise<E>(f: fn([F64]) -> F64 fails E, path: Line) -> F64 fails E {
   (rises.filter(rise => rise.is_finite()).max() else 0.0) / nudge_size * 2.0
 }
 
-// Whether an estimate lacks digits because the function is narrow. A slope of 0 can improve at
-// every step, however wide the function is. So a small step only counts if the estimate has a
-// digit, or the whole point is as small.
-fn is_blurred(found: Estimate, path: Line) -> Bool {
+// Improves on a first estimate, if it lacks digits because the function is narrow.
+fn refined<E>(
+  along: fn(F64) -> F64 fails E,
+  path: Line,
+  order: Int,
+  noise: F64,
+  found: Estimate,
+  used_every_step: Bool,
+) -> Partial fails E {
+  if found.error <= good_error * found.value.abs() { return :smooth(found) }
+
   width = narrow_ratio * path.scale
-  size = found.value.abs()
-  found.step < width
-    and found.error > good_error * size
-    and (found.error < size or path.coarse_grain < width)
+  if found.step < width {
+    closer = look_closer(along, path, order, noise)
+    is_better = closer is :kink(_) or (closer is :smooth(finer) and finer.error < found.error)
+    return if is_better { closer } else { :smooth(found) }
+  }
+
+  // Noise that lasted through every step may be a wave that's narrower still.
+  if used_every_step
+      and attempt(along, path, path.fine_grain, path.all_steps(), order, noise) is :smooth(closer)
+      and closer.step < width
+      and closer.error < closer.value.abs() {
+    return :smooth(closer)
+  }
+
+  :smooth(found)
 }
 
 // Whether a jump ends all at once, at about the step where the coarse variables stop following the
@@ -94,19 +128,34 @@ fn is_blurred(found: Estimate, path: Line) -> Bool {
 fn is_jump_lost<E>(along: fn(F64) -> F64 fails E, path: Line, side: Side) -> Bool fails E {
   sign = if side == :left { -1.0 } else { 1.0 }
   rises = path.all_steps()
-    .filter(step => path.coarse_grain.ldexp(-60) < step < path.coarse_grain.ldexp(-38))
+    .filter(step => path.coarse_grain.ldexp(-60) < step < path.coarse_grain.ldexp(-34))
     .filter(step => path.bounds(0.0).allows(sign * step))
     .map(step => (along(sign * step) - along(0.0)).abs())
-  any i in 1..rises.size {
-    rises[i - 1].is_near(rises[0], rises[0] / cliff_ratio) and cliff_ratio * rises[i] < rises[0]
-  }
+  end = rises.find_where(rise => not rise.is_near(rises[0], rises[0] / cliff_ratio))
+    else return false
+  end >= level_steps and cliff_ratio * rises[end] < rises[0]
 }
 
 // Goes down as far as the finest variable can. The steps begin with those of the first attempt, so
-// those calls aren't made again.
+// those calls aren't made again. But it's a long way down to a tiny variable, so that one's own
+// scale is tried first.
 fn look_closer<E>(along: fn(F64) -> F64 fails E, path: Line, order: Int, noise: F64) -> Partial
     fails E {
+  zoomed = path.zoomed()
+  if zoomed.scale < tiny_ratio * path.scale
+      and first_look(along, zoomed, order, noise) is :smooth(found)
+      and is_sharp(along, found, order) {
+    return :smooth(found)
+  }
+
   attempt(along, path, path.fine_grain, path.all_steps(), order, noise)
+}
+
+// Whether an estimate has several digits. A slope may be 0, so it's compared with that of a chord.
+fn is_sharp<E>(along: fn(F64) -> F64 fails E, found: Estimate, order: Int) -> Bool fails E {
+  t = if found.side == :left { -found.step } else { found.step }
+  size = if order == 1 { (along(t) - along(0.0)) / t } else { found.value }
+  found.error < fair_error * size.abs()
 }
 
 // A search expects rounding in proportion to its point. So it's given `grain + t` in place of t.

@@ -60,22 +60,39 @@ fn power_of_two_above(size: F64) -> F64 {
   if size == 0.0 { 0.0 } else { 1.0.ldexp(size.frexp().1) }
 }
 
+// Returns the line as it looks if each variable's scale is its own size, and not at least 1. For a
+// coordinate of 0, that's the size of its component.
+pub fn Line.zoomed(self) -> Line {
+  var scale = @scale
+  for variable, speed in @direction {
+    x = @origin.point[variable]
+    if speed != 0.0 {
+      scale = min(scale, if x == 0.0 { 1.0 } else { (x / speed).abs() })
+    }
+  }
+
+  // Below the normal floats, there are too few for a search's steps.
+  scale = max(scale, min(@scale, F64.smallest_normal()))
+  Line { ..self, scale, coarse_grain: power_of_two_above(scale) }
+}
+
 // Returns the bounds on `grain + t`.
 pub fn Line.bounds(self, grain: F64) -> Bounds {
   Bounds { low: grain + @room.low, high: grain + @room.high }
 }
 
-// Returns the steps for a search at this grain, up to `count` of them beside those that have no
-// room. The first moves no variable further than its own first step would.
-pub fn Line.steps(self, grain: F64, count: Int) -> List<F64> {
-  all = search.steps_around(grain, @bounds(grain), @scale)
+// The first of these steps moves no variable further than its own first step would.
+fn Line.steps(self, grain: F64) -> List<F64> { search.steps_around(grain, @bounds(grain), @scale) }
+
+// Returns the steps at the coarse grain, until `count` of them have had room.
+pub fn Line.first_steps(self, count: Int) -> List<F64> {
+  all = @steps(@coarse_grain)
   all.first_items(all.count(step => step > reach(@room)) + count)
 }
 
 // Returns the steps at the coarse grain, and then those that only the fine one has.
 pub fn Line.all_steps(self) -> List<F64> {
-  coarse = search.steps_around(@coarse_grain, @bounds(@coarse_grain), @scale)
-  fine = search.steps_around(@fine_grain, @bounds(@fine_grain), @scale)
+  (coarse, fine) = (@steps(@coarse_grain), @steps(@fine_grain))
   coarse + fine[min(coarse.size, fine.size)..]
 }
 

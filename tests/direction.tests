@@ -251,3 +251,66 @@ test "a slow variable's rounding is noise, even where it's too rough to be measu
   slope = directional(p => p[0] + 1e13 * (p[1] - 1.0), [1.0, 1.0], [1.0, 1e-15])
   expect covers(slope, 1.01, 1.0)
 }
+
+test "a slope keeps its digits and its cost, however tiny the variables are" {
+  size = 10.0.powi(-each(5, 10, 12, 15, 19, 27, 50, 100))
+  variables = [
+    Variable { x: size, width: size, speed: size },
+    Variable { x: 2.0 * size, width: size, speed: 3.0 * size },
+  ]
+  (answer, calls) = traced(p => p[0].ln() + p[1].ln(), variables)
+  expect covers(answer, 2.5, 1e-9) and calls < 200
+  (cubic, cubic_calls) = traced(p => p[0] * p[1] * p[1], variables)
+  expect covers(cubic, 16.0 * size.powi(3), 1e-9 * size.powi(3)) and cubic_calls < 200
+}
+
+test "so does one at a narrow minimum, or at 0 along a tiny direction" {
+  size = 10.0.powi(-each(5, 10, 12, 15, 19, 27, 50, 100))
+  x = each(0.0, size)
+  variables = [Variable { x, width: size, speed: size }]
+  (wave, wave_calls) = traced(p => ((p[0] - x) / size).sin(), variables)
+  expect covers(wave, 1.0, 1e-9) and wave_calls < 200
+  (dip, dip_calls) = traced(p => -((p[0] - x) / size).cos(), variables)
+  expect covers(dip, 0.0, 1e-9) and dip_calls < 200
+}
+
+test "a zero of any order takes fewer than 200 calls, and so does a function that's 0 all around" {
+  x = each(0.0, 1e-200, 1e-30, 1.0)
+  bounds = each(Bounds {}, Bounds { low: x }, Bounds { low: x - 1e-20, high: x + 1e-9 })
+  variables = [
+    Variable { x, width: 1.0, speed: 0.7, bounds },
+    Variable { x: each(0.0, 1.0), width: 1.0, speed: 0.3 },
+  ]
+  for power in 2..=12 {
+    (answer, calls) =
+      traced(p => (p[0] - x).powi(power) + (p[1] - variables[1].x).powi(power), variables)
+    expect covers(answer, 0.0, 1e-9) and calls < 200
+  }
+
+  (flat, flat_calls) = traced(_ => 0.0, variables)
+  expect covers(flat, 0.0, 1e-9) and flat_calls < 200
+}
+
+test "the cost doesn't grow with the number of variables" {
+  var rng = random.new(2032)
+  case = draw(edit rng, :raised, :ordinary, :even, each(1, 10, 1_000, 10_000))
+  (answer, calls) = traced(p => case.at(p), case.variables)
+  expect covers(answer, case.truth(1), 1e-9) and calls <= 30
+}
+
+test "a narrow curve is followed at every width, even if it's faint" {
+  set_time_limit(120s)
+  (digits, order, is_at_zero) = (each(6..=16), each(1, 2), each(false, true))
+  var rng = random.new(2032)
+  for _ in 0..10 {
+    width = power_of_ten(edit rng, -F64(digits) - 1.0, -F64(digits))
+    phase = between(edit rng, 0.2, 0.6)
+    x = if is_at_zero { 0.0 } else { width }
+    unit = width.powi(-order)
+    growth =
+      directional(p => ((p[0] - x) / width + phase).exp() + p[1], [x, 1.0], [1.0, 1.0], order)
+    expect covers(growth, phase.exp() * unit + F64(2 - order), 1e-4 * unit)
+    ripple = directional(p => 1.0 + 1e-4 * ((p[0] - x) / width + phase).sin(), [x], [1.0], order)
+    expect covers(ripple, 1e-4 * sine_derivative(phase, order) * unit, 1e-7 * unit)
+  }
+}
