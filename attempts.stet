@@ -15,6 +15,10 @@ const usual_steps = 48
 // A step that's this small a part of the line's scale means that the function is narrow.
 const narrow_ratio = 1e-4
 
+// A side whose room is this small a part of the line's scale has too few of the usual steps to
+// show a kink or a jump.
+const cramped_ratio = 1e-8
+
 // A variable that's this small a part of the line's scale is below all the usual steps.
 const tiny_ratio = 1e-11
 
@@ -36,10 +40,10 @@ data TooCostly {}
 
 pub fn estimate<E>(f: fn([F64]) -> List<F64> fails E, path: Line, order: Int, noise: F64) -> Partial
     fails E {
-  var trail = Trail(path.origin)
+  var trail = Trail(path.origin), level = noise
   var first = first_look(t => value_at(f, path, edit trail, path.point(t)), path, order, noise)
   if first is :unsettled(stuck) {
-    level = noise + rounding_noise(point => value_at(f, path, edit trail, point), path)
+    level += rounding_noise(point => value_at(f, path, edit trail, point), path)
     again = first_look(t => value_at(f, path, edit trail, path.point(t)), path, order, level)
     if again is :kink(_) { return again }
     if again is :smooth(_) {
@@ -54,19 +58,34 @@ pub fn estimate<E>(f: fn([F64]) -> List<F64> fails E, path: Line, order: Int, no
 
   // There's an estimate already, so a better one isn't worth going over the limit.
   used_every_step = trail.size() > 2 * usual_steps
-  refined(
-    t => {
-      if trail.size() >= most_calls * order { fail TooCostly {} }
-      value_at(f, path, edit trail, path.point(t))
-    },
-    path,
-    order,
-    noise,
-    found,
-    used_every_step,
-  ) catch TooCostly {} {
+  {
+    if cramped_flaw(t => thrifty_at(f, path, edit trail, t, order), path, order, level)
+        is some(flaw) {
+      return flaw
+    }
+
+    refined(
+      t => thrifty_at(f, path, edit trail, t, order),
+      path,
+      order,
+      noise,
+      found,
+      used_every_step,
+    )
+  } catch TooCostly {} {
     first
   }
+}
+
+fn thrifty_at<E>(
+  f: fn([F64]) -> List<F64> fails E,
+  path: Line,
+  edit trail: Trail,
+  t: F64,
+  order: Int,
+) -> F64 fails TooCostly | E {
+  if trail.size() >= most_calls * order { fail TooCostly {} }
+  value_at(f, path, edit trail, path.point(t))
 }
 
 fn value_at<E>(
@@ -94,6 +113,14 @@ fn rounding_noise<E>(f: fn([F64]) -> F64 fails E, path: Line) -> F64 fails E {
   (rises.filter(rise => rise.is_finite()).max() else 0.0) / nudge_size * 2.0
 }
 
+// Returns a kink or a problem that the first look missed, because a side had too little room.
+fn cramped_flaw<E>(along: fn(F64) -> F64 fails E, path: Line, order: Int, noise: F64) -> Partial?
+    fails E {
+  if not (0.0 < path.least_room() < cramped_ratio * path.scale) { return none }
+  closer = deep_look(along, path, order, noise)
+  if closer is :smooth(_) { none } else { closer }
+}
+
 // Improves on a first estimate, if it lacks digits because the function is narrow.
 fn refined<E>(
   along: fn(F64) -> F64 fails E,
@@ -114,7 +141,7 @@ fn refined<E>(
 
   // Noise that lasted through every step may be a wave that's narrower still.
   if used_every_step
-      and attempt(along, path, path.fine_grain, path.all_steps(), order, noise) is :smooth(closer)
+      and deep_look(along, path, order, noise) is :smooth(closer)
       and closer.step < width
       and closer.error < closer.value.abs() {
     return :smooth(closer)
@@ -136,9 +163,7 @@ fn is_jump_lost<E>(along: fn(F64) -> F64 fails E, path: Line, side: Side) -> Boo
   end >= level_steps and cliff_ratio * rises[end] < rises[0]
 }
 
-// Goes down as far as the finest variable can. The steps begin with those of the first attempt, so
-// those calls aren't made again. But it's a long way down to a tiny variable, so that one's own
-// scale is tried first.
+// It's a long way down to a tiny variable, so that one's own scale is tried first.
 fn look_closer<E>(along: fn(F64) -> F64 fails E, path: Line, order: Int, noise: F64) -> Partial
     fails E {
   zoomed = path.zoomed()
@@ -148,6 +173,13 @@ fn look_closer<E>(along: fn(F64) -> F64 fails E, path: Line, order: Int, noise: 
     return :smooth(found)
   }
 
+  deep_look(along, path, order, noise)
+}
+
+// Goes down as far as the finest variable can. The steps begin with those of the first look, so
+// those calls aren't made again.
+fn deep_look<E>(along: fn(F64) -> F64 fails E, path: Line, order: Int, noise: F64) -> Partial
+    fails E {
   attempt(along, path, path.fine_grain, path.all_steps(), order, noise)
 }
 

@@ -76,6 +76,9 @@ pub fn Line.zoomed(self) -> Line {
   Line { ..self, scale, coarse_grain: power_of_two_above(scale) }
 }
 
+// Returns how far t can go on the side that has less room.
+pub fn Line.least_room(self) -> F64 { min(-@room.low, @room.high) }
+
 // Returns the bounds on `grain + t`.
 pub fn Line.bounds(self, grain: F64) -> Bounds {
   Bounds { low: grain + @room.low, high: grain + @room.high }

@@ -4,7 +4,7 @@
 import derivatives { Bounds, Unsettled }
 import random { Rng }
 import derivatives/partials { Partial, directional }
-import ./helpers { between, power_of_ten, sine_derivative }
+import ./helpers { Ends, between, draw_bounds, power_of_ten, room_around, sine_derivative }
 
 // Where the function stands at the point.
 type Level = raised | root | minimum
@@ -312,5 +312,35 @@ test "a narrow curve is followed at every width, even if it's faint" {
     expect covers(growth, phase.exp() * unit + F64(2 - order), 1e-4 * unit)
     ripple = directional(p => 1.0 + 1e-4 * ((p[0] - x) / width + phase).sin(), [x], [1.0], order)
     expect covers(ripple, 1e-4 * sine_derivative(phase, order) * unit, 1e-7 * unit)
+  }
+}
+
+test "a kink or a jump is found on a side that only a tiny variable has room on" {
+  x = each(1e-9, 1e-12, 1e-14)
+  bounds = [Bounds { low: 0.0 }, Bounds {}]
+  direction = [1.0, each(0.0, 1.0)]
+  bent = directional(p => (p[0] - x).abs(), [x, 1.0], direction, 1, bounds)
+  expect bent is :kink(kink) and kink.left.value.is_near(-1.0, kink.left.error)
+  expect directional(p => if p[0] < x { 1.0 } else { 2.0 }, [x, 1.0], direction, 1, bounds)
+    == :unsettled(Unsettled { order: 1, side: :left })
+}
+
+test "the truth is within the error wherever the bounds are" {
+  set_time_limit(120s)
+  (level, heading, ends) = (each(Level.all), each(Heading.even, Heading.uneven), each(Ends.all))
+  layout = each(Layout.ordinary, Layout.scaled, Layout.zeros, Layout.tiny)
+  order = each(1, 2)
+  var rng = random.new(2032)
+  for _ in 0..50 {
+    var case = draw(edit rng, level, layout, heading, 1 + rng.below(4))
+    Variable { x, width, .. } = case.variables[0]
+    bounds = draw_bounds(edit rng, ends, x, width)
+    case.variables[0].bounds = bounds
+    (answer, calls) = traced(p => case.at(p), case.variables, order)
+
+    // README.md says how much room is needed.
+    if room_around(x, bounds) < 1e-8 * width { continue }
+    expect covers(answer, case.truth(order))
+    expect order > 1 or calls < 200
   }
 }
