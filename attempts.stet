@@ -53,8 +53,13 @@ pub fn estimate<E>(f: fn([F64]) -> List<F64> fails E, path: Line, order: Int, no
     }
   }
 
-  :smooth(found) = first
-    else return look_closer(t => value_at(f, path, edit trail, path.point(t)), path, order, noise)
+  :smooth(found) = first else return look_closer(
+    t => value_at(f, path, edit trail, path.point(t)),
+    path,
+    order,
+    noise,
+    first,
+  )
 
   // There's an estimate already, so a better one isn't worth going over the limit.
   used_every_step = trail.size() > 2 * usual_steps
@@ -134,8 +139,10 @@ fn refined<E>(
 
   width = narrow_ratio * path.scale
   if found.step < width {
-    closer = look_closer(along, path, order, noise)
-    is_better = closer is :kink(_) or (closer is :smooth(finer) and finer.error < found.error)
+    closer = look_closer(along, path, order, noise, :smooth(found))
+    is_better = closer is :kink(_)
+      or (closer is :smooth(finer)
+        and finer.error < max(found.error, fair_error * finer.value.abs()))
     return if is_better { closer } else { :smooth(found) }
   }
 
@@ -164,8 +171,13 @@ fn is_jump_lost<E>(along: fn(F64) -> F64 fails E, path: Line, side: Side) -> Boo
 }
 
 // It's a long way down to a tiny variable, so that one's own scale is tried first.
-fn look_closer<E>(along: fn(F64) -> F64 fails E, path: Line, order: Int, noise: F64) -> Partial
-    fails E {
+fn look_closer<E>(
+  along: fn(F64) -> F64 fails E,
+  path: Line,
+  order: Int,
+  noise: F64,
+  first: Partial,
+) -> Partial fails E {
   zoomed = path.zoomed()
   if zoomed.scale < tiny_ratio * path.scale
       and first_look(along, zoomed, order, noise) is :smooth(found)
@@ -173,7 +185,24 @@ fn look_closer<E>(along: fn(F64) -> F64 fails E, path: Line, order: Int, noise: 
     return :smooth(found)
   }
 
-  deep_look(along, path, order, noise)
+  deep = deep_look(along, path, order, noise)
+  if deep is :smooth(_) and not has_cleared(along, path, noise, first) { first } else { deep }
+}
+
+// Whether smaller steps show that the first look's kink or problem was only near the point. If they
+// don't, a deep look that finds none has just lost it in the noise.
+fn has_cleared<E>(along: fn(F64) -> F64 fails E, path: Line, noise: F64, first: Partial) -> Bool
+    fails E {
+  match first {
+    :kink(kink) => [kink.left, kink.right].any(
+      seen => deep_look(along, path.half(seen.side), kink.order, noise) is :smooth(found)
+        and derivatives.disagree(found, seen)
+    )
+    :unsettled(stuck) => deep_look(along, path.half(stuck.side), stuck.order, noise)
+        is :smooth(found)
+      and found.step < narrow_ratio * path.scale
+    else => true
+  }
 }
 
 // Goes down as far as the finest variable can. The steps begin with those of the first look, so

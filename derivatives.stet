@@ -185,7 +185,9 @@ fn is_preferable(central: Estimate, sides: [Estimate]) -> Bool {
   sides.all(side => not disagree(central, side) and central.error <= 4.0 * side.error)
 }
 
-fn disagree(a: Estimate, b: Estimate) -> Bool { (a.value - b.value).abs() > a.error + b.error }
+internal fn disagree(a: Estimate, b: Estimate) -> Bool {
+  (a.value - b.value).abs() > a.error + b.error
+}
 
 // The rest of this file defines the words in `estimate`'s claims.
 

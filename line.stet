@@ -4,6 +4,7 @@ import random
 import ./origin { Origin }
 import ./samples { Bounds }
 import ./search
+import ./stencil { Side }
 
 // However short the direction is, a few steps in t have to fit in an F64.
 const largest_scale = 1e306
@@ -74,6 +75,12 @@ pub fn Line.zoomed(self) -> Line {
   // Below the normal floats, there are too few for a search's steps.
   scale = max(scale, min(@scale, F64.smallest_normal()))
   Line { ..self, scale, coarse_grain: power_of_two_above(scale) }
+}
+
+// Returns the part of the line that's on one side of the origin.
+pub fn Line.half(self, side: Side) -> Line {
+  room = if side == :left { Bounds { ..@room, high: 0.0 } } else { Bounds { ..@room, low: 0.0 } }
+  Line { ..self, room }
 }
 
 // Returns how far t can go on the side that has less room.

@@ -388,11 +388,15 @@ fn expect_safe_calls(point: [F64], bounds: [Bounds], noise: F64, answers: [F64],
     ]) catch _ {}
   }
 
+  expect_safe(calls, bounds)
+}
+
+fn expect_safe(calls: [List<u64>], bounds: [Bounds]) {
   // Adding 0 turns -0 into 0, so that the two don't count as different points.
   points = calls.map(call => call.map(bits => F64.from_bits(bits)))
   expect Set.of(points.map(p => p.map(x => (x + 0.0).bits()))).size == calls.size
   for p in points {
-    expect p.size == point.size
+    expect p.size == bounds.size
     expect every i in 0..p.size { p[i].is_finite() and bounds[i].low <= p[i] <= bounds[i].high }
   }
 }
@@ -553,4 +557,66 @@ test "a gradient's reasons for a refusal come before those" {
     1
   )
   expect directional(never_called, [1.0, 2.0], [0.0, 0.0], noise: -1.0) fails :invalid_noise
+}
+
+type Travelers = List<(F64, F64, F64, F64)> where it.size <= 3
+
+// Asks along a direction, where the function gives `answers` in turn once `moved` of the
+// coordinates have left the point.
+fn expect_safe_line(
+  point: [F64],
+  direction: [F64],
+  bounds: [Bounds],
+  noise: F64,
+  answers: [F64],
+  moved: Int,
+) {
+  var calls = List<List<u64>>()
+  entry = directional(
+    p => answer(p, point, answers, moved, edit calls),
+    point,
+    direction,
+    each(1, 3),
+    bounds,
+    noise,
+  ) catch _ {
+    expect calls.is_empty()
+    return
+  }
+
+  expect_safe(calls, bounds)
+  expect every at in calls {
+    every i in 0..point.size { direction[i] != 0.0 or at[i] == point[i].bits() }
+  }
+
+  if entry is :smooth(found) { expect found.step.is_finite() }
+  if entry is :not_finite(at) {
+    turn = calls.find_where(call => call.map(bits => F64.from_bits(bits)) == at)
+      else panic("it was called there")
+    expect not answers[(turn + 1) % answers.size].is_finite()
+  }
+}
+
+test "along a direction too, the calls are within the bounds and never repeat, whatever is returned" (
+  travelers: Travelers,
+  answers: Answers,
+  drawn: F64,
+) {
+  set_time_limit(120s)
+  expect_safe_line(
+    travelers.map(traveler => traveler.0),
+    travelers.map(traveler => traveler.1),
+    travelers.map(((x, _, below, above)) => Bounds { low: x - below.abs(), high: x + above.abs() }),
+    each(0.0, drawn.abs()),
+    answers,
+    each(1, 4),
+  )
+}
+
+test "that holds for a direction at the ends of the floats too" {
+  set_time_limit(120s)
+  point = [each(-0.0, 5e-324, 1e-300, F64.max_value()), each(0.0, -F64.max_value(), 1.0)]
+  direction = [each(0.0, 5e-324, 0.3, -F64.max_value()), each(-1e-300, 0.7, F64.max_value())]
+  bounds = each([Bounds {}, Bounds {}], [Bounds { low: point[0] }, Bounds { high: point[1] + 0.1 }])
+  expect_safe_line(point, direction, bounds, 0.0, [1e308, -1e308, F64.nan(), 0.0, 1.0], each(1, 3))
 }

@@ -344,3 +344,103 @@ test "the truth is within the error wherever the bounds are" {
     expect order > 1 or calls < 200
   }
 }
+
+test "doubling the direction doubles the slope and halves the step, with the same calls" {
+  (layout, order, power) = (each(Layout.all), each(1, 2), each(1, -1, 300, -300))
+  var rng = random.new(2032)
+  for _ in 0..10 {
+    case = draw(edit rng, :raised, layout, :uneven, 3)
+    longer =
+      case.variables.map(variable => Variable { ..variable, speed: variable.speed.ldexp(power) })
+    (:smooth(short), short_calls) =
+      traced(p => case.at(p), case.variables, order) else panic("it's smooth")
+    (:smooth(long), long_calls) = traced(p => case.at(p), longer, order) else panic("it's smooth")
+    expect long.value == short.value.ldexp(power * order) and long.step == short.step.ldexp(-power)
+    expect long_calls == short_calls
+  }
+}
+
+test "a direction can be as long or as short as floats allow" {
+  speed = each(F64.max_value(), 1e300, 1e30, 1e-30, 1e-300, 1e-310, 5e-324)
+  slope = directional(p => (p[0] + p[1]).atan(), [0.5, 1.5], [speed, speed])
+  expect covers(slope, 0.4 * speed, max(1e-9 * speed, 1e-318))
+  expect slope is :smooth(found) and found.step.is_finite()
+}
+
+test "the step is in units of t, and no variable goes further than it would for a gradient" {
+  point = [each(0.0, 0.5, -300.0), 1e6]
+  direction = [each(1e-9, 1.0, -1e9), each(1.0, 1e12)]
+  var offsets = List<F64>()
+  slope = directional(p => {
+    expect every i in 0..2 { (p[i] - point[i]).abs() <= 0.4001 * max(point[i].abs(), 1.0) }
+    offsets.push(((p[1] - point[1]) / direction[1]).abs())
+    (p[0] / 300.0).sin() + p[1].ln()
+  }, point, direction)
+
+  :smooth(found) = slope else panic("it's smooth")
+  resolution = 1e-9 / direction[1]
+  expect offsets.any(t => t.is_near(found.step, resolution))
+}
+
+test "a stated noise covers stairs and jitter" {
+  set_time_limit(120s)
+  (layout, order, is_rounded) = (each(Layout.all), each(1, 2), each(false, true))
+  var rng = random.new(2032)
+  for _ in 0..50 {
+    case =
+      draw(edit rng, Level.all[rng.below(3)], layout, Heading.all[rng.below(3)], 2 + rng.below(3))
+    noise = power_of_ten(edit rng, -12.0, -3.0)
+    (answer, calls) = traced(
+      p => if is_rounded {
+        2.0 * noise * (case.at(p) / (2.0 * noise)).round()
+      } else {
+        case.at(p) + noise * (2.0 * random.new(p.sum(x => i128(x.bits()))).float() - 1.0)
+      },
+      case.variables,
+      order,
+      noise,
+    )
+
+    expect covers(answer, case.truth(order))
+    expect order > 1 or calls < 200
+  }
+}
+
+test "a crease is a kink, with the slope from each side" {
+  set_time_limit(120s)
+  (level, layout) = (each(Level.all), each(Layout.all))
+  var rng = random.new(2032)
+  for _ in 0..30 {
+    case = draw(edit rng, level, layout, :even, 2 + rng.below(3))
+    Variable { x, width, speed, .. } = case.variables[0]
+    (answer, _) =
+      traced(p => case.at(p) + (p[0] - x).abs() / width, case.variables, 1 + rng.below(2))
+    :kink(kink) = answer else panic("{answer} for {case}")
+    expect kink.order == 1
+    expect kink.left.value.is_near(case.truth(1) - speed.abs() / width, kink.left.error)
+    expect kink.right.value.is_near(case.truth(1) + speed.abs() / width, kink.right.error)
+  }
+}
+
+test "a cusp is unsettled, however many steps a tiny variable allows" {
+  set_time_limit(120s)
+  var rng = random.new(2032)
+  for _ in 0..200 {
+    case = draw(edit rng, :raised, :tiny, :even, 2)
+    (answer, _) =
+      traced(p => case.at(p) + 0.02 * (p[0] - case.variables[0].x).abs().sqrt(), case.variables)
+    expect answer is :unsettled(_)
+  }
+}
+
+test "a kink that's only near the point leaves its slope" {
+  (x, distance) = each((0.0, 1e-14), (1e-20, 1e-20), (1e-15, 1e-15), (1.0, 1e-9))
+  expect covers(directional(p => (p[0] - x - distance).abs(), [x, 1.0], [2.0, 1.0]), -2.0, 1e-3)
+}
+
+test "so does a jump, unless it's where another variable's rounding could have put it" {
+  (x, distance) = each((0.0, 1e-9), (0.0, 1e-20), (1e-20, 1e-20), (1.0, 1e-9), (0.0, 1e-15))
+  answer =
+    directional(p => p[0] + (if p[0] > x + distance { 1e-3 } else { 0.0 }), [x, 1.0], [2.0, 1.0])
+  expect if distance == 1e-15 { answer is :unsettled(_) } else { covers(answer, 2.0, 1e-3) }
+}
