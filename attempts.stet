@@ -99,6 +99,8 @@ fn value_at<E>(
   edit trail: Trail,
   point: [F64],
 ) -> F64 fails E {
+  proved require path.keeps_still(point)
+
   // allow(slow-guard): checking the bounds costs no more than making the point.
   trail.at(f, path.origin, point)
 }

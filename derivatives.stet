@@ -129,6 +129,8 @@ internal fn estimate_down<E>(
   noise: F64,
   take steps: List<F64>,
 ) -> Derivative fails Problem | E {
+  require order >= 1
+
   var probe = Search.start(f, x, bounds, noise, steps) else fail Problem.not_finite(x)
   var sides = List<Estimate>()
   for lower in 1..=order {

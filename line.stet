@@ -13,7 +13,7 @@ const largest_scale = 1e306
 // many epsilons. A search's grain is a power of two, so that adding a step to it is exact.
 pub type Line {
   pub readonly origin: Origin,
-  direction: List<F64>,
+  pub readonly direction: List<F64>,
   room: Bounds,  // The values of t at which every variable is within its bounds.
   pub readonly scale: F64,  // The least t that moves a variable by the larger of its size and 1.
   pub readonly coarse_grain: F64,  // The largest grain, up to about the scale.
@@ -23,6 +23,7 @@ pub type Line {
 // The direction has to be finite, and not all 0.
 pub fn Line.new(take origin: Origin, direction: [F64]) -> Line {
   require direction.size == origin.point.size
+  claim identical(result.origin, old origin) and identical(result.direction[..], direction)
 
   var scale = largest_scale, coarse = 0.0, fine = largest_scale, room = Bounds {}
   for variable, speed in direction {
@@ -108,12 +109,16 @@ pub fn Line.all_steps(self) -> List<F64> {
 
 // Returns the whole point at t.
 pub fn Line.point(self, t: F64) -> List<F64> {
+  claim @keeps_still(result)
+
   List.filled_by(@direction.size, variable => @coordinate(variable, t))
 }
 
 // Returns a point beside the origin, where each moving variable is off by up to this many of its
 // roundings. Variables that move as one stay equal.
 pub fn Line.nudged(self, roundings: F64, draw: Int) -> List<F64> {
+  claim @keeps_still(result)
+
   List.filled_by(@direction.size, variable => {
     (x, speed) = (@origin.point[variable], @direction[variable])
     if speed == 0.0 { return x }
@@ -153,4 +158,13 @@ fn scattered_sum(x: F64, shift: F64) -> F64 {
   floats = if nearest == x { 1 + rng.below(4) } else { rng.below(2) }
   for _ in 0..floats { sum = sum.nextafter(F64.infinity().copysign(lost)) }
   sum
+}
+
+// Each variable whose component is 0 is exactly as it is at the origin.
+pub spec fn Line.keeps_still(self, point: [F64]) -> Bool {
+  point.size == @direction.size and every i in 0..point.size {
+    if @direction[i] == 0.0 {
+      i < @origin.point.size and identical(point[i], @origin.point[i])
+    }
+  }
 }

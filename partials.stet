@@ -253,6 +253,14 @@ pub fn directional<E>(
   bounds: [Bounds]? = none,
   noise: F64 = 0.0,
 ) -> Partial fails Refusal | E {
+  claim if first_fault_along(point, direction, order, bounds, noise) is some(fault) {
+    call never called and fails Refusal(reason) and reason == fault
+  }
+
+  claim if fails Refusal(reason) {
+    first_fault_along(point, direction, order, bounds, noise) == reason
+  }
+
   limits = checked_bounds(point, bounds)
   if not is_valid(noise) { fail Refusal.invalid_noise }
   if direction.size != point.size { fail Refusal.wrong_direction_count }
@@ -337,6 +345,24 @@ spec fn first_fault(point: [F64], bounds: [Bounds]?, noises: [F64]) -> Refusal? 
   }
 
   if every noise in noises { noise.is_finite() and noise >= 0.0 } { none } else { :invalid_noise }
+}
+
+// A gradient's reasons come first.
+spec fn first_fault_along(
+  point: [F64],
+  direction: [F64],
+  order: Int,
+  bounds: [Bounds]?,
+  noise: F64,
+) -> Refusal? {
+  if first_fault(point, bounds, [noise]) is some(fault) { return fault }
+  if direction.size != point.size { return :wrong_direction_count }
+  if direction.find_where(component => not component.is_finite()) is some(variable) {
+    return :direction_not_finite(variable)
+  }
+
+  if every component in direction { component == 0.0 } { return :zero_direction }
+  if order < 1 { :order_below_one } else { none }
 }
 
 spec fn is_inside(point: [F64], bounds: [Bounds]?, i: Int) -> Bool {
