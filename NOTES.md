@@ -1,7 +1,8 @@
 # Notes
 
 ## Open questions about the spec
-None.
+- **Which slopes along a direction are well-behaved, and so take fewer than 200 calls?** The ticket doesn't say. I take it to mean a smooth function with room for its steps, whose detail is no narrower than about 1e-18, or else is of the size of a tiny coordinate or component. Narrower detail gets the calls that it needs, since rule 3 outranks the cost.
+- **May my function be called off the line?** The ticket only fixes the variables whose component is 0. The others are rounded by up to four floats. If the estimates don't settle, there are also six calls about 1e-12 of the variables' sizes from the line. Otherwise a constraint that's met all along it would be unsettled, and not have a slope of 0.
 
 ## Rules that must always hold
 1. My function is only called where every coordinate is finite and within the bounds that I gave, whatever noise I state, and never twice at one point in a request.
@@ -26,7 +27,7 @@ None.
 17. If either variable's diagonal entry is a kink or a problem, the mixed entry has no estimate, and names that variable, or the earlier one if both are. Otherwise it's a kink if two quadrants differ by more than their errors added together, whatever a third does, and I get both. Failing that, if a quadrant's estimates approach no limit, it's unsettled, and names the quadrant.
 18. With several variables, no room, unsettled, not finite and overflow belong to the entry that met them, and spoil no other. Not finite names the whole point.
 19. The whole request fails only if my function does, with its own failure, or if the number of outputs changes or isn't that of the noises, or else before any call. Those last reasons are checked in this order: the point is empty, the bounds aren't one for each variable, a coordinate isn't finite or within its bounds (the first is named), and a noise is invalid. Along a direction, these follow: it doesn't have one component for each variable, a component isn't finite (the first is named), every component is 0, and the order is below 1.
-20. Along a direction, I get the derivative of f(point + t × direction) in t at 0, in the forms of a gradient's entry, and the rules for one variable apply to it. The direction is used as I gave it, the step is in units of t, and the right side is where t is positive.
+20. Along a direction, I get the derivative of f(point + t × direction) in t at 0, in the forms of a gradient's entry, and the rules for one variable apply to it, within README.md's limits. The direction is used as I gave it, the step is in units of t, and the right side is where t is positive.
 21. A variable whose component is 0 stays exactly as it is in every call.
 22. A well-behaved slope along a direction takes fewer than 200 calls, however many variables there are.
 
@@ -47,4 +48,5 @@ The thresholds here are for stairs and roughness that no stated noise covers.
 - An empty list of bounds or noises counts as given, so it's refused unless it has the right length. A Jacobian of no outputs has no rows.
 - A Jacobian's noises are counted after the first call, so that refusal comes before a change in the number of outputs.
 - If several quadrants have problems, the first is reported, going left before right in the earlier variable and then in the later one.
+- Along a direction, once there's a smooth estimate, the search for a better one stops at 199 calls for each order, and you get the first.
 - On an edge, a mixed entry's stencil is usually central in the variable that has room on both sides.

@@ -1,5 +1,5 @@
 # derivatives
-Estimates the slope, or a higher derivative, of a function that can only be called. It chooses its own steps, stays inside your bounds, says how far off it may be, and tells you when there's a kink. It gives gradients, Jacobians and Hessians too, and derives the exact weights of any stencil.
+Estimates the slope, or a higher derivative, of a function that can only be called. It chooses its own steps, stays inside your bounds, says how far off it may be, and tells you when there's a kink. It gives gradients, Jacobians, Hessians and derivatives along a direction too, and derives the exact weights of any stencil.
 
 Add this folder to your program with `stet add DIR local/derivatives`. demo/main.stet is a longer example than this one.
 
@@ -128,6 +128,44 @@ One bad entry costs you no other. The whole request only fails if `f` does, in t
   - If `f` is noisy, a kink that's only near the point may be reported as a kink or as unsettled, or give too small an error.
   - If both axes are flat, detail around the point that's narrower than about 1e-4, or wider if `f` is noisy, may do the same. Bounds close around the point make the search start there.
 
+## Along a direction
+```stet
+import local/derivatives/partials
+
+fn valley(p: [F64]) -> F64 { (1.0 - p[0]).powi(2) + 100.0 * (p[1] - p[0] * p[0]).powi(2) }
+
+fn main() {
+  for order in [1, 2] {
+    if partials.directional(valley, [-1.2, 1.0], [3.0, 4.0], order) is :smooth(found) {
+      Console.print("{found.value} ± {found.error}, with step {found.step}")
+    }
+  }
+}
+```
+```
+-998.7999999999971 ± 6.905394998669927e-11, with step 0.01920499086207539
+26689.999999999753 ± 1.6223111968444577e-8, with step 0.01920499086207539
+```
+`directional(f, point, direction, order = 1, bounds, noise)` gives the derivative of f(point + t × direction) in t, at t = 0. It returns a `Partial`, and takes bounds and noise as a gradient does. The direction is used as you give it, so doubling it doubles the slope and halves the step. The step is in units of t, and the right side is where t is positive. A variable whose component is 0 stays exactly as it is. In a corner where both ways lead out of the bounds, you get `:no_room`.
+
+If `f` fails, the request fails in the same way. It's refused before any call for a gradient's four reasons, and then for these, in this order:
+
+| Refusal | Meaning |
+|-|-|
+| `wrong_direction_count` | The direction doesn't have one component for each variable. |
+| `direction_not_finite(variable)` | This is the first component that's NaN or infinite. |
+| `zero_direction` | Every component is 0. |
+| `order_below_one` | The order is below 1. |
+
+- **Cost.** A well-behaved slope takes **fewer than 200 calls, however many variables there are**. It's usually 20 to 30, and each further order about 20 more. It's about 100 where there's noise, which a sum of thousands of terms has, and 100 to 199 at some zeros of `f`. Narrow detail adds calls as it does for one variable, so it can pass 200 if it's below about 1e-18 and not of the size of a coordinate or, where that's 0, of its component. So can a kink or a problem where a coordinate is 0 or tiny. No point is asked for twice, and remembering them takes 8 bytes for each variable and call, or up to about 1 GB for a million variables.
+- **Scale.** The line's scale is the least t that moves a variable by the larger of its size and 1, and the first step is 0.4 of that. So the direction's length costs no digits, and no variable goes further than it would for a gradient.
+- **Rounding.** The points on a line are seldom floats, so a coordinate that moves may be up to four floats from its exact value. That counts as noise. A well-behaved slope still has about 11 digits, but a variable that's 1e6 times its own scale from 0 costs about five of them. If the estimates don't settle, `f` is also called at six points beside the line, about 1e-12 of the variables' sizes away, to see whether rounding explains it.
+- **Limits.** All those for one variable apply, and these too:
+  - A cusp has to stand clear of that rounding, as it has to of a stated noise. So it can go unseen in a variable whose component is below about 1e-6 of the others, or that's 1e8 times its scale from 0. So can a jump between two variables that both move so little.
+  - A jump between about 1e-18 and 1e-11 of the scale away may count as being at the point.
+  - Leave room of 1e-8 of the scale on one side, and enough for each moving variable that matters to cross about 1e5 floats. With less, you may get `:no_room` or `:unsettled`, after hundreds of calls.
+  - A faint wave that's narrower than about 1e-20 of the scale may be taken for noise.
+
 ## Weights
 `weights.exact(offsets, order)` takes whole numbers, and returns a `Fraction` for each, with a `numerator` and a `denominator` of any size, and `to_float()`. `weights.rounded(offsets, order)` takes any finite floats, and returns the F64 nearest to each exact weight. Offsets have to be distinct, and there have to be more of them than the order. For a step h, the derivative is about the sum of `weight * f(x + offset * h)`, divided by h to the power of the order.
 
@@ -139,14 +177,16 @@ One bad entry costs you no other. The whole request only fails if `f` does, in t
 - A failure has the cause that it names. `no_room` means that neither side had room at some order, and `unsettled` names a search that didn't settle, after the lower orders had passed. `not_finite` names a point at which your function returned a NaN or an infinity. That's proved in parts, from the call to the record of samples, and from that record to the failure.
 - A gradient or a Jacobian only calls your function at points of the right size, whose coordinates are finite and within their bounds. That proof may rely on the check that's made on every call, below.
 - A gradient, a Jacobian or a Hessian is refused before any call if its point, bounds or noises are bad, for the first fault in the order above. A Jacobian or a Hessian only gets one of those four refusals for that reason.
+- A request along a direction is refused before any call if its point, bounds, noise, direction or order is bad, for the first fault in the order above, and gets no `Refusal` otherwise.
+- Each point that's worked out along a direction, or beside it, leaves a variable whose component is 0 exactly as it is. That your function gets just those points is only tested.
 - A gradient and each row of a Jacobian have an entry for each variable. A Hessian is square and exactly symmetric. A mixed entry is `spoiled_by` just when one of its diagonal entries isn't smooth, and names the earlier such variable.
 - Given what the four quadrants' searches found, a mixed entry is a kink just when two of them differ by more than their errors, and it holds two that do. It's only smooth if no quadrant met a problem, and is then a quadrant's estimate, or one that agrees with each. It has no room just when no quadrant has, and any other problem is one that a quadrant met. Those searches are only tested.
 - The fractions from `weights.exact` give the exact derivative of every polynomial whose degree is below the number of offsets. There's one for each offset, and the call fails only if the order is negative, the offsets are too few, or one is repeated.
 - `weights.rounded` returns one weight for each offset. It refuses those same stencils and offsets that aren't finite, and otherwise can only fail with `overflow`.
 
-The proofs about `estimate` stop at the search. What a search finds on a side, and whether it's right to say that there's no room or no limit, is only tested. So is which of the estimates is the most accurate. Apart from the first, they're only proved in full for a function that doesn't fail, and they don't rule out a panic. Nor do those about several variables. The proofs about weights rely on the claims of Stet's `big` package.
+The proofs about `estimate` stop at the search. What a search finds on a side, and whether it's right to say that there's no room or no limit, is only tested. So is which of the estimates is the most accurate. Apart from the first, they're only proved in full for a function that doesn't fail, and they don't rule out a panic. Nor do those about several variables. A derivative along a direction shares `estimate`'s code, but not its proofs. The proofs about weights rely on the claims of Stet's `big` package.
 
-**Checked on every call:** each coordinate that a function of several variables is called with is finite and within its bounds, which for a Hessian isn't proved otherwise. An estimate's value and error are finite, and reducing a fraction leaves no remainder, so it keeps its value.
+**Checked on every call:** each coordinate that a function of several variables is called with is finite and within its bounds, which for a Hessian or a direction isn't proved otherwise. An estimate's value and error are finite, and reducing a fraction leaves no remainder, so it keeps its value.
 
 **Only tested:**
 - That fractions are in their lowest terms.
@@ -167,6 +207,10 @@ The proofs about `estimate` stop at the search. What a search finds on a side, a
 - That the true mixed derivative is within its error, and that the error is small. tests/mixed.tests draws over 6,000 surfaces, with scales from 1e-8 to 1e8, any bounds, eight kinds of noise, and tails. It also tries kinks, jumps and cusps in each quadrant. tests/hidden.tests tries functions that are flat along an axis. In longer runs, leaving out problems whose gradient missed too, the error was too small for:
   - about 1 in 1,000 surfaces in single precision, by a small factor
   - up to about 1 in 150 noisy surfaces that are flat along an axis, apart from the limits above
+- That the true derivative along a direction is within its error, that the error is small, and that a slope takes fewer than 200 calls. tests/direction.tests draws about 20,000 problems, with coordinates from 0 to 1e10 times their scales, components up to 1e18 apart, bounds and stated noise. It also tries kinks, jumps, cusps and narrow curves. In longer runs, the error was only too small where `f` is 0 at the point, or for a faint wave:
+  - about 1 in 400 at a minimum, by a small factor, if a variable is over 100 times its scale from 0
+  - about 1 in 300 where the variables' slopes cancel, if the coordinates are all 0 or tiny
+  - fewer than 1 in 1,000 others at a zero of `f`, and about 1 in 1,000 faint waves that are narrower than 1e-12
 - That real kinks are found, that jumps and cusps are refused, and that stencils turn one-sided near an edge.
 - That your function's own failure reaches you, and that no point is asked for twice.
 - The reported step (search.tests), the thresholds for what counts as noise (tests/thresholds.tests), and the counts of calls (tests/cost.tests).
