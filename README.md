@@ -170,23 +170,37 @@ If `f` fails, the request fails in the same way. It's refused before any call fo
 `weights.exact(offsets, order)` takes whole numbers, and returns a `Fraction` for each, with a `numerator` and a `denominator` of any size, and `to_float()`. `weights.rounded(offsets, order)` takes any finite floats, and returns the F64 nearest to each exact weight. Offsets have to be distinct, and there have to be more of them than the order. For a step h, the derivative is about the sum of `weight * f(x + offset * h)`, divided by h to the power of the order.
 
 ## What's proved
+The proofs cover where your function is called, which requests are refused, how estimates become an answer, and the exact weights. **They don't show that an estimate is right.** The searches that find the estimates are only tested, and so is a search's report of no room, no limit or an overflow. So a real kink could be called smooth, or a smooth function be called a kink, without breaking a proof. No proof rules out a panic.
+
+**`estimate`**
 - Your function is only called at finite points within your bounds, whatever it returns and whatever noise you state, and even if it fails (proved.stet).
-- A noise that's negative, NaN or infinite is refused before your function is called, unless the order or the point is refused first. No other noise gets `invalid_noise`.
-- A kink holds the estimates that were found on the left and the right, and they differ by more than their errors. At each lower order they didn't, or one side had no room.
-- A smooth result is one of the estimates that were found for your order. At every order up to it both sides were searched, and either they agreed within their errors or one had no room. A central estimate also agrees with each side's.
-- A failure has the cause that it names. `no_room` means that neither side had room at some order, and `unsettled` names a search that didn't settle, after the lower orders had passed. `not_finite` names a point at which your function returned a NaN or an infinity. That's proved in parts, from the call to the record of samples, and from that record to the failure.
-- A gradient or a Jacobian only calls your function at points of the right size, whose coordinates are finite and within their bounds. That proof may rely on the check that's made on every call, below.
-- A gradient, a Jacobian or a Hessian is refused before any call if its point, bounds or noises are bad, for the first fault in the order above. A Jacobian or a Hessian only gets one of those four refusals for that reason.
-- A request along a direction is refused before any call if its point, bounds, noise, direction or order is bad, for the first fault in the order above, and gets no `Refusal` otherwise.
-- Each point that's worked out along a direction, or beside it, leaves a variable whose component is 0 exactly as it is. That your function gets just those points is only tested.
-- A gradient and each row of a Jacobian have an entry for each variable. A Hessian is square and exactly symmetric. A mixed entry is `spoiled_by` just when one of its diagonal entries isn't smooth, and names the earlier such variable.
-- Given what the four quadrants' searches found, a mixed entry is a kink just when two of them differ by more than their errors, and it holds two that do. It's only smooth if no quadrant met a problem, and is then a quadrant's estimate, or one that agrees with each. It has no room just when no quadrant has, and any other problem is one that a quadrant met. Those searches are only tested.
-- The fractions from `weights.exact` give the exact derivative of every polynomial whose degree is below the number of offsets. There's one for each offset, and the call fails only if the order is negative, the offsets are too few, or one is repeated.
-- `weights.rounded` returns one weight for each offset. It refuses those same stencils and offsets that aren't finite, and otherwise can only fail with `overflow`.
 
-The proofs about `estimate` stop at the search. What a search finds on a side, and whether it's right to say that there's no room or no limit, is only tested. So is which of the estimates is the most accurate. Apart from the first, they're only proved in full for a function that doesn't fail, and they don't rule out a panic. Nor do those about several variables. A derivative along a direction shares `estimate`'s code, but not its proofs. The proofs about weights rely on the claims of Stet's `big` package.
+The rest are only proved in full for a function that doesn't fail:
+- A noise that's negative, NaN or infinite is refused before your function is called, unless the order or the point is refused first. An order, a point or a noise is only refused if it's bad.
+- A kink holds the estimates that were found on the left and the right, and they differ by more than their errors added together. At each lower order they didn't, or one side had no room.
+- A smooth result is one of the estimates that were found for your order. At every order up to it, the two sides agreed within their errors, or one had no room. A central estimate also agrees with each side's. That you get the most accurate one is only tested.
+- You only get `no_room` if the searches on both sides reported it at one order, and `overflow` if a search reported that. `unsettled` names a search that didn't settle, after the lower orders had passed.
+- `not_finite` names a point at which your function returned a NaN or an infinity. That's proved in separate parts, and that they fit together is only tested.
 
-**Checked on every call:** each coordinate that a function of several variables is called with is finite and within its bounds, which for a Hessian or a direction isn't proved otherwise. An estimate's value and error are finite, and reducing a fraction leaves no remainder, so it keeps its value.
+**Several variables**
+- A request is refused before any call if its point or bounds are bad, or a noise is negative, NaN or infinite. So is one along a direction, if the direction or the order is bad. You get the first fault, in the order of the tables above.
+- A Hessian or a request along a direction is never refused otherwise. A Jacobian can only also get `wrong_noise_count` or `outputs_changed`. That it only gets those when it should, and that a good request for a gradient isn't refused, is only tested.
+- A gradient and each row of a Jacobian have an entry for each variable. A Hessian is square and exactly symmetric.
+- A mixed entry is `spoiled_by` just when one of its two diagonal entries isn't smooth, and it names the earlier such variable.
+- The verdict on a mixed entry follows from what its four quadrants found. That the Hessian then holds this verdict is only tested.
+  - It's a kink just when two quadrants differ by more than their errors added together, and it holds two that do.
+  - It's only smooth if each quadrant gave an estimate or had no room. It's then one of those estimates, or one that agrees with them all.
+  - It has no room just when no quadrant has. Any other problem is one that a quadrant met.
+- Each point that's worked out along a direction, or beside it, leaves a variable whose component is 0 exactly as it is. That your function gets just those points is only tested. The proofs about `estimate` don't cover a direction.
+
+**Weights**, given the claims of Stet's `big` package
+- `weights.exact` returns a fraction for each offset, and they give the exact derivative of every polynomial whose degree is below the number of offsets. It fails only if the order is negative, the offsets are too few, or one is repeated.
+- `weights.rounded` returns a weight for each offset. It refuses those same stencils and offsets that aren't finite, and otherwise can only fail with `overflow`. The weights' values are only tested.
+
+**Checked on every call,** so that a slip would panic:
+- A function of several variables is only called at points whose coordinates are finite and within their bounds. The proofs of this for a gradient and a Jacobian, in proved.stet, may rely on that check.
+- An estimate's value and error are finite.
+- Reducing a fraction leaves no remainder, so it keeps its value.
 
 **Only tested:**
 - That fractions are in their lowest terms.
