@@ -34,3 +34,53 @@ Each of these gives a wrong answer with a tiny error, and no warning.
 - **A rounded result, with no stated noise.** `round(107.25*x)/100` at 19.99 gives 0 ± 1.8e-11, where the curve's slope is 1.0725.
 - **Coarse stairs from a subtraction.** `(1 + 1/(x*x)) - 1` at 1e6 gives 0 ± 1e-28, for -2e-18. `1 - tanh(x)` at 14, with a lower bound there, gives 0 ± 8e-22, for -2.8e-12.
 - **A cusp or a jump in slow variables.** `x + sqrt(abs(y - 1))` at (1, 1) along (1, 1e-12) gives smooth, 1 ± 3.4e-6. `x + (1 if y > z, else 0)` at (1, 1, 1) along (1, 2e-16, 1e-16) gives smooth, 1 ± 2e-12. Neither has a slope.
+
+## 2027-01-07, at 33d7382
+I looked where the review above didn't: single precision, orders 2 to 7, least squares near a minimum, Jacobians, `weights.exact`, kinks and jumps beside a bound, walls of NaN or penalties, tables, iterative solvers and scales up to 1e307. That was about 200,000 requests from a separate caller, compared with 300-digit answers or known kinks, and none panicked. `weights.exact` was right for 1,500 drawn stencils, with offsets up to the ends of Int. The rows of 400 Jacobians equaled their gradients, with mixed noises, kinks and problems. I didn't try the five bugs above again, and the code hasn't changed since.
+
+### Bugs, worst first
+No noise or bounds are given unless they're named. `single(v)` is `F64(F32(v))`, and `^2` is `.pow(2.0)`. All the right answers follow from the formulas.
+
+1. **At a minimum on a bound, a squared residual's second derivative is 0, with almost no error.**
+
+   | Request | Lower bound | Right answer | It gave |
+   |-|-|-|-|
+   | `estimate` of `(10*exp(x) - 10)^2` at 0, order 2 | 0 | 200 | smooth, 0 ± 2.7e-288 |
+   | `estimate` of `(10*(1 + x) - 10)^2` at 0, order 2 | 0 | 200 | smooth, 0 ± 2.7e-288 |
+   | `hessian` of `(x + exp(y) - 2)^2` at (1, 0) | 0 on y | 2 in every entry | 0 ± 3e-289 for y twice, and 0 ± 53 for the mixed entry |
+
+   That's an exact fit whose parameter can't be negative, and its Hessian comes out singular. Rules 3, 5 and 15 say that the error covers the truth at an edge too. All three are right without the bound. These functions subtract, and a stated noise of 1e-15 mends the third. But README.md says that stairs this low and this many are measured. The first is wrong with 5 or 20 in place of 10, and right with 1, 2, 3, 4, 7, 50 or 100.
+
+   A slope can go the same way. `(exp(x) - 0.99999)^2 + (exp(2*x) - 1)^2` at -2e-8, with a lower bound there, gave 0 ± 4.5e-8, for 1.98e-5.
+
+2. **In single precision, second derivatives fail where the function is 0 or nearly so.** README.md says that single precision is recognized if the F32's value is returned unchanged, as it is here.
+
+   | Request, at order 2 | Right answer | It gave |
+   |-|-|-|
+   | `directional` of `single(x*x - y)` at (0, 0) along (1, 2) | 2 | smooth, 0 ± 1.4e-5 |
+   | `directional` of `single(ln(x*x + y*y + 0.75))` at (0, 0.5) along (-1, 2) | 6 | smooth, 0 ± 1.4e-5 |
+   | `estimate` of `single(x + 10*max(x, 0)^2)` at 0 | a kink, with 0 and 20 | smooth, 0 ± 0.035 |
+   | `estimate` of `single(5*x*x)` at 1e-10 | 10 | a kink, with 9.9999993 and 10.0000038 |
+   | `estimate` of `single(x*x - 4)` at 2 | 2 | smooth, 0 ± 40 |
+
+   The first two break rule 20, and the next two rule 4. The last is within its error, but has no digits, where `single(x*x - 3)` gives 2 ± 3e-5. The first and third are right if 1 is added inside `single`. With a lower bound of 0 the third finds 19 ± 3, so its sides do disagree. With the first function, 19 of 1,000 drawn directions missed.
+
+3. **Just beside a minimum of a sum of squares, a slope is outside its error, and a second derivative loses its digits.** `(cos(x) - a)^2 + sin(x)^2` is the squared distance from (a, 0) to a point on a circle. Its slope is 2a sin(x).
+
+   | Request | Right answer | It gave |
+   |-|-|-|
+   | `estimate` with a = 1.001, at -2e-7 | -4.004e-7 | smooth, -3.999998e-7 ± 2.9e-11 |
+   | `estimate` with a = 0.99999, at 5.6e-6 | 1.1199888e-5 | smooth, 1.12e-5 ± 4e-13 |
+   | `estimate` with a = 0.999999, at 1e-5, order 2 | 1.999998 | smooth, 2.007 ± 5.6 |
+   | `hessian` of `(x + y - 1)*(x + y - 1)` at (1, -3e-16), mixed entry | 2 | smooth, 2.012 ± 0.64 |
+
+   The slopes miss by 14 and 280 times their errors, against rule 3, and 98 of 3,000 drawn ones missed, with x from 1e-8 to 1e-3. The third has an error of 1e-14 at 2e-5. The last is a plain quadratic, at a point where an optimizer could stop. Rule 16 gives it about eight digits, and it has nine at (1, 0).
+
+4. **A sparse Jacobian takes minutes where the outputs are 0, as they are at a solution.** Take 500 variables, and let output i be `p[i] * p[(i + 1) % 500] - 4`. With every variable at 2.1, `jacobian` took 3.9 s and 5,001 calls. With every variable at 2, it took 135 s and 53,001 calls. With 100 variables, that's 0.18 s and 5.5 s. The entries that I looked at were right. README.md gives that count of calls for a function that's 0 all around, but this function is cheap, and the time is 35 times as long for 11 times the calls.
+
+### Named gaps that could hurt a user, for the owner to decide
+Each of these gives a wrong answer with a tiny error, and no warning.
+- **Detail that's narrower than the first step.** `x + max(0, 1 - abs(x - 100))`, a butterfly spread on top of a share, has a kink at 99, with slopes of 1 and 2. It gives smooth, 1 ± 2e-14, after 11 calls. `x if x < 0.01, else 0` has a slope of 1 at 0. It gives a kink, or with `sin(x)`, 0.002 and a lower bound of 0, smooth, 0 ± 2e-18.
+- **A kink near a bound.** Rule 4 lets a cramped side's large error hide a kink, but the answer then has the other side's small error. `single(x*x + abs(x - 100))` at 100, with a lower bound of 99.99, gives smooth, 201 ± 0.004, though the left slope is 199.
+- **A function that rounds only its argument to an F32.** `cos(single(x))` at 130 gives 0 ± 1.8e-10, where the curve's slope is 0.93.
+- **A faint ripple.** `x*x + sin(x)` at 226,000 gives 2 ± 7.5e-8 at order 2, for 1.8925.
