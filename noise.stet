@@ -35,6 +35,9 @@ const loudest_stray = 1e4
 // Noise can move a one-sided slope by just its rounding bound, and floats add a little to that.
 const slack = 1.05
 
+// Slight noise is at most this many times the rounding of the values that it's in.
+const loudest_slight = 32.0
+
 // Returns the noise to go by when some is stated. A measured level has a margin, and its first rows
 // may have held a faint part of the function's shape. So it only counts as far as the later ones
 // bear it out, and not at all if the stated noise explains those.
@@ -49,9 +52,22 @@ pub fn at_least(stated: F64, measured: F64, rows: [Row]) -> F64 {
 
 // Noise that's too slight for a plateau still shows in the error. That has a margin of its own,
 // which would otherwise be applied twice. Returns 0 if the rows say nothing about the noise.
-pub fn slight_level(rows: [Row]) -> F64 {
+// Near a zero, `finest` is the rounding of the values that are nearest the point.
+pub fn slight_level(rows: [Row], finest: F64?) -> F64 {
   choice = verdict.choose(rows) else return 0.0
-  choice.error / rows[choice.index].gain / 2.0
+  best = rows[choice.index]
+  level = choice.error / best.gain / 2.0
+
+  // The best row's values may be far larger than those, and their noise would drown them.
+  least = finest else return level
+  min(level, min(choice.error / best.rounding / 2.0, loudest_slight) * least)
+}
+
+// Near a zero, slight noise shrinks along with the values, so no level describes it. This returns
+// how many times their rounding it is.
+pub fn excess(rows: [Row]) -> F64 {
+  calm = rows[min(verdict.end_of_loud(rows) + 2, rows.size)..].filter(row => row.trend is none)
+  max(1.0, (calm.map(row => verdict.loudness(row)).max() else 0.0) / 2.0)
 }
 
 // Looks for a stretch of erratic rows, which a smaller step didn't improve. In a tail that levels

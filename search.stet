@@ -4,6 +4,7 @@ import ./noise
 import ./samples { Bounds, Samples }
 import ./shape
 import ./single
+import ./sizes { Sizes }
 import ./stencil { Side, Stencil }
 import ./tableau { Row, Tableau }
 import ./tail
@@ -23,6 +24,9 @@ pub const one_sided_margin = 2.0
 
 // Where the noise is this many times what was stated, the statement tells nothing.
 const negligible_ratio = 100.0
+
+// Stray values say nothing of those whose rounding is this many times finer.
+const finer_ratio = 30.0
 
 pub data Estimate {
   value: F64,
@@ -45,6 +49,8 @@ pub type Search {
   pub readonly noise: F64 = 0.0,
   pub readonly is_noise_stated: Bool = false,
   widest: WidestSteps = WidestSteps {},
+  size: Sizes = Sizes {},
+  excess: F64 = 1.0,  // How many times their rounding the values are off.
 }
 
 // A row from a wider step than its side's would have stepped over a tail or a narrow curve, so it
@@ -68,6 +74,13 @@ data Descent {
   is_too_steep: Bool = false,  // Whether a difference overflowed that was more than noise.
 }
 
+// The descents of the two one-sided slopes.
+data Slopes { left: Descent = Descent {}, right: Descent = Descent {} }
+
+fn Slopes.meets_edge(self) -> Bool { @left.met_edge or @right.met_edge }
+
+fn Slopes.last_rows(self) -> List<Row> { @left.rows.last_items(1) + @right.rows.last_items(1) }
+
 // Measures f's noise around x, and how wide a step may be. The noise is at least the stated one.
 // Returns none if f(x) isn't finite. It chooses its own steps, unless it's given some.
 pub fn Search.start<E>(
@@ -86,39 +99,55 @@ pub fn Search.start<E>(
   center = search.samples.at(f, [x]) else panic("x is within the bounds")
   if not center[0].is_finite() { return none }
 
-  var left = search.slope_descent(f, :left), right = search.slope_descent(f, :right)
-  if single.has_rounded(search.samples.seen()) {
+  var slopes = search.slopes(f)
+  seen = search.samples.seen()
+  search.size =
+    sizes.measure(center[0], seen, slopes.left.rows, slopes.right.rows, slopes.meets_edge())
+  if single.has_rounded(seen) {
     search.allow_for_single(f, center[0], stated)
-    left = search.slope_descent(f, :left)
-    right = search.slope_descent(f, :right)
+    slopes = search.slopes(f)
+  }
+
+  search.measure(f, center[0], slopes, stated)
+  search
+}
+
+fn Search.slopes<E>(edit self, f: fn(F64) -> F64 fails E) -> Slopes fails E {
+  Slopes { left: @slope_descent(f, :left), right: @slope_descent(f, :right) }
+}
+
+// Measures the noise that's the same at every step, and limits the steps.
+fn Search.measure<E>(edit self, f: fn(F64) -> F64 fails E, center: F64, slopes: Slopes, stated: F64)
+    fails E {
+  finest = if @size.is_near_zero() {
+    slopes.last_rows().map(row => row.rounding / row.gain).min()
+  } else {
+    none
   }
 
   // Both sides go by the larger measure, since a side that's cramped by an edge may see no noise at
   // all: exp(x) - 1 is exactly 0 from 0 to 1e-16.
-  height = tail.height_above_zero(center[0], search.samples.seen(), left.met_edge or right.met_edge)
-  (left_plateau, left_stray) = search.gross_noise(f, left, :left, height)
-  (right_plateau, right_stray) = search.gross_noise(f, right, :right, height)
+  height = tail.height_above_zero(center, @samples.seen(), slopes.meets_edge())
+  (left_plateau, left_stray) = @gross_noise(f, slopes.left, :left, height, finest)
+  (right_plateau, right_stray) = @gross_noise(f, slopes.right, :right, height, finest)
 
   // An F32's rounding and stray values needn't show in these rows, so no stated noise overrules
   // them.
-  least = max(search.noise, max(left_stray, right_stray))
-  search.noise = max(least, max(left_plateau, right_plateau))
+  least = max(@noise, max(left_stray, right_stray))
+  @noise = max(least, max(left_plateau, right_plateau))
 
   // A faint tail would pass for slight noise, so it has to be found first. Any gross noise
   // changes the rows that it's found in.
-  search.widest = if search.noise == 0.0 {
-    widest_steps(left.rows, right.rows)
-  } else {
-    widest_steps(search.slope_descent(f, :left).rows, search.slope_descent(f, :right).rows)
-  }
+  @widest = if @noise == 0.0 { widest_steps(slopes) } else { widest_steps(@slopes(f)) }
 
-  search.noise =
-    max(search.noise, max(search.slight_noise(left, :left), search.slight_noise(right, :right)))
+  slight =
+    max(@slight_noise(slopes.left, :left, finest), @slight_noise(slopes.right, :right, finest))
+  @noise = max(@noise, slight)
   if stated > 0.0 {
-    search.allow_for_stated(f, stated, least, left.rows, right.rows)
+    @allow_for_stated(f, stated, least, slopes.left.rows, slopes.right.rows)
+  } else if @size.is_near_zero() and left_plateau + right_plateau == 0.0 {
+    @excess = max(noise.excess(slopes.left.rows), noise.excess(slopes.right.rows))
   }
-
-  search
 }
 
 // Goes by the stated noise, or `least`, unless the slopes' rows show more.
@@ -192,11 +221,16 @@ fn Search.gross_noise<E>(
   slope: Descent,
   side: Side,
   height: F64?,
+  finest: F64?,
 ) -> (F64, F64) fails E {
   plateau = @plateau_noise(f, slope.rows, side, height)
   if height is none { return (plateau, 0.0) }
 
   last = slope.rows.last() else return (plateau, 0.0)
+  if finest is some(least) and last.rounding / last.gain > finer_ratio * least {
+    return (plateau, 0.0)
+  }
+
   deeper = last.step * (-log_step_ratio * F64(noise.stray_rows)).exp()
   rows = @slope_descent(f, side, deeper).rows
   stray = noise.stray_level(rows) else return (plateau, 0.0)
@@ -223,12 +257,13 @@ fn Search.plateau_noise<E>(
   if noise.is_clear_beyond(rows, beyond.rows, level) { 0.0 } else { level }
 }
 
-fn widest_steps(left: [Row], right: [Row]) -> WidestSteps {
+fn widest_steps(slopes: Slopes) -> WidestSteps {
+  (left, right) = (slopes.left.rows, slopes.right.rows)
   WidestSteps { left: tail.widest_step(left, right), right: tail.widest_step(right, left) }
 }
 
-fn Search.slight_noise(self, slope: Descent, side: Side) -> F64 {
-  noise.slight_level(slope.rows.filter(row => row.step <= @widest.on(side)))
+fn Search.slight_noise(self, slope: Descent, side: Side, finest: F64?) -> F64 {
+  noise.slight_level(slope.rows.filter(row => row.step <= @widest.on(side)), finest)
 }
 
 // Estimates a derivative from one side, or from both at once.
@@ -328,7 +363,13 @@ fn Search.descend<E>(edit self, f: fn(F64) -> F64 fails E, stencil: Stencil, det
     }
 
     descent.steps_taken += 1
-    row = tableau.add(step, stencil.difference(step, points, values, @noise)) else {
+    var difference = stencil.difference(step, points, values, @noise)
+    if @excess > 1.0 {
+      own = stencil.difference(step, points, values, 0.0).rounding
+      difference.rounding = max(difference.rounding, @excess * own)
+    }
+
+    row = tableau.add(step, difference) else {
       descent.obstacle = obstacle_in(points, values)
       if stencil.is_too_steep(step, points, values, @noise) { descent.is_too_steep = true }
       continue
