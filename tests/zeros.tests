@@ -1,9 +1,9 @@
 // Tries functions that are 0 at the point, or nearly so, as they are where a fit or a search ends.
 
-import derivatives { Derivative, estimate }
+import derivatives { Bounds, Derivative, estimate }
 import random
 import derivatives/partials
-import ./helpers { between, power_of_ten }
+import ./helpers { between, covers, mixed_covers, power_of_ten }
 
 fn is_kink(result: Derivative, left: F64, right: F64) -> Bool {
   result is :kink(kink)
@@ -51,4 +51,35 @@ test "every kink at a zero is reported with both slopes, however they compare" {
     result = estimate(t => fold * (t - x).abs() + slope * rise.at(t - x), x, 1 + rng.below(2))
     expect is_kink(result, slope - fold, slope + fold)
   }
+}
+
+test "an exact fit on a bound has its curvature" {
+  bounds = Bounds { low: 0.0 }
+  expect covers(estimate(x => (10.0 * x.exp() - 10.0).powi(2), 0.0, 2, bounds), 200.0, 1e-3)
+  expect covers(estimate(x => (10.0 * (1.0 + x) - 10.0).powi(2), 0.0, 2, bounds), 200.0, 1e-3)
+}
+
+test "so has every entry of its Hessian" {
+  rows = partials.hessian(
+    p => (p[0] + p[1].exp() - 2.0).powi(2),
+    [1.0, 0.0],
+    [Bounds {}, Bounds { low: 0.0 }],
+  )
+  expect mixed_covers(rows, 2.0, 1e-5)
+  for i in 0..2 {
+    expect rows[i][i] is :diagonal(:smooth(found)) and covers(:smooth(found), 2.0, 1e-5)
+  }
+}
+
+test "a close fit on a bound has its slope" {
+  x = -2e-8
+  result = estimate(
+    t => (t.exp() - 0.99999).powi(2) + ((2.0 * t).exp() - 1.0).powi(2),
+    x,
+    1,
+    Bounds { low: x },
+  )
+  truth = 2.0 * (x.expm1() + (1.0 - 0.99999)) * x.exp() + 4.0 * (2.0 * x).expm1() * (2.0 * x).exp()
+  expect truth.is_near(1.97999996e-5, 1e-13)
+  expect covers(result, truth, 1e-9)
 }
