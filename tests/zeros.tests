@@ -4,6 +4,7 @@ import derivatives { Bounds, Derivative, estimate }
 import random
 import derivatives/partials
 import ./helpers { between, covers, mixed_covers, power_of_ten }
+import ./residuals { Edge, draw_residual, near_zero, signed_power }
 
 fn is_kink(result: Derivative, left: F64, right: F64) -> Bool {
   result is :kink(kink)
@@ -82,4 +83,39 @@ test "a close fit on a bound has its slope" {
   truth = 2.0 * (x.expm1() + (1.0 - 0.99999)) * x.exp() + 4.0 * (2.0 * x).expm1() * (2.0 * x).exp()
   expect truth.is_near(1.97999996e-5, 1e-13)
   expect covers(result, truth, 1e-9)
+}
+
+// An error that was always huge would cover the truth too, so each has a limit.
+test "a squared residual has its derivatives, at its zero or beside it, on a bound or not" {
+  set_time_limit(120s)
+  (edge, order) = (each(Edge.all), each(1, 2))
+  var rng = random.new(2033)
+  for _ in 0..60 {
+    (residual, x) = (draw_residual(edit rng), near_zero(edit rng))
+    result = estimate(t => residual.at(t).powi(2), x, order, edge.at(x))
+    expect covers(result, residual.of_square(x, order), 1e-4 * residual.size.powi(2))
+  }
+}
+
+test "so has a sum of squares that can't quite reach 0" {
+  set_time_limit(120s)
+  (edge, order) = (each(Edge.all), each(1, 2))
+  var rng = random.new(2033)
+  for _ in 0..60 {
+    (one, other) = (draw_residual(edit rng), draw_residual(edit rng))
+    (x, offset) = (near_zero(edit rng), signed_power(edit rng, -12.0, -1.0))
+    result = estimate(t => (one.at(t) + offset).powi(2) + other.at(t).powi(2), x, order, edge.at(x))
+    truth = one.of_square(x, order, offset) + other.of_square(x, order)
+    expect covers(result, truth, 1e-4 * (one.size + other.size).powi(2))
+  }
+}
+
+test "a real kink on top of such a function is still reported" {
+  set_time_limit(120s)
+  var rng = random.new(2033)
+  for _ in 0..100 {
+    (residual, fold) = (draw_residual(edit rng), power_of_ten(edit rng, -4.0, 1.0))
+    result = estimate(t => residual.at(t).powi(2) + fold * t.abs(), 0.0, 1 + rng.below(2))
+    expect is_kink(result, -fold, fold)
+  }
 }
