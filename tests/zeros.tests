@@ -119,3 +119,17 @@ test "a real kink on top of such a function is still reported" {
     expect is_kink(result, -fold, fold)
   }
 }
+
+// The squared distance from (a, 0) to a point on the unit circle. Its slope is 2a sin(x).
+fn distance(x: F64, a: F64) -> F64 { (x.cos() - a).powi(2) + x.sin().powi(2) }
+
+test "just beside a minimum, a slope is within its error" {
+  (a, x) = each((1.001, -2e-7), (0.99999, 5.6e-6))
+  expect covers(estimate(t => distance(t, a), x), 2.0 * a * x.sin(), 1e-10)
+}
+
+test "and a second derivative keeps its digits" {
+  expect covers(estimate(t => distance(t, 0.999999), 1e-5, 2), 2.0 * 0.999999 * 1e-5.cos(), 1e-6)
+  rows = partials.hessian(p => (p[0] + p[1] - 1.0) * (p[0] + p[1] - 1.0), [1.0, -3e-16])
+  expect mixed_covers(rows, 2.0, 1e-6)
+}
