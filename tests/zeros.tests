@@ -133,3 +133,43 @@ test "and a second derivative keeps its digits" {
   rows = partials.hessian(p => (p[0] + p[1] - 1.0) * (p[0] + p[1] - 1.0), [1.0, -3e-16])
   expect mixed_covers(rows, 2.0, 1e-6)
 }
+
+test "that's so however low the minimum is, and however near" {
+  set_time_limit(120s)
+  (edge, order) = (each(Edge.all), each(1, 2))
+  var rng = random.new(2033)
+  for _ in 0..100 {
+    (a, x) = (1.0 + signed_power(edit rng, -10.0, -2.0), signed_power(edit rng, -10.0, -2.0))
+    truth = 2.0 * a * (if order == 1 { x.sin() } else { x.cos() })
+    expect covers(estimate(t => distance(t, a), x, order, edge.at(x)), truth, 1e-6)
+  }
+}
+
+test "a mixed entry keeps its digits where a constraint is all but met" {
+  set_time_limit(120s)
+  edge = each(Edge.all)
+  var rng = random.new(2033)
+  for _ in 0..30 {
+    (residual, y) = (draw_residual(edit rng), near_zero(edit rng))
+    weight = residual.size * between(edit rng, 0.3, 2.0)
+    rows = partials.hessian(
+      p => (weight * (p[0] - 1.0) + residual.at(p[1])).powi(2),
+      [1.0, y],
+      [Bounds {}, edge.at(y)],
+    )
+    truth = 2.0 * weight * residual.jet(y)[1]
+    expect mixed_covers(rows, truth, 1e-4 * truth.abs())
+  }
+}
+
+// The values can't tell such a ripple from rounding, unless they're looked at closely.
+test "a faint ripple at a zero isn't taken for noise" {
+  set_time_limit(120s)
+  var rng = random.new(2033)
+  for _ in 0..100 {
+    (width, height) = (power_of_ten(edit rng, -9.0, -4.0), power_of_ten(edit rng, -12.0, -10.0))
+    phase = between(edit rng, 0.0, 6.0)
+    result = estimate(t => t - 1.0 + height * ((t - 1.0) / width + phase).sin(), 1.0)
+    expect covers(result, 1.0 + height / width * phase.cos())
+  }
+}
