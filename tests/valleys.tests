@@ -1,7 +1,10 @@
 // Tries directions at points where the function or its slope is 0, or nearly so, as they are where
 // a line search ends.
 
+import random { Rng }
 import derivatives/partials { Partial, directional }
+import ./helpers { between }
+import ./residuals { Edge, draw_residual, near_zero }
 
 fn covers(answer: Partial, truth: F64, tolerance: F64 = F64.infinity()) -> Bool {
   answer is :smooth(found) and found.value.is_near(truth, found.error) and found.error < tolerance
@@ -14,4 +17,40 @@ test "a slope is right where the function's own terms cancel" {
   expect covers(logarithm, 0.01 / 1.01 + 2e-6, 1e-9)
   expect covers(directional(p => p[0].exp() - 1.0 - p[0], [0.0], [1.0]), 0.0, 1e-9)
   expect covers(directional(p => p[0].exp() - 1.0 + p[1], [0.0, 0.0], [1.0, -1.0]), 0.0, 1e-9)
+}
+
+// Whole components matter, since they keep a line's points on a grid.
+fn draw_speed(edit rng: Rng) -> F64 {
+  [-1.0, 1.0][rng.below(2)]
+    * [1.0, F64(1 + rng.below(9)), between(edit rng, 0.3, 2.0)][rng.below(3)]
+}
+
+test "near any such minimum, every direction has the slope that the gradient gives" {
+  set_time_limit(120s)
+  edge = each(Edge.all)
+  var rng = random.new(2033)
+  for _ in 0..100 {
+    residual = draw_residual(edit rng)
+    tangent = residual.jet(0.0)[1]
+    (x, y) = (near_zero(edit rng), near_zero(edit rng))
+    (a, b) = (draw_speed(edit rng), draw_speed(edit rng))
+    var calls = 0
+    answer = directional(
+      p => {
+        calls += 1
+        residual.at(p[0]) - tangent * p[0] + p[1] * p[1]
+      },
+      [x, y],
+      [a, b],
+      1,
+      [edge.at(x), Edge.free.at(y)],
+    )
+
+    expect covers(
+      answer,
+      (residual.jet(x)[1] - tangent) * a + 2.0 * y * b,
+      1e-7 * max(residual.size, 1.0),
+    )
+    expect calls < 200
+  }
 }
