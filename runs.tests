@@ -1,0 +1,36 @@
+import ./misfit { Sample }
+
+// Returns the misfits to the right of 0, at steps that fall by 1.7 from 0.4.
+fn misfits_of(f: fn(F64) -> F64) -> Misfits {
+  Misfits(List.filled_by(90, i => {
+    step = 0.4 / 1.7.powi(i)
+    Sample { step, rise: f(step) - f(0.0), rounding: F64.epsilon() * f(step).abs() + 1e-300 }
+  }))
+}
+
+// Returns how each run ends, of those that are erratic and low.
+fn endings(f: fn(F64) -> F64) -> List<Ending> {
+  misfits = misfits_of(f)
+  size = Sizes { center: 0.0, largest: f(0.4).abs() }
+  all_in(misfits)
+    .filter(run => is_erratic(run) and is_low(run, size))
+    .map(run => ending(run, misfits, false))
+}
+
+test "a curve's shape makes no such run, and nor does a knot" {
+  expect endings(x => x.expm1().powi(2)).is_empty()
+  expect endings(x => x + max(x - 1e-6, 0.0)).is_empty()
+}
+
+test "a subtraction makes one that ends in a cliff, even if it's squared" {
+  power = each(1, 2)
+  expect endings(x => (x.exp() - 1.0).powi(power)).has(:cliff)
+}
+
+test "stairs that are tall don't count" {
+  expect endings(x => 1e-3 * (x / 1e-3).floor()).is_empty()
+}
+
+test "a wave makes one that ends smoothly" {
+  expect endings(x => x + 1e-9 * (x / 1e-9).sin()) == [:smooth]
+}
