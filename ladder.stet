@@ -38,11 +38,12 @@ pub fn Ladder.measure<E>(
   probe.prepare(along, 2)
   left = probe.reach(along, :left)
   right = probe.reach(along, :right)
-  Ladder { x, noise: noise_of(probe), bounds, steps: probe.steps, left, right }
+  noise = noise_of(probe, max(left?.best else 0.0, right?.best else 0.0))
+  Ladder { x, noise, bounds, steps: probe.steps, left, right }
 }
 
-fn noise_of(probe: Search) -> Noise {
-  Noise { level: probe.noise, is_stated: probe.is_noise_stated }
+fn noise_of(probe: Search, distance: F64) -> Noise {
+  Noise { level: probe.noise_at(distance), is_stated: probe.is_noise_stated }
 }
 
 // Returns a value of the variable that's well within its scale and its bounds.
@@ -73,9 +74,9 @@ pub fn Ladder.fitted<E>(self, line: fn(F64) -> F64 fails E, stated: F64) -> Ladd
 
     var probe = Search.start(line, @x, bounds, stated, steps) else break
     probe.prepare(line, 2)
-    noise = @noise.or_larger(noise_of(probe))
-    probe.allow_for(noise.level)
+    probe.allow_for(@noise.level)
     reach = probe.reach(line, side) else continue
+    noise = @noise.or_larger(noise_of(probe, reach.best))
     if is_partial and is_near_end(steps, reach.widest) { continue }
 
     // Within a stated noise, a cusp's slope can seem to settle, at steps that would hide the cusp.

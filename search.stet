@@ -1,6 +1,8 @@
 // Chooses the steps, and runs a stencil down them until rounding noise takes over.
 
+import ./misfit { Misfits, Sample }
 import ./noise
+import ./profile { Profile }
 import ./samples { Bounds, Samples }
 import ./shape
 import ./single
@@ -51,6 +53,9 @@ pub type Search {
   widest: WidestSteps = WidestSteps {},
   size: Sizes = Sizes {},
   excess: F64 = 1.0,  // How many times their rounding the values are off.
+  is_single: Bool = false,
+  profile: Profile = Profile(),  // The noise at each distance, where one level won't do.
+  depth: F64 = F64.infinity(),   // The one-sided slopes go down at least this far.
 }
 
 // A row from a wider step than its side's would have stepped over a tail or a narrow curve, so it
@@ -81,6 +86,8 @@ fn Slopes.meets_edge(self) -> Bool { @left.met_edge or @right.met_edge }
 
 fn Slopes.last_rows(self) -> List<Row> { @left.rows.last_items(1) + @right.rows.last_items(1) }
 
+fn Slopes.last_step(self) -> F64 { @last_rows().map(row => row.step).min() else F64.infinity() }
+
 // Measures f's noise around x, and how wide a step may be. The noise is at least the stated one.
 // Returns none if f(x) isn't finite. It chooses its own steps, unless it's given some.
 pub fn Search.start<E>(
@@ -108,6 +115,7 @@ pub fn Search.start<E>(
     slopes = search.slopes(f)
   }
 
+  if search.size.is_near_zero() { search.allow_for_profile(f, edit slopes, stated) }
   search.measure(f, center[0], slopes, stated)
   search
 }
@@ -138,7 +146,12 @@ fn Search.measure<E>(edit self, f: fn(F64) -> F64 fails E, center: F64, slopes: 
 
   // A faint tail would pass for slight noise, so it has to be found first. Any gross noise
   // changes the rows that it's found in.
-  @widest = if @noise == 0.0 { widest_steps(slopes) } else { widest_steps(@slopes(f)) }
+  if @noise == 0.0 {
+    @widest = @tail_steps(slopes)
+  } else {
+    noisy = @slopes(f)
+    @widest = @tail_steps(noisy)
+  }
 
   slight =
     max(@slight_noise(slopes.left, :left, finest), @slight_noise(slopes.right, :right, finest))
@@ -148,6 +161,63 @@ fn Search.measure<E>(edit self, f: fn(F64) -> F64 fails E, center: F64, slopes: 
   } else if @size.is_near_zero() and left_plateau + right_plateau == 0.0 {
     @excess = max(noise.excess(slopes.left.rows), noise.excess(slopes.right.rows))
   }
+}
+
+// Measures the noise at each distance, and takes the slopes again if there is any.
+fn Search.allow_for_profile<E>(
+  edit self,
+  f: fn(F64) -> F64 fails E,
+  edit slopes: Slopes,
+  stated: F64,
+) fails E {
+  if not @find_profile(f, slopes, stated) { return }
+  @depth = slopes.last_step()
+  slopes = @slopes(f)
+}
+
+// Returns whether it found any noise.
+fn Search.find_profile<E>(edit self, f: fn(F64) -> F64 fails E, slopes: Slopes, stated: F64) -> Bool
+    fails E {
+  var measured = Profile()
+  @measure_side(f, edit measured, slopes.left, :left, stated)
+  @measure_side(f, edit measured, slopes.right, :right, stated)
+  if measured.is_empty() { return false }
+
+  @profile = measured
+  true
+}
+
+fn Search.measure_side<E>(
+  edit self,
+  f: fn(F64) -> F64 fails E,
+  edit measured: Profile,
+  slope: Descent,
+  side: Side,
+  stated: F64,
+) fails E {
+  misfits = @misfits(f, slope, side)
+  measured.measure(misfits, @size, not verdict.ends_quietly(slope.rows), stated)
+}
+
+// Returns the misfits of the values that a slope has sampled, after the last that wasn't finite.
+fn Search.misfits<E>(edit self, f: fn(F64) -> F64 fails E, slope: Descent, side: Side) -> Misfits
+    fails E {
+  stencil = Stencil.slope(side)
+  last = slope.rows.last()?.step else F64.infinity()
+  var beside = List<Sample>()
+  for step in @steps.filter(step => step >= last) {
+    points = stencil.points(@x, step)
+    values = @samples.at(f, points) else continue
+    difference = stencil.difference(step, points, values, max(@noise, @single_noise(values)))
+    rounding = difference.rounding / difference.gain
+    if rounding.is_finite() {
+      beside.push(Sample { step, rise: values[1] - values[0], rounding })
+    } else {
+      beside.clear()
+    }
+  }
+
+  Misfits(beside)
 }
 
 // Goes by the stated noise, or `least`, unless the slopes' rows show more.
@@ -202,6 +272,7 @@ fn Search.narrow_to_shape<E>(edit self, f: fn(F64) -> F64 fails E, order: Int, d
 // fit on one tread, where the slope is an artifact, unless the stated noise covers those stairs.
 fn Search.allow_for_single<E>(edit self, f: fn(F64) -> F64 fails E, center: F64, stated: F64)
     fails E {
+  @is_single = true
   @noise = max(single.rounding(center), stated)
   left = @slope_descent(f, :left)
   right = @slope_descent(f, :right)
@@ -250,6 +321,9 @@ fn Search.plateau_noise<E>(
   side: Side,
   height: F64?,
 ) -> F64 fails E {
+  // If the rows settle within the profile, one level for all the steps would only cost digits.
+  if not @profile.is_empty() and verdict.choose(rows) is not none { return 0.0 }
+
   level = noise.plateau_level(rows, height) else return 0.0
   if not noise.is_brief(rows) { return level }
 
@@ -257,9 +331,26 @@ fn Search.plateau_noise<E>(
   if noise.is_clear_beyond(rows, beyond.rows, level) { 0.0 } else { level }
 }
 
-fn widest_steps(slopes: Slopes) -> WidestSteps {
-  (left, right) = (slopes.left.rows, slopes.right.rows)
-  WidestSteps { left: tail.widest_step(left, right), right: tail.widest_step(right, left) }
+fn Search.tail_steps(self, slopes: Slopes) -> WidestSteps {
+  left = if @depth.is_finite() {
+    verdict.until_quiet(slopes.left.rows)
+  } else {
+    slopes.left.rows[..]
+  }
+
+  right = if @depth.is_finite() {
+    verdict.until_quiet(slopes.right.rows)
+  } else {
+    slopes.right.rows[..]
+  }
+
+  WidestSteps { left: @tail_step(left, right), right: @tail_step(right, left) }
+}
+
+// A hump among the steps where the profile found noise is just that noise.
+fn Search.tail_step(self, rows: [Row], opposite: [Row]) -> F64 {
+  step = tail.widest_step(rows, opposite)
+  if step < @profile.start { F64.infinity() } else { step }
 }
 
 fn Search.slight_noise(self, slope: Descent, side: Side, finest: F64?) -> F64 {
@@ -275,7 +366,8 @@ pub fn Search.run<E>(edit self, f: fn(F64) -> F64 fails E, side: Side, order: In
   }
 
   stencil = Stencil.of(side, order) else return :overflow
-  detail = @detail(f, side)
+  depth = if order == 1 and side != :central { @depth } else { F64.infinity() }
+  detail = min(@detail(f, side), depth)
   @outcome_of(@descend(f, stencil, detail), side)
 }
 
@@ -313,6 +405,8 @@ fn Search.detail<E>(edit self, f: fn(F64) -> F64 fails E, side: Side) -> F64 fai
   step
 }
 
+pub fn Search.noise_at(self, distance: F64) -> F64 { max(@noise, @profile.at(distance)) }
+
 // Allows for noise that was found elsewhere.
 pub fn Search.allow_for(edit self, level: F64) { @noise = max(@noise, level) }
 
@@ -348,7 +442,7 @@ fn Search.slope_descent<E>(
   side: Side,
   detail: F64 = F64.infinity(),
 ) -> Descent fails E {
-  @descend(f, Stencil.slope(side), detail)
+  @descend(f, Stencil.slope(side), if side == :central { detail } else { min(detail, @depth) })
 }
 
 // Doesn't stop at a step that's larger than `detail`.
@@ -363,7 +457,8 @@ fn Search.descend<E>(edit self, f: fn(F64) -> F64 fails E, stencil: Stencil, det
     }
 
     descent.steps_taken += 1
-    var difference = stencil.difference(step, points, values, @noise)
+    level = @noise_on(stencil, step, values)
+    var difference = stencil.difference(step, points, values, level)
     if @excess > 1.0 {
       own = stencil.difference(step, points, values, 0.0).rounding
       difference.rounding = max(difference.rounding, @excess * own)
@@ -371,7 +466,7 @@ fn Search.descend<E>(edit self, f: fn(F64) -> F64 fails E, stencil: Stencil, det
 
     row = tableau.add(step, difference) else {
       descent.obstacle = obstacle_in(points, values)
-      if stencil.is_too_steep(step, points, values, @noise) { descent.is_too_steep = true }
+      if stencil.is_too_steep(step, points, values, level) { descent.is_too_steep = true }
       continue
     }
 
@@ -382,6 +477,26 @@ fn Search.descend<E>(edit self, f: fn(F64) -> F64 fails E, stencil: Stencil, det
   }
 
   descent
+}
+
+// Returns the noise in a stencil's values, each of which counts as much as its weight.
+fn Search.noise_on(self, stencil: Stencil, step: F64, values: [F64]) -> F64 {
+  if @profile.is_empty() and not @is_single { return @noise }
+
+  var total = 0.0, weight = 0.0
+  for i, offset in stencil.offsets {
+    level = max(@profile.at(offset.abs() * step), @single_noise(values[i..i + 1]))
+    total += stencil.weights[i].abs() * level
+    weight += stencil.weights[i].abs()
+  }
+
+  max(@noise, total / weight)
+}
+
+// Near a zero, an F32's rounding at x says nothing about that of these values.
+fn Search.single_noise(self, values: [F64]) -> F64 {
+  if not @is_single or not @size.is_near_zero() { return 0.0 }
+  values.sum(value => single.rounding(value)) / F64(values.size)
 }
 
 fn obstacle_in(points: [F64], values: [F64]) -> Outcome {

@@ -27,6 +27,15 @@ pub fn is_finished(rows: [Row]) -> Bool {
   last.rounding >= 0.9 * before.rounding and last.rounding >= F64.smallest_normal()
 }
 
+// Returns the rows that a descent would have stopped at, had it not been made to go deeper.
+pub fn until_quiet(rows: [Row]) -> [Row] {
+  for end in end_of_loud(rows)..rows.size {
+    if ends_quietly(rows[..end]) { return rows[..end] }
+  }
+
+  rows
+}
+
 // Returns the row to report, or none if the rows don't approach a limit.
 pub fn choose(rows: [Row], is_noise_stated: Bool = false) -> Choice? {
   // A row before the last loud one can have a tiny error and still be wrong, as when the step is
@@ -154,7 +163,7 @@ fn ends_near_rounding(rows: [Row]) -> Bool {
   rows.size >= quiet_run and rows.last_items(quiet_run).all(row => loudness(row) <= 3.0)
 }
 
-fn ends_quietly(rows: [Row]) -> Bool {
+pub fn ends_quietly(rows: [Row]) -> Bool {
   rows.size >= quiet_run and rows.last_items(quiet_run).all(row => is_quiet(row))
 }
 
