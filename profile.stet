@@ -18,12 +18,18 @@ const decay = 0.75
 // Before a run, the noise is taken to grow no faster than the step, whose logarithm this is.
 const fastest_growth = 0.55
 
+// Noise and a ripple that are within this factor of each other are the same thing.
+const same_ratio = 30.0
+
 // The noise is at least this much, from this distance outward.
 data Level { step: F64, noise: F64 }
 
 pub type Profile {
   levels: List<Level> = [],
-  pub readonly start: F64 = 0.0,  // The widest step at which noise was seen.
+  pub readonly start: F64 = 0.0,                   // The widest step at which noise was seen.
+  pub readonly ripple_step: F64 = F64.infinity(),  // A step that can follow any faint ripple.
+  ripple_height: F64 = 0.0,
+  wave_height: F64 = 0.0,
 }
 
 pub fn Profile.new() -> Profile { Profile {} }
@@ -39,8 +45,21 @@ pub fn Profile.at(self, distance: F64) -> F64 {
   noise
 }
 
-// Takes in one side.
-pub fn Profile.measure(edit self, misfits: Misfits, size: Sizes, has_run_out: Bool, stated: F64) {
+// Whether what passed for noise on one side was seen to be smooth on the other.
+pub fn Profile.is_in_doubt(self) -> Bool {
+  0.0 < @ripple_height <= same_ratio * @at(0.0)
+    or 0.0 < @wave_height <= same_ratio * @at(F64.infinity())
+}
+
+// Takes in one side. `beside` is the function at a distance on that side.
+pub fn Profile.measure<E>(
+  edit self,
+  beside: fn(F64) -> F64 fails E,
+  misfits: Misfits,
+  size: Sizes,
+  has_run_out: Bool,
+  stated: F64,
+) fails E {
   var outer = 0.0
   for run in runs.all_in(misfits) {
     // What's no taller than the noise further out is noise too, however small the function is here.
@@ -50,7 +69,11 @@ pub fn Profile.measure(edit self, misfits: Misfits, size: Sizes, has_run_out: Bo
     is_noise = match runs.ending(run, misfits, has_run_out) {
       :cliff | :run_out => true
       :faded => size.is_near_zero()
-      :unclear | :smooth => false
+      :unclear => size.is_near_zero() and @is_stairs(beside, run)
+      :smooth => {
+        @wave_height = max(@wave_height, height(run.last_items(window)))
+        false
+      }
     }
 
     if is_noise {
@@ -58,6 +81,16 @@ pub fn Profile.measure(edit self, misfits: Misfits, size: Sizes, has_run_out: Bo
       outer = max(outer, height(run))
     }
   }
+}
+
+// Tells fine stairs from a faint ripple, which it takes note of.
+fn Profile.is_stairs<E>(edit self, beside: fn(F64) -> F64 fails E, run: [Misfit]) -> Bool fails E {
+  top = height(run.last_items(window))
+  if top <= @at(0.0) or runs.is_rough_up_close(beside, run) { return true }
+
+  @ripple_step = min(@ripple_step, run[run.size - 3].step)
+  @ripple_height = top
+  false
 }
 
 // Adds a level at each misfit's step, for a run of noise.

@@ -23,6 +23,10 @@ const roughest_stairs = 1e-5 / 6.0
 const hidden_depth = 8.0
 const plain_depth = 1e7
 
+// How often a stretch is halved to see if it's still rough, and how many of the last rounds count.
+const halvings = 8
+const telling_halvings = 2
+
 // Returns the runs, from the largest steps to the smallest.
 pub fn all_in(misfits: Misfits) -> List<List<Misfit>> {
   rough = misfits.all.filter(misfit => misfit.is_rough())
@@ -112,4 +116,22 @@ pub fn ending(run: [Misfit], misfits: Misfits, has_run_out: Bool) -> Ending {
   floor = max(last.rounding, height(later[min(window, later.size)..].first_items(3)))
   depth = min(loudness, height(tail) / floor)
   if depth < hidden_depth { :faded } else if depth < plain_depth { :unclear } else { :smooth }
+}
+
+// A stair's edge is as tall however closely it's looked at, while a ripple flattens out. So this
+// halves a stretch near the run's end again and again, and keeps the half that bends oddly.
+// `beside` is the function at a distance from the point.
+pub fn is_rough_up_close<E>(beside: fn(F64) -> F64 fails E, run: [Misfit]) -> Bool fails E {
+  var start = run.last_items(fewest_erratic)[0].step, spacing = start / 2.0, worst = 0.0
+  for round in 0..halvings {
+    values = List.filled_by(5, i => beside(start + F64(i) * spacing))
+    bends = List.filled_by(3, i => (values[i + 2] - values[i + 1]) - (values[i + 1] - values[i]))
+    usual = bends.sorted_by(bend => bend)[1]
+    at = bends.find_max_by(bend => (bend - usual).abs()) else panic("there are three")
+    if round >= halvings - telling_halvings { worst = max(worst, (bends[at] - usual).abs()) }
+    start += F64(at) * spacing
+    spacing /= 2.0
+  }
+
+  worst > height(run.last_items(window))
 }

@@ -30,6 +30,9 @@ const negligible_ratio = 100.0
 // Stray values say nothing of those whose rounding is this many times finer.
 const finer_ratio = 30.0
 
+// Noise that's this many times the rounding of f(x) calls for wider steps in a mixed entry.
+const heavy_ratio = 100.0
+
 pub data Estimate {
   value: F64,
   error: F64,  // The true derivative is very likely within this distance of the value.
@@ -54,8 +57,9 @@ pub type Search {
   size: Sizes = Sizes {},
   excess: F64 = 1.0,  // How many times their rounding the values are off.
   is_single: Bool = false,
-  profile: Profile = Profile(),  // The noise at each distance, where one level won't do.
-  depth: F64 = F64.infinity(),   // The one-sided slopes go down at least this far.
+  profile: Profile = Profile(),       // The noise at each distance, where one level won't do.
+  depth: F64 = F64.infinity(),        // The one-sided slopes go down at least this far.
+  ripple_step: F64 = F64.infinity(),  // A step that can follow what may be a faint ripple.
 }
 
 // A row from a wider step than its side's would have stepped over a tail or a narrow curve, so it
@@ -68,6 +72,10 @@ fn WidestSteps.on(self, side: Side) -> F64 {
     :right => @right
     :central => min(@left, @right)
   }
+}
+
+fn WidestSteps.within(self, other: WidestSteps) -> WidestSteps {
+  WidestSteps { left: min(@left, other.left), right: min(@right, other.right) }
 }
 
 // What one stencil saw on its way down. If it had to skip its last step, `obstacle` says why.
@@ -153,6 +161,9 @@ fn Search.measure<E>(edit self, f: fn(F64) -> F64 fails E, center: F64, slopes: 
     @widest = @tail_steps(noisy)
   }
 
+  // Steps that follow a ripple give an error that covers its slope, and that of the curve under it.
+  @widest = @widest.within(WidestSteps { left: @ripple_step, right: @ripple_step })
+
   slight =
     max(@slight_noise(slopes.left, :left, finest), @slight_noise(slopes.right, :right, finest))
   @noise = max(@noise, slight)
@@ -181,7 +192,10 @@ fn Search.find_profile<E>(edit self, f: fn(F64) -> F64 fails E, slopes: Slopes, 
   var measured = Profile()
   @measure_side(f, edit measured, slopes.left, :left, stated)
   @measure_side(f, edit measured, slopes.right, :right, stated)
-  if measured.is_empty() { return false }
+  if measured.is_empty() or measured.is_in_doubt() {
+    if stated == 0.0 { @ripple_step = measured.ripple_step }
+    return false
+  }
 
   @profile = measured
   true
@@ -196,7 +210,14 @@ fn Search.measure_side<E>(
   stated: F64,
 ) fails E {
   misfits = @misfits(f, slope, side)
-  measured.measure(misfits, @size, not verdict.ends_quietly(slope.rows), stated)
+  (size, sign) = (@size, if side == :left { -1.0 } else { 1.0 })
+  measured.measure(
+    distance => (@samples.at(f, [@x + sign * distance]) else panic("it's between two samples"))[0],
+    misfits,
+    size,
+    not verdict.ends_quietly(slope.rows),
+    stated,
+  )
 }
 
 // Returns the misfits of the values that a slope has sampled, after the last that wasn't finite.
@@ -421,10 +442,17 @@ pub fn Search.reach<E>(edit self, f: fn(F64) -> F64 fails E, side: Side) -> Reac
     return Reach { widest: step, best: step }
   }
 
-  Reach {
-    widest: @first_step(rows, min(verdict.end_of_loud(rows), choice.index)),
-    best: @first_step(rows, choice.index),
+  // Where the noise shrinks with the step, many rows are about as good. A second derivative does
+  // far better at the widest of them.
+  is_heavy = @profile.at(rows[choice.index].step) > heavy_ratio * F64.epsilon() * @size.center
+  best = if is_heavy and not @is_noise_stated {
+    verdict.widest_good(rows, choice)
+  } else {
+    choice.index
   }
+
+  loud_end = verdict.end_of_loud(rows)
+  Reach { widest: @first_step(rows, min(loud_end, choice.index)), best: @first_step(rows, best) }
 }
 
 // Returns the widest step that one of the rows rests on, as far as the limits on the steps allow.

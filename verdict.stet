@@ -15,6 +15,9 @@ pub const window = 6
 // If each change is more than this part of the one before, the estimates have no usable limit.
 const slowest_drift = 0.97
 
+// A row whose error is within this factor of the best one's is nearly as good.
+const good_ratio = 30.0
+
 pub data Choice { index: Int, error: F64 }
 
 // Whether rounding noise has taken over, so that a smaller step can't do better.
@@ -67,6 +70,16 @@ pub fn choose(rows: [Row], is_noise_stated: Bool = false) -> Choice? {
   }
 
   best
+}
+
+// Returns the first row that's nearly as good as the best.
+pub fn widest_good(rows: [Row], best: Choice) -> Int {
+  loud_end = end_of_loud(rows)
+  for at in loud_end..best.index {
+    if error_at(rows, at, loud_end, none) <= good_ratio * best.error { return at }
+  }
+
+  best.index
 }
 
 // Whether the rows have come to rest, with no drift left for the rounding to hide.
