@@ -5,6 +5,7 @@ import ./derivatives { Estimate, Problem, Side }
 import ./line { Line }
 import ./origin { Trail }
 import ./partials { Partial, entry_of, problem_entry }
+import ./sizes { zero_ratio }
 
 // A well-behaved slope has to take fewer than 200 calls.
 const most_calls = 199
@@ -38,9 +39,15 @@ const nudge_size = 4096.0
 
 data TooCostly {}
 
-pub fn estimate<E>(f: fn([F64]) -> List<F64> fails E, path: Line, order: Int, noise: F64) -> Partial
-    fails E {
-  var trail = Trail(path.origin), level = noise
+pub fn estimate<E>(
+  f: fn([F64]) -> List<F64> fails E,
+  given: Line,
+  order: Int,
+  noise: F64,
+) -> Partial fails E {
+  var trail = Trail(given.origin), level = noise
+  is_small = is_near_zero(t => value_at(f, given, edit trail, given.point(t)), given)
+  path = if is_small { given.uneven() } else { given }
   var first = first_look(t => value_at(f, path, edit trail, path.point(t)), path, order, noise)
   if first is :unsettled(stuck) {
     level += rounding_noise(point => value_at(f, path, edit trail, point), path)
@@ -105,6 +112,15 @@ fn value_at<E>(
   trail.at(f, path.origin, point)
 }
 
+// Goes by the first step, which a search takes anyway.
+fn is_near_zero<E>(along: fn(F64) -> F64 fails E, path: Line) -> Bool fails E {
+  center = along(0.0).abs()
+  if not center.is_finite() { return false }
+  step = path.first_steps(1).last() else return false
+  values = [-step, 0.0, step].filter(t => path.bounds(0.0).allows(t)).map(t => along(t).abs())
+  zero_ratio * center <= (values.max() else 0.0)
+}
+
 fn first_look<E>(along: fn(F64) -> F64 fails E, path: Line, order: Int, noise: F64) -> Partial
     fails E {
   attempt(along, path, path.coarse_grain, path.first_steps(usual_steps), order, noise)
@@ -137,7 +153,9 @@ fn refined<E>(
   found: Estimate,
   used_every_step: Bool,
 ) -> Partial fails E {
-  if found.error <= good_error * found.value.abs() { return :smooth(found) }
+  // Near a zero, steps that ran out may all have been on one tread, where the error looks good.
+  is_suspect = used_every_step and path.is_uneven
+  if found.error <= good_error * found.value.abs() and not is_suspect { return :smooth(found) }
 
   width = narrow_ratio * path.scale
   if found.step < width {
@@ -231,15 +249,30 @@ fn attempt<E>(
   noise: F64,
 ) -> Partial fails E {
   derivative = derivatives.estimate_down(
-    position => along(position - grain),
+    position => along(offset_at(position, grain, steps, order)),
     grain,
     order,
     path.bounds(grain),
     noise,
-    steps,
+    steps.map(step => if (grain + step).is_finite() { (grain + step) - grain } else { step }),
   ) catch Problem(problem) {
-    return problem_entry(problem, position => path.point(position - grain))
+    return problem_entry(problem, position => path.point(offset_at(position, grain, steps, order)))
   }
 
   entry_of(derivative)
+}
+
+// Returns the t that a search's point stands for. The grain has rounded an uneven step, but by no
+// more than the search expects of any point.
+fn offset_at(position: F64, grain: F64, steps: [F64], order: Int) -> F64 {
+  t = position - grain
+  for count in 1..=max(order, 2) {
+    multiple = F64(count).copysign(t)
+    if steps.first_where(step => grain + multiple * ((grain + step) - grain) == position)
+        is some(step) {
+      return multiple * step
+    }
+  }
+
+  t
 }

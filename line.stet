@@ -9,6 +9,9 @@ import ./stencil { Side }
 // However short the direction is, a few steps in t have to fit in an F64.
 const largest_scale = 1e306
 
+// On an uneven line, the steps below this part of the scale aren't rounded to the coarse grain.
+const uneven_ratio = 1e-4
+
 // A variable's grain is its size in units of t. Rounding moves it along the line by about that
 // many epsilons. A search's grain is a power of two, so that adding a step to it is exact.
 pub type Line {
@@ -18,6 +21,7 @@ pub type Line {
   pub readonly scale: F64,  // The least t that moves a variable by the larger of its size and 1.
   pub readonly coarse_grain: F64,  // The largest grain, up to about the scale.
   pub readonly fine_grain: F64,  // The smallest.
+  pub readonly is_uneven: Bool = false,
 }
 
 // The direction has to be finite, and not all 0.
@@ -78,6 +82,10 @@ pub fn Line.zoomed(self) -> Line {
   Line { ..self, scale, coarse_grain: power_of_two_above(scale) }
 }
 
+// Steps that are rounded to the coarse grain can all be whole numbers of a function's stairs. Then
+// exp(x) is off by the same amount at each, and exp(x) - 1 - x seems exact. These steps aren't.
+pub fn Line.uneven(self) -> Line { Line { ..self, is_uneven: true } }
+
 // Returns the part of the line that's on one side of the origin.
 pub fn Line.half(self, side: Side) -> Line {
   room = if side == :left { Bounds { ..@room, high: 0.0 } } else { Bounds { ..@room, low: 0.0 } }
@@ -97,13 +105,14 @@ fn Line.steps(self, grain: F64) -> List<F64> { search.steps_around(grain, @bound
 
 // Returns the steps at the coarse grain, until `count` of them have had room.
 pub fn Line.first_steps(self, count: Int) -> List<F64> {
-  all = @steps(@coarse_grain)
+  all = @all_steps().first_items(@steps(@coarse_grain).size)
   all.first_items(all.count(step => step > reach(@room)) + count)
 }
 
 // Returns the steps at the coarse grain, and then those that only the fine one has.
 pub fn Line.all_steps(self) -> List<F64> {
-  (coarse, fine) = (@steps(@coarse_grain), @steps(@fine_grain))
+  coarse = @steps(@coarse_grain).filter(step => not @is_uneven or step >= uneven_ratio * @scale)
+  fine = @steps(@fine_grain)
   coarse + fine[min(coarse.size, fine.size)..]
 }
 
