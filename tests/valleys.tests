@@ -54,3 +54,17 @@ test "near any such minimum, every direction has the slope that the gradient giv
     expect calls < 200
   }
 }
+
+// The energy of two atoms of this size, at (a, b) and (c, d).
+fn energy(p: [F64], size: F64) -> F64 {
+  ratio = size * size / ((p[0] - p[2]).powi(2) + (p[1] - p[3]).powi(2))
+  4.0 * (ratio.powi(6) - ratio.powi(3))
+}
+
+test "two atoms have the slope of their energy, though it's 0 at the usual steps" {
+  answer = directional(p => energy(p, 3.4e-10), [0.0, 0.0, 4.7e-10, 0.0], [0.8, 0.0, -5e-11, 0.25])
+  :smooth(found) = answer else panic("the energy is smooth")
+
+  // The number is rounded to hundredths.
+  expect found.value.is_near(-4_176_444_301.52, found.error + 0.005) and found.error < 4176.0
+}
