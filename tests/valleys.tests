@@ -3,7 +3,7 @@
 
 import random { Rng }
 import derivatives/partials { Partial, directional }
-import ./helpers { between }
+import ./helpers { between, power_of_ten }
 import ./residuals { Edge, draw_residual, near_zero }
 
 fn covers(answer: Partial, truth: F64, tolerance: F64 = F64.infinity()) -> Bool {
@@ -67,4 +67,19 @@ test "two atoms have the slope of their energy, though it's 0 at the usual steps
 
   // The number is rounded to hundredths.
   expect found.value.is_near(-4_176_444_301.52, found.error + 0.005) and found.error < 4176.0
+}
+
+test "so have atoms of any size, along components of any size" {
+  set_time_limit(120s)
+  var rng = random.new(2033)
+  for _ in 0..200 {
+    size = power_of_ten(edit rng, -12.0, 0.0)
+    distance = size * between(edit rng, 0.9, 2.5)
+    var direction = List.filled_by(4, _ => [0.0, size, 1.0][rng.below(3)] * draw_speed(edit rng))
+    direction[0] = between(edit rng, 0.3, 0.9)
+    answer = directional(p => energy(p, size), [0.0, 0.0, distance, 0.0], direction)
+    ratio = (size / distance).powi(6)
+    truth = 24.0 * (ratio - 2.0 * ratio * ratio) / distance * (direction[2] - direction[0])
+    expect covers(answer, truth, 1e-5 / size)
+  }
 }
