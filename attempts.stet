@@ -28,9 +28,16 @@ const tiny_ratio = 1e-11
 const good_error = 1e-11
 const fair_error = 1e-6
 
+// A narrow function's estimate is worth more calls than the limit, if it's poor or hopeless.
+const poor_error = 1e-7
+const hopeless_error = 0.1
+
 // A jump's rise is level for at least this many steps, and falls by this factor when it ends.
 const level_steps = 3
 const cliff_ratio = 100.0
+
+// What rises by the same amount at this many steps, from about 1e-3 of the scale, is like a jump.
+const jump_steps = 12
 
 // How many points beside the line are tried, and how many roundings away. That's nearer than the
 // usual steps reach, but far enough that a jump stands clear of the noise that it's taken for.
@@ -46,6 +53,7 @@ pub fn estimate<E>(
   noise: F64,
 ) -> Partial fails E {
   var trail = Trail(given.origin), level = noise
+  var is_swamped = false
   is_small = is_near_zero(t => value_at(f, given, edit trail, given.point(t)), given)
   path = if is_small { given.uneven() } else { given }
   var first = first_look(t => value_at(f, path, edit trail, path.point(t)), path, order, noise)
@@ -55,6 +63,8 @@ pub fn estimate<E>(
     if again is :kink(_) { return again }
     if again is :smooth(_) {
       first = again
+      is_swamped =
+        looks_like_jump(t => value_at(f, path, edit trail, path.point(t)), path, stuck.side)
     } else if is_jump_lost(t => value_at(f, path, edit trail, path.point(t)), path, stuck.side) {
       return first
     }
@@ -66,9 +76,14 @@ pub fn estimate<E>(
     order,
     noise,
     first,
+    path.all_steps(),
   )
 
-  // There's an estimate already, so a better one isn't worth going over the limit.
+  if is_swamped {
+    return unswamped(t => value_at(f, path, edit trail, path.point(t)), path, order, noise, found)
+  }
+
+  // There's an estimate already, so a better one is seldom worth going over the limit.
   used_every_step = trail.size() > 2 * usual_steps
   {
     if cramped_flaw(t => thrifty_at(f, path, edit trail, t, order), path, order, level)
@@ -83,11 +98,21 @@ pub fn estimate<E>(
       noise,
       found,
       used_every_step,
+      affordable_steps(path),
     )
   } catch TooCostly {} {
-    first
+    past_limit(
+      t => value_at(f, path, edit trail, path.point(t)),
+      path,
+      order,
+      noise,
+      found,
+      used_every_step,
+    )
   }
 }
+
+fn affordable_steps(path: Line) -> List<F64> { path.steps_within(most_calls - 1 - nudges) }
 
 fn thrifty_at<E>(
   f: fn([F64]) -> List<F64> fails E,
@@ -136,6 +161,51 @@ fn rounding_noise<E>(f: fn([F64]) -> F64 fails E, path: Line) -> F64 fails E {
   (rises.filter(rise => rise.is_finite()).max() else 0.0) / nudge_size * 2.0
 }
 
+// A function that's narrower than the points beside the line has all of its shape taken for their
+// rounding. To the usual steps, it looks like a jump.
+fn looks_like_jump<E>(along: fn(F64) -> F64 fails E, path: Line, side: Side) -> Bool fails E {
+  sign = if side == :left { -1.0 } else { 1.0 }
+  rises = path.first_steps(2 * jump_steps)
+    .filter(step => path.bounds(0.0).allows(sign * step))
+    .last_items(jump_steps)
+    .map(step => along(sign * step) - along(0.0))
+  not rises.is_empty() and rises.all(rise => 0.5 < rise / rises[0] < 2.0)
+}
+
+// Such a function's first estimate may be far off, so a closer look takes the calls that it needs.
+fn unswamped<E>(
+  along: fn(F64) -> F64 fails E,
+  path: Line,
+  order: Int,
+  noise: F64,
+  found: Estimate,
+) -> Partial fails E {
+  closer = refined(along, path, order, noise, found, true, affordable_steps(path))
+  if closer != :smooth(found) { return closer }
+  refined(along, path, order, noise, found, true, path.all_steps())
+}
+
+// A narrow function may have used up its calls on steps that were too coarse for it. If those left
+// it few digits or none, this goes on.
+fn past_limit<E>(
+  along: fn(F64) -> F64 fails E,
+  path: Line,
+  order: Int,
+  noise: F64,
+  found: Estimate,
+  used_every_step: Bool,
+) -> Partial fails E {
+  if noise > 0.0 or found.error <= poor_error * found.value.abs() { return :smooth(found) }
+  if found.error >= hopeless_error * found.value.abs() {
+    is_swamped = used_every_step and looks_like_jump(along, path, :left)
+    return if is_swamped { unswamped(along, path, order, noise, found) } else { :smooth(found) }
+  }
+
+  if path.is_uneven or found.step >= narrow_ratio * path.scale { return :smooth(found) }
+  closer = attempt(along, path, path.fine_grain, path.steps_within(most_calls), order, noise)
+  if closer is :smooth(finer) and finer.error < found.error { closer } else { :smooth(found) }
+}
+
 // Returns a kink or a problem that the first look missed, because a side had too little room.
 fn cramped_flaw<E>(along: fn(F64) -> F64 fails E, path: Line, order: Int, noise: F64) -> Partial?
     fails E {
@@ -152,6 +222,7 @@ fn refined<E>(
   noise: F64,
   found: Estimate,
   used_every_step: Bool,
+  steps: [F64],
 ) -> Partial fails E {
   // Near a zero, steps that ran out may all have been on one tread, where the error looks good.
   is_suspect = used_every_step and path.is_uneven
@@ -159,7 +230,7 @@ fn refined<E>(
 
   width = narrow_ratio * path.scale
   if found.step < width {
-    closer = look_closer(along, path, order, noise, :smooth(found))
+    closer = look_closer(along, path, order, noise, :smooth(found), steps)
     is_better = closer is :kink(_)
       or (closer is :smooth(finer)
         and finer.error < max(found.error, fair_error * finer.value.abs()))
@@ -168,7 +239,7 @@ fn refined<E>(
 
   // Noise that lasted through every step may be a wave that's narrower still.
   if used_every_step
-      and deep_look(along, path, order, noise) is :smooth(closer)
+      and attempt(along, path, path.fine_grain, steps, order, noise) is :smooth(closer)
       and closer.step < width
       and closer.error < closer.value.abs() {
     return :smooth(closer)
@@ -197,16 +268,27 @@ fn look_closer<E>(
   order: Int,
   noise: F64,
   first: Partial,
+  steps: [F64],
 ) -> Partial fails E {
   zoomed = path.zoomed()
   if zoomed.scale < tiny_ratio * path.scale
-      and first_look(along, zoomed, order, noise) is :smooth(found)
+      and attempt(along, zoomed, zoomed.coarse_grain, zoom_steps(path, zoomed, first), order, noise)
+        is :smooth(found)
+      and (found.step < zoomed.scale or first is not :smooth(_))
       and is_sharp(along, found, order) {
     return :smooth(found)
   }
 
-  deep = deep_look(along, path, order, noise)
+  deep = attempt(along, path, path.fine_grain, steps, order, noise)
   if deep is :smooth(_) and not has_cleared(along, path, noise, first) { first } else { deep }
+}
+
+// A tiny variable's own steps may all fit on one tread. So if the usual steps found the function
+// smooth, they come first, to show its noise.
+fn zoom_steps(path: Line, zoomed: Line, first: Partial) -> List<F64> {
+  own = zoomed.first_steps(usual_steps)
+  if first is not :smooth(_) { return own }
+  path.first_steps(usual_steps).filter(step => step > 1.5 * (own.first() else 0.0)) + own
 }
 
 // Whether smaller steps show that the first look's kink or problem was only near the point. If they

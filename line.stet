@@ -116,6 +116,18 @@ pub fn Line.all_steps(self) -> List<F64> {
   coarse + fine[min(coarse.size, fine.size)..]
 }
 
+// Returns as many of those steps as a slope can take within this many calls.
+pub fn Line.steps_within(self, calls: Int) -> List<F64> {
+  var left = calls, steps = List<F64>()
+  for step in @all_steps() {
+    left -= [-step, step].count(t => @room.allows(t))
+    if left < 0 { break }
+    steps.push(step)
+  }
+
+  steps
+}
+
 // Returns the whole point at t.
 pub fn Line.point(self, t: F64) -> List<F64> {
   claim @keeps_still(result)
