@@ -83,3 +83,16 @@ test "so have atoms of any size, along components of any size" {
     expect covers(answer, truth, 1e-5 / size)
   }
 }
+
+test "a contour has a slope of 0" {
+  x = each(0.005, 0.001)
+  answer = directional(p => (1.0 + p[0]).ln() + (1.0 + p[1]).ln(), [x, x], [1.0, -1.0])
+  expect covers(answer, 0.0, 1e-9)
+}
+
+test "so has a line along which the function is 0 but for its rounding" {
+  speed = each(3.0, 5.0)
+  answer =
+    directional(p => ((p[0].exp() + p[1].exp()) / 2.0).ln() - p[0], [0.0, 0.0], [speed, speed])
+  expect covers(answer, 0.0, 1e-9)
+}
