@@ -96,3 +96,47 @@ test "so has a line along which the function is 0 but for its rounding" {
     directional(p => ((p[0].exp() + p[1].exp()) / 2.0).ln() - p[0], [0.0, 0.0], [speed, speed])
   expect covers(answer, 0.0, 1e-9)
 }
+
+// Roundings cancel most often at short decimals.
+fn draw_coordinate(edit rng: Rng) -> F64 {
+  [
+    0.0,
+    F64(1 + rng.below(99)) / [1e3, 1e4, 1e5][rng.below(3)],
+    power_of_ten(edit rng, -6.0, -1.0),
+  ][rng.below(3)]
+}
+
+test "every contour near a zero is smooth, with a slope of 0" {
+  set_time_limit(120s)
+  var rng = random.new(2033)
+  for _ in 0..300 {
+    (residual, x, speed) =
+      (draw_residual(edit rng), draw_coordinate(edit rng), draw_speed(edit rng))
+    answer = directional(p => residual.at(p[0]) + residual.at(p[1]), [x, x], [speed, -speed])
+    expect covers(answer, 0.0, 1e-8 * residual.size)
+  }
+}
+
+// Functions that are 0 wherever x is y.
+type Identity = mean | quotient | inverse | shift | circle
+
+fn Identity.at(self, x: F64, y: F64) -> F64 {
+  match self {
+    :mean => ((x.exp() + y.exp()) / 2.0).ln() - x
+    :quotient => x.exp() * (-y).exp() - 1.0
+    :inverse => x.exp().ln() - y
+    :shift => (x + 1.0) - 1.0 - y
+    :circle => x.sin().powi(2) + y.cos().powi(2) - 1.0
+  }
+}
+
+test "and so is every line along which an identity holds" {
+  set_time_limit(120s)
+  (identity, order) = (each(Identity.all), each(1, 2))
+  var rng = random.new(2033)
+  for _ in 0..30 {
+    (x, speed) = (draw_coordinate(edit rng), draw_speed(edit rng))
+    answer = directional(p => identity.at(p[0], p[1]), [x, x], [speed, speed], order)
+    expect covers(answer, 0.0, if order == 1 { 1e-9 } else { 1e-6 })
+  }
+}
