@@ -5,7 +5,7 @@ import ./derivatives { Estimate, Problem, Side }
 import ./line { Line }
 import ./origin { Trail }
 import ./partials { Partial, entry_of, problem_entry }
-import ./sizes { zero_ratio }
+import ./sizes { tiny_size, zero_ratio }
 
 // A well-behaved slope has to take fewer than 200 calls.
 const most_calls = 199
@@ -44,6 +44,9 @@ const jump_steps = 12
 const nudges = 6
 const nudge_size = 4096.0
 
+// A line is level if the function moves by less than this many times the rounding of a point.
+const level_ratio = 100.0
+
 data TooCostly {}
 
 pub fn estimate<E>(
@@ -81,6 +84,12 @@ pub fn estimate<E>(
 
   if is_swamped {
     return unswamped(t => value_at(f, path, edit trail, path.point(t)), path, order, noise, found)
+  }
+
+  if level == noise
+      and is_small
+      and on_level_line(f, path, edit trail, order, noise, found) is some(again) {
+    return :smooth(again)
   }
 
   // There's an estimate already, so a better one is seldom worth going over the limit.
@@ -159,6 +168,34 @@ fn rounding_noise<E>(f: fn([F64]) -> F64 fails E, path: Line) -> F64 fails E {
     draw => (f(path.nudged(nudge_size, draw)) - path.origin.outputs[0]).abs(),
   )
   (rises.filter(rise => rise.is_finite()).max() else 0.0) / nudge_size * 2.0
+}
+
+// On a level line, rounding can also make a clean slope that isn't there. If the function moves no
+// more than rounding a point would move it, this estimates again, and allows for that.
+fn on_level_line<E>(
+  f: fn([F64]) -> List<F64> fails E,
+  path: Line,
+  edit trail: Trail,
+  order: Int,
+  noise: F64,
+  found: Estimate,
+) -> Estimate? fails E {
+  rise = first_rise(t => value_at(f, path, edit trail, path.point(t)), path)
+  is_borne_out = found.error < fair_error * found.value.abs()
+    and found.value.abs() * path.scale.powi(order) < level_ratio * rise
+  if not rise < tiny_size or is_borne_out { return none }
+
+  beside = rounding_noise(point => value_at(f, path, edit trail, point), path)
+  if level_ratio * beside <= rise { return none }
+  again = first_look(t => value_at(f, path, edit trail, path.point(t)), path, order, noise + beside)
+  if again is :smooth(level) { level } else { none }
+}
+
+// Returns how far the function moves in the first step.
+fn first_rise<E>(along: fn(F64) -> F64 fails E, path: Line) -> F64 fails E {
+  step = path.first_steps(1).last() else return 0.0
+  ends = [-step, step].filter(t => path.bounds(0.0).allows(t))
+  ends.map(t => (along(t) - along(0.0)).abs()).max() else 0.0
 }
 
 // A function that's narrower than the points beside the line has all of its shape taken for their
@@ -258,7 +295,13 @@ fn is_jump_lost<E>(along: fn(F64) -> F64 fails E, path: Line, side: Side) -> Boo
     .map(step => (along(sign * step) - along(0.0)).abs())
   end = rises.find_where(rise => not rise.is_near(rises[0], rises[0] / cliff_ratio))
     else return false
-  end >= level_steps and cliff_ratio * rises[end] < rises[0]
+
+  // A jump of a few roundings is only a stair.
+  wide = path.first_steps(usual_steps).first_where(step => path.bounds(0.0).allows(sign * step))
+    else return false
+  rises[0] > level_ratio * F64.epsilon() * min(1.0, along(sign * wide).abs())
+    and end >= level_steps
+    and cliff_ratio * rises[end] < rises[0]
 }
 
 // It's a long way down to a tiny variable, so that one's own scale is tried first.

@@ -128,6 +128,15 @@ pub fn stray_level(rows: [Row]) -> F64? {
   margin * roughness(last)
 }
 
+// If f(x) alone is off, the rows never settle, and stay as rough as it is. Returns the noise that
+// would explain that, or 0 if there's none within the limit.
+pub fn center_level(rows: [Row], limit: F64) -> F64 {
+  if rows.size < stray_rows or verdict.choose(rows) is not none { return 0.0 }
+  level = roughness(rows.last_items(stray_rows))
+  is_lasting = roughness(rows.last_items(3)) > level / 10.0
+  if is_lasting and level <= limit / 4.0 { margin * level } else { 0.0 }
+}
+
 pub fn is_steady(rows: [Row]) -> Bool {
   5 * rows.count(row => row.trend is not none) > 2 * rows.size
 }

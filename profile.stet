@@ -68,7 +68,7 @@ pub fn Profile.measure<E>(
 
     is_noise = match runs.ending(run, misfits, has_run_out) {
       :cliff | :run_out => true
-      :faded => size.is_near_zero()
+      :faded => size.is_near_zero() or size.is_tiny()
       :unclear => size.is_near_zero() and @is_stairs(beside, run)
       :smooth => {
         @wave_height = max(@wave_height, height(run.last_items(window)))

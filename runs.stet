@@ -18,6 +18,9 @@ const fewest_erratic = 8
 // Stairs are noise below 1e-5 of the function's size, and their misfits are about a sixth of that.
 const roughest_stairs = 1e-5 / 6.0
 
+// Away from a zero, noise.stet measures roughness that's above this part of the function's size.
+const faint_ratio = 1e-9
+
 // If the misfits fall less than this at a run's end, the rounding hides how they fall. If they
 // glide down by more than `plain_depth`, the run came from a smooth wave.
 const hidden_depth = 8.0
@@ -92,6 +95,13 @@ pub fn is_erratic(run: [Misfit]) -> Bool {
 // function, as that of a square does, so it only has to be low at some distance.
 pub fn is_low(run: [Misfit], size: Sizes) -> Bool {
   top = height(run)
+
+  // A function that's level, such as ln(exp(x)) - x, has no size but that of its noise.
+  is_level =
+    (size.is_near_zero() or size.is_tiny()) and min(size.center, run[0].rise) <= zero_ratio * top
+  if is_level and sizes.is_ordinary_rounding(top) { return true }
+  if not size.is_near_zero() { return top <= faint_ratio * size.largest }
+
   top <= roughest_stairs * max(run[0].rise, size.center)
     or any at in 0..=run.size - window { steepness(run[at..at + window]) <= roughest_stairs }
 }

@@ -30,6 +30,9 @@ const negligible_ratio = 100.0
 // Stray values say nothing of those whose rounding is this many times finer.
 const finer_ratio = 30.0
 
+// Rows that are loud for longer than this may owe it to noise that no plateau showed.
+const deep_rows = 16
+
 // Noise that's this many times the rounding of f(x) calls for wider steps in a mixed entry.
 const heavy_ratio = 100.0
 
@@ -96,6 +99,8 @@ fn Slopes.last_rows(self) -> List<Row> { @left.rows.last_items(1) + @right.rows.
 
 fn Slopes.last_step(self) -> F64 { @last_rows().map(row => row.step).min() else F64.infinity() }
 
+fn Descent.is_deep(self) -> Bool { verdict.end_of_loud(@rows) > deep_rows }
+
 // Measures f's noise around x, and how wide a step may be. The noise is at least the stated one.
 // Returns none if f(x) isn't finite. It chooses its own steps, unless it's given some.
 pub fn Search.start<E>(
@@ -123,7 +128,10 @@ pub fn Search.start<E>(
     slopes = search.slopes(f)
   }
 
-  if search.size.is_near_zero() { search.allow_for_profile(f, edit slopes, stated) }
+  if search.size.is_near_zero() or search.size.is_tiny() {
+    search.allow_for_profile(f, edit slopes, stated)
+  }
+
   search.measure(f, center[0], slopes, stated)
   search
 }
@@ -133,8 +141,14 @@ fn Search.slopes<E>(edit self, f: fn(F64) -> F64 fails E) -> Slopes fails E {
 }
 
 // Measures the noise that's the same at every step, and limits the steps.
-fn Search.measure<E>(edit self, f: fn(F64) -> F64 fails E, center: F64, slopes: Slopes, stated: F64)
-    fails E {
+fn Search.measure<E>(
+  edit self,
+  f: fn(F64) -> F64 fails E,
+  center: F64,
+  take first: Slopes,
+  stated: F64,
+) fails E {
+  var slopes = first
   finest = if @size.is_near_zero() {
     slopes.last_rows().map(row => row.rounding / row.gain).min()
   } else {
@@ -151,6 +165,7 @@ fn Search.measure<E>(edit self, f: fn(F64) -> F64 fails E, center: F64, slopes: 
   // them.
   least = max(@noise, max(left_stray, right_stray))
   @noise = max(least, max(left_plateau, right_plateau))
+  if @noise == 0.0 { @allow_for_sparse(f, edit slopes, height, stated) }
 
   // A faint tail would pass for slight noise, so it has to be found first. Any gross noise
   // changes the rows that it's found in.
@@ -182,13 +197,16 @@ fn Search.allow_for_profile<E>(
   stated: F64,
 ) fails E {
   if not @find_profile(f, slopes, stated) { return }
-  @depth = slopes.last_step()
+  if @size.is_near_zero() { @depth = slopes.last_step() }
   slopes = @slopes(f)
 }
 
 // Returns whether it found any noise.
 fn Search.find_profile<E>(edit self, f: fn(F64) -> F64 fails E, slopes: Slopes, stated: F64) -> Bool
     fails E {
+  // A tail that has all but underflowed is in stairs from its very hump on.
+  if @size.is_tail and @size.center < F64.smallest_normal() { return false }
+
   var measured = Profile()
   @measure_side(f, edit measured, slopes.left, :left, stated)
   @measure_side(f, edit measured, slopes.right, :right, stated)
@@ -239,6 +257,33 @@ fn Search.misfits<E>(edit self, f: fn(F64) -> F64 fails E, slope: Descent, side:
   }
 
   Misfits(beside)
+}
+
+// Where roundings cancel at most points, as they do along a contour, the few values that are off
+// make no plateau. f(x) may even be the only one.
+fn Search.allow_for_sparse<E>(
+  edit self,
+  f: fn(F64) -> F64 fails E,
+  edit slopes: Slopes,
+  height: F64?,
+  stated: F64,
+) fails E {
+  if not @size.is_near_zero()
+      and @profile.is_empty()
+      and (slopes.left.is_deep() or slopes.right.is_deep()) {
+    @allow_for_profile(f, edit slopes, stated)
+  }
+
+  // A tail's stray values have been looked for already.
+  if @size.is_tail or (height is not none and not @size.is_tiny()) { return }
+  limit = @size.center_limit()
+  level =
+    max(noise.center_level(slopes.left.rows, limit), noise.center_level(slopes.right.rows, limit))
+  if level == 0.0 { return }
+
+  // A central slope gives f(x) no weight, so only a real jump makes it drift too.
+  central = @slope_descent(f, :central, slopes.last_step())
+  if not noise.is_steady(central.rows.last_items(noise.stray_rows)) { @noise = level }
 }
 
 // Goes by the stated noise, or `least`, unless the slopes' rows show more.
@@ -389,7 +434,25 @@ pub fn Search.run<E>(edit self, f: fn(F64) -> F64 fails E, side: Side, order: In
   stencil = Stencil.of(side, order) else return :overflow
   depth = if order == 1 and side != :central { @depth } else { F64.infinity() }
   detail = min(@detail(f, side), depth)
+  if order > 1 { @seek_deep_noise(f, stencil, detail) }
   @outcome_of(@descend(f, stencil, detail), side)
+}
+
+// A slope can settle before it meets the noise that keeps a higher order from doing so. This looks
+// for it as far down as that order goes.
+fn Search.seek_deep_noise<E>(edit self, f: fn(F64) -> F64 fails E, stencil: Stencil, detail: F64)
+    fails E {
+  side = stencil.side
+  if side == :central or @is_noise_stated or not @profile.is_empty() { return }
+  descent = @descend(f, stencil, detail)
+  if not descent.is_deep() { return }
+
+  slope = @slope_descent(f, side, descent.rows[descent.rows.size - 1].step)
+  _ = @find_profile(
+    f,
+    if side == :left { Slopes { left: slope } } else { Slopes { right: slope } },
+    0.0,
+  )
 }
 
 fn Search.outcome_of(self, descent: Descent, side: Side) -> Outcome {
