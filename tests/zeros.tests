@@ -173,3 +173,7 @@ test "a faint ripple at a zero isn't taken for noise" {
     expect covers(result, 1.0 + height / width * phase.cos())
   }
 }
+
+test "a penalty is smooth just short of where it begins" {
+  expect covers(estimate(x => max(x - 1.0, 0.0).powi(2), 0.999999999), 0.0, 1e-8)
+}
