@@ -177,3 +177,26 @@ test "a faint ripple at a zero isn't taken for noise" {
 test "a penalty is smooth just short of where it begins" {
   expect covers(estimate(x => max(x - 1.0, 0.0).powi(2), 0.999999999), 0.0, 1e-8)
 }
+
+test "near where any penalty begins, the derivatives are those of the piece that x is on" {
+  set_time_limit(120s)
+  (edge, order, power) = (each(Edge.all), each(1, 2), each(2, 3))
+  var rng = random.new(2033), errors = List<F64>()
+  for _ in 0..40 {
+    knot = [0.0, 1.0, between(edit rng, -2.0, 2.0)][rng.below(3)]
+    (weight, sign) = (power_of_ten(edit rng, -2.0, 4.0), [-1.0, 1.0][rng.below(2)])
+    x = knot + signed_power(edit rng, -10.0, -2.0)
+    depth = sign * (x - knot)
+    factor = if order == 1 { sign * F64(power) } else { F64(power * (power - 1)) }
+    truth = if depth > 0.0 { weight * factor * depth.powi(power - order) } else { 0.0 }
+    result = estimate(t => weight * max(sign * (t - knot), 0.0).powi(power), x, order, edge.at(x))
+    :smooth(found) = result else panic("a knot near {x} was called a kink")
+    expect found.value.is_near(truth, found.error)
+    errors.push(found.error / weight)
+  }
+
+  // A knot that's very near leaves a one-sided stencil few steps, so the typical error has the
+  // limit.
+  errors.sort_by(error => error)
+  expect errors[errors.size * 3 / 4] < 1e-8
+}
