@@ -72,7 +72,7 @@ pub fn Ladder.fitted<E>(self, line: fn(F64) -> F64 fails E, stated: F64) -> Ladd
     is_partial = steps.size < all.size
     if is_partial and is_deep { continue }
 
-    var probe = Search.start(line, @x, bounds, stated, steps) else break
+    var probe = Search.start(line, @x, bounds, stated, steps, seeks_knots: false) else break
     probe.prepare(line, 2)
     probe.allow_for(@noise.level)
     reach = probe.reach(line, side) else continue

@@ -3,6 +3,8 @@
 // The point's own value is left out. So a knot or a narrow curve near the point, which disturbs
 // every row of a slope, only shows here at its own distance, while noise shows everywhere.
 
+import ./tableau { Row }
+
 // A curve of a higher degree reaches back to steps so much larger that it fits no better.
 const highest_degree = 7
 
@@ -16,6 +18,16 @@ const misses_past_cliff = 6
 
 // A misfit that's this many times its rounding is more than that rounding.
 const rough_ratio = 1.5
+
+// A few rows that are this many times rougher than the values beside the point owe that to the
+// point. Rows whose changes fall as steadily as `converging_trend` aren't rough at all.
+const clear_ratio = 30.0
+const clear_rows = 3
+const converging_trend = 0.7
+
+// Noise of some level leaves at least this many erratic misfits, down to this part of it.
+const fewest_noisy = 7
+const faintest_share = 1.0 / 300.0
 
 // The function's value at a step from the point, less its value there, and the rounding of that.
 pub data Sample { step: F64, rise: F64, rounding: F64 }
@@ -110,4 +122,34 @@ pub fn Misfits.is_cliff(self, at: Int) -> Bool {
       else panic("there are two")
     line[at].size.abs() > max(cliff_ratio * after, cliff_loudness * line[at].rounding)
   })
+}
+
+// Returns the last of a slope's rows that are far rougher than the values beside the point. That
+// roughness comes from a knot between the point and those values, and isn't noise.
+pub fn Misfits.last_past_knot(self, rows: [Row]) -> Int? {
+  var count = 0, last: Int? = none
+  for i, row in rows {
+    at = @all.find_where(misfit => misfit.step == row.step) else continue
+    beside = max(max(@all[max(at - 1, 0)].size, @all[at].size), @all[at].rounding)
+    is_converging = row.trend is some(rate) and rate < converging_trend
+    count = if row.gap > clear_ratio * beside * row.gain and not is_converging {
+      count + 1
+    } else {
+      0
+    }
+
+    if count >= clear_rows { last = i }
+  }
+
+  last
+}
+
+// Whether a knot is all that there is to the rows' plateau at this level.
+pub fn Misfits.is_only_knot(self, rows: [Row], level: F64) -> Bool {
+  noisy = @all.count(
+    misfit => misfit.is_erratic
+      and misfit.is_rough()
+      and faintest_share * level < misfit.size < level
+  )
+  noisy < fewest_noisy and @last_past_knot(rows) is not none
 }

@@ -36,6 +36,9 @@ const deep_rows = 16
 // Noise that's this many times the rounding of f(x) calls for wider steps in a mixed entry.
 const heavy_ratio = 100.0
 
+// If one side's slope is this many times less certain than the other's, a knot may be the cause.
+const lopsided_ratio = 100.0
+
 pub data Estimate {
   value: F64,
   error: F64,  // The true derivative is very likely within this distance of the value.
@@ -109,6 +112,7 @@ pub fn Search.start<E>(
   bounds: Bounds,
   stated: F64 = 0.0,
   take steps: List<F64>? = none,
+  seeks_knots: Bool = true,
 ) -> Search? fails E {
   require bounds.allows(x)
   claim if succeeds and result is none {
@@ -128,6 +132,7 @@ pub fn Search.start<E>(
     slopes = search.slopes(f)
   }
 
+  if seeks_knots and search.size.is_near_zero() { search.seek_knot(f, edit slopes) }
   if search.size.is_near_zero() or search.size.is_tiny() {
     search.allow_for_profile(f, edit slopes, stated)
   }
@@ -160,10 +165,14 @@ fn Search.measure<E>(
   height = tail.height_above_zero(center, @samples.seen(), slopes.meets_edge())
   (left_plateau, left_stray) = @gross_noise(f, slopes.left, :left, height, finest)
   (right_plateau, right_stray) = @gross_noise(f, slopes.right, :right, height, finest)
+  var knots = WidestSteps {}
+  if left_plateau == 0.0 { knots.left = @short_of_knot(f, slopes.left, :left) }
+  if right_plateau == 0.0 { knots.right = @short_of_knot(f, slopes.right, :right) }
 
   // An F32's rounding and stray values needn't show in these rows, so no stated noise overrules
-  // them.
-  least = max(@noise, max(left_stray, right_stray))
+  // them. What looks stray beside a knot is just the knot.
+  least =
+    max(@noise, if knots.on(:central).is_finite() { 0.0 } else { max(left_stray, right_stray) })
   @noise = max(least, max(left_plateau, right_plateau))
   if @noise == 0.0 { @allow_for_sparse(f, edit slopes, height, stated) }
 
@@ -177,7 +186,7 @@ fn Search.measure<E>(
   }
 
   // Steps that follow a ripple give an error that covers its slope, and that of the curve under it.
-  @widest = @widest.within(WidestSteps { left: @ripple_step, right: @ripple_step })
+  @widest = @widest.within(knots).within(WidestSteps { left: @ripple_step, right: @ripple_step })
 
   slight =
     max(@slight_noise(slopes.left, :left, finest), @slight_noise(slopes.right, :right, finest))
@@ -187,6 +196,38 @@ fn Search.measure<E>(
   } else if @size.is_near_zero() and left_plateau + right_plateau == 0.0 {
     @excess = max(noise.excess(slopes.left.rows), noise.excess(slopes.right.rows))
   }
+}
+
+// Near a zero, a knot can be so close that the rounding at the wider steps hides it. The slopes
+// then disagree. So this follows them for as long as that rounding shrinks, and keeps what that
+// shows.
+fn Search.seek_knot<E>(edit self, f: fn(F64) -> F64 fails E, edit slopes: Slopes) fails E {
+  if @is_balanced(slopes) { return }
+
+  left = @descend(f, Stencil.slope(:left), F64.infinity(), is_thorough: true)
+  right = @descend(f, Stencil.slope(:right), F64.infinity(), is_thorough: true)
+  if verdict.end_of_loud(left.rows) > slopes.left.rows.size
+      or verdict.end_of_loud(right.rows) > slopes.right.rows.size {
+    slopes = Slopes { left, right }
+    @depth = slopes.last_step()
+  }
+}
+
+// Whether the slopes bear each other out. One that's alone has to have looked closely already.
+fn Search.is_balanced(self, slopes: Slopes) -> Bool {
+  :found(a) = @outcome_of(slopes.left, :left) else return slopes.right.is_deep()
+  :found(b) = @outcome_of(slopes.right, :right) else return slopes.left.is_deep()
+  (a.value - b.value).abs() <= a.error + b.error
+    and max(a.error, b.error) <= lopsided_ratio * min(a.error, b.error)
+}
+
+// Near a zero, returns the widest step that's clear of a knot, if that leaves enough rows.
+fn Search.short_of_knot<E>(edit self, f: fn(F64) -> F64 fails E, slope: Descent, side: Side) -> F64
+    fails E {
+  if not @size.is_near_zero() or slope.rows.size < verdict.window + 2 { return F64.infinity() }
+  last = @misfits(f, slope, side).last_past_knot(slope.rows) else return F64.infinity()
+  is_clear = slope.rows.size - last >= verdict.window and verdict.loudness(slope.rows[last]) >= 1.5
+  if is_clear { slope.rows[last + 2].step } else { F64.infinity() }
 }
 
 // Measures the noise at each distance, and takes the slopes again if there is any.
@@ -360,7 +401,7 @@ fn Search.gross_noise<E>(
   height: F64?,
   finest: F64?,
 ) -> (F64, F64) fails E {
-  plateau = @plateau_noise(f, slope.rows, side, height)
+  plateau = @plateau_noise(f, slope, side, height)
   if height is none { return (plateau, 0.0) }
 
   last = slope.rows.last() else return (plateau, 0.0)
@@ -383,14 +424,17 @@ fn Search.gross_noise<E>(
 fn Search.plateau_noise<E>(
   edit self,
   f: fn(F64) -> F64 fails E,
-  rows: [Row],
+  slope: Descent,
   side: Side,
   height: F64?,
 ) -> F64 fails E {
+  rows = slope.rows
+
   // If the rows settle within the profile, one level for all the steps would only cost digits.
   if not @profile.is_empty() and verdict.choose(rows) is not none { return 0.0 }
 
   level = noise.plateau_level(rows, height) else return 0.0
+  if @size.is_near_zero() and @misfits(f, slope, side).is_only_knot(rows, level) { return 0.0 }
   if not noise.is_brief(rows) { return level }
 
   beyond = @descend(f, Stencil.beyond(side), F64.infinity())
@@ -536,9 +580,15 @@ fn Search.slope_descent<E>(
   @descend(f, Stencil.slope(side), if side == :central { detail } else { min(detail, @depth) })
 }
 
-// Doesn't stop at a step that's larger than `detail`.
-fn Search.descend<E>(edit self, f: fn(F64) -> F64 fails E, stencil: Stencil, detail: F64) -> Descent
-    fails E {
+// Doesn't stop at a step that's larger than `detail`, or if it's thorough, while the rounding
+// shrinks.
+fn Search.descend<E>(
+  edit self,
+  f: fn(F64) -> F64 fails E,
+  stencil: Stencil,
+  detail: F64,
+  is_thorough: Bool = false,
+) -> Descent fails E {
   var tableau = Tableau(stencil.order, stencil.side.power), descent = Descent {}
   for step in @steps {
     points = stencil.points(@x, step)
@@ -564,6 +614,7 @@ fn Search.descend<E>(edit self, f: fn(F64) -> F64 fails E, stencil: Stencil, det
     descent.obstacle = none
     if step > @widest.on(stencil.side) { continue }
     descent.rows.push(row)
+    if is_thorough and verdict.is_shrinking(descent.rows) { continue }
     if step <= detail and verdict.is_finished(descent.rows) { break }
   }
 

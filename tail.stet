@@ -21,6 +21,7 @@ const vanishing_ratio = 1e3
 // opposite side's. It's infinite if they show no tail.
 pub fn widest_step(rows: [Row], opposite: [Row]) -> F64 {
   if not verdict.has_settled(rows) { return F64.infinity() }
+  if not verdict.ends_quietly(rows) { return past_hump(rows) else F64.infinity() }
   limits = [past_hump(rows), opposite_scale(rows, opposite), past_underflow(rows)]
   limits.filter_map(limit => limit).min() else F64.infinity()
 }
@@ -52,7 +53,7 @@ fn past_underflow(rows: [Row]) -> F64? {
 // Further out, rounding hides that distance, and one side looks perfectly straight. The curve then
 // only shows on the opposite side, and the straight one can't claim to know better at a wider step.
 fn opposite_scale(rows: [Row], opposite: [Row]) -> F64? {
-  if not verdict.has_settled(opposite) { return none }
+  if not verdict.has_settled(opposite) or not verdict.ends_quietly(opposite) { return none }
   curve = verdict.before_quiet_end(opposite)
   is_straight = rows[verdict.before_quiet_end(rows).size].column == 0
   if is_straight and fades_away(curve) { 4.0 * opposite[curve.size].step } else { none }

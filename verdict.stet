@@ -39,6 +39,12 @@ pub fn until_quiet(rows: [Row]) -> [Row] {
   rows
 }
 
+// Whether the values' own rounding is still shrinking with the step.
+pub fn is_shrinking(rows: [Row]) -> Bool {
+  [.., before, last] = rows else return false
+  last.rounding / last.gain < 0.9 * before.rounding / before.gain
+}
+
 // Returns the row to report, or none if the rows don't approach a limit.
 pub fn choose(rows: [Row], is_noise_stated: Bool = false) -> Choice? {
   // A row before the last loud one can have a tiny error and still be wrong, as when the step is
@@ -84,7 +90,7 @@ pub fn widest_good(rows: [Row], best: Choice) -> Int {
 
 // Whether the rows have come to rest, with no drift left for the rounding to hide.
 pub fn has_settled(rows: [Row]) -> Bool {
-  ends_quietly(rows) and drift_rate(rows, end_of_loud(rows)) is none
+  ends_near_rounding(rows) and drift_rate(rows, end_of_loud(rows)) is none
 }
 
 // Whether the rows drift, and may go on doing so for all that a stated noise shows. A curve that's
