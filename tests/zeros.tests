@@ -200,3 +200,11 @@ test "near where any penalty begins, the derivatives are those of the piece that
   errors.sort_by(error => error)
   expect errors[errors.size * 3 / 4] < 1e-8
 }
+
+fn entropy(x: F64) -> F64 { -x * x.ln() - (1.0 - x) * (1.0 - x).ln() }
+
+test "an entropy has a second derivative very near the end of its range" {
+  x = 0.9999999985
+  truth = -1.0 / (x * (1.0 - x))
+  expect covers(estimate(entropy, x, 2, Bounds { low: 0.0, high: 1.0 }), truth, -truth / 5.0)
+}
