@@ -208,3 +208,15 @@ test "an entropy has a second derivative very near the end of its range" {
   truth = -1.0 / (x * (1.0 - x))
   expect covers(estimate(entropy, x, 2, Bounds { low: 0.0, high: 1.0 }), truth, -truth / 5.0)
 }
+
+test "it's smooth at any distance from either end, with the truth within its error" {
+  set_time_limit(120s)
+  (is_high, order) = (each(false, true), each(1, 2))
+  var rng = random.new(2033)
+  for _ in 0..100 {
+    (gap, size) = (power_of_ten(edit rng, -10.0, -1.0), power_of_ten(edit rng, -2.0, 2.0))
+    x = if is_high { 1.0 - gap } else { gap }
+    truth = size * (if order == 1 { ((1.0 - x) / x).ln() } else { -1.0 / (x * (1.0 - x)) })
+    expect covers(estimate(t => size * entropy(t), x, order, Bounds { low: 0.0, high: 1.0 }), truth)
+  }
+}
