@@ -544,7 +544,7 @@ pub fn Search.reach<E>(edit self, f: fn(F64) -> F64 fails E, side: Side) -> Reac
   choice = try verdict.choose(rows, @is_noise_stated)
 
   // A fractional power has no scale, and tiny steps would only let the rounding hide it.
-  if verdict.start_of_drift(rows) is some(at) {
+  if verdict.start_of_drift(rows, @is_noise_stated) is some(at) {
     step = @first_step(rows, at)
     return Reach { widest: step, best: step }
   }
@@ -558,7 +558,7 @@ pub fn Search.reach<E>(edit self, f: fn(F64) -> F64 fails E, side: Side) -> Reac
     choice.index
   }
 
-  loud_end = verdict.end_of_loud(rows)
+  loud_end = verdict.course(rows, @is_noise_stated).loud_end
   Reach { widest: @first_step(rows, min(loud_end, choice.index)), best: @first_step(rows, best) }
 }
 
@@ -615,10 +615,16 @@ fn Search.descend<E>(
     if step > @widest.on(stencil.side) { continue }
     descent.rows.push(row)
     if is_thorough and verdict.is_shrinking(descent.rows) { continue }
-    if step <= detail and verdict.is_finished(descent.rows) { break }
+    if step <= detail and @is_finished(descent.rows) { break }
   }
 
   descent
+}
+
+// Near a zero, a few more steps may show that a drift was only a steep curve's.
+fn Search.is_finished(self, rows: [Row]) -> Bool {
+  verdict.is_finished(rows)
+    and not (@size.is_small() and not @is_noise_stated and verdict.may_level_off(rows))
 }
 
 // Returns the noise in a stencil's values, each of which counts as much as its weight.

@@ -18,6 +18,12 @@ const slowest_drift = 0.97
 // A row whose error is within this factor of the best one's is nearly as good.
 const good_ratio = 30.0
 
+// A drift at this rate or more may only be a steep curve's. Once the step is within that curve's
+// scale, each plain bend is about 0.58 of the one before, and at least `fastest_fade` of it.
+const steep_drift = 0.9
+const fastest_fade = 0.45
+const slowest_fade = 0.85
+
 pub data Choice { index: Int, error: F64 }
 
 // Whether rounding noise has taken over, so that a smaller step can't do better.
@@ -45,12 +51,36 @@ pub fn is_shrinking(rows: [Row]) -> Bool {
   last.rounding / last.gain < 0.9 * before.rounding / before.gain
 }
 
+// Whether rows that have no limit yet may be about to, since their plain bends have begun to fade.
+pub fn may_level_off(rows: [Row]) -> Bool {
+  [.., before, last] = rows else return false
+  slowest = slowest_drift * (before.step / last.step).powi(last.order - 1)
+  fastest_fade * before.plain_bend.size < last.plain_bend.size < slowest * before.plain_bend.size
+    and choose(rows) is none
+}
+
+// Where the rows stop showing the function's shape, and the rate of any drift that's left there.
+pub data Course { loud_end: Int, drift: F64? }
+
+// A stated noise leaves too few digits to see a drift level off.
+pub fn course(rows: [Row], is_noise_stated: Bool) -> Course {
+  loud_end = end_of_loud(rows)
+  drift = drift_rate(rows, loud_end)
+  if not is_noise_stated
+      and drift is some(rate)
+      and rate > steep_drift
+      and end_of_steep(rows, loud_end) is some(end) {
+    return Course { loud_end: end, drift: none }
+  }
+
+  Course { loud_end, drift }
+}
+
 // Returns the row to report, or none if the rows don't approach a limit.
 pub fn choose(rows: [Row], is_noise_stated: Bool = false) -> Choice? {
   // A row before the last loud one can have a tiny error and still be wrong, as when the step is
   // far longer than the function's period.
-  loud_end = end_of_loud(rows)
-  drift = drift_rate(rows, loud_end)
+  Course { loud_end, drift } = course(rows, is_noise_stated)
   approaches_limit = if drift is some(rate) {
     rate <= slowest_drift
   } else {
@@ -109,9 +139,9 @@ pub fn drifts_on(rows: [Row]) -> Bool {
 }
 
 // Returns the row at which a drift began, if the rows still had one when they stopped being loud.
-pub fn start_of_drift(rows: [Row]) -> Int? {
-  loud_end = end_of_loud(rows)
-  if drift_rate(rows, loud_end) is none { return none }
+pub fn start_of_drift(rows: [Row], is_noise_stated: Bool) -> Int? {
+  Course { loud_end, drift } = course(rows, is_noise_stated)
+  if drift is none { return none }
   rows[..loud_end - window].find_last_where(row => row.trend is none) else 0
 }
 
@@ -140,6 +170,24 @@ fn drift_rate(rows: [Row], loud_end: Int) -> F64? {
   if 2 * trends.size <= window { return none }
   rate = try trends.max()
   if has_faded(recent, rate) or not ends_near_rounding(rows) { rate } else { none }
+}
+
+// Near its singularity, a curve such as x ln(x) drifts until the step is as small as x. The
+// rounding may hide that end from the best column, but not from the plain bends, which rise to a
+// peak and then fade. This returns the row after that peak.
+fn end_of_steep(rows: [Row], loud_end: Int) -> Int? {
+  if not ends_near_rounding(rows) { return none }
+  bends = rows.map(row => row.plain_bend.size)
+  if bends[loud_end - 1] < 0.25 * bends[loud_end - window] { return none }
+
+  peak = try bends[loud_end - window..].max()
+  fades = every at in rows.size - quiet_run..rows.size {
+    fastest_fade * bends[at - 1] < bends[at] < slowest_fade * bends[at - 1]
+  }
+
+  if not fades or bends[rows.size - 1] >= 0.5 * peak { return none }
+  end = (try bends.find_last_where(bend => bend > 0.75 * peak)) + 1
+  max(loud_end, min(end, rows.size - quiet_run))
 }
 
 // Whether the rounding caught up with a drift that was still going. A kink near the point makes a
