@@ -84,6 +84,16 @@ test "so have atoms of any size, along components of any size" {
   }
 }
 
+test "a step that lands where the atoms collide isn't taken for noise" {
+  (size, distance) = (1.803885663717676e-10, 1.9306333571602604e-10)
+  answer = directional(
+    p => energy(p, size),
+    [0.0, 0.0, distance, 0.0],
+    [0.45481064638425217, 0.0, -8.0, 0.0],
+  )
+  expect covers(answer, 231_273_054_248.674, 1e5)
+}
+
 test "a contour has a slope of 0" {
   x = each(0.005, 0.001)
   answer = directional(p => (1.0 + p[0]).ln() + (1.0 + p[1]).ln(), [x, x], [1.0, -1.0])

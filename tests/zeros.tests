@@ -120,6 +120,17 @@ test "a real kink on top of such a function is still reported" {
   }
 }
 
+fn single(value: F64) -> F64 { F64(F32(value)) }
+
+test "single precision is allowed for at each distance from a zero" {
+  expect covers(estimate(x => single(5.0 * x * x), 1e-10, 2), 10.0, 0.1)
+  expect covers(estimate(x => single(x * x - 4.0), 2.0, 2), 2.0, 0.1)
+  expect estimate(x => single(x + 10.0 * max(x, 0.0).powi(2)), 0.0, 2) is :kink(kink)
+    and kink.order == 2
+  along = partials.directional(p => single(p[0] * p[0] - p[1]), [0.0, 0.0], [1.0, 2.0], 2)
+  expect along is :smooth(found) and covers(:smooth(found), 2.0, 0.1)
+}
+
 // The squared distance from (a, 0) to a point on the unit circle. Its slope is 2a sin(x).
 fn distance(x: F64, a: F64) -> F64 { (x.cos() - a).powi(2) + x.sin().powi(2) }
 
@@ -199,6 +210,12 @@ test "near where any penalty begins, the derivatives are those of the piece that
   // limit.
   errors.sort_by(error => error)
   expect errors[errors.size * 3 / 4] < 1e-8
+}
+
+test "a knot isn't taken for the noise of a fit that it's added to" {
+  x = -0.0008
+  result = estimate(t => max(t, 0.0).powi(2) + ((1.5 + t).powi(2) - 2.25).powi(2), x)
+  expect covers(result, 4.0 * x * (3.0 + x) * (1.5 + x), 1e-9)
 }
 
 fn entropy(x: F64) -> F64 { -x * x.ln() - (1.0 - x) * (1.0 - x).ln() }
