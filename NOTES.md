@@ -1,8 +1,7 @@
 # Notes
 
 ## Open questions about the spec
-- **Which slopes along a direction are well-behaved, and so take fewer than 200 calls?** The ticket doesn't say. I take it to mean a smooth function with room for its steps, whose detail is no narrower than about 1e-18, or else is of the size of a tiny coordinate or component. Narrower detail gets the calls that it needs, since rule 3 outranks the cost.
-- **May my function be called off the line?** The ticket only fixes the variables whose component is 0. The others are rounded by up to four floats. If the estimates don't settle, there are also six calls about 1e-12 of the variables' sizes from the line. Otherwise a constraint that's met all along it would be unsettled, and not have a slope of 0.
+None.
 
 ## Rules that must always hold
 1. My function is only called where every coordinate is finite and within the bounds that I gave, whatever noise I state, and never twice at one point in a request.
@@ -29,11 +28,16 @@
 19. The whole request fails only if my function does, with its own failure, or if the number of outputs changes or isn't that of the noises, or else before any call. Those last reasons are checked in this order: the point is empty, the bounds aren't one for each variable, a coordinate isn't finite or within its bounds (the first is named), and a noise is invalid. Along a direction, these follow: it doesn't have one component for each variable, a component isn't finite (the first is named), every component is 0, and the order is below 1.
 20. Along a direction, I get the derivative of f(point + t × direction) in t at 0, in the forms of a gradient's entry, and the rules for one variable apply to it, within README.md's limits. The direction is used as I gave it, the step is in units of t, and the right side is where t is positive.
 21. A variable whose component is 0 stays exactly as it is in every call.
-22. A well-behaved slope along a direction takes fewer than 200 calls, however many variables there are.
+22. A well-behaved slope along a direction takes fewer than 200 calls, however many variables there are. A true answer outranks that limit, so a slope that can't be found within it takes the calls that it needs.
+23. Along a direction, a coordinate that moves is at most four floats off the line, apart from six calls about 1e-12 of the variables' sizes beside it.
+24. Where my function is 0 or nearly so, the rules above hold just as elsewhere, on a bound, along a direction and in a Hessian too. I needn't state the noise of a subtraction whose stairs are low and many. Where the values can't tell rounding from narrow detail, the error covers both readings, within README.md's limits.
 
 ## Other rules that a user would notice
 The thresholds here are for stairs and roughness that no stated noise covers.
 - Stairs lower than about 1e-5 of the function's size count as noise, and the slope is that of the curve that they follow. Taller ones are real, and have the slope of a tread. So `floor` has slope 0 at 5,000.5, and slope 1 at 1e7 + 0.5 unless the bounds leave fewer than about a hundred stairs on each side. Their height is measured from a few samples, so from about 2e-6 to 1e-4 it can go either way. In a tail that levels off to zero, the size is that of the largest value that was sampled.
+- A point is near a zero if some sampled value is 30 times the one there, and it isn't in a tail. There, stairs count as noise if they're below about 1e-5 of the function's rise at some distance, however tall they are next to the values that are nearer.
+- Roughness from 1e-18 to 1e-12 counts as noise if the function is hardly any larger than that, since it's then likely to be the rounding of ordinary numbers.
+- Outside a tail, the value at x alone may be off by up to about 10,000 of its own roundings, or 100 of the largest sampled value's, and count as noise. So may a jump that small, if x is on an edge.
 - A function is taken to work in single precision if all its sampled values are F32s, and one of them has more than 20 binary digits and isn't a whole number up to 2^24. An F32's rounding then counts as noise, however few stairs there are. So do the stairs that come from rounding x to an F32, until they're as tall as the roughness that makes a call fail. About 1 in 16 single treads has too few digits to be recognized.
 - In a tail that levels off to zero, a stray value that's off by up to some tens of thousands of roundings counts as noise, even at x itself. So does a jump that small, if x is on an edge.
 - Roughness above about 1e-3 of the function's size isn't taken for noise, and the call fails as unsettled. From about 2e-4 to 5e-3 it can go either way. A smooth ripple below about 1e-10 of that size is sometimes taken for noise too.
@@ -48,5 +52,5 @@ The thresholds here are for stairs and roughness that no stated noise covers.
 - An empty list of bounds or noises counts as given, so it's refused unless it has the right length. A Jacobian of no outputs has no rows.
 - A Jacobian's noises are counted after the first call, so that refusal comes before a change in the number of outputs.
 - If several quadrants have problems, the first is reported, going left before right in the earlier variable and then in the later one.
-- Along a direction, once there's a smooth estimate, the search for a better one stops at 199 calls for each order, and you get the first.
+- Along a direction, once there's a smooth estimate, the search for a better one stops at 199 calls for each order, and you get the first. It goes on if the function is narrow and that estimate has fewer than about seven digits, or if it looks like a jump at the usual steps.
 - On an edge, a mixed entry's stencil is usually central in the variable that has room on both sides.

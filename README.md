@@ -23,7 +23,7 @@ fn main() {
 [-1, 1]
 ```
 
-**If your function rounds its result, or subtracts nearly equal numbers, state its noise.** Otherwise you may get the slope of one stair, which is 0, with a tiny error. See [Stating the noise](#stating-the-noise).
+**If your function rounds its result, or subtracts numbers that stay nearly equal all around the point, state its noise.** Otherwise you may get the slope of one stair, which is 0, with a tiny error. See [Stating the noise](#stating-the-noise).
 
 ## Estimates
 `estimate(f, x, order = 1, bounds = Bounds {}, noise = 0.0)` returns one of these:
@@ -45,8 +45,12 @@ It takes differences on the left, on the right and centrally, shrinks the step a
 
 - **Accuracy.** A well-behaved slope has about 11 digits or more, and each further order costs one or two. The error is an estimate, and is usually ten or more times the real one. From about order 8 few digits are left, and the error can be too small. If it's as large as the value, rely on neither.
 - **Tails.** Where a smooth curve levels off to a flat or straight line, you get a smooth estimate, whose error grows as the digits run out. If the curve departs from that line by less than about a hundred times the rounding of its values, the error can be too small, though there's still no kink and no failure. That rounding includes any digits that `f` loses, and on a sloping line the rounding of x times the slope. If `f` subtracts the line itself, as in `(1 + 1/x²) - 1`, what's left can be so coarse that it's taken for a staircase, with a slope of 0. That's likelier if a bound hides the side where the curve rises. So state the noise, or compute a small quantity directly.
-- **Splines and tables.** Near a knot you get the derivative of the piece that x is on. So close that rounding hides the distance, you may get a kink. If the knots are closer together than about 1e-2 of the function's scale, you may get the derivative of the curve that they follow.
-- **Cost.** A slope takes 20 to 30 calls of `f`, or about 100 if `f` is noisy, whether or not you state that, and each further order about 20 more. If `f`'s detail is narrower than the first step, each factor of ten adds about 8 calls for each order. A tail that levels off to zero takes about 30 more. A jump, or a function that's 0 all around, takes a little over 100. Where x is 0 or tiny, it can take hundreds or thousands. No point is asked for twice.
+- **Zeros.** Where `f` is 0 or nearly so, as at the end of a fit, the noise is measured at each distance from x. So you needn't state the noise of a subtraction, as in (exp(x) - 1)², on a bound or off it. It costs such a function about a digit: for one of an ordinary size, a slope's error is usually below 1e-11, and a second derivative's below 1e-8. There are limits:
+  - Fine stairs and a faint ripple can look alike. If a closer look can't tell them apart, you get an error that covers both readings, which at order 2 may leave no digits. But a ripple below about 1e-13 of how far `f` moves in the first step may be taken for rounding, and you then get the derivative of the curve under it.
+  - If `f` stays below about 1e-12, its roughness may be taken for the rounding of numbers near 1. Scale it up, if that's its real shape.
+  - If every value that's sampled is exactly 0, so is the derivative, with a tiny error.
+- **Splines and tables.** Near a knot you get the derivative of the piece that x is on. So close that rounding hides the distance, you may get a kink. Near a zero of `f`, that's where the pieces are within about a thousand times its noise of each other at x. If the knots are closer together than about 1e-2 of the function's scale, you may get the derivative of the curve that they follow.
+- **Cost.** A slope takes 20 to 30 calls of `f`, or about 100 if `f` is noisy, whether or not you state that, and each further order about 20 more. If `f`'s detail is narrower than the first step, each factor of ten adds about 8 calls for each order. A tail that levels off to zero takes about 30 more. A jump, or a function that's 0 all around, takes a little over 100. Near a zero of a function that subtracts, a slope takes 70 to 180, and a second derivative up to about 280. A kink at a zero takes up to about 280. Where x is 0 or tiny, it can take hundreds or thousands. No point is asked for twice.
 - **Scale.** The first step is 0.4 times the larger of |x| and 1. Detail that's much narrower can go unseen, if it leaves no trace at the points that are sampled. Bounds close around x make the search start there.
 
 ## Stating the noise
@@ -80,7 +84,7 @@ fn main() {
   }
 
   rows = partials.jacobian(p => [p[0], (p[1] - 3.0).sqrt()], [1.0, 3.0])
-  Console.print("{rows[1][1]}")
+  if rows[1][1] is :not_finite(point) { Console.print("not finite at {point[1]}") }
 
   bounds = [Bounds {}, Bounds { high: 1.0 }]
   if partials.hessian(valley, [-1.2, 1.0], bounds)[0][1] is :mixed(:smooth(found)) {
@@ -91,7 +95,7 @@ fn main() {
 ```
 -215.60000000000002 ± 7.0898845068530745e-12
 -88.00000000000001 ± 1.0950048788295498e-12
-not_finite([1, 2.999999999999545])
+not finite at 2.999999999999545
 479.99999999999994 ± 5.94104875770866e-11, from (central, left)
 ```
 Bounds are a list with one for each variable, and can be left out. Variables are numbered from 0.
@@ -120,7 +124,7 @@ One bad entry costs you no other. The whole request only fails if `f` does, in t
 | `wrong_noise_count` | There are noises, but not one for each output. |
 | `outputs_changed` | `f` didn't return the same number of outputs each time. |
 
-- **Cost.** A gradient takes an estimate's calls for each variable, so 20 to 30 each. One call serves all of a Jacobian's outputs, so it costs about as much as its hardest row. A Hessian takes about 45 calls for each variable, and adds up to about 130 for each pair. A pair adds up to 300 if `f` is noisy, is in a tail, or is flat along an axis. It can add more if it's unsettled, or if it's flat along both axes and also noisy or narrower than about 1e-5. No point is asked for twice in a request.
+- **Cost.** A gradient takes an estimate's calls for each variable, so 20 to 30 each. One call serves all of a Jacobian's outputs, so it costs about as much as its hardest row. A Hessian takes about 45 calls for each variable, and adds up to about 130 for each pair. A pair adds up to 300 if `f` is noisy, is in a tail, or is flat along an axis. Near a zero of a function that subtracts, a Hessian of two variables takes 200 to 600 in all, and now and then twice that. It can add more if it's unsettled, or if it's flat along both axes and also noisy or narrower than about 1e-5. No point is asked for twice in a request.
 - **Accuracy.** A well-behaved mixed entry has eight digits or more, and about seven on an edge or in a corner. Each variable gets steps of its own scale, so the scales can be any distance apart. But the first step is as above, so a variable whose scale is far larger than both its value and 1 costs digits, as it does on the diagonal.
 - **Noise and tails** are treated as for one variable, and a mixed entry is about as good as a second derivative. So **state the noise** if `f` rounds its result. An option price in cents, with a noise of 0.005, gives -0.9 ± 1.7 for spot against volatility, where the truth is -0.81. A stated noise can also hide that a quadrant has no limit, as it does for x y / hypot(x, y) at (0, 0). The error is then usually as large as the value.
 - **Limits.** All those for one variable apply, and each quadrant is only sampled along one line, so a crease that lies between those lines can go unseen. Where `f` is flat along an axis, as x sin(1000 y) is at x = 0, the scale and the noise are measured on a line beside it, and there are more limits:
@@ -157,9 +161,9 @@ If `f` fails, the request fails in the same way. It's refused before any call fo
 | `zero_direction` | Every component is 0. |
 | `order_below_one` | The order is below 1. |
 
-- **Cost.** A well-behaved slope takes **fewer than 200 calls, however many variables there are**. It's usually 20 to 30, and each further order about 20 more. It's about 100 where there's noise, which a sum of thousands of terms has, and 100 to 199 at some zeros of `f`. Narrow detail adds calls as it does for one variable, so it can pass 200 if it's below about 1e-18 and not of the size of a coordinate or, where that's 0, of its component. So can a kink or a problem where a coordinate is 0 or tiny. No point is asked for twice, and remembering them takes 8 bytes for each variable and call, or up to about 1 GB for a million variables.
+- **Cost.** A well-behaved slope takes **fewer than 200 calls, however many variables there are**. It's usually 20 to 30, and each further order about 20 more. It's about 100 where there's noise, which a sum of thousands of terms has, and 100 to 199 at some zeros of `f`. Narrow detail adds calls as it does for one variable, so it can pass 200 if it's below about 1e-18 and not of the size of a coordinate or, where that's 0, of its component. So can a curve that's narrower than about 1e-7 and all but flat further out, such as the energy of two atoms in meters, which takes up to about 320. So can a kink or a problem at a zero of `f`, or where a coordinate is 0 or tiny. No point is asked for twice, and remembering them takes 8 bytes for each variable and call, or up to about 1 GB for a million variables.
 - **Scale.** The line's scale is the least t that moves a variable by the larger of its size and 1, and the first step is 0.4 of that. So the direction's length costs no digits, and no variable goes further than it would for a gradient.
-- **Rounding.** The points on a line are seldom floats, so a coordinate that moves may be up to four floats from its exact value. That counts as noise. A well-behaved slope still has about 11 digits, but a variable that's 1e6 times its own scale from 0 costs about five of them. If the estimates don't settle, `f` is also called at six points beside the line, about 1e-12 of the variables' sizes away, to see whether rounding explains it.
+- **Rounding.** The points on a line are seldom floats, so a coordinate that moves may be up to four floats from its exact value. That counts as noise. A well-behaved slope still has about 11 digits, but a variable that's 1e6 times its own scale from 0 costs about five of them. If the estimates don't settle, or `f` is near a zero and hardly changes along the line, it's also called at six points beside the line, about 1e-12 of the variables' sizes away, to see whether rounding explains it.
 - **Limits.** All those for one variable apply, and these too:
   - A cusp has to stand clear of that rounding, as it has to of a stated noise. So it can go unseen in a variable whose component is below about 1e-6 of the others, or that's 1e8 times its scale from 0. So can a jump between two variables that both move so little.
   - A jump between about 1e-18 and 1e-11 of the scale away may count as being at the point.
@@ -221,10 +225,12 @@ The rest are only proved in full for a function that doesn't fail:
 - That the true mixed derivative is within its error, and that the error is small. tests/mixed.tests draws over 6,000 surfaces, with scales from 1e-8 to 1e8, any bounds, eight kinds of noise, and tails. It also tries kinks, jumps and cusps in each quadrant. tests/hidden.tests tries functions that are flat along an axis. In longer runs, leaving out problems whose gradient missed too, the error was too small for:
   - about 1 in 1,000 surfaces in single precision, by a small factor
   - up to about 1 in 150 noisy surfaces that are flat along an axis, apart from the limits above
-- That the true derivative along a direction is within its error, that the error is small, and that a slope takes fewer than 200 calls. tests/direction.tests draws about 20,000 problems, with coordinates from 0 to 1e10 times their scales, components up to 1e18 apart, bounds and stated noise. It also tries kinks, jumps, cusps and narrow curves. In longer runs, the error was only too small where `f` is 0 at the point, or for a faint wave:
-  - about 1 in 400 at a minimum, by a small factor, if a variable is over 100 times its scale from 0
-  - about 1 in 300 where the variables' slopes cancel, if the coordinates are all 0 or tiny
-  - fewer than 1 in 1,000 others at a zero of `f`, and about 1 in 1,000 faint waves that are narrower than 1e-12
+- That the true derivative along a direction is within its error, that the error is small, and that a slope takes fewer than 200 calls. tests/direction.tests draws about 20,000 problems, with coordinates from 0 to 1e10 times their scales, components up to 1e18 apart, bounds and stated noise. It also tries kinks, jumps, cusps and narrow curves. In longer runs, the error was only too small for about 1 in 1,000 faint waves that are narrower than 1e-12, and where `f` is 0 at the point, as below.
+- That all this holds where `f` is 0 or nearly so. tests/zeros.tests draws about 3,300 squared residuals, minima, kinks, penalties and entropies, on bounds and off them, and tests/valleys.tests about 1,100 directions. In longer runs:
+  - the error was too small for up to about 1 in 1,000 problems of a kind, such as a minimum whose variable is far from 0, or a contour
+  - about 1 in 1,000 contours were refused as unsettled, mostly at order 2, or had a needlessly large error
+  - up to about 1 in 150 points within 1e-11 to 1e-2 of a knot were called a kink, where the function subtracts as well
+  - an entropy was refused at order 2 within about 2e-11 of the end of its range
 - That real kinks are found, that jumps and cusps are refused, and that stencils turn one-sided near an edge.
 - That your function's own failure reaches you, and that no point is asked for twice.
 - The reported step (search.tests), the thresholds for what counts as noise (tests/thresholds.tests), and the counts of calls (tests/cost.tests).
