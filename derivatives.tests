@@ -1,46 +1,32 @@
-// Whether an estimate covers the truth, and claims to be at least this accurate.
-fn covers(found: Estimate, truth: F64, tolerance: F64) -> Bool {
-  found.value.is_near(truth, found.error) and found.error <= tolerance
-}
-
-fn is_good(result: Derivative, truth: F64, tolerance: F64) -> Bool {
-  result is :smooth(found) and covers(found, truth, tolerance)
-}
+import ./tests/helpers { covers, is_kink }
 
 fn smooth(result: Derivative) -> Estimate {
   :smooth(found) = result else panic("expected no kink")
   found
 }
 
-fn is_kink(result: Derivative, order: Int, left: F64, right: F64, tolerance: F64 = 1e-8) -> Bool {
-  :kink(kink) = result else return false
-  kink.order == order
-    and covers(kink.left, left, tolerance)
-    and covers(kink.right, right, tolerance)
-}
-
 test "slopes are found to about twelve digits" {
-  expect is_good(estimate(x => x.exp(), 1.0), 1.0.exp(), 1e-11)
-  expect is_good(estimate(x => x.sin(), 0.0), 1.0, 1e-12)
-  expect is_good(estimate(x => x * x, 0.0), 0.0, 1e-20)
-  expect is_good(estimate(_ => 7.0, 3.0), 0.0, 1e-12)
-  expect is_good(estimate(_ => 0.0, 3.0), 0.0, 1e-300)
+  expect covers(estimate(x => x.exp(), 1.0), 1.0.exp(), 1e-11)
+  expect covers(estimate(x => x.sin(), 0.0), 1.0, 1e-12)
+  expect covers(estimate(x => x * x, 0.0), 0.0, 1e-20)
+  expect covers(estimate(_ => 7.0, 3.0), 0.0, 1e-12)
+  expect covers(estimate(_ => 0.0, 3.0), 0.0, 1e-300)
 }
 
 test "higher derivatives lose a digit or two for each order" {
   (order, tolerance) = each((2, 1e-10), (3, 1e-8), (4, 1e-7), (6, 1e-4))
-  expect is_good(estimate(x => x.exp(), 0.0, order), 1.0, tolerance)
+  expect covers(estimate(x => x.exp(), 0.0, order), 1.0, tolerance)
 }
 
 test "the step follows the function's scale" {
   fast = estimate(x => (1e6 * x).sin(), 0.0)
-  expect is_good(fast, 1e6, 1e-6) and smooth(fast).step < 1e-6
+  expect covers(fast, 1e6, 1e-6) and smooth(fast).step < 1e-6
   slow = estimate(x => x.ln(), 1e20)
-  expect is_good(slow, 1e-20, 1e-30) and smooth(slow).step > 1e17
-  expect is_good(estimate(x => x.ln(), 1e-200), 1e200, 1e192)
-  expect is_good(estimate(x => x.sin(), 1e6), 1e6.cos(), 1e-6)
-  expect is_good(estimate(x => x.exp(), 709.0), 709.0.exp(), 1e298)
-  expect is_good(estimate(x => x, F64.max_value()), 1.0, 1e-13)
+  expect covers(slow, 1e-20, 1e-30) and smooth(slow).step > 1e17
+  expect covers(estimate(x => x.ln(), 1e-200), 1e200, 1e192)
+  expect covers(estimate(x => x.sin(), 1e6), 1e6.cos(), 1e-6)
+  expect covers(estimate(x => x.exp(), 709.0), 709.0.exp(), 1e298)
+  expect covers(estimate(x => x, F64.max_value()), 1.0, 1e-13)
 }
 
 test "the function was called at the reported step, on the reported side" {
@@ -66,50 +52,50 @@ test "the function was called at the reported step, on the reported side" {
 test "the stencil turns one-sided at an edge, and near one" {
   room = each(0.0, 1e-15, 1e-9, 1e-4)
   above = estimate(x => x.exp(), 0.0, bounds: Bounds { low: -room })
-  expect smooth(above).side == :right and is_good(above, 1.0, 1e-11)
+  expect smooth(above).side == :right and covers(above, 1.0, 1e-11)
   below = estimate(x => x.exp(), 1.0, 2, Bounds { high: 1.0 + room })
-  expect smooth(below).side == :left and is_good(below, 1.0.exp(), 1e-7)
+  expect smooth(below).side == :left and covers(below, 1.0.exp(), 1e-7)
 }
 
 expect smooth(estimate(x => x.exp(), 0.0, bounds: Bounds { low: -1.0, high: 1.0 })).side == :central
 
 test "the sign of a zero is kept, where it picks the side of a branch cut" {
-  expect is_good(estimate(y => y.atan2(-1.0), -0.0, 1, Bounds { high: -0.0 }), -1.0, 1e-10)
+  expect covers(estimate(y => y.atan2(-1.0), -0.0, 1, Bounds { high: -0.0 }), -1.0, 1e-10)
 }
 
 test "a kink gives both slopes" {
-  expect is_kink(estimate(x => x.abs(), 0.0), 1, -1.0, 1.0)
-  expect is_kink(estimate(x => max(x, 0.0), 0.0), 1, 0.0, 1.0)
-  expect is_kink(estimate(x => min(x * x, x), 1.0), 1, 2.0, 1.0)
-  expect is_kink(estimate(x => x.sin() + 1e-9 * x.abs(), 0.0), 1, 1.0 - 1e-9, 1.0 + 1e-9)
-  expect is_kink(estimate(x => x.abs(), 0.0, bounds: Bounds { low: -1e-6 }), 1, -1.0, 1.0)
+  expect is_kink(estimate(x => x.abs(), 0.0), 1, -1.0, 1.0, 1e-8)
+  expect is_kink(estimate(x => max(x, 0.0), 0.0), 1, 0.0, 1.0, 1e-8)
+  expect is_kink(estimate(x => min(x * x, x), 1.0), 1, 2.0, 1.0, 1e-8)
+  expect is_kink(estimate(x => x.sin() + 1e-9 * x.abs(), 0.0), 1, 1.0 - 1e-9, 1.0 + 1e-9, 1e-8)
+  expect is_kink(estimate(x => x.abs(), 0.0, bounds: Bounds { low: -1e-6 }), 1, -1.0, 1.0, 1e-8)
 }
 
 test "a kink is reported at the lowest order that has one" {
-  expect is_kink(estimate(x => x.abs(), 0.0, each(2, 3)), 1, -1.0, 1.0)
-  expect is_good(estimate(x => x * x.abs(), 0.0), 0.0, 1e-12)
-  expect is_kink(estimate(x => x * x.abs(), 0.0, each(2, 4)), 2, -2.0, 2.0)
+  expect is_kink(estimate(x => x.abs(), 0.0, each(2, 3)), 1, -1.0, 1.0, 1e-8)
+  expect covers(estimate(x => x * x.abs(), 0.0), 0.0, 1e-12)
+  expect is_kink(estimate(x => x * x.abs(), 0.0, each(2, 4)), 2, -2.0, 2.0, 1e-8)
 }
 
 test "a kink or a jump that's only nearby doesn't count" {
   distance = each(1e-2, 1e-6, 1e-12)
-  expect is_good(estimate(x => x.abs(), distance), 1.0, 1e-12)
-  expect is_good(estimate(x => x.floor(), 1.0 - 100.0 * distance / 7.0), 0.0, 1e-12)
+  expect covers(estimate(x => x.abs(), distance), 1.0, 1e-12)
+  expect covers(estimate(x => x.floor(), 1.0 - 100.0 * distance / 7.0), 0.0, 1e-12)
 }
 
 test "a kink on the edge has one side" {
-  expect is_good(estimate(x => x.abs(), 0.0, bounds: Bounds { high: 0.0 }), -1.0, 1e-12)
+  expect covers(estimate(x => x.abs(), 0.0, bounds: Bounds { high: 0.0 }), -1.0, 1e-12)
 }
 
 test "a spike that a central stencil steps over is still found" {
   result = estimate(x => 1.0 + (-(1e4 * x).powi(2)).exp(), 1e-4)
-  expect is_good(result, -2e4 / 1.0.exp(), 1e-6)
+  expect covers(result, -2e4 / 1.0.exp(), 1e-6)
 }
 
 test "a slope that's approached slowly is neither a kink nor overstated" {
   (x, offset) = each((0.0, 0.0), (0.0, 1.0), (2.0, 1.0))
   (power, tolerance) = each((1.5, 1e-3), (1.2, 0.1))
-  expect is_good(estimate(t => offset + (t - x).abs().pow(power), x), 0.0, tolerance)
+  expect covers(estimate(t => offset + (t - x).abs().pow(power), x), 0.0, tolerance)
 }
 
 test "an infinite derivative is a failure, even once rounding hides its growth" {
@@ -124,26 +110,26 @@ test "an infinite derivative is a failure, even once rounding hides its growth" 
 }
 
 test "digits that the function loses to cancellation count as noise" {
-  expect is_good(estimate(x => x.cos() - 1.0, 1e-5), -(1e-5.sin()), 1e-12)
-  expect is_good(estimate(x => x.cos() - 1.0, 0.0, 2), -1.0, 1e-9)
-  expect is_good(estimate(x => (1e8 + x.sin()) - 1e8, 1.0), 1.0.cos(), 1e-4)
-  expect is_good(estimate(x => x.exp() - 1.0, 1e-18, bounds: Bounds { low: 0.0 }), 1.0, 1e-11)
+  expect covers(estimate(x => x.cos() - 1.0, 1e-5), -(1e-5.sin()), 1e-12)
+  expect covers(estimate(x => x.cos() - 1.0, 0.0, 2), -1.0, 1e-9)
+  expect covers(estimate(x => (1e8 + x.sin()) - 1e8, 1.0), 1.0.cos(), 1e-4)
+  expect covers(estimate(x => x.exp() - 1.0, 1e-18, bounds: Bounds { low: 0.0 }), 1.0, 1e-11)
 }
 
 test "a function in single precision isn't taken for a staircase" {
   x = each(0.0, 0.7, 30.0)
-  expect is_good(estimate(t => F64(F32(F64(F32(t)).sin())), x), x.cos(), 1e-3)
+  expect covers(estimate(t => F64(F32(F64(F32(t)).sin())), x), x.cos(), 1e-3)
   expect is_kink(estimate(t => F64(F32(1.0 + (t - x).abs())), x), 1, -1.0, 1.0, 1e-4)
 }
 
 test "coarse stairs and smooth ripples aren't taken for noise" {
-  expect is_good(estimate(x => x.floor(), 5000.5), 0.0, 1e-9)
-  expect is_good(estimate(x => x + x.sin(), 1e7), 1.0 + 1e7.cos(), 1e-5)
+  expect covers(estimate(x => x.floor(), 5000.5), 0.0, 1e-9)
+  expect covers(estimate(x => x + x.sin(), 1e7), 1.0 + 1e7.cos(), 1e-5)
 }
 
 test "a side that's so cramped that its noise overflows is an edge" {
   x = each(1e-70, 1e-75, 1e-78, 1e-80, 1e-200, 5e-324)
-  expect is_good(estimate(t => t.exp(), x, 4, Bounds { low: 0.0 }), 1.0, 1e-3)
+  expect covers(estimate(t => t.exp(), x, 4, Bounds { low: 0.0 }), 1.0, 1e-3)
 }
 
 test "there's no highest order, until the numbers overflow" {
@@ -153,7 +139,7 @@ test "there's no highest order, until the numbers overflow" {
 
 test "a derivative can be differentiated in turn" {
   mixed = estimate(y => smooth(estimate(x => (x * y).sin(), 1.0)).value, 2.0)
-  expect is_good(mixed, 2.0.cos() - 2.0 * 2.0.sin(), 1e-8)
+  expect covers(mixed, 2.0.cos() - 2.0 * 2.0.sin(), 1e-8)
 
   // The inner failure is the function's own, and isn't mistaken for an edge of the outer search.
   expect estimate(y => smooth(estimate(x => x, y, 0)).value, 2.0) fails :order_below_one

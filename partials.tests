@@ -1,12 +1,5 @@
 import ./derivatives { Derivative, Side }
-
-fn Partial.covers(self, truth: F64, tolerance: F64 = F64.infinity()) -> Bool {
-  self is :smooth(found) and found.value.is_near(truth, found.error) and found.error < tolerance
-}
-
-fn cover(row: [Partial], truths: [F64], tolerance: F64 = F64.infinity()) -> Bool {
-  row.size == truths.size and every i in 0..row.size { row[i].covers(truths[i], tolerance) }
-}
+import ./tests/helpers { covers, covers_each, is_kink }
 
 fn rosenbrock(p: [F64]) -> F64 { (1.0 - p[0]).powi(2) + 100.0 * (p[1] - p[0] * p[0]).powi(2) }
 
@@ -22,25 +15,23 @@ const loan_bounds = [Bounds {}, Bounds { low: 0.001, high: 0.2 }]
 fn creased(p: [F64]) -> F64 { p[0].abs() + p[1] * p[2] + p[1] * p[1] }
 
 test "a gradient has a slope for each variable" {
-  expect cover(gradient(rosenbrock, [-1.2, 1.0]), [-215.6, -88.0], 1e-8)
+  expect covers_each(gradient(rosenbrock, [-1.2, 1.0]), [-215.6, -88.0], 1e-8)
 }
 
 test "a gradient allows for the stated noise" {
-  expect cover(gradient(payment, loan, loan_bounds, 0.005), [0.01887123, 458.143995], 2.0)
+  expect covers_each(gradient(payment, loan, loan_bounds, 0.005), [0.01887123, 458.143995], 2.0)
 }
 
 test "a kink in one variable leaves the other slopes" {
   slopes = gradient(creased, [0.0, 2.0, 3.0])
-  expect slopes[0] is :kink(kink)
-    and kink.left.value.is_near(-1.0, kink.left.error)
-    and kink.right.value.is_near(1.0, kink.right.error)
-  expect cover(slopes[1..], [7.0, 2.0])
+  expect is_kink(slopes[0], 1, -1.0, 1.0)
+  expect covers_each(slopes[1..], [7.0, 2.0])
 }
 
 test "so does a variable with no room" {
   slopes =
     gradient(creased, [0.0, 2.0, 3.0], [Bounds {}, Bounds {}, Bounds { low: 3.0, high: 3.0 }])
-  expect slopes[1].covers(7.0) and slopes[2] == :no_room
+  expect covers(slopes[1], 7.0) and slopes[2] == :no_room
 }
 
 test "each problem belongs to the entry that met it" {
@@ -52,7 +43,7 @@ test "each problem belongs to the entry that met it" {
   expect slopes[0] == :unsettled(Unsettled { order: 1, side: :left })
   expect slopes[1] is :not_finite(at) and at[0] == 1.0 and at[1] < 3.0 and at[2..] == [0.0, 0.0]
   expect slopes[2] == :overflow
-  expect slopes[3].covers(1.0)
+  expect covers(slopes[3], 1.0)
 }
 
 test "a NaN at the point itself is each entry's problem" {
@@ -137,16 +128,16 @@ test "the function's own failure ends the request, even if it's a Problem" {
 test "a Jacobian has a row for each output" {
   rows = jacobian(p => [p[0] * p[1].cos(), p[0] * p[1].sin(), p[0]], [2.0, 0.5])
   expect rows.size == 3
-  expect cover(rows[0], [0.5.cos(), -2.0 * 0.5.sin()], 1e-10)
-  expect cover(rows[1], [0.5.sin(), 2.0 * 0.5.cos()], 1e-10)
-  expect cover(rows[2], [1.0, 0.0], 1e-10)
+  expect covers_each(rows[0], [0.5.cos(), -2.0 * 0.5.sin()], 1e-10)
+  expect covers_each(rows[1], [0.5.sin(), 2.0 * 0.5.cos()], 1e-10)
+  expect covers_each(rows[2], [1.0, 0.0], 1e-10)
   expect jacobian(_ => [], [1.0]).is_empty()
 }
 
 test "a NaN in one output spoils no other row" {
   rows = jacobian(p => [p[0], (p[1] - 3.0).sqrt(), F64.nan()], [1.0, 3.0])
-  expect cover(rows[0], [1.0, 0.0])
-  expect rows[1][0].covers(0.0)
+  expect covers_each(rows[0], [1.0, 0.0])
+  expect covers(rows[1][0], 0.0)
   expect rows[1][1] is :not_finite(at) and at.size == 2 and at[0] == 1.0 and at[1] < 3.0
   expect rows[2].all(entry => entry == :not_finite([1.0, 3.0]))
 }
@@ -154,7 +145,7 @@ test "a NaN in one output spoils no other row" {
 test "each output has its own noise" {
   rows = jacobian(p => [payment(p), p[0] * p[1]], loan, loan_bounds, [0.005, 0.0])
   expect rows[0] == gradient(payment, loan, loan_bounds, 0.005)
-  expect cover(rows[1], [0.05, 10_000.0], 1e-6)
+  expect covers_each(rows[1], [0.05, 10_000.0], 1e-6)
 }
 
 fn noted(point: [F64], edit calls: List<List<u64>>) -> [F64] {
@@ -189,21 +180,12 @@ test "any invalid noise is refused before the outputs are counted" {
   expect jacobian(p => [never_called(p)], [F64.nan()], noises: [-1.0]) fails :out_of_bounds(0)
 }
 
-fn Second.covers(self, truth: F64, tolerance: F64 = F64.infinity()) -> Bool {
-  match self {
-    :diagonal(entry) => entry.covers(truth, tolerance)
-    :mixed(entry) => entry is :smooth(found)
-      and found.value.is_near(truth, found.error)
-      and found.error < tolerance
-  }
-}
-
 test "a Hessian has an entry for each pair of variables" {
   rows = hessian(rosenbrock, [-1.2, 1.0])
   expect rows.map(row => row.size) == [2, 2]
-  expect rows[0][0].covers(1330.0, 1e-5) and rows[0][1].covers(480.0, 1e-5)
-  expect rows[1][0].covers(480.0, 1e-5) and rows[1][1].covers(200.0, 1e-5)
-  expect hessian(p => p[0].exp(), [0.0]) is [[entry]] and entry.covers(1.0)
+  expect covers(rows[0][0], 1330.0, 1e-5) and covers(rows[0][1], 480.0, 1e-5)
+  expect covers(rows[1][0], 480.0, 1e-5) and covers(rows[1][1], 200.0, 1e-5)
+  expect hessian(p => p[0].exp(), [0.0]) is [[entry]] and covers(entry, 1.0)
 }
 
 test "a Hessian is symmetric, and its diagonal is exactly what estimate gives" {
@@ -222,33 +204,33 @@ const positive = List.filled(2, Bounds { low: 0.0 })
 
 test "in a corner, a mixed entry comes from the sides that have room" {
   entry = hessian(p => (p[0] + 2.0 * p[1]).exp(), [0.0, 1.0], unit_square)[0][1]
-  expect entry.covers(2.0 * 2.0.exp(), 14.7e-6)
+  expect covers(entry, 2.0 * 2.0.exp(), 14.7e-6)
   expect entry is :mixed(:smooth(found)) and found.sides == (:right, :left)
 }
 
 test "on an edge, the other variable's stencil is central" {
   entry = hessian(p => (p[0] + 2.0 * p[1]).exp(), [0.5, 0.0], unit_square)[1][0]
-  expect entry.covers(2.0 * 0.5.exp(), 1e-7)
+  expect covers(entry, 2.0 * 0.5.exp(), 1e-7)
   expect entry is :mixed(:smooth(found)) and found.sides == (:central, :right)
 }
 
 test "a mixed entry keeps its digits, whatever its variables' scales" {
   rate = hessian(p => p[0] * (-10_000.0 / p[1]).exp(), [1e13, 300.0])
-  expect rate[0][1].covers((-10_000.0 / 300.0).exp() / 9.0, 3.7e-22)
+  expect covers(rate[0][1], (-10_000.0 / 300.0).exp() / 9.0, 3.7e-22)
   saturation = hessian(p => p[0] / (p[1] + p[0]), [3e-6, 1e-6], positive)
-  expect saturation[0][1].covers(3.125e10, 3.125e4)
-  expect hessian(p => (1.0 - p[0] - p[1]).ln(), [0.4999, 0.5])[0][1].covers(-1e8, 100.0)
+  expect covers(saturation[0][1], 3.125e10, 3.125e4)
+  expect covers(hessian(p => (1.0 - p[0] - p[1]).ln(), [0.4999, 0.5])[0][1], -1e8, 100.0)
 }
 
 test "a mixed entry allows for the stated noise" {
-  expect hessian(payment, loan, loan_bounds, 0.005)[0][1].covers(0.0458144, 0.01)
+  expect covers(hessian(payment, loan, loan_bounds, 0.005)[0][1], 0.0458144, 0.01)
 }
 
 test "a kink on the diagonal spoils only that variable's mixed entries" {
   rows = hessian(creased, [0.0, 2.0, 3.0])
   expect rows[0][0] is :diagonal(:kink(kink)) and kink.order == 1
   expect rows[0][1..] == [:mixed(:spoiled_by(0)), :mixed(:spoiled_by(0))]
-  expect rows[1][2].covers(1.0)
+  expect covers(rows[1][2], 1.0)
 }
 
 test "so does a problem, and if both variables have one the earlier is named" {
@@ -264,16 +246,16 @@ fn sign(found: MixedEstimate) -> F64 {
 
 test "quadrants that disagree make a kink, unless the bounds leave only one" {
   rows = hessian(p => (p[0] * p[1]).abs(), [0.0, 0.0])
-  expect rows[0][0].covers(0.0) and rows[1][1].covers(0.0)
+  expect covers(rows[0][0], 0.0) and covers(rows[1][1], 0.0)
   :mixed(:kink(kink)) = rows[0][1] else panic("expected a kink")
   expect sign(kink.one) == -sign(kink.other)
   expect [kink.one, kink.other].all(found => found.value.is_near(sign(found), found.error))
-  expect hessian(p => (p[0] * p[1]).abs(), [0.0, 0.0], positive)[0][1].covers(1.0)
+  expect covers(hessian(p => (p[0] * p[1]).abs(), [0.0, 0.0], positive)[0][1], 1.0)
 }
 
 test "a quadrant with no limit is unsettled" {
   rows = hessian(p => min(p[0], p[1]), [0.0, 0.0], positive)
-  expect rows[0][0].covers(0.0) and rows[1][1].covers(0.0)
+  expect covers(rows[0][0], 0.0) and covers(rows[1][1], 0.0)
   expect rows[0][1] == :mixed(:unsettled(:right, :right))
 }
 
@@ -293,7 +275,7 @@ test "a jump in one quadrant names it, and spoils no other entry" {
   )
 
   expect rows[2][0] == :mixed(:unsettled(quadrant.0, quadrant.1))
-  expect rows[0][1].covers(2.0, 1e-7) and rows[1][2].covers(1.0, 1e-7)
+  expect covers(rows[0][1], 2.0, 1e-7) and covers(rows[1][2], 1.0, 1e-7)
 }
 
 test "a quadrant that isn't finite names a whole point in it" {
@@ -302,7 +284,7 @@ test "a quadrant that isn't finite names a whole point in it" {
   rows =
     hessian(p => if is_inside(quadrant, p[0], p[2]) { bad } else { p[0] * p[1] }, [1.0, 7.0, 2.0])
   expect rows[0][2] is :mixed(:not_finite([x, y, z])) and is_inside(quadrant, x, z) and y == 7.0
-  expect rows[0][1].covers(1.0, 1e-7)
+  expect covers(rows[0][1], 1.0, 1e-7)
 }
 
 test "two quadrants that disagree make a kink, even if another has no limit" {
@@ -318,7 +300,7 @@ test "two quadrants that disagree make a kink, even if another has no limit" {
 
 test "a mixed derivative that's too large is an overflow" {
   rows = hessian(p => 1e300 * (1e10 * p[0]).sin() * (1e10 * p[1]).sin(), [0.0, 0.0])
-  expect rows[0][0].covers(0.0) and rows[0][1] == :mixed(:overflow)
+  expect covers(rows[0][0], 0.0) and rows[0][1] == :mixed(:overflow)
 }
 
 fn chain(p: [F64]) -> F64 {
@@ -332,9 +314,9 @@ test "ten variables take fewer than 15,000 calls, all at different points" {
   var calls = List<List<u64>>()
   rows = hessian(p => chain(noted(p, edit calls)), point)
   expect calls.size < 15_000 and Set.of(calls).size == calls.size
-  expect rows[0][1].covers(0.02.cos() - 0.02 * 0.02.sin(), 1e-8)
+  expect covers(rows[0][1], 0.02.cos() - 0.02 * 0.02.sin(), 1e-8)
   expect every i in 0..10 {
-    every j in i + 2..10 { rows[i][j].covers(0.0, 1e-8) }
+    every j in i + 2..10 { covers(rows[i][j], 0.0, 1e-8) }
   }
 }
 
@@ -443,13 +425,13 @@ test "a noise so large that the error overflows is each entry's problem" {
 
 test "a quadrant that's so cramped that its noise overflows is an edge" {
   x = each(1e-100, 1e-170, 1e-200, 5e-324)
-  expect hessian(p => (p[0] + p[1]).exp(), [x, x], positive)[0][1].covers(1.0, 1e-6)
+  expect covers(hessian(p => (p[0] + p[1]).exp(), [x, x], positive)[0][1], 1.0, 1e-6)
 }
 
 test "a mixed entry has no room if the bounds leave too few steps for it to settle" {
   bounds = List.filled(2, Bounds { low: 1.0, high: 1.0 + 5e-12 })
   rows = hessian(p => min(p[0], p[1]) - 1.0, [1.0, 1.0], bounds)
-  expect rows[0][0].covers(0.0) and rows[0][1] == :mixed(:no_room)
+  expect covers(rows[0][0], 0.0) and rows[0][1] == :mixed(:no_room)
 }
 
 test "a direction is used as it's given" {
@@ -460,49 +442,42 @@ test "a direction is used as it's given" {
     ([-6.0, -8.0], 2, 106_760.0),
   )
 
-  expect directional(rosenbrock, [-1.2, 1.0], direction, order).covers(truth, 1e-7 * truth.abs())
+  expect covers(directional(rosenbrock, [-1.2, 1.0], direction, order), truth, 1e-7 * truth.abs())
 }
 
 fn volume(p: [F64]) -> F64 { p[0] * p[1] * p[2] }
 
 test "a direction has a derivative of each order" {
   (order, truth) = each((1, 11.0), (2, 12.0), (3, 6.0))
-  expect directional(volume, [1.0, 2.0, 3.0], [1.0, 1.0, 1.0], order).covers(truth, 1e-8)
+  expect covers(directional(volume, [1.0, 2.0, 3.0], [1.0, 1.0, 1.0], order), truth, 1e-8)
 }
 
 test "a variable whose component is 0 stays exactly as it is" {
   x = each(1.0, -0.0)
   var calls = List<List<u64>>()
   slope = directional(p => volume(noted(p, edit calls)), [x, 2.0, 3.0], [0.0, 1.0, each(0.0, -0.0)])
-  expect slope.covers(3.0 * x, 1e-10)
+  expect covers(slope, 3.0 * x, 1e-10)
   expect calls.all(at => at[0] == x.bits() and at[2] == 3.0.bits())
-}
-
-fn Partial.has_slopes(self, left: F64, right: F64) -> Bool {
-  self is :kink(kink)
-    and kink.order == 1
-    and kink.left.value.is_near(left, kink.left.error)
-    and kink.right.value.is_near(right, kink.right.error)
 }
 
 fn larger(p: [F64]) -> F64 { max(p[0], p[1]) }
 
 test "a direction that crosses a crease has a kink, whose right side is where t is positive" {
-  expect directional(larger, [1.0, 1.0], [1.0, -1.0]).has_slopes(-1.0, 1.0)
-  expect directional(larger, [1.0, 1.0], [2.0, 1.0]).has_slopes(1.0, 2.0)
-  expect directional(larger, [1.0, 1.0], [-2.0, -1.0]).has_slopes(-2.0, -1.0)
-  expect directional(larger, [1.0, 1.0], [1.0, 1.0]).covers(1.0, 1e-10)
+  expect is_kink(directional(larger, [1.0, 1.0], [1.0, -1.0]), 1, -1.0, 1.0)
+  expect is_kink(directional(larger, [1.0, 1.0], [2.0, 1.0]), 1, 1.0, 2.0)
+  expect is_kink(directional(larger, [1.0, 1.0], [-2.0, -1.0]), 1, -2.0, -1.0)
+  expect covers(directional(larger, [1.0, 1.0], [1.0, 1.0]), 1.0, 1e-10)
 }
 
 test "a slope along a direction allows for the stated noise" {
-  expect directional(payment, loan, [1000.0, 0.01], noise: 0.005).covers(23.452674, 1.0)
+  expect covers(directional(payment, loan, [1000.0, 0.01], noise: 0.005), 23.452674, 1.0)
 }
 
 test "a slope along 200 variables takes fewer than 200 calls" {
   var calls = List<List<u64>>()
   slope =
     directional(p => chain(noted(p, edit calls)), List.filled(200, 0.5), List.filled(200, 1.0))
-  expect slope.covers(199.0 * 0.25.cos(), 1e-8)
+  expect covers(slope, 199.0 * 0.25.cos(), 1e-8)
   expect calls.size < 200
 }
 
@@ -520,7 +495,7 @@ test "a direction's problem is its answer, and not finite names the whole point"
 test "at an edge, the side with room depends on the direction, and a corner may have none" {
   (speed, side) = each((1.0, Side.right), (-1.0, Side.left))
   slope = directional(p => (p[0] + 2.0 * p[1]).exp(), [0.0, 0.5], [speed, speed], 1, unit_square)
-  expect slope.covers(3.0 * speed * 1.0.exp(), 1e-8)
+  expect covers(slope, 3.0 * speed * 1.0.exp(), 1e-8)
     and slope is :smooth(found)
     and found.side == side
   expect directional(larger, [0.0, 1.0], [speed, speed], 1, unit_square) == :no_room

@@ -4,7 +4,7 @@
 import derivatives { Bounds, Unsettled }
 import random { Rng }
 import derivatives/partials { Partial, directional }
-import ./helpers { Ends, between, draw_bounds, power_of_ten, room_around, sine_derivative }
+import ./helpers { Ends, between, covers, draw_bounds, power_of_ten, room_around, sine_derivative }
 
 // Where the function stands at the point.
 type Level = raised | root | minimum
@@ -131,10 +131,6 @@ fn traced(
 
   expect seen.size == calls
   (answer, calls)
-}
-
-fn covers(answer: Partial, truth: F64, tolerance: F64 = F64.infinity()) -> Bool {
-  answer is :smooth(found) and found.value.is_near(truth, found.error) and found.error < tolerance
 }
 
 // An error that was always huge would cover the truth too, so the typical one has a limit.

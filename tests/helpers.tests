@@ -1,12 +1,79 @@
-// What the tests in this folder share.
+// What the tests of the package's public calls share.
 
-import derivatives { Bounds, Derivative }
+import derivatives { Bounds, Derivative, Kink }
 import random { Rng }
-import derivatives/partials { Second }
+import derivatives/partials { Partial, Second }
 
-// Whether a result is smooth, has the truth within its error, and has an error below the tolerance.
-pub fn covers(result: Derivative, truth: F64, tolerance: F64 = F64.infinity()) -> Bool {
-  result is :smooth(found) and found.value.is_near(truth, found.error) and found.error < tolerance
+// Anything that the package gives as a derivative.
+pub trait Answer {
+  value_and_error(self) -> (F64, F64)?  // It's none unless the answer is smooth.
+  kink_between_sides(self) -> Kink? { none }
+}
+
+pub Derivative is Answer {
+  fn value_and_error(self) -> (F64, F64)? {
+    if self is :smooth(found) { (found.value, found.error) } else { none }
+  }
+
+  fn kink_between_sides(self) -> Kink? {
+    if self is :kink(kink) { kink } else { none }
+  }
+}
+
+pub Partial is Answer {
+  fn value_and_error(self) -> (F64, F64)? {
+    if self is :smooth(found) { (found.value, found.error) } else { none }
+  }
+
+  fn kink_between_sides(self) -> Kink? {
+    if self is :kink(kink) { kink } else { none }
+  }
+}
+
+pub Second is Answer {
+  fn value_and_error(self) -> (F64, F64)? {
+    match self {
+      :diagonal(entry) => entry.value_and_error()
+      :mixed(:smooth(found)) => (found.value, found.error)
+      :mixed(_) => none
+    }
+  }
+
+  fn kink_between_sides(self) -> Kink? {
+    if self is :diagonal(:kink(kink)) { kink } else { none }
+  }
+}
+
+// Whether an answer is smooth, has the truth within its error, and has an error below the
+// tolerance.
+pub fn covers(answer: any Answer, truth: F64, tolerance: F64 = F64.infinity()) -> Bool {
+  (value, error) = answer.value_and_error() else return false
+  value.is_near(truth, error) and error < tolerance
+}
+
+// Whether an answer is a kink of this order, whose sides cover these two derivatives.
+pub fn is_kink(
+  answer: any Answer,
+  order: Int,
+  left: F64,
+  right: F64,
+  tolerance: F64 = F64.infinity(),
+) -> Bool {
+  kink = answer.kink_between_sides() else return false
+  kink.order == order
+    and covers(Derivative.smooth(kink.left), left, tolerance)
+    and covers(Derivative.smooth(kink.right), right, tolerance)
+}
+
+// Whether a row has an entry for each truth, which covers it.
+pub fn covers_each<T: Answer>(row: [T], truths: [F64], tolerance: F64 = F64.infinity()) -> Bool {
+  row.size == truths.size and every i in 0..row.size { covers(row[i], truths[i], tolerance) }
+}
+
+// Returns a Hessian's entry for the first two variables.
+pub fn mixed_of(rows: [List<Second>]) -> Second {
+  expect rows[0][1] is :mixed(_)
+  rows[0][1]
 }
 
 pub fn hermite(x: F64, degree: Int) -> F64 {
@@ -59,12 +126,4 @@ pub fn estimate_within(f: fn(F64) -> F64, x: F64, order: Int, bounds: Bounds) ->
     expect room_around(x, bounds) < 1e-10 * x.abs()
     return none
   }
-}
-
-// Whether the mixed entry for the first two variables is smooth, has the truth within its error,
-// and has an error below the tolerance.
-pub fn mixed_covers(rows: [List<Second>], truth: F64, tolerance: F64 = F64.infinity()) -> Bool {
-  rows[0][1] is :mixed(:smooth(found))
-    and found.value.is_near(truth, found.error)
-    and found.error < tolerance
 }

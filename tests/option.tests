@@ -4,7 +4,7 @@
 import derivatives { Bounds, Derivative }
 import math { pi }
 import derivatives/partials { Second }
-import ./helpers { covers, mixed_covers }
+import ./helpers { covers, mixed_of }
 
 const strike = 100.0
 const interest = 0.03
@@ -112,7 +112,7 @@ test "spot against volatility is smooth all over the table, with the truth withi
     call = Call(F64(spot), volatility, days)
     rows = call.hessian(0.0)
     expect rows[0][1] is :mixed(:smooth(_))
-    expect mixed_covers(rows, call.mixed_truth()) or call.is_lost_in_rounding()
+    expect covers(mixed_of(rows), call.mixed_truth()) or call.is_lost_in_rounding()
   }
 }
 
@@ -122,6 +122,6 @@ test "so it is for a price in cents, near the money" {
   days = each(90.0, 365.0)
   for spot in 85..=115 {
     call = Call(F64(spot), volatility, days)
-    expect mixed_covers(call.hessian(0.01), call.mixed_truth())
+    expect covers(mixed_of(call.hessian(0.01)), call.mixed_truth())
   }
 }

@@ -1,7 +1,7 @@
 // Everyday functions that round their result or lose digits, with their noise stated.
 
 import derivatives { Bounds, Unsettled, estimate }
-import ./helpers { covers }
+import ./helpers { covers, is_kink }
 
 fn cents(amount: F64) -> F64 { (100.0 * amount).round() / 100.0 }
 
@@ -62,11 +62,7 @@ test "a smooth ripple within the noise counts as noise" {
 }
 
 test "a kink and a jump are still reported in a function that's rounded" {
-  :kink(kink) =
-    estimate(x => cents(max(x - 100.0, 0.0)), 100.0, noise: 0.005) else panic("missed the kink")
-  expect kink.order == 1
-  expect kink.left.value.is_near(0.0, kink.left.error)
-  expect kink.right.value.is_near(1.0, kink.right.error)
+  expect is_kink(estimate(x => cents(max(x - 100.0, 0.0)), 100.0, noise: 0.005), 1, 0.0, 1.0)
   expect estimate(
     x => cents(1.0725 * x) + (if x > 20.0 { 10.0 } else { 0.0 }),
     20.0,

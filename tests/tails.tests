@@ -3,7 +3,9 @@
 import derivatives { Bounds, Unsettled, estimate }
 import math { pi }
 import random { Rng }
-import ./helpers { Ends, between, covers, draw_bounds, estimate_within, hermite, power_of_ten }
+import ./helpers {
+  Ends, between, covers, draw_bounds, estimate_within, hermite, is_kink, power_of_ten,
+}
 
 // The ways to level off. Each goes to 0 as u grows.
 type Shape =
@@ -298,10 +300,7 @@ test "a curve that levels off isn't taken for the line that it approaches" {
 
 test "a real kink in a tail is reported" {
   result = estimate(x => (x - 100.0).tanh() + 1e-9 * (x - 113.0).abs(), 113.0)
-  :kink(kink) = result else panic("expected a kink")
-  expect kink.order == 1
-  expect kink.left.value.is_near(-9.7956364389e-10, kink.left.error)
-  expect kink.right.value.is_near(1.0204363561e-9, kink.right.error)
+  expect is_kink(result, 1, -9.7956364389e-10, 1.0204363561e-9)
 }
 
 test "a real jump in a tail is refused" {

@@ -2,13 +2,9 @@
 // a line search ends.
 
 import random { Rng }
-import derivatives/partials { Partial, directional }
-import ./helpers { between, power_of_ten }
+import derivatives/partials { directional }
+import ./helpers { between, covers, power_of_ten }
 import ./residuals { Edge, draw_residual, near_zero }
-
-fn covers(answer: Partial, truth: F64, tolerance: F64 = F64.infinity()) -> Bool {
-  answer is :smooth(found) and found.value.is_near(truth, found.error) and found.error < tolerance
-}
 
 test "a slope is right where the function's own terms cancel" {
   growth = directional(p => p[0].exp() - 1.0 - p[0] + p[1] * p[1], [0.001, 1e-6], [1.0, 1.0])

@@ -1,33 +1,26 @@
 // Tries functions that are 0 at the point, or nearly so, as they are where a fit or a search ends.
 
-import derivatives { Bounds, Derivative, estimate }
+import derivatives { Bounds, estimate }
 import random
 import derivatives/partials
-import ./helpers { between, covers, mixed_covers, power_of_ten }
+import ./helpers { between, covers, is_kink, mixed_of, power_of_ten }
 import ./residuals { Edge, draw_residual, near_zero, signed_power }
-
-fn is_kink(result: Derivative, left: F64, right: F64) -> Bool {
-  result is :kink(kink)
-    and kink.order == 1
-    and kink.left.value.is_near(left, kink.left.error)
-    and kink.right.value.is_near(right, kink.right.error)
-}
 
 test "a kink at a zero is reported, though one side is nearly flat" {
   order = each(1, 2)
-  expect is_kink(estimate(x => x.abs() + 1.01 * x + x * x, 0.0, order), 1.01 - 1.0, 2.01)
+  expect is_kink(estimate(x => x.abs() + 1.01 * x + x * x, 0.0, order), 1, 1.01 - 1.0, 2.01)
   expect is_kink(
     estimate(x => x.abs() + x * (x + 0.1).cos(), 0.0, order),
+    1,
     0.1.cos() - 1.0,
     0.1.cos() + 1.0,
   )
-  expect is_kink(estimate(x => 3.0 * x.abs() + 2.9 * x, 0.0, order), 2.9 - 3.0, 5.9)
+  expect is_kink(estimate(x => 3.0 * x.abs() + 2.9 * x, 0.0, order), 1, 2.9 - 3.0, 5.9)
 }
 
 test "a gradient reports it too" {
   entries = partials.gradient(p => 3.0 * p[0].abs() + 2.9 * p[0] + p[1] * p[1], [0.0, 0.0])
-  :kink(kink) = entries[0] else panic("the kink was missed")
-  expect is_kink(:kink(kink), 2.9 - 3.0, 5.9)
+  expect is_kink(entries[0], 1, 2.9 - 3.0, 5.9)
 }
 
 // Curves that are 0 at 0, and have a slope of 1 there.
@@ -50,7 +43,7 @@ test "every kink at a zero is reported with both slopes, however they compare" {
     fold = between(edit rng, 0.3, 3.0)
     slope = sign * fold * (1.0 + [-1.0, 1.0][rng.below(2)] * power_of_ten(edit rng, -4.0, 0.0))
     result = estimate(t => fold * (t - x).abs() + slope * rise.at(t - x), x, 1 + rng.below(2))
-    expect is_kink(result, slope - fold, slope + fold)
+    expect is_kink(result, 1, slope - fold, slope + fold)
   }
 }
 
@@ -66,9 +59,9 @@ test "so has every entry of its Hessian" {
     [1.0, 0.0],
     [Bounds {}, Bounds { low: 0.0 }],
   )
-  expect mixed_covers(rows, 2.0, 1e-5)
+  expect covers(mixed_of(rows), 2.0, 1e-5)
   for i in 0..2 {
-    expect rows[i][i] is :diagonal(:smooth(found)) and covers(:smooth(found), 2.0, 1e-5)
+    expect rows[i][i] is :diagonal(entry) and covers(entry, 2.0, 1e-5)
   }
 }
 
@@ -116,7 +109,7 @@ test "a real kink on top of such a function is still reported" {
   for _ in 0..100 {
     (residual, fold) = (draw_residual(edit rng), power_of_ten(edit rng, -4.0, 1.0))
     result = estimate(t => residual.at(t).powi(2) + fold * t.abs(), 0.0, 1 + rng.below(2))
-    expect is_kink(result, -fold, fold)
+    expect is_kink(result, 1, -fold, fold)
   }
 }
 
@@ -128,7 +121,7 @@ test "single precision is allowed for at each distance from a zero" {
   expect estimate(x => single(x + 10.0 * max(x, 0.0).powi(2)), 0.0, 2) is :kink(kink)
     and kink.order == 2
   along = partials.directional(p => single(p[0] * p[0] - p[1]), [0.0, 0.0], [1.0, 2.0], 2)
-  expect along is :smooth(found) and covers(:smooth(found), 2.0, 0.1)
+  expect covers(along, 2.0, 0.1)
 }
 
 // The squared distance from (a, 0) to a point on the unit circle. Its slope is 2a sin(x).
@@ -142,7 +135,7 @@ test "just beside a minimum, a slope is within its error" {
 test "and a second derivative keeps its digits" {
   expect covers(estimate(t => distance(t, 0.999999), 1e-5, 2), 2.0 * 0.999999 * 1e-5.cos(), 1e-6)
   rows = partials.hessian(p => (p[0] + p[1] - 1.0) * (p[0] + p[1] - 1.0), [1.0, -3e-16])
-  expect mixed_covers(rows, 2.0, 1e-6)
+  expect covers(mixed_of(rows), 2.0, 1e-6)
 }
 
 test "that's so however low the minimum is, and however near" {
@@ -169,7 +162,7 @@ test "a mixed entry keeps its digits where a constraint is all but met" {
       [Bounds {}, edge.at(y)],
     )
     truth = 2.0 * weight * residual.jet(y)[1]
-    expect mixed_covers(rows, truth, 1e-4 * truth.abs())
+    expect covers(mixed_of(rows), truth, 1e-4 * truth.abs())
   }
 }
 
