@@ -1,11 +1,3 @@
-// Returns the misfits to the right of 0, at steps that fall by 1.7 from 0.4.
-fn misfits_of(f: fn(F64) -> F64, count: Int) -> Misfits {
-  Misfits(List.filled_by(count, i => {
-    step = 0.4 / 1.7.powi(i)
-    Sample { step, rise: f(step) - f(0.0), rounding: F64.epsilon() * f(step).abs() + 1e-300 }
-  }))
-}
-
 test "a polynomial fits, once there are enough samples for its degree" {
   expect misfits_of(x => x * (1.0 + x * (2.0 - x)), 30).all[3..]
     .all(misfit => not misfit.is_rough())

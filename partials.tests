@@ -1,13 +1,7 @@
 import ./derivatives { Derivative, Side }
-import ./tests/helpers { covers, covers_each, is_kink }
+import ./tests/helpers { covers, covers_each, is_kink, payment }
 
 fn rosenbrock(p: [F64]) -> F64 { (1.0 - p[0]).powi(2) + 100.0 * (p[1] - p[0] * p[0]).powi(2) }
-
-// The monthly payment on a loan over five years, given its amount and its yearly rate.
-fn payment(p: [F64]) -> F64 {
-  monthly = p[1] / 12.0
-  (100.0 * p[0] * monthly / (1.0 - (1.0 + monthly).powi(-60))).round() / 100.0
-}
 
 const loan = [10_000.0, 0.05]
 const loan_bounds = [Bounds {}, Bounds { low: 0.001, high: 0.2 }]

@@ -1,16 +1,8 @@
-import ./misfit { Sample }
-
-// Returns the misfits to the right of 0, at steps that fall by 1.7 from 0.4.
-fn misfits_of(f: fn(F64) -> F64) -> Misfits {
-  Misfits(List.filled_by(90, i => {
-    step = 0.4 / 1.7.powi(i)
-    Sample { step, rise: f(step) - f(0.0), rounding: F64.epsilon() * f(step).abs() + 1e-300 }
-  }))
-}
+import ./misfit { misfits_of }
 
 // Returns how each run ends, of those that are erratic and low.
 fn endings(f: fn(F64) -> F64) -> List<Ending> {
-  misfits = misfits_of(f)
+  misfits = misfits_of(f, 90)
   size = Sizes { center: 0.0, largest: f(0.4).abs() }
   all_in(misfits)
     .filter(run => is_erratic(run) and is_low(run, size))

@@ -4,7 +4,9 @@
 import derivatives { Bounds, Unsettled }
 import random { Rng }
 import derivatives/partials { Partial, directional }
-import ./helpers { Ends, between, covers, draw_bounds, power_of_ten, room_around, sine_derivative }
+import ./helpers {
+  Ends, between, covers, draw_bounds, ordinary, power_of_ten, room_around, sine_derivative,
+}
 
 // Where the function stands at the point.
 type Level = raised | root | minimum
@@ -68,9 +70,6 @@ fn Case.truth(self, order: Int) -> F64 {
 
   total
 }
-
-// Draws a number that's of about the size of 1, with either sign.
-fn ordinary(edit rng: Rng) -> F64 { [-1.0, 1.0][rng.below(2)] * between(edit rng, 0.3, 2.0) }
 
 fn draw_variable(edit rng: Rng, layout: Layout, is_slow: Bool) -> Variable {
   width = if layout == :scaled { power_of_ten(edit rng, -8.0, 8.0) } else { 1.0 }

@@ -3,7 +3,7 @@
 import derivatives { Bounds, Side }
 import random { Rng }
 import derivatives/partials { Mixed, hessian }
-import ./helpers { between, power_of_ten }
+import ./helpers { between, ordinary, power_of_ten }
 
 // The last three level off to 0.
 type Curve = sine | arctangent | hyperbola | cubic | decay | bell | logistic
@@ -55,9 +55,6 @@ fn Formula.jet(self, u: F64, v: F64) -> [F64; 4] {
     }
   }
 }
-
-// Draws a number that's of about the size of 1, with either sign.
-fn ordinary(edit rng: Rng) -> F64 { [-1.0, 1.0][rng.below(2)] * between(edit rng, 0.3, 2.0) }
 
 fn draw_formula(edit rng: Rng, depth: Int) -> Formula {
   if depth == 0 {

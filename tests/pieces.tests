@@ -2,7 +2,7 @@
 
 import derivatives { Bounds, estimate }
 import random { Rng }
-import ./helpers { Ends, between, covers, power_of_ten }
+import ./helpers { Ends, between, covers, signed_power, sine_derivative }
 
 // A wave, plus size * (t - knot)^degree above the knot.
 data Joined { frequency: F64, knot: F64, size: F64, degree: Int, x: F64 }
@@ -13,7 +13,7 @@ fn Joined.at(self, t: F64) -> F64 {
 
 fn Joined.truth(self, order: Int) -> F64 {
   u = @frequency * @x
-  wave = @frequency.powi(order) * [u.sin(), u.cos(), -u.sin(), -u.cos()][order % 4]
+  wave = @frequency.powi(order) * sine_derivative(u, order)
   if @x < @knot { return wave }
 
   var piece = @size * (@x - @knot).powi(@degree - order)
@@ -25,8 +25,8 @@ fn Joined.truth(self, order: Int) -> F64 {
 // rounding hide the distance to a knot.
 fn draw(edit rng: Rng, degree: Int) -> Joined {
   x = between(edit rng, -3.0, 3.0)
-  distance = [-1.0, 1.0][rng.below(2)] * power_of_ten(edit rng, -4.0, -1.5)
-  parting = [-1.0, 1.0][rng.below(2)] * power_of_ten(edit rng, -10.0, -5.0)
+  distance = signed_power(edit rng, -4.0, -1.5)
+  parting = signed_power(edit rng, -10.0, -5.0)
   frequency = between(edit rng, 0.5, 3.0)
   Joined { frequency, knot: x + distance, size: parting / distance.powi(degree), degree, x }
 }

@@ -1,24 +1,20 @@
 // Everyday functions that round their result or lose digits, with their noise stated.
 
 import derivatives { Bounds, Unsettled, estimate }
-import ./helpers { covers, is_kink }
+import ./helpers { covers, is_kink, payment }
 
 fn cents(amount: F64) -> F64 { (100.0 * amount).round() / 100.0 }
-
-// The monthly payment on a loan over 60 months, at a yearly rate.
-fn payment(loan: F64, rate: F64) -> F64 {
-  cents(loan * (rate / 12.0) / (1.0 - (1.0 + rate / 12.0).powi(-60)))
-}
 
 const rates = Bounds { low: 0.001, high: 0.2 }
 
 test "a payment that's rounded to cents has the derivatives of its formula" {
-  expect covers(estimate(r => payment(10_000.0, r), 0.05, 1, rates, 0.005), 458.143995, 10.0)
-  expect covers(estimate(r => payment(10_000.0, r), 0.05, 2, rates, 0.005), 685.6569)
+  expect covers(estimate(r => payment([10_000.0, r]), 0.05, 1, rates, 0.005), 458.143995, 10.0)
+  expect covers(estimate(r => payment([10_000.0, r]), 0.05, 2, rates, 0.005), 685.6569)
 }
 
 test "with no noise stated, it has the slope of a tread" {
-  expect estimate(r => payment(10_000.0, r), 0.05, 1, rates) is :smooth(flat) and flat.value == 0.0
+  expect estimate(r => payment([10_000.0, r]), 0.05, 1, rates) is :smooth(flat)
+    and flat.value == 0.0
 }
 
 test "a price with tax has the slope of its line, even if the bounds hold a single tread" {

@@ -2,15 +2,9 @@
 
 import derivatives { Bounds, estimate }
 import random
-import ./helpers { between, covers, power_of_ten }
-
-fn single(x: F64) -> F64 { F64(F32(x)) }
+import ./helpers { between, covers, power_of_ten, sine_derivative, single }
 
 fn single_sin(x: F64) -> F64 { single(single(x).sin()) }
-
-fn sin_derivative(x: F64, order: Int) -> F64 {
-  if order == 1 { x.cos() } else { -x.sin() }
-}
 
 test "the truth is within the error wherever the point is, at an edge too" {
   set_time_limit(120s)
@@ -20,7 +14,7 @@ test "the truth is within the error wherever the point is, at an edge too" {
   for _ in 0..200 {
     x = power_of_ten(edit rng, 0.0, 3.3)
     bounds = if is_edge { Bounds { low: x } } else { Bounds {} }
-    expect covers(estimate(single_sin, x, order, bounds), sin_derivative(x, order))
+    expect covers(estimate(single_sin, x, order, bounds), sine_derivative(x, order))
   }
 }
 
@@ -38,7 +32,7 @@ test "the truth is within the error, however few stairs the steps hold" {
   for _ in 0..200 {
     x = between(edit rng, -3.0, 3.0)
     level = power_of_ten(edit rng, 3.0, 6.0)
-    expect covers(estimate(t => single(level + t.sin()), x, order), sin_derivative(x, order))
+    expect covers(estimate(t => single(level + t.sin()), x, order), sine_derivative(x, order))
 
     room = power_of_ten(edit rng, -6.0, -3.0)
     result = estimate(t => single(t.exp()), x, order, Bounds { low: x - room, high: x + room })

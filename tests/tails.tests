@@ -4,7 +4,7 @@ import derivatives { Bounds, Unsettled, estimate }
 import math { pi }
 import random { Rng }
 import ./helpers {
-  Ends, between, covers, draw_bounds, estimate_within, hermite, is_kink, power_of_ten,
+  Ends, between, covers, draw_bounds, estimate_within, hermite, is_kink, power_of_ten, signed_power,
 }
 
 // The ways to level off. Each goes to 0 as u grows.
@@ -86,17 +86,13 @@ fn Tail.truth(self, order: Int) -> F64 {
 // This is the limit that README.md gives.
 fn Tail.is_lost_in_rounding(self) -> Bool { @shape.at(@u(@x)) < 100.0 * @rounding() }
 
-fn signed_power_of_ten(edit rng: Rng, low: F64, high: F64) -> F64 {
-  sign = if rng.below(2) == 0 { 1.0 } else { -1.0 }
-  sign * power_of_ten(edit rng, low, high)
-}
-
-// The depths run from where the curve is plain to see, to far below its rounding.
+// The depths run from where the curve is plain to see, to far below its rounding. The minus signs
+// only decide which tails a seed draws.
 fn draw(edit rng: Rng, shape: Shape) -> Tail {
-  center = signed_power_of_ten(edit rng, -2.0, 3.0)
-  width = signed_power_of_ten(edit rng, -3.0, 2.0)
-  level = signed_power_of_ten(edit rng, -2.0, 2.0)
-  slope = if rng.below(2) == 0 { 0.0 } else { signed_power_of_ten(edit rng, -2.0, 1.0) }
+  center = -signed_power(edit rng, -2.0, 3.0)
+  width = -signed_power(edit rng, -3.0, 2.0)
+  level = -signed_power(edit rng, -2.0, 2.0)
+  slope = if rng.below(2) == 0 { 0.0 } else { -signed_power(edit rng, -2.0, 1.0) }
   x = center + width * shape.reach(between(edit rng, 3.0, 50.0))
   Tail { shape, center, width, level, slope, x }
 }
@@ -281,7 +277,7 @@ test "a jump in any tail is refused, on the side that has it" {
   var rng = random.new(2027)
   for _ in 0..100 {
     tail = draw(edit rng, shape)
-    jump = tail.rounding() * signed_power_of_ten(edit rng, 6.0, 12.0)
+    jump = tail.rounding() * -signed_power(edit rng, 6.0, 12.0)
     expect estimate(
       x => tail.at(x) + (if x > tail.x { jump } else { 0.0 }),
       tail.x,

@@ -3,8 +3,7 @@
 
 import random { Rng }
 import derivatives/partials { directional }
-import ./helpers { between, covers, power_of_ten }
-import ./residuals { Edge, draw_residual, near_zero }
+import ./helpers { Edge, between, covers, draw_residual, near_zero, power_of_ten }
 
 test "a slope is right where the function's own terms cancel" {
   growth = directional(p => p[0].exp() - 1.0 - p[0] + p[1] * p[1], [0.001, 1e-6], [1.0, 1.0])

@@ -3,8 +3,10 @@
 import derivatives { Bounds, estimate }
 import random
 import derivatives/partials
-import ./helpers { between, covers, is_kink, mixed_of, power_of_ten }
-import ./residuals { Edge, draw_residual, near_zero, signed_power }
+import ./helpers {
+  Edge, between, covers, draw_residual, is_kink, mixed_of, near_zero, power_of_ten, signed_power,
+  single,
+}
 
 test "a kink at a zero is reported, though one side is nearly flat" {
   order = each(1, 2)
@@ -41,7 +43,7 @@ test "every kink at a zero is reported with both slopes, however they compare" {
   for i in 0..100 {
     x = if i % 2 == 0 { 0.0 } else { power_of_ten(edit rng, -20.0, 0.0) }
     fold = between(edit rng, 0.3, 3.0)
-    slope = sign * fold * (1.0 + [-1.0, 1.0][rng.below(2)] * power_of_ten(edit rng, -4.0, 0.0))
+    slope = sign * fold * (1.0 + signed_power(edit rng, -4.0, 0.0))
     result = estimate(t => fold * (t - x).abs() + slope * rise.at(t - x), x, 1 + rng.below(2))
     expect is_kink(result, 1, slope - fold, slope + fold)
   }
@@ -112,8 +114,6 @@ test "a real kink on top of such a function is still reported" {
     expect is_kink(result, 1, -fold, fold)
   }
 }
-
-fn single(value: F64) -> F64 { F64(F32(value)) }
 
 test "single precision is allowed for at each distance from a zero" {
   expect covers(estimate(x => single(5.0 * x * x), 1e-10, 2), 10.0, 0.1)
