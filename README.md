@@ -208,25 +208,25 @@ The rest are only proved in full for a function that doesn't fail:
 
 **Only tested:**
 - That fractions are in their lowest terms.
-- That `weights.rounded` gives the nearest floats, and only overflows when it has to. It shares the proved arithmetic, but not the conversions from and to floats. tests/rounded.tests compares it with a model, for crowded, huge and subnormal offsets, and for ties.
+- That `weights.rounded` gives the nearest floats, and only overflows when it has to. It shares the proved arithmetic, but not the conversions from and to floats. tests/nearest_weights.tests compares it with a model, for crowded, huge and subnormal offsets, and for ties.
 - That the true derivative is within the error, and that the error is small. No method that only samples a function can guarantee this. tests/accuracy.tests tries about 30,000 drawn problems of orders 1 to 4, with noise, nearby kinks, and a bound at either end or both. tests/formulas.tests tries 7,700 drawn formulas, which no constant was tuned on.
 - That tails are smooth, with the truth within the error. tests/tails.tests draws over 20,000 of them, a third with bounds, and tests/option.tests tries 2,718 option prices at orders 1 and 2. In longer runs, the error was too small for:
   - about 1 in 1,000 tails that oscillate as they fade, and 1 in 3,000 drawn option prices
   - about 1 in 10,000 faint tails at order 4, by less than a factor of two, where the error was larger than the value
   - a tail at an edge beyond 1e12, whose slope was below 1e-320
-- All that a stated noise does to the answer. tests/stated.tests draws about 16,000 curves with six kinds of noise, of up to 1e4 times their size, at orders 1 to 4 and with any bounds. It also tries kinks, jumps and vertical tangents, and that a noise of 0 changes nothing. In longer runs, the error was too small for:
+- All that a stated noise does to the answer. tests/stated_noise.tests draws about 16,000 curves with six kinds of noise, of up to 1e4 times their size, at orders 1 to 4 and with any bounds. It also tries kinks, jumps and vertical tangents, and that a noise of 0 changes nothing. In longer runs, the error was too small for:
   - up to about 1 in 1,000 narrow bumps of 1,000 times the noise on a wider curve, and 1 in 250 of 100 times
   - about 1 in 1,000 curves like 1/(1 + x²) at an edge, at order 3 or so, by a small factor
   - a tail whose differences underflow
-- That more noise than you stated is measured (tests/stated.tests). In a longer run, stating half of it very rarely gave a needlessly large error.
+- That more noise than you stated is measured (tests/stated_noise.tests). In a longer run, stating half of it very rarely gave a needlessly large error.
 - That a knot near the point isn't taken for a kink or for noise (tests/pieces.tests). In longer runs, about 1 in 20,000 slopes missed. Fewer than 1 in 100 higher derivatives do, by a false kink or too small an error.
 - That single precision is recognized (tests/single.tests). At an edge, about 1 in 2,000 slopes in a longer run were just outside their error, or were refused.
 - That a gradient, a Jacobian's rows and a Hessian's diagonal are exactly what `estimate` gives, that `not_finite` names the right whole point, and that `wrong_noise_count` and `outputs_changed` are reported (partials.tests).
-- That the true mixed derivative is within its error, and that the error is small. tests/mixed.tests draws over 6,000 surfaces, with scales from 1e-8 to 1e8, any bounds, eight kinds of noise, and tails. It also tries kinks, jumps and cusps in each quadrant. tests/hidden.tests tries functions that are flat along an axis. In longer runs, leaving out problems whose gradient missed too, the error was too small for:
+- That the true mixed derivative is within its error, and that the error is small. tests/mixed.tests draws over 6,000 surfaces, with scales from 1e-8 to 1e8, any bounds, eight kinds of noise, and tails. It also tries kinks, jumps and cusps in each quadrant. tests/mixed_flat_axes.tests tries functions that are flat along an axis. In longer runs, leaving out problems whose gradient missed too, the error was too small for:
   - about 1 in 1,000 surfaces in single precision, by a small factor
   - up to about 1 in 150 noisy surfaces that are flat along an axis, apart from the limits above
 - That the true derivative along a direction is within its error, that the error is small, and that a slope takes fewer than 200 calls. tests/direction.tests draws about 20,000 problems, with coordinates from 0 to 1e10 times their scales, components up to 1e18 apart, bounds and stated noise. It also tries kinks, jumps, cusps and narrow curves. In longer runs, the error was only too small for about 1 in 1,000 faint waves that are narrower than 1e-12, and where `f` is 0 at the point, as below.
-- That all this holds where `f` is 0 or nearly so. tests/zeros.tests draws about 3,300 squared residuals, minima, kinks, penalties and entropies, on bounds and off them, and tests/valleys.tests about 1,100 directions. In longer runs:
+- That all this holds where `f` is 0 or nearly so. tests/zeros.tests draws about 3,300 squared residuals, minima, kinks, penalties and entropies, on bounds and off them, and tests/direction_zeros.tests about 1,100 directions. In longer runs:
   - the error was too small for up to about 1 in 1,000 problems of a kind, such as a minimum whose variable is far from 0, or a contour
   - about 1 in 1,000 contours were refused as unsettled, mostly at order 2, or had a needlessly large error
   - up to about 1 in 150 points within 1e-11 to 1e-2 of a knot were called a kink, where the function subtracts as well

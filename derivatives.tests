@@ -249,7 +249,7 @@ test "not_finite names a point where the function returned a NaN or an infinity"
 }
 
 // The function turns bad partway, so the stencil that meets it has finite values too.
-test "not_finite names such a point at a higher order too" {
+test "not_finite names a point where the function wasn't finite, if a higher order meets it" {
   good_calls = each(0..70)
   var calls = List<u64>()
   _ = estimate(t => {

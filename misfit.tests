@@ -3,7 +3,7 @@ test "a polynomial fits, once there are enough samples for its degree" {
     .all(misfit => not misfit.is_rough())
 }
 
-test "the value at the point itself doesn't count" {
+test "the value at the point itself makes no misfit" {
   misfits = misfits_of(x => if x == 0.0 { 0.0 } else { 1.0 + x }, 30)
   expect misfits.all.all(misfit => not misfit.is_rough())
 }

@@ -22,7 +22,7 @@ test "a kink in one variable leaves the other slopes" {
   expect covers_each(slopes[1..], [7.0, 2.0])
 }
 
-test "so does a variable with no room" {
+test "a variable with no room leaves the other slopes" {
   slopes =
     gradient(creased, [0.0, 2.0, 3.0], [Bounds {}, Bounds {}, Bounds { low: 3.0, high: 3.0 }])
   expect covers(slopes[1], 7.0) and slopes[2] == :no_room
@@ -227,7 +227,7 @@ test "a kink on the diagonal spoils only that variable's mixed entries" {
   expect covers(rows[1][2], 1.0)
 }
 
-test "so does a problem, and if both variables have one the earlier is named" {
+test "a problem on the diagonal spoils a mixed entry, which names the earlier variable that has one" {
   rows = hessian(awkward, [0.5, 1.0, 1.0])
   expect rows[0][1] == :mixed(:spoiled_by(1))
   expect rows[0][2] == :mixed(:spoiled_by(2))
@@ -405,7 +405,7 @@ test "whatever the function returns, it's called within the bounds and never twi
   )
 }
 
-test "that holds at the ends of the floats too" {
+test "at the ends of the floats, the calls are within the bounds and never repeat" {
   set_time_limit(120s)
   point = [each(-0.0, 5e-324, 1e-300, F64.max_value()), each(0.0, -F64.max_value(), 1.0)]
   bounds = if each(false, true) { [Bounds {}, Bounds {}] } else { each_bounds(point) }
@@ -519,7 +519,7 @@ test "a bad direction or order is refused before any call, for the first of its 
   expect directional(never_called, point, [1.0, 1.0], each(0, -1)) fails Refusal.order_below_one
 }
 
-test "a gradient's reasons for a refusal come before those" {
+test "a bad point, bounds or noise is refused before a bad direction or order" {
   expect directional(never_called, [], [], 0) fails :empty_point
   expect directional(never_called, [1.0, 2.0], [], 0, zero_to_two) fails :wrong_bounds_count
   expect directional(never_called, [1.0, 5.0, 5.0], [], 0, zero_to_two, -1.0) fails :out_of_bounds(
@@ -566,7 +566,7 @@ fn expect_safe_line(
   }
 }
 
-test "along a direction too, the calls are within the bounds and never repeat, whatever is returned" (
+test "along a direction, the calls are within the bounds and never repeat, whatever is returned" (
   travelers: Travelers,
   answers: Answers,
   drawn: F64,
@@ -582,7 +582,7 @@ test "along a direction too, the calls are within the bounds and never repeat, w
   )
 }
 
-test "that holds for a direction at the ends of the floats too" {
+test "along a direction at the ends of the floats, the calls are within the bounds and never repeat" {
   set_time_limit(120s)
   point = [each(-0.0, 5e-324, 1e-300, F64.max_value()), each(0.0, -F64.max_value(), 1.0)]
   direction = [each(0.0, 5e-324, 0.3, -F64.max_value()), each(-1e-300, 0.7, F64.max_value())]

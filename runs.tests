@@ -9,20 +9,18 @@ fn endings(f: fn(F64) -> F64) -> List<Ending> {
     .map(run => ending(run, misfits, false))
 }
 
-test "a curve's shape makes no such run, and nor does a knot" {
+test "neither a curve's shape nor a knot makes a low, erratic run" {
   expect endings(x => x.expm1().powi(2)).is_empty()
   expect endings(x => x + max(x - 1e-6, 0.0)).is_empty()
 }
 
-test "a subtraction makes one that ends in a cliff, even if it's squared" {
+test "a subtraction makes a run that ends in a cliff, even if it's squared" {
   power = each(1, 2)
   expect endings(x => (x.exp() - 1.0).powi(power)).has(:cliff)
 }
 
-test "stairs that are tall don't count" {
-  expect endings(x => 1e-3 * (x / 1e-3).floor()).is_empty()
-}
+test "tall stairs make no low run" { expect endings(x => 1e-3 * (x / 1e-3).floor()).is_empty() }
 
-test "a wave makes one that ends smoothly" {
+test "a wave makes a run that ends smoothly" {
   expect endings(x => x + 1e-9 * (x / 1e-9).sin()) == [:smooth]
 }

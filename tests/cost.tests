@@ -59,7 +59,7 @@ test "stating the noise takes no more calls than measuring it" {
   }
 }
 
-test "a tail that levels off to zero takes about 30 more" {
+test "a tail that levels off to zero takes about 30 more calls than other curves" {
   order = each(1..=4)
   for i in 0..20 {
     x = 20.0 + 0.5 * F64(i)
@@ -73,7 +73,7 @@ test "a jump, or a function that's 0 all around, uses every step" {
   expect 100 <= calls(_ => 0.0, x) <= 110
 }
 
-test "where x is 0 or tiny, it can take hundreds or thousands" {
+test "where x is 0 or tiny, a slope can take hundreds or thousands of calls" {
   expect calls(t => t.exp(), each(0.0, 1e-200)) <= 30
   expect 200 <= calls(t => t * t, 0.0) <= 260
   expect 1000 <= calls(t => t.ln(), 1e-200) <= 1800
@@ -118,7 +118,7 @@ test "a mixed entry adds up to about 130 calls, however far apart the scales are
   }
 }
 
-test "a noisy one adds up to about 250" {
+test "a noisy mixed entry adds up to about 250 calls" {
   var rng = random.new(2031)
   for _ in 0..50 {
     (u, v) = (between(edit rng, 0.5, 2.0), between(edit rng, 0.5, 2.0))
@@ -128,7 +128,7 @@ test "a noisy one adds up to about 250" {
   }
 }
 
-test "it adds at most 300 where the function is 0 all around, or has a zero of any order" {
+test "a mixed entry adds at most 300 calls at a zero of any order, or if all values are 0" {
   x = each(0.0, 1.0, 1e10)
   bounds = each(Bounds {}, Bounds { low: x }, Bounds { low: x - 1e-3 })
   expect mixed_calls((_, _) => 0.0, x, x, 0.0, bounds) <= 300
@@ -140,13 +140,13 @@ test "it adds at most 300 where the function is 0 all around, or has a zero of a
   }
 }
 
-test "and where the axes hide a noise or the scales" {
+test "a mixed entry adds at most 300 calls where the axes hide a noise or the scales" {
   k = 10.0.powi(each(0, 4, 9))
   expect mixed_calls((x, y) => (k * x).sin() * (k * y).atan(), 0.0, 0.0) <= 300
   expect mixed_calls((x, y) => (k * x * y).exp() - 1.0, 0.0, 0.0) <= 300
 }
 
-test "and for a polynomial whose scales are tiny" {
+test "a mixed entry adds at most 300 calls for a polynomial whose scales are tiny" {
   k = 10.0.powi(each(9, 20))
   expect mixed_calls((x, y) => (k * x).powi(4) + (k * y).powi(4), 1.0 / k, 2.0 / k) <= 300
 }

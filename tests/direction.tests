@@ -167,7 +167,7 @@ test "a variable that rounds coarsely isn't left out" {
   expect covers(bowl, 2.6, 1e-2)
 }
 
-test "nor is one that's too slow to move" {
+test "a variable that's too slow to move isn't left out" {
   expect covers(
     directional(p => p[0] + 1e8 * (p[1] - 1.0), [1.0, 1.0], [1.0, 1e-16]),
     1.0 + 1e-8,
@@ -185,7 +185,7 @@ test "a jump or a cusp is found, however finely another variable rounds" {
   expect directional(p => p[0] + (p[1] - 1.0).abs().sqrt(), point, direction) is :unsettled(_)
 }
 
-test "so is a jump between two variables, which rounding can put in either order" {
+test "a jump between two variables is found, though rounding can put them in either order" {
   x = each(0.0, 1e-40, 1e-3, 1.0)
   (fast, slow) = each((2.0, 1.0), (2.0, 1e-10), (1e-3, 1e-10), (0.31, 0.3), (2.0, -1.0))
   jump = Partial.unsettled(Unsettled { order: 1, side: :right })
@@ -259,7 +259,7 @@ test "a slope keeps its digits and its cost, however tiny the variables are" {
   expect covers(cubic, 16.0 * size.powi(3), 1e-9 * size.powi(3)) and cubic_calls < 200
 }
 
-test "so does one at a narrow minimum, or at 0 along a tiny direction" {
+test "a slope keeps its digits and its cost at a narrow minimum, or at 0 along a tiny direction" {
   size = 10.0.powi(-each(5, 10, 12, 15, 19, 27, 50, 100))
   x = each(0.0, size)
   variables = [Variable { x, width: size, speed: size }]
@@ -433,7 +433,7 @@ test "a kink that's only near the point leaves its slope" {
   expect covers(directional(p => (p[0] - x - distance).abs(), [x, 1.0], [2.0, 1.0]), -2.0, 1e-3)
 }
 
-test "so does a jump, unless it's where another variable's rounding could have put it" {
+test "a nearby jump leaves the slope, unless another variable's rounding could have put it there" {
   (x, distance) = each((0.0, 1e-9), (0.0, 1e-20), (1e-20, 1e-20), (1.0, 1e-9), (0.0, 1e-15))
   answer =
     directional(p => p[0] + (if p[0] > x + distance { 1e-3 } else { 0.0 }), [x, 1.0], [2.0, 1.0])

@@ -164,7 +164,7 @@ test "a mixed entry has eight digits, however far apart the scales are" {
   expect errors[500] <= 1e-9 and errors[950] <= 1e-8
 }
 
-test "it has about seven in a corner" {
+test "a mixed entry has about seven digits in a corner" {
   set_time_limit(120s)
   var rng = random.new(2031), errors = List<F64>()
   for i in 0..400 {
@@ -279,7 +279,7 @@ test "a quadrant with a jump, a ridge or a cusp is unsettled" {
 
 // As in one variable, a stated noise can hide a cusp that's smaller than the surface's own bend, or
 // much narrower than the first step. README.md gives that limit.
-test "so is a cusp that stands clear of a stated noise" {
+test "a quadrant with a cusp that stands clear of a stated noise is unsettled" {
   (first, second) = (each_side(), each_side())
   var rng = random.new(2031)
   for _ in 0..15 {

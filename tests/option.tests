@@ -116,7 +116,7 @@ test "spot against volatility is smooth all over the table, with the truth withi
   }
 }
 
-test "so it is for a price in cents, near the money" {
+test "spot against volatility covers the truth for a price in cents, near the money" {
   set_time_limit(120s)
   volatility = each(0.2, 0.4)
   days = each(90.0, 365.0)

@@ -86,7 +86,7 @@ test "in a tail that levels off to zero, a stray value at x is noise, unless it'
   }
 }
 
-test "a jump that small is only noise if x is on an edge" {
+test "in a tail that levels off to zero, a tiny jump is only noise if x is on an edge" {
   sign = each(-1.0, 1.0)
   for i in 0..20 {
     x = 20.0 + 0.25 * F64(i)
@@ -105,7 +105,7 @@ test "a jump that small is only noise if x is on an edge" {
   }
 }
 
-test "an upper edge makes the same allowance" {
+test "in a tail that levels off to zero, a tiny jump on an upper edge is noise" {
   for i in 0..20 {
     x = -20.0 - 0.25 * F64(i)
     result = estimate(t => off_by(t.exp(), 3e4, t < x), x, 1, Bounds { high: x })
@@ -113,7 +113,7 @@ test "an upper edge makes the same allowance" {
   }
 }
 
-test "a curve that only falls a hundredfold isn't such a tail" {
+test "a curve that only falls a hundredfold gets no allowance for a tail's stray values" {
   x = each(8.0, 10.0, 12.0)
   expect estimate(t => off_by((-t).exp(), 3e4, t == x), x) fails :unsettled(_)
 }
@@ -138,7 +138,7 @@ test "a NaN or an infinity that a smaller step avoids isn't a failure" {
   expect covers(result, 1.0.exp(), 1e-6)
 }
 
-test "one that's all along a side is a failure, which names a point there" {
+test "a NaN or an infinity all along a side is a failure, which names a point there" {
   bad = each(F64.nan(), F64.infinity(), -F64.infinity())
   expect estimate(t => if t > 1.0 { bad } else { t }, 1.0) fails :not_finite(point) and point > 1.0
 }

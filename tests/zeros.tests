@@ -20,7 +20,7 @@ test "a kink at a zero is reported, though one side is nearly flat" {
   expect is_kink(estimate(x => 3.0 * x.abs() + 2.9 * x, 0.0, order), 1, 2.9 - 3.0, 5.9)
 }
 
-test "a gradient reports it too" {
+test "a gradient reports a kink at a zero, though one side is nearly flat" {
   entries = partials.gradient(p => 3.0 * p[0].abs() + 2.9 * p[0] + p[1] * p[1], [0.0, 0.0])
   expect is_kink(entries[0], 1, 2.9 - 3.0, 5.9)
 }
@@ -55,7 +55,7 @@ test "an exact fit on a bound has its curvature" {
   expect covers(estimate(x => (10.0 * (1.0 + x) - 10.0).powi(2), 0.0, 2, bounds), 200.0, 1e-3)
 }
 
-test "so has every entry of its Hessian" {
+test "every entry of the Hessian of an exact fit on a bound has its curvature" {
   rows = partials.hessian(
     p => (p[0] + p[1].exp() - 2.0).powi(2),
     [1.0, 0.0],
@@ -92,7 +92,7 @@ test "a squared residual has its derivatives, at its zero or beside it, on a bou
   }
 }
 
-test "so has a sum of squares that can't quite reach 0" {
+test "a sum of squares that can't quite reach 0 has its derivatives, on a bound or not" {
   set_time_limit(120s)
   (edge, order) = (each(Edge.all), each(1, 2))
   var rng = random.new(2033)
@@ -105,7 +105,7 @@ test "so has a sum of squares that can't quite reach 0" {
   }
 }
 
-test "a real kink on top of such a function is still reported" {
+test "a real kink on top of a squared residual is still reported" {
   set_time_limit(120s)
   var rng = random.new(2033)
   for _ in 0..100 {
@@ -132,13 +132,13 @@ test "just beside a minimum, a slope is within its error" {
   expect covers(estimate(t => distance(t, a), x), 2.0 * a * x.sin(), 1e-10)
 }
 
-test "and a second derivative keeps its digits" {
+test "just beside a minimum, a second derivative keeps its digits" {
   expect covers(estimate(t => distance(t, 0.999999), 1e-5, 2), 2.0 * 0.999999 * 1e-5.cos(), 1e-6)
   rows = partials.hessian(p => (p[0] + p[1] - 1.0) * (p[0] + p[1] - 1.0), [1.0, -3e-16])
   expect covers(mixed_of(rows), 2.0, 1e-6)
 }
 
-test "that's so however low the minimum is, and however near" {
+test "derivatives beside a minimum keep their digits, however low it is and however near" {
   set_time_limit(120s)
   (edge, order) = (each(Edge.all), each(1, 2))
   var rng = random.new(2033)
@@ -219,7 +219,7 @@ test "an entropy has a second derivative very near the end of its range" {
   expect covers(estimate(entropy, x, 2, Bounds { low: 0.0, high: 1.0 }), truth, -truth / 5.0)
 }
 
-test "it's smooth at any distance from either end, with the truth within its error" {
+test "an entropy is smooth at any distance from either end, with the truth within its error" {
   set_time_limit(120s)
   (is_high, order) = (each(false, true), each(1, 2))
   var rng = random.new(2033)

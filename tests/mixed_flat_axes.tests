@@ -13,7 +13,7 @@ test "a variable's scale is found where the other one multiplies it by 0" {
   expect covers(mixed_of(swapped), truth, 1e-8 * truth)
 }
 
-test "so are both scales, where both axes are flat" {
+test "both variables' scales are found where both axes are flat" {
   (a, b) = (10.0.powi(each(0, 3, 9)), 10.0.powi(each(0, 3, 9)))
   rows = hessian(p => 1.0 + (a * p[0]).sin() * (b * p[1]).atan(), [0.0, 0.0])
   expect covers(mixed_of(rows), a * b, 1e-8 * a * b)
@@ -24,7 +24,7 @@ test "so are both scales, where both axes are flat" {
   )
 }
 
-test "so is a scale that's far below the usual steps" {
+test "a scale that's far below the usual steps is found beside a flat axis" {
   x = each(1e-11, 1e-13, 1e-20, 1e-200)
   expect covers(mixed_of(hessian(p => p[1] * p[0].ln(), [x, 0.0])), 1.0 / x, 1e-8 / x)
 }
@@ -55,7 +55,7 @@ test "a variable at a zero of the function doesn't cramp the steps" {
   )
 }
 
-test "nor does a fractional power on an axis" {
+test "a fractional power on an axis doesn't cramp the steps" {
   level = each(0.0, 1.0)
   rows = hessian(p => level + p[0].abs().pow(2.5) + p[1].sin() + p[0] * p[1], [0.0, 0.0])
   expect covers(mixed_of(rows), 1.0, 1e-8)

@@ -12,7 +12,7 @@ test "a payment that's rounded to cents has the derivatives of its formula" {
   expect covers(estimate(r => payment([10_000.0, r]), 0.05, 2, rates, 0.005), 685.6569)
 }
 
-test "with no noise stated, it has the slope of a tread" {
+test "with no noise stated, a payment that's rounded to cents has the slope of a tread" {
   expect estimate(r => payment([10_000.0, r]), 0.05, 1, rates) is :smooth(flat)
     and flat.value == 0.0
 }

@@ -133,7 +133,7 @@ fn draw_narrow(edit rng: Rng, narrow: Narrow, flaw: Flaw) -> Case {
   Case { ..case, flaw, noise, frequency: power_of_ten(edit rng, 0.0, 9.0) }
 }
 
-test "so is that of a narrow curve or a tail, if it stands above the noise" {
+test "a narrow curve's or a tail's derivative is within the error, if it stands above the noise" {
   set_time_limit(120s)
   narrow = each(Narrow.all)
   flaw = each(Flaw.all)
@@ -145,7 +145,7 @@ test "so is that of a narrow curve or a tail, if it stands above the noise" {
   }
 }
 
-test "so is that of a narrow bump on a wider curve, if it's a thousand times the noise" {
+test "a narrow bump on a wider curve has its derivative, if it's a thousand times the noise" {
   set_time_limit(120s)
   flaw = each(Flaw.all)
   var rng = random.new(2030)
@@ -287,7 +287,7 @@ test "a noise of 0 changes no answer and no call" {
   }
 }
 
-test "nor does one that's far below the function's own rounding" {
+test "a noise that's far below the function's own rounding changes no answer and no call" {
   flaw = each(Flaw.exact, Flaw.jitter)
   var rng = random.new(2030)
   for i in 0..50 {

@@ -20,7 +20,7 @@ fn draw_speed(edit rng: Rng) -> F64 {
     * [1.0, F64(1 + rng.below(9)), between(edit rng, 0.3, 2.0)][rng.below(3)]
 }
 
-test "near any such minimum, every direction has the slope that the gradient gives" {
+test "near a minimum whose terms cancel, every direction has the slope that the gradient gives" {
   set_time_limit(120s)
   edge = each(Edge.all)
   var rng = random.new(2033)
@@ -64,7 +64,7 @@ test "two atoms have the slope of their energy, though it's 0 at the usual steps
   expect found.value.is_near(-4_176_444_301.52, found.error + 0.005) and found.error < 4176.0
 }
 
-test "so have atoms of any size, along components of any size" {
+test "atoms of any size have the slope of their energy, along components of any size" {
   set_time_limit(120s)
   var rng = random.new(2033)
   for _ in 0..200 {
@@ -95,7 +95,7 @@ test "a contour has a slope of 0" {
   expect covers(answer, 0.0, 1e-9)
 }
 
-test "so has a line along which the function is 0 but for its rounding" {
+test "a line along which the function is 0 but for its rounding has a slope of 0" {
   speed = each(3.0, 5.0)
   answer =
     directional(p => ((p[0].exp() + p[1].exp()) / 2.0).ln() - p[0], [0.0, 0.0], [speed, speed])
@@ -135,7 +135,7 @@ fn Identity.at(self, x: F64, y: F64) -> F64 {
   }
 }
 
-test "and so is every line along which an identity holds" {
+test "every line along which an identity holds is smooth, with derivatives of 0" {
   set_time_limit(120s)
   (identity, order) = (each(Identity.all), each(1, 2))
   var rng = random.new(2033)
