@@ -528,6 +528,16 @@ test "a bad point, bounds or noise is refused before a bad direction or order" {
   expect directional(never_called, [1.0, 2.0], [0.0, 0.0], noise: -1.0) fails :invalid_noise
 }
 
+test "a point that's out of bounds is refused in words that name the variable" {
+  expect gradient(never_called, [1.0, F64.nan()]) fails Refusal(reason)
+    and "{reason}" == "variable 1 isn't a finite number within its bounds"
+}
+
+test "a direction of 0 is refused in words that say so" {
+  expect directional(never_called, [1.0, 2.0], [0.0, 0.0]) fails Refusal(reason)
+    and "{reason}" == "every component of the direction is 0"
+}
+
 type Travelers = List<(F64, F64, F64, F64)> where it.size <= 3
 
 // Asks along a direction, where the function gives `answers` in turn once `moved` of the

@@ -19,6 +19,11 @@ test "a stencil that can't give the derivative is refused" {
   expect exact([3, 0, 1, 3], 1) fails :repeated_offset(3)
 }
 
+test "a repeated offset is refused in words that name it" {
+  expect exact([0, 1, 0], 1) fails problem
+    and "{problem}" == "the offset at index 2 repeats an earlier one"
+}
+
 // The derivative of t^power at 0 is order! if power is the order, and otherwise 0. Just one list of
 // weights gets that right for every power below its size, so this is a complete check.
 fn differentiates_every_power(offsets: [Int], order: Int) -> Bool {

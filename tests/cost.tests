@@ -79,6 +79,15 @@ test "where x is 0 or tiny, a slope can take hundreds or thousands of calls" {
   expect 1000 <= calls(t => t.ln(), 1e-200) <= 1800
 }
 
+test "at a zero of a function that subtracts, a slope takes 70 to 180 calls, and order 2 up to 280" {
+  expect 70 <= calls(t => (t.exp() - 1.0).powi(2), 0.0) <= 180
+  expect calls(t => (t.exp() - 1.0).powi(2), 0.0, 2) <= 280
+}
+
+test "a kink at a zero takes up to 280 calls" {
+  expect calls(t => t.abs() + 1.01 * t + t * t, 0.0) <= 280
+}
+
 // Returns the calls that a mixed entry adds to those of its two diagonal entries.
 fn mixed_calls(
   f: fn(F64, F64) -> F64,

@@ -23,6 +23,12 @@ test "a price with tax has the slope of its line, even if the bounds hold a sing
   expect covers(estimate(x => cents(1.0725 * x), 19.99, 1, tread, 0.005), 1.0725)
 }
 
+test "a minimum that's rounded to cents has the derivatives of its formula" {
+  (order, truth, tolerance) = each((1, 0.0, 0.1), (2, 2000.0, 5.0))
+  result = estimate(x => cents(1000.0 * (x - 2.0).powi(2)), 2.0, order, noise: 0.005)
+  expect covers(result, truth, tolerance)
+}
+
 test "the stairs that a subtraction leaves count as noise, in a tail too" {
   dilation = estimate(x => 1.0 / (1.0 - (x / 3e8).powi(2)).sqrt() - 1.0, 1000.0, noise: 3e-16)
   expect covers(dilation, 1.1111111e-14, 1e-15)

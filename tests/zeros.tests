@@ -1,11 +1,11 @@
 // Tries functions that are 0 at the point, or nearly so, as they are where a fit or a search ends.
 
-import derivatives { Bounds, estimate }
+import derivatives { Bounds, Unsettled, estimate }
 import random
 import derivatives/partials
 import ./helpers {
-  Edge, between, covers, draw_residual, is_kink, mixed_of, near_zero, power_of_ten, signed_power,
-  single,
+  Edge, between, covers, covers_each, draw_residual, is_kink, mixed_of, near_zero, power_of_ten,
+  signed_power, single,
 }
 
 test "a kink at a zero is reported, though one side is nearly flat" {
@@ -229,4 +229,52 @@ test "an entropy is smooth at any distance from either end, with the truth withi
     truth = size * (if order == 1 { ((1.0 - x) / x).ln() } else { -1.0 / (x * (1.0 - x)) })
     expect covers(estimate(t => size * entropy(t), x, order, Bounds { low: 0.0, high: 1.0 }), truth)
   }
+}
+
+test "a Jacobian keeps its digits at the solution of its equations" {
+  rows = partials.jacobian(p => [p[0].exp() + p[1] - 1.0, p[0] - (1.0 + p[1]).ln()], [0.0, 0.0])
+  expect covers_each(rows[0], [1.0, 1.0], 1e-11)
+  expect covers_each(rows[1], [1.0, -1.0], 1e-11)
+}
+
+fn penalty(p: [F64]) -> F64 { max(p[0] + p[1] - 1.0, 0.0).powi(2) }
+
+test "where a penalty begins, a direction has a slope of 0 and a kink of order 2" {
+  expect covers(partials.directional(penalty, [0.5, 0.5], [1.0, 2.0]), 0.0)
+  expect is_kink(partials.directional(penalty, [0.5, 0.5], [1.0, 2.0], 2), 2, 0.0, 18.0)
+}
+
+test "where a penalty begins, kinks on the Hessian's diagonal spoil its mixed entry" {
+  rows = partials.hessian(penalty, [0.5, 0.5])
+  expect is_kink(rows[0][0], 2, 0.0, 2.0) and is_kink(rows[1][1], 2, 0.0, 2.0)
+  expect rows[0][1] == :mixed(:spoiled_by(0))
+}
+
+fn exact_fit(x: F64) -> F64 { (x.exp() - 1.0).powi(2) }
+
+test "the Hessian of an exact fit in a corner keeps its digits, and takes 200 to 600 calls" {
+  var calls = 0
+  rows = partials.hessian(
+    p => {
+      calls += 1
+      exact_fit(p[0]) + (p[0] + p[1].exp() - 1.0).powi(2)
+    },
+    [0.0, 0.0],
+    [Bounds { low: 0.0 }, Bounds { low: 0.0 }],
+  )
+
+  expect covers_each(rows[0], [4.0, 2.0], 1e-8)
+  expect covers_each(rows[1], [2.0, 2.0], 1e-8)
+  expect 200 <= calls <= 600
+}
+
+test "an exact fit has its derivatives up to order 4" {
+  (order, truth) = each((1, 0.0), (2, 2.0), (3, 6.0), (4, 14.0))
+  expect covers(estimate(exact_fit, 0.0, order), truth, 1e-6)
+}
+
+test "a jump at an exact fit is refused, on the side that has it" {
+  expect estimate(x => exact_fit(x) + (if x > 0.0 { 0.001 } else { 0.0 }), 0.0) fails :unsettled(
+    Unsettled { order: 1, side: :right }
+  )
 }
