@@ -34,7 +34,7 @@ const hopeless_error = 0.1
 
 // A jump's rise is level for at least this many steps, and falls by this factor when it ends.
 const level_steps = 3
-const cliff_ratio = 100.0
+const jump_fall = 100.0
 
 // What rises by the same amount at this many steps, from about 1e-3 of the scale, is like a jump.
 const jump_steps = 12
@@ -57,7 +57,7 @@ pub fn estimate<E>(
 ) -> Partial fails E {
   var trail = Trail(given.origin), level = noise
   var is_swamped = false
-  is_small = is_near_zero(t => value_at(f, given, edit trail, given.point(t)), given)
+  is_small = starts_small(t => value_at(f, given, edit trail, given.point(t)), given)
   path = if is_small { given.uneven() } else { given }
   var first = first_look(t => value_at(f, path, edit trail, path.point(t)), path, order, noise)
   if first is :unsettled(stuck) {
@@ -146,8 +146,9 @@ fn value_at<E>(
   trail.at(f, path.origin, point)
 }
 
-// Goes by the first step, which a search takes anyway.
-fn is_near_zero<E>(along: fn(F64) -> F64 fails E, path: Line) -> Bool fails E {
+// Whether the function is far smaller at the point than one step away, which a search samples
+// anyway. Unlike `Sizes.is_near_zero`, this holds in a tail too, and if all three values are 0.
+fn starts_small<E>(along: fn(F64) -> F64 fails E, path: Line) -> Bool fails E {
   center = along(0.0).abs()
   if not center.is_finite() { return false }
   step = path.first_steps(1).last() else return false
@@ -293,15 +294,14 @@ fn is_jump_lost<E>(along: fn(F64) -> F64 fails E, path: Line, side: Side) -> Boo
     .filter(step => path.coarse_grain.ldexp(-60) < step < path.coarse_grain.ldexp(-34))
     .filter(step => path.bounds(0.0).allows(sign * step))
     .map(step => (along(sign * step) - along(0.0)).abs())
-  end = rises.find_where(rise => not rise.is_near(rises[0], rises[0] / cliff_ratio))
-    else return false
+  end = rises.find_where(rise => not rise.is_near(rises[0], rises[0] / jump_fall)) else return false
 
   // A jump of a few roundings is only a stair.
   wide = path.first_steps(usual_steps).first_where(step => path.bounds(0.0).allows(sign * step))
     else return false
   rises[0] > level_ratio * F64.epsilon() * min(1.0, along(sign * wide).abs())
     and end >= level_steps
-    and cliff_ratio * rises[end] < rises[0]
+    and jump_fall * rises[end] < rises[0]
 }
 
 // It's a long way down to a tiny variable, so that one's own scale is tried first.

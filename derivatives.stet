@@ -5,6 +5,7 @@ pub module
 import ./samples
 import ./search { Outcome, Search }
 import ./stencil
+import ./steps { steps_around }
 
 pub type Bounds = samples.Bounds
 pub type Estimate = search.Estimate
@@ -117,7 +118,7 @@ pub fn estimate<E>(
   if not bounds.allows(x) { fail Problem.out_of_bounds }
   if not noise.is_finite() or noise < 0.0 { fail Problem.invalid_noise }
 
-  estimate_down(f, x, order, bounds, noise, search.steps_around(x, bounds))
+  estimate_down(f, x, order, bounds, noise, steps_around(x, bounds))
 }
 
 // Estimates from these steps, for a request that has been checked.

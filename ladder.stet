@@ -2,11 +2,12 @@
 // two variables can go down their steps together, however far apart their scales are.
 
 import ./samples { Bounds }
-import ./search { Reach, Search, fewest_telling_steps }
+import ./search { Reach, Search }
 import ./stencil { Side }
+import ./steps { fewest_telling_steps }
 
 // Around 0 there are far more steps than elsewhere, so a line is first tried with only this many.
-const usual_steps = 54
+const trial_steps = 54
 
 // The last row that can be reported rests on about this many of the last steps.
 const deepest_steps = 12
@@ -65,10 +66,10 @@ pub fn Ladder.fitted<E>(self, line: fn(F64) -> F64 fails E, stated: F64) -> Ladd
   }
 
   all = @steps_on(side)
-  usual = all.first_items(usual_steps)
+  trial = all.first_items(trial_steps)
   own = @reach(side) else return self
-  is_deep = is_near_end(usual, own.best) and not has_run_out(all, own)
-  for steps in [usual, all[..]] {
+  is_deep = is_near_end(trial, own.best) and not has_run_out(all, own)
+  for steps in [trial, all[..]] {
     is_partial = steps.size < all.size
     if is_partial and is_deep { continue }
 

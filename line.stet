@@ -3,8 +3,8 @@
 import random
 import ./origin { Origin }
 import ./samples { Bounds }
-import ./search
 import ./stencil { Side }
+import ./steps { steps_around }
 
 // However short the direction is, a few steps in t have to fit in an F64.
 const largest_scale = 1e306
@@ -101,7 +101,7 @@ pub fn Line.bounds(self, grain: F64) -> Bounds {
 }
 
 // The first of these steps moves no variable further than its own first step would.
-fn Line.steps(self, grain: F64) -> List<F64> { search.steps_around(grain, @bounds(grain), @scale) }
+fn Line.steps(self, grain: F64) -> List<F64> { steps_around(grain, @bounds(grain), @scale) }
 
 // Returns the steps at the coarse grain, until `count` of them have had room.
 pub fn Line.first_steps(self, count: Int) -> List<F64> {

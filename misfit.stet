@@ -12,7 +12,7 @@ const highest_degree = 7
 const highest_cliff_degree = 3
 
 // At a cliff, a miss that's clear of its rounding is this many times each of the next few.
-const cliff_ratio = 1e3
+const cliff_fall = 1e3
 const cliff_loudness = 3.0
 const misses_past_cliff = 6
 
@@ -21,8 +21,8 @@ const rough_ratio = 1.5
 
 // A few rows that are this many times rougher than the values beside the point owe that to the
 // point. Rows whose changes fall as steadily as `converging_trend` aren't rough at all.
-const clear_ratio = 30.0
-const clear_rows = 3
+const knot_ratio = 30.0
+const knot_rows = 3
 const converging_trend = 0.7
 
 // Noise of some level leaves at least this many erratic misfits, down to this part of it.
@@ -120,7 +120,7 @@ pub fn Misfits.is_cliff(self, at: Int) -> Bool {
     if at < 0 or at + 2 >= line.size { return false }
     after = line[at + 1..].first_items(misses_past_cliff).map(miss => miss.size.abs()).max()
       else panic("there are two")
-    line[at].size.abs() > max(cliff_ratio * after, cliff_loudness * line[at].rounding)
+    line[at].size.abs() > max(cliff_fall * after, cliff_loudness * line[at].rounding)
   })
 }
 
@@ -132,13 +132,13 @@ pub fn Misfits.last_past_knot(self, rows: [Row]) -> Int? {
     at = @all.find_where(misfit => misfit.step == row.step) else continue
     beside = max(max(@all[max(at - 1, 0)].size, @all[at].size), @all[at].rounding)
     is_converging = row.trend is some(rate) and rate < converging_trend
-    count = if row.gap > clear_ratio * beside * row.gain and not is_converging {
+    count = if row.gap > knot_ratio * beside * row.gain and not is_converging {
       count + 1
     } else {
       0
     }
 
-    if count >= clear_rows { last = i }
+    if count >= knot_rows { last = i }
   }
 
   last

@@ -8,23 +8,23 @@ import ./tableau { Row }
 import ./verdict { window }
 
 // A gap shows only part of the noise, as every row shares the value at the point itself.
-const margin = 6.0
+const gap_margin = 6.0
 
 // Roughness is only noise if it's this small, as a part of the function's size. Otherwise it may be
 // the function's shape, such as a wave that's too short to follow.
 const roughest_noise = 1e-3
 
 // Stairs have a true slope on each tread, so they have to be finer still to be smoothed over.
-const roughest_stairs = 1e-5
+pub const roughest_stairs = 1e-5
 
 // Rows that are this much smoother than a plateau's level don't share its noise.
-const clear_ratio = 1e3
+const smoother_ratio = 1e3
 
 // The last rough row comes about this many rows after the last step that reaches past a knot.
 const spanning_rows = 4
 
 // When a step first fits on a tread, the roughness falls by at least this factor.
-const cliff_ratio = 1e4
+const tread_fall = 1e4
 
 // How many further rows are searched for stray values.
 pub const stray_rows = 2 * window
@@ -47,7 +47,7 @@ pub fn at_least(stated: F64, measured: F64, rows: [Row]) -> F64 {
   if first == noisy.size { return stated }
 
   later = roughness(noisy[first..])
-  if later > slack * stated { min(margin * later, measured) } else { stated }
+  if later > slack * stated { min(gap_margin * later, measured) } else { stated }
 }
 
 // Noise that's too slight for a plateau still shows in the error. That has a margin of its own,
@@ -87,7 +87,7 @@ pub fn plateau_level(rows: [Row], height: F64?) -> F64? {
   // A tail's rows see little of the function's size, and its shape never makes their gaps climb. So
   // its stairs are measured where they end, and compared with its height.
   if turns_quiet and height is some(top) {
-    stairs = margin * roughness(rough.last_items(window))
+    stairs = gap_margin * roughness(rough.last_items(window))
     if stairs <= roughest_stairs * top { return stairs }
   }
 
@@ -113,7 +113,7 @@ pub fn is_brief(rows: [Row]) -> Bool {
 pub fn is_clear_beyond(rows: [Row], beyond: [Row], level: F64) -> Bool {
   nearest = rough_part(rows).last_items(spanning_rows)[0].step
   beyond.any(
-    row => row.step >= nearest and row.value != 0.0 and clear_ratio * row.gap / row.gain < level
+    row => row.step >= nearest and row.value != 0.0 and smoother_ratio * row.gap / row.gain < level
   )
 }
 
@@ -125,7 +125,7 @@ pub fn stray_level(rows: [Row]) -> F64? {
     return none
   }
 
-  margin * roughness(last)
+  gap_margin * roughness(last)
 }
 
 // If f(x) alone is off, the rows never settle, and stay as rough as it is. Returns the noise that
@@ -134,7 +134,7 @@ pub fn center_level(rows: [Row], limit: F64) -> F64 {
   if rows.size < stray_rows or verdict.choose(rows) is not none { return 0.0 }
   level = roughness(rows.last_items(stray_rows))
   is_lasting = roughness(rows.last_items(3)) > level / 10.0
-  if is_lasting and level <= limit / 4.0 { margin * level } else { 0.0 }
+  if is_lasting and level <= limit / 4.0 { gap_margin * level } else { 0.0 }
 }
 
 pub fn is_steady(rows: [Row]) -> Bool {
@@ -148,7 +148,7 @@ fn rough_part(rows: [Row]) -> [Row] {
   if rough.size == rows.size { return rough }
 
   for at in reverse max(window + 2, rough.size - window)..rough.size {
-    if roughness(rough[at - 1..at]) > cliff_ratio * roughness(rough[at..]) { return rough[..at] }
+    if roughness(rough[at - 1..at]) > tread_fall * roughness(rough[at..]) { return rough[..at] }
   }
 
   rough
@@ -181,7 +181,7 @@ fn plateau_start(rows: [Row]) -> Int {
 }
 
 // Returns the noise in the function's values that would explain the first rows' gaps.
-fn level_from(rows: [Row]) -> F64 { margin * verdict.scatter(rows) / rows[0].gain }
+fn level_from(rows: [Row]) -> F64 { gap_margin * verdict.scatter(rows) / rows[0].gain }
 
 fn roughness(rows: [Row]) -> F64 {
   rows.map(row => row.gap / row.gain).max() else panic("there are rows")

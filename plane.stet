@@ -5,8 +5,9 @@
 
 import ./cross { Arm, Cross }
 import ./ladder { Ladder, Noise }
-import ./search { fewest_telling_steps, one_sided_margin }
+import ./search { one_sided_margin }
 import ./stencil { Side, Stencil }
+import ./steps { fewest_telling_steps }
 import ./tableau { Row, Tableau }
 import ./verdict
 

@@ -7,16 +7,14 @@
 import ./misfit { Misfit, Misfits }
 import ./runs { height, steepness }
 import ./sizes { Sizes }
+import ./steps { log_step_ratio }
 import ./verdict { window }
 
 // A misfit shows only part of the noise.
-const margin = 2.5
+const misfit_margin = 2.5
 
 // Past a misfit, at least this much of its noise is gone with each step.
 const decay = 0.75
-
-// Before a run, the noise is taken to grow no faster than the step, whose logarithm this is.
-const fastest_growth = 0.55
 
 // Noise and a ripple that are within this factor of each other are the same thing.
 const same_ratio = 30.0
@@ -100,7 +98,7 @@ fn Profile.add(edit self, run: [Misfit], misfits: Misfits) {
     noise = max(floor, max(noise_near(run, here), noise_outside(run, here)))
     @levels.push(Level {
       step: if at == misfits.all.size - 1 { 0.0 } else { here.step },
-      noise: margin * noise,
+      noise: misfit_margin * noise,
     })
   }
 
@@ -135,8 +133,8 @@ fn noise_near(run: [Misfit], here: Misfit) -> F64 {
   noise
 }
 
-// Before a run, the function's shape hides the noise, which is taken to go on growing as it did.
-// After one, it's taken to shrink no faster than the rounding.
+// Before a run, the function's shape hides the noise, which is taken to go on growing as it did,
+// but no faster than the step. After one, it's taken to shrink no faster than the rounding.
 fn noise_outside(run: [Misfit], here: Misfit) -> F64 {
   (head, edge) = (run[2..window], run.last_items(window - 1))
   if here.at >= edge[0].at {
@@ -147,6 +145,6 @@ fn noise_outside(run: [Misfit], here: Misfit) -> F64 {
 
   further = run[4..].first_items(16).last_items(4)
   fall = max(1.0, height(head) / height(further))
-  growth = min(fastest_growth, fall.ln() / F64(further[0].at - head[0].at))
+  growth = min(log_step_ratio, fall.ln() / F64(further[0].at - head[0].at))
   min(steepness(head) * here.rise, height(head) * (growth * F64(head[0].at - here.at)).exp())
 }

@@ -3,6 +3,7 @@
 // one, and a knot a brief one.
 
 import ./misfit { Misfit, Misfits }
+import ./noise { roughest_stairs }
 import ./sizes { Sizes, zero_ratio }
 import ./verdict { window }
 
@@ -15,8 +16,8 @@ const burst_ratio = 1e7
 // A knot disturbs fewer misfits than this.
 const fewest_erratic = 8
 
-// Stairs are noise below 1e-5 of the function's size, and their misfits are about a sixth of that.
-const roughest_stairs = 1e-5 / 6.0
+// The misfits of stairs are about a sixth of their height.
+const roughest_misfit = roughest_stairs / 6.0
 
 // Away from a zero, noise.stet measures roughness that's above this part of the function's size.
 const faint_ratio = 1e-9
@@ -102,8 +103,8 @@ pub fn is_low(run: [Misfit], size: Sizes) -> Bool {
   if is_level and sizes.is_ordinary_rounding(top) { return true }
   if not size.is_near_zero() { return top <= faint_ratio * size.largest }
 
-  top <= roughest_stairs * max(run[0].rise, size.center)
-    or any at in 0..=run.size - window { steepness(run[at..at + window]) <= roughest_stairs }
+  top <= roughest_misfit * max(run[0].rise, size.center)
+    or any at in 0..=run.size - window { steepness(run[at..at + window]) <= roughest_misfit }
 }
 
 // How an erratic run ends.

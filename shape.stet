@@ -14,7 +14,7 @@ const further_ratio = 2.9
 const sure_ratio = 3.0
 
 // Noise alone can make a bend of up to about 7/6 of its rounding.
-const telling_ratio = 1.2
+const telling_bend = 1.2
 
 // Extrapolation only cuts a gap by this factor once the step is within the curve's width.
 const canceled_ratio = 30.0
@@ -41,5 +41,5 @@ fn is_too_wide(row: Row) -> Bool {
 }
 
 fn lasts(bend: Bend) -> Bool {
-  bend.size > telling_ratio * bend.rounding and not bend.is_fading
+  bend.size > telling_bend * bend.rounding and not bend.is_fading
 }

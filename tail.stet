@@ -9,7 +9,7 @@ import ./tableau { Row }
 import ./verdict
 
 // Noise that's too slight to be measured seldom makes a gap this many times its rounding.
-const telling_ratio = 5.0
+const telling_loudness = 5.0
 
 // The gaps can fall twice as a stencil gets clear of a kink or a jump, but not this often.
 const fading_falls = 3
@@ -38,7 +38,7 @@ fn past_hump(rows: [Row]) -> F64? {
 
 // Whether a gap is larger than the one before, and too large or too steady to be noise.
 fn has_grown(before: Row, row: Row) -> Bool {
-  ratio = if row.trend is none { telling_ratio } else { 1.0 }
+  ratio = if row.trend is none { telling_loudness } else { 1.0 }
   row.gap > before.gap and min(verdict.loudness(before), verdict.loudness(row)) > ratio
 }
 
