@@ -75,7 +75,7 @@ fn judge(outcomes: [Outcome], middle: Outcome) -> Mixed {
 
   claim if result is :not_finite(point) {
     point.size == 2 and any outcome in outcomes {
-      outcome is :not_finite(s, t) and identical(point[0], s) and identical(point[1], t)
+      outcome is :not_finite((s, t)) and identical(point[0], s) and identical(point[1], t)
     }
   }
 
@@ -98,7 +98,7 @@ fn judge(outcomes: [Outcome], middle: Outcome) -> Mixed {
     match outcome {
       :found(found) => estimates.push(found)
       :no_room => {}
-      :not_finite(s, t) => return :not_finite([s, t])
+      :not_finite((s, t)) => return :not_finite([s, t])
       :overflow => return :overflow
       :unsettled => return :unsettled(quadrants[i].0, quadrants[i].1)
     }

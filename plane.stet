@@ -4,11 +4,10 @@
 // and the verdict then work as they do for a second derivative in one variable.
 
 import ./cross { Arm, Cross }
+import ./descent { Descent }
 import ./ladder { Ladder, Noise }
-import ./search { one_sided_margin }
 import ./stencil { Side, Stencil }
-import ./steps { fewest_telling_steps }
-import ./tableau { Row, Tableau }
+import ./tableau { Tableau }
 import ./verdict
 
 // Where the function is 0 all around, rounding never takes over. Each step costs four calls, so a
@@ -26,7 +25,7 @@ pub data MixedEstimate {
   sides: (Side, Side),  // Where the stencil lay.
 } where value.is_finite() and error.is_finite() and error >= 0.0 and steps.0 > 0.0 and steps.1 > 0.0
 
-pub type Outcome = found(MixedEstimate) | no_room | not_finite(F64, F64) | overflow | unsettled
+pub type Outcome = descent.Outcome<MixedEstimate, (F64, F64)>
 
 pub type Plane { first: Ladder, second: Ladder, noise: Noise }
 
@@ -54,50 +53,35 @@ pub fn Plane.fit<E>(
 // Returns the sides of the most balanced stencil that has room.
 pub fn Plane.middle(self) -> (Side, Side) { (@first.middle(), @second.middle()) }
 
-// What one stencil saw on its way down. If it had to skip its last step, `obstacle` says why.
-data Descent {
-  rows: List<Row> = [],
-  steps: List<(F64, F64)> = [],  // Those of each row.
-  steps_taken: Int = 0,
-  obstacle: Outcome? = none,
-  is_too_steep: Bool = false,  // Whether a difference overflowed that was more than noise.
-}
-
 // Estimates the mixed derivative from one side of each variable, or from both.
 pub fn Plane.run<E>(self, f: fn(F64, F64) -> F64 fails E, sides: (Side, Side)) -> Outcome fails E {
-  descent = @descend(f, sides)
-  choice = verdict.choose(descent.rows, @noise.is_stated)
-    else return @unless_cramped(descent, sides, descent.obstacle else :unsettled)
-  margin = if @noise.is_stated and sides != (:central, :central) { one_sided_margin } else { 1.0 }
-  error = margin * choice.error
-  if not error.is_finite() { return @unless_cramped(descent, sides, :overflow) }
-
-  value = descent.rows[choice.index].value
-  :found(MixedEstimate { value, error, steps: descent.steps[choice.index], sides })
-}
-
-// Blames the bounds for a failure, if they only left steps that were too few to settle, or so small
-// that their noise overflows.
-fn Plane.unless_cramped(self, descent: Descent, sides: (Side, Side), failure: Outcome) -> Outcome {
+  (descent, steps) = @descend(f, sides)
   if descent.steps_taken == 0 { return :no_room }
-  if failure is :overflow and descent.is_too_steep { return failure }
 
-  usable_steps = if failure is :overflow { descent.rows.size } else { descent.steps_taken }
-  meets_edge = @first.meets_edge(sides.0) or @second.meets_edge(sides.1)
-  if meets_edge and usable_steps < fewest_telling_steps { :no_room } else { failure }
+  descent.outcome(@noise.is_stated, sides == (:central, :central), choice => {
+    value = descent.rows[choice.index].value
+    MixedEstimate { value, error: choice.error, steps: steps[choice.index], sides }
+  })
 }
 
-fn Plane.descend<E>(self, f: fn(F64, F64) -> F64 fails E, sides: (Side, Side)) -> Descent fails E {
+// Returns the descent, and the two steps of each of its rows.
+fn Plane.descend<E>(
+  self,
+  f: fn(F64, F64) -> F64 fails E,
+  sides: (Side, Side),
+) -> (Descent<(F64, F64)>, List<(F64, F64)>) fails E {
   (across, along) = (Stencil.slope(sides.0), Stencil.slope(sides.1))
   (first_steps, second_steps) = (@first.steps_on(sides.0), @second.steps_on(sides.1))
-  var tableau = Tableau(2, min(sides.0.power, sides.1.power)), descent = Descent {}
+  var tableau = Tableau(2, min(sides.0.power, sides.1.power)), steps = List<(F64, F64)>()
+  met_edge = @first.meets_edge(sides.0) or @second.meets_edge(sides.1)
+  var descent = Descent<(F64, F64)> { met_edge }
   for i in 0..min(first_steps.size, second_steps.size) {
     (h, k) = (first_steps[i], second_steps[i])
     cross = Cross.sample(f, Arm(across, @first.x, h), Arm(along, @second.x, k))
     descent.steps_taken += 1
     row = tableau.add(h, cross.difference(@noise.level)) else {
-      descent.obstacle = if cross.bad_point() is some((s, t)) {
-        :not_finite(s, t)
+      descent.obstacle = if cross.bad_point() is some(point) {
+        :not_finite(point)
       } else {
         :overflow
       }
@@ -108,10 +92,10 @@ fn Plane.descend<E>(self, f: fn(F64, F64) -> F64 fails E, sides: (Side, Side)) -
 
     descent.obstacle = none
     descent.rows.push(row)
-    descent.steps.push((h, k))
+    steps.push((h, k))
     calm_rows = descent.rows.size - verdict.end_of_loud(descent.rows)
     if verdict.is_finished(descent.rows) or calm_rows == most_calm_rows { break }
   }
 
-  descent
+  (descent, steps)
 }

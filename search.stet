@@ -1,5 +1,6 @@
 // Chooses the steps, and runs a stencil down them until rounding noise takes over.
 
+import ./descent { Obstacle }
 import ./misfit { Misfits, Sample }
 import ./noise
 import ./profile { Profile }
@@ -12,10 +13,6 @@ import ./steps { fewest_telling_steps, log_step_ratio, steps_around }
 import ./tableau { Row, Tableau }
 import ./tail
 import ./verdict
-
-// A stated noise keeps the steps wide. A one-sided difference can pause there on its way to the
-// limit, and the noise hides that it moves on, so its error is widened by this factor.
-pub const one_sided_margin = 2.0
 
 // Where the noise is this many times what was stated, the statement tells nothing.
 const negligible_ratio = 100.0
@@ -39,7 +36,9 @@ pub data Estimate {
   side: Side,  // Where the stencil lay.
 } where value.is_finite() and error.is_finite() and error >= 0.0 and step > 0.0
 
-pub type Outcome = found(Estimate) | no_room | not_finite(F64) | overflow | unsettled
+pub type Outcome = descent.Outcome<Estimate, F64>
+
+type Descent = descent.Descent<F64>
 
 // Where a descent can begin on one side. From `widest` on, the steps are within the function's
 // scale. The most accurate slope starts at `best`, which is smaller if the rounding shrinks too.
@@ -77,15 +76,6 @@ fn WidestSteps.within(self, other: WidestSteps) -> WidestSteps {
   WidestSteps { left: min(@left, other.left), right: min(@right, other.right) }
 }
 
-// What one stencil saw on its way down. If it had to skip its last step, `obstacle` says why.
-data Descent {
-  rows: List<Row> = [],
-  steps_taken: Int = 0,
-  met_edge: Bool = false,
-  obstacle: Outcome? = none,
-  is_too_steep: Bool = false,  // Whether a difference overflowed that was more than noise.
-}
-
 // The descents of the two one-sided slopes.
 data Slopes { left: Descent = Descent {}, right: Descent = Descent {} }
 
@@ -95,7 +85,7 @@ fn Slopes.last_rows(self) -> List<Row> { @left.rows.last_items(1) + @right.rows.
 
 fn Slopes.last_step(self) -> F64 { @last_rows().map(row => row.step).min() else F64.infinity() }
 
-fn Descent.is_deep(self) -> Bool { verdict.end_of_loud(@rows) > deep_rows }
+fn is_deep(rows: [Row]) -> Bool { verdict.end_of_loud(rows) > deep_rows }
 
 // Measures f's noise around x, and how wide a step may be. The noise is at least the stated one.
 // Returns none if f(x) isn't finite. It chooses its own steps, unless it's given some.
@@ -208,8 +198,8 @@ fn Search.seek_knot<E>(edit self, f: fn(F64) -> F64 fails E, edit slopes: Slopes
 
 // Whether the slopes bear each other out. One that's alone has to have looked closely already.
 fn Search.is_balanced(self, slopes: Slopes) -> Bool {
-  :found(a) = @outcome_of(slopes.left, :left) else return slopes.right.is_deep()
-  :found(b) = @outcome_of(slopes.right, :right) else return slopes.left.is_deep()
+  :found(a) = @outcome_of(slopes.left, :left) else return is_deep(slopes.right.rows)
+  :found(b) = @outcome_of(slopes.right, :right) else return is_deep(slopes.left.rows)
   (a.value - b.value).abs() <= a.error + b.error
     and max(a.error, b.error) <= lopsided_ratio * min(a.error, b.error)
 }
@@ -304,7 +294,7 @@ fn Search.allow_for_sparse<E>(
 ) fails E {
   if not @size.is_near_zero()
       and @profile.is_empty()
-      and (slopes.left.is_deep() or slopes.right.is_deep()) {
+      and (is_deep(slopes.left.rows) or is_deep(slopes.right.rows)) {
     @allow_for_profile(f, edit slopes, stated)
   }
 
@@ -482,7 +472,7 @@ fn Search.seek_deep_noise<E>(edit self, f: fn(F64) -> F64 fails E, stencil: Sten
   side = stencil.side
   if side == :central or @is_noise_stated or not @profile.is_empty() { return }
   descent = @descend(f, stencil, detail)
-  if not descent.is_deep() { return }
+  if not is_deep(descent.rows) { return }
 
   slope = @slope_descent(f, side, descent.rows[descent.rows.size - 1].step)
   _ = @find_profile(
@@ -493,23 +483,10 @@ fn Search.seek_deep_noise<E>(edit self, f: fn(F64) -> F64 fails E, stencil: Sten
 }
 
 fn Search.outcome_of(self, descent: Descent, side: Side) -> Outcome {
-  choice = verdict.choose(descent.rows, @is_noise_stated)
-    else return unless_cramped(descent, descent.obstacle else :unsettled)
-  margin = if @is_noise_stated and side != :central { one_sided_margin } else { 1.0 }
-  error = margin * choice.error
-  if not error.is_finite() { return unless_cramped(descent, :overflow) }
-
-  row = descent.rows[choice.index]
-  :found(Estimate { value: row.value, error, step: row.step, side })
-}
-
-// Blames the bounds for a failure, if they only left steps that were too few to settle, or so small
-// that their noise overflows.
-fn unless_cramped(descent: Descent, failure: Outcome) -> Outcome {
-  if failure is :overflow and descent.is_too_steep { return failure }
-
-  usable_steps = if failure is :overflow { descent.rows.size } else { descent.steps_taken }
-  if descent.met_edge and usable_steps < fewest_telling_steps { :no_room } else { failure }
+  descent.outcome(@is_noise_stated, side == :central, choice => {
+    row = descent.rows[choice.index]
+    Estimate { value: row.value, error: choice.error, step: row.step, side }
+  })
 }
 
 // Returns a step that's small enough to see the function's shape, going by its one-sided slopes.
@@ -640,7 +617,7 @@ fn Search.single_noise(self, values: [F64]) -> F64 {
   values.sum(value => single.rounding(value)) / F64(values.size)
 }
 
-fn obstacle_in(points: [F64], values: [F64]) -> Outcome {
+fn obstacle_in(points: [F64], values: [F64]) -> Obstacle<F64> {
   if values.find_where(value => not value.is_finite()) is some(at) {
     :not_finite(points[at])
   } else {
