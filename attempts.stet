@@ -1,6 +1,7 @@
 // Searches a line for a derivative. A first attempt is cheap, and almost always enough. Only a
 // function that it can't settle, or that turns out to be narrow, gets a closer look.
 
+import ./agreement { disagree }
 import ./derivatives { Estimate, Problem, Side }
 import ./line { Line }
 import ./origin { Trail }
@@ -341,7 +342,7 @@ fn has_cleared<E>(along: fn(F64) -> F64 fails E, path: Line, noise: F64, first: 
   match first {
     :kink(kink) => [kink.left, kink.right].any(
       seen => deep_look(along, path.half(seen.side), kink.order, noise) is :smooth(found)
-        and derivatives.disagree(found, seen)
+        and disagree(found, seen)
     )
     :unsettled(stuck) => deep_look(along, path.half(stuck.side), stuck.order, noise)
         is :smooth(found)

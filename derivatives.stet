@@ -2,6 +2,7 @@
 
 pub module
 
+import ./agreement { disagree, is_preferable }
 import ./samples
 import ./search { Outcome, Search }
 import ./stencil
@@ -180,16 +181,6 @@ fn one_sided(outcome: Outcome, side: Side, order: Int) -> Estimate? fails Proble
     :overflow => fail :overflow
     :unsettled => fail :unsettled(Unsettled { order, side })
   }
-}
-
-// A central stencil is usually the most accurate, so it wins a close contest. It loses near an
-// edge, which cramps its steps, and where it steps over something that a one-sided stencil saw.
-fn is_preferable(central: Estimate, sides: [Estimate]) -> Bool {
-  sides.all(side => not disagree(central, side) and central.error <= 4.0 * side.error)
-}
-
-internal fn disagree(a: Estimate, b: Estimate) -> Bool {
-  (a.value - b.value).abs() > a.error + b.error
 }
 
 // The rest of this file defines the words in `estimate`'s claims.

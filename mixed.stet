@@ -1,5 +1,6 @@
 // Estimates a mixed derivative from each quadrant around the point, and says which to report.
 
+import ./agreement { disagree, is_preferable }
 import ./ladder { Ladder }
 import ./plane { MixedEstimate, Outcome, Plane }
 import ./stencil { Side }
@@ -108,16 +109,6 @@ fn judge(outcomes: [Outcome], middle: Outcome) -> Mixed {
   :smooth(
     if middle is :found(central) and is_preferable(central, estimates) { central } else { best }
   )
-}
-
-// As in one variable, a central stencil wins a close contest, unless a quadrant saw something that
-// it stepped over.
-fn is_preferable(middle: MixedEstimate, estimates: [MixedEstimate]) -> Bool {
-  estimates.all(found => not disagree(middle, found) and middle.error <= 4.0 * found.error)
-}
-
-fn disagree(a: MixedEstimate, b: MixedEstimate) -> Bool {
-  (a.value - b.value).abs() > a.error + b.error
 }
 
 // The rest of this file defines the words in `judge`'s claims.

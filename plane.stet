@@ -4,6 +4,7 @@
 // and the verdict then work as they do for a second derivative in one variable.
 
 import ./cross { Arm, Cross }
+import ./agreement { Uncertain }
 import ./descent { Descent }
 import ./ladder { Ladder, Noise }
 import ./stencil { Side, Stencil }
@@ -24,6 +25,10 @@ pub data MixedEstimate {
   steps: (F64, F64),    // The smallest spacings that the value was extrapolated from.
   sides: (Side, Side),  // Where the stencil lay.
 } where value.is_finite() and error.is_finite() and error >= 0.0 and steps.0 > 0.0 and steps.1 > 0.0
+
+pub MixedEstimate is Uncertain {
+  fn value_and_error(self) -> (F64, F64) { (@value, @error) }
+}
 
 pub type Outcome = descent.Outcome<MixedEstimate, (F64, F64)>
 

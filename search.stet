@@ -1,5 +1,6 @@
 // Chooses the steps, and runs a stencil down them until rounding noise takes over.
 
+import ./agreement { Uncertain }
 import ./descent { Obstacle }
 import ./misfit { Misfits, Sample }
 import ./noise
@@ -35,6 +36,10 @@ pub data Estimate {
   step: F64,   // The smallest spacing that the value was extrapolated from.
   side: Side,  // Where the stencil lay.
 } where value.is_finite() and error.is_finite() and error >= 0.0 and step > 0.0
+
+pub Estimate is Uncertain {
+  fn value_and_error(self) -> (F64, F64) { (@value, @error) }
+}
 
 pub type Outcome = descent.Outcome<Estimate, F64>
 
