@@ -44,7 +44,7 @@ pub fn Ladder.measure<E>(
 }
 
 fn noise_of(probe: Search, distance: F64) -> Noise {
-  Noise { level: probe.noise_at(distance), is_stated: probe.is_noise_stated }
+  Noise { level: probe.noise.at(distance), is_stated: probe.noise.is_stated }
 }
 
 // Returns a value of the variable that's well within its scale and its bounds.

@@ -1,6 +1,7 @@
 // Chooses the steps, and runs a stencil down them until rounding noise takes over.
 
 import ./agreement { Uncertain }
+import ./allowance { Allowance }
 import ./descent { Obstacle }
 import ./misfit { Misfits, Sample }
 import ./noise
@@ -54,13 +55,9 @@ pub type Search {
   x: F64,
   pub readonly steps: List<F64>,
   samples: Samples,
-  pub readonly noise: F64 = 0.0,
-  pub readonly is_noise_stated: Bool = false,
+  pub readonly noise: Allowance = Allowance {},
   widest: WidestSteps = WidestSteps {},
   size: Sizes = Sizes {},
-  excess: F64 = 1.0,  // How many times their rounding the values are off.
-  is_single: Bool = false,
-  profile: Profile = Profile(),       // The noise at each distance, where one level won't do.
   depth: F64 = F64.infinity(),        // The one-sided slopes go down at least this far.
   ripple_step: F64 = F64.infinity(),  // A step that can follow what may be a faint ripple.
 }
@@ -159,14 +156,16 @@ fn Search.measure<E>(
 
   // An F32's rounding and stray values needn't show in these rows, so no stated noise overrules
   // them. What looks stray beside a knot is just the knot.
-  least =
-    max(@noise, if knots.on(:central).is_finite() { 0.0 } else { max(left_stray, right_stray) })
-  @noise = max(least, max(left_plateau, right_plateau))
-  if @noise == 0.0 { @allow_for_sparse(f, edit slopes, height, stated) }
+  least = max(
+    @noise.level,
+    if knots.on(:central).is_finite() { 0.0 } else { max(left_stray, right_stray) },
+  )
+  @noise.level = max(least, max(left_plateau, right_plateau))
+  if @noise.level == 0.0 { @allow_for_sparse(f, edit slopes, height, stated) }
 
   // A faint tail would pass for slight noise, so it has to be found first. Any gross noise
   // changes the rows that it's found in.
-  if @noise == 0.0 {
+  if @noise.level == 0.0 {
     @widest = @tail_steps(slopes)
   } else {
     noisy = @slopes(f)
@@ -178,11 +177,11 @@ fn Search.measure<E>(
 
   slight =
     max(@slight_noise(slopes.left, :left, finest), @slight_noise(slopes.right, :right, finest))
-  @noise = max(@noise, slight)
+  @noise.raise_to(slight)
   if stated > 0.0 {
     @allow_for_stated(f, stated, least, slopes.left.rows, slopes.right.rows)
   } else if @size.is_near_zero() and left_plateau + right_plateau == 0.0 {
-    @excess = max(noise.excess(slopes.left.rows), noise.excess(slopes.right.rows))
+    @noise.excess = max(noise.excess(slopes.left.rows), noise.excess(slopes.right.rows))
   }
 }
 
@@ -244,7 +243,7 @@ fn Search.find_profile<E>(edit self, f: fn(F64) -> F64 fails E, slopes: Slopes, 
     return false
   }
 
-  @profile = measured
+  @noise.profile = measured
   true
 }
 
@@ -276,7 +275,7 @@ fn Search.misfits<E>(edit self, f: fn(F64) -> F64 fails E, slope: Descent, side:
   for step in @steps.filter(step => step >= last) {
     points = stencil.points(@x, step)
     values = @samples.at(f, points) else continue
-    difference = stencil.difference(step, points, values, max(@noise, @single_noise(values)))
+    difference = stencil.difference(step, points, values, @noise.apart_from_profile(values))
     rounding = difference.rounding / difference.gain
     if rounding.is_finite() {
       beside.push(Sample { step, rise: values[1] - values[0], rounding })
@@ -298,7 +297,7 @@ fn Search.allow_for_sparse<E>(
   stated: F64,
 ) fails E {
   if not @size.is_near_zero()
-      and @profile.is_empty()
+      and @noise.profile.is_empty()
       and (is_deep(slopes.left.rows) or is_deep(slopes.right.rows)) {
     @allow_for_profile(f, edit slopes, stated)
   }
@@ -312,7 +311,7 @@ fn Search.allow_for_sparse<E>(
 
   // A central slope gives f(x) no weight, so only a real jump makes it drift too.
   central = @slope_descent(f, :central, slopes.last_step())
-  if not noise.is_steady(central.rows.last_items(noise.stray_rows)) { @noise = level }
+  if not noise.is_steady(central.rows.last_items(noise.stray_rows)) { @noise.level = level }
 }
 
 // Goes by the stated noise, or `least`, unless the slopes' rows show more.
@@ -325,11 +324,11 @@ fn Search.allow_for_stated<E>(
   right: [Row],
 ) fails E {
   known = max(stated, least)
-  level = max(noise.at_least(known, @noise, left), noise.at_least(known, @noise, right))
+  level = max(noise.at_least(known, @noise.level, left), noise.at_least(known, @noise.level, right))
   if level > negligible_ratio * stated { return }
 
-  @is_noise_stated = true
-  @noise = level
+  @noise.is_stated = true
+  @noise.level = level
 
   // The limits on the steps may have come from a ripple that's within the noise.
   if level == known { @widest = WidestSteps {} }
@@ -342,7 +341,7 @@ fn Search.allow_for_stated<E>(
 
 // Gets ready to search at this order. A curve may have a shape that only a higher order shows.
 pub fn Search.prepare<E>(edit self, f: fn(F64) -> F64 fails E, order: Int) fails E {
-  if @is_noise_stated and order > 1 {
+  if @noise.is_stated and order > 1 {
     detail = @detail(f, :central)
     @narrow_to_shape(f, order, detail)
   }
@@ -367,8 +366,9 @@ fn Search.narrow_to_shape<E>(edit self, f: fn(F64) -> F64 fails E, order: Int, d
 // fit on one tread, where the slope is an artifact, unless the stated noise covers those stairs.
 fn Search.allow_for_single<E>(edit self, f: fn(F64) -> F64 fails E, center: F64, stated: F64)
     fails E {
-  @is_single = true
-  @noise = max(single.rounding(center), stated)
+  // Near a zero, an F32's rounding at x says nothing about that of the other values.
+  @noise.is_each_single = @size.is_near_zero()
+  @noise.level = max(single.rounding(center), stated)
   left = @slope_descent(f, :left)
   right = @slope_descent(f, :right)
   if single.tread_width(@x, left.rows, right.rows) is some(width) {
@@ -376,7 +376,7 @@ fn Search.allow_for_single<E>(edit self, f: fn(F64) -> F64 fails E, center: F64,
   }
 
   // The rest of the noise is measured as if none were stated.
-  @noise = single.rounding(center)
+  @noise.level = single.rounding(center)
 }
 
 // Returns the noise that stands out from the rounding on one side, as a plateau and as stray
@@ -419,7 +419,7 @@ fn Search.plateau_noise<E>(
   rows = slope.rows
 
   // If the rows settle within the profile, one level for all the steps would only cost digits.
-  if not @profile.is_empty() and verdict.choose(rows) is not none { return 0.0 }
+  if not @noise.profile.is_empty() and verdict.choose(rows) is not none { return 0.0 }
 
   level = noise.plateau_level(rows, height) else return 0.0
   if @size.is_near_zero() and @misfits(f, slope, side).is_only_knot(rows, level) { return 0.0 }
@@ -448,7 +448,7 @@ fn Search.tail_steps(self, slopes: Slopes) -> WidestSteps {
 // A hump among the steps where the profile found noise is just that noise.
 fn Search.tail_step(self, rows: [Row], opposite: [Row]) -> F64 {
   step = tail.widest_step(rows, opposite)
-  if step < @profile.start { F64.infinity() } else { step }
+  if step < @noise.profile.start { F64.infinity() } else { step }
 }
 
 fn Search.slight_noise(self, slope: Descent, side: Side, finest: F64?) -> F64 {
@@ -475,7 +475,7 @@ pub fn Search.run<E>(edit self, f: fn(F64) -> F64 fails E, side: Side, order: In
 fn Search.seek_deep_noise<E>(edit self, f: fn(F64) -> F64 fails E, stencil: Stencil, detail: F64)
     fails E {
   side = stencil.side
-  if side == :central or @is_noise_stated or not @profile.is_empty() { return }
+  if side == :central or @noise.is_stated or not @noise.profile.is_empty() { return }
   descent = @descend(f, stencil, detail)
   if not is_deep(descent.rows) { return }
 
@@ -488,7 +488,7 @@ fn Search.seek_deep_noise<E>(edit self, f: fn(F64) -> F64 fails E, stencil: Sten
 }
 
 fn Search.outcome_of(self, descent: Descent, side: Side) -> Outcome {
-  descent.outcome(@is_noise_stated, side == :central, choice => {
+  descent.outcome(@noise.is_stated, side == :central, choice => {
     row = descent.rows[choice.index]
     Estimate { value: row.value, error: choice.error, step: row.step, side }
   })
@@ -508,32 +508,30 @@ fn Search.detail<E>(edit self, f: fn(F64) -> F64 fails E, side: Side) -> F64 fai
   step
 }
 
-pub fn Search.noise_at(self, distance: F64) -> F64 { max(@noise, @profile.at(distance)) }
-
 // Allows for noise that was found elsewhere.
-pub fn Search.allow_for(edit self, level: F64) { @noise = max(@noise, level) }
+pub fn Search.allow_for(edit self, level: F64) { @noise.raise_to(level) }
 
 // Returns none if this side has no slope.
 pub fn Search.reach<E>(edit self, f: fn(F64) -> F64 fails E, side: Side) -> Reach? fails E {
   rows = @slope_descent(f, side).rows
-  choice = try verdict.choose(rows, @is_noise_stated)
+  choice = try verdict.choose(rows, @noise.is_stated)
 
   // A fractional power has no scale, and tiny steps would only let the rounding hide it.
-  if verdict.start_of_drift(rows, @is_noise_stated) is some(at) {
+  if verdict.start_of_drift(rows, @noise.is_stated) is some(at) {
     step = @first_step(rows, at)
     return Reach { widest: step, best: step }
   }
 
   // Where the noise shrinks with the step, many rows are about as good. A second derivative does
   // far better at the widest of them.
-  is_heavy = @profile.at(rows[choice.index].step) > heavy_ratio * F64.epsilon() * @size.center
-  best = if is_heavy and not @is_noise_stated {
+  is_heavy = @noise.profile.at(rows[choice.index].step) > heavy_ratio * F64.epsilon() * @size.center
+  best = if is_heavy and not @noise.is_stated {
     verdict.widest_good(rows, choice)
   } else {
     choice.index
   }
 
-  loud_end = verdict.course(rows, @is_noise_stated).loud_end
+  loud_end = verdict.course(rows, @noise.is_stated).loud_end
   Reach { widest: @first_step(rows, min(loud_end, choice.index)), best: @first_step(rows, best) }
 }
 
@@ -573,15 +571,9 @@ fn Search.descend<E>(
     }
 
     descent.steps_taken += 1
-    level = @noise_on(stencil, step, values)
-    var difference = stencil.difference(step, points, values, level)
-    if @excess > 1.0 {
-      own = stencil.difference(step, points, values, 0.0).rounding
-      difference.rounding = max(difference.rounding, @excess * own)
-    }
-
-    row = tableau.add(step, difference) else {
+    row = tableau.add(step, @noise.difference(stencil, step, points, values)) else {
       descent.obstacle = obstacle_in(points, values)
+      level = @noise.level_on(stencil, step, values)
       if stencil.is_too_steep(step, points, values, level) { descent.is_too_steep = true }
       continue
     }
@@ -599,27 +591,7 @@ fn Search.descend<E>(
 // Near a zero, a few more steps may show that a drift was only a steep curve's.
 fn Search.is_finished(self, rows: [Row]) -> Bool {
   verdict.is_finished(rows)
-    and not (@size.is_small() and not @is_noise_stated and verdict.may_level_off(rows))
-}
-
-// Returns the noise in a stencil's values, each of which counts as much as its weight.
-fn Search.noise_on(self, stencil: Stencil, step: F64, values: [F64]) -> F64 {
-  if @profile.is_empty() and not @is_single { return @noise }
-
-  var total = 0.0, weight = 0.0
-  for i, offset in stencil.offsets {
-    level = max(@profile.at(offset.abs() * step), @single_noise(values[i..i + 1]))
-    total += stencil.weights[i].abs() * level
-    weight += stencil.weights[i].abs()
-  }
-
-  max(@noise, total / weight)
-}
-
-// Near a zero, an F32's rounding at x says nothing about that of these values.
-fn Search.single_noise(self, values: [F64]) -> F64 {
-  if not @is_single or not @size.is_near_zero() { return 0.0 }
-  values.sum(value => single.rounding(value)) / F64(values.size)
+    and not (@size.is_small() and not @noise.is_stated and verdict.may_level_off(rows))
 }
 
 fn obstacle_in(points: [F64], values: [F64]) -> Obstacle<F64> {
