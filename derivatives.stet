@@ -3,13 +3,14 @@
 pub module
 
 import ./agreement { disagree, is_preferable }
+import ./probe { Outcome }
 import ./samples
-import ./search { Outcome, Search }
+import ./search { Search }
 import ./stencil
 import ./steps { steps_around }
 
 pub type Bounds = samples.Bounds
-pub type Estimate = search.Estimate
+pub type Estimate = probe.Estimate
 pub type Side = stencil.Side
 
 // A kink has no single derivative, so a caller has to say what to do about one.
@@ -133,14 +134,14 @@ internal fn estimate_down<E>(
 ) -> Derivative fails Problem | E {
   require order >= 1
 
-  var probe = Search.start(f, x, bounds, noise, steps) else fail Problem.not_finite(x)
+  var search = Search.start(f, x, bounds, noise, steps) else fail Problem.not_finite(x)
   var sides = List<Estimate>()
   for lower in 1..=order {
     invariant sides_agree_up_to(lower - 1)
 
-    probe.prepare(f, lower)
-    left = one_sided(probe.run(f, :left, lower), :left, lower)
-    right = one_sided(probe.run(f, :right, lower), :right, lower)
+    search.prepare(f, lower)
+    left = one_sided(search.run(f, :left, lower), :left, lower)
+    right = one_sided(search.run(f, :right, lower), :right, lower)
     if kink_between(left, right, lower) is some(kink) { return :kink(kink) }
     sides = [left, right].filter_map(side => side)
     prove if left is none { has_no_room(:left, lower) }
@@ -155,7 +156,7 @@ internal fn estimate_down<E>(
   prove every side in sides { side.side != :central }
   prove is_among(sides, :left, order) and is_among(sides, :right, order)
 
-  if probe.run(f, :central, order) is :found(central) and is_preferable(central, sides) {
+  if search.run(f, :central, order) is :found(central) and is_preferable(central, sides) {
     return :smooth(central)
   }
 

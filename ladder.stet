@@ -35,16 +35,16 @@ pub fn Ladder.measure<E>(
   bounds: Bounds,
   stated: F64,
 ) -> Ladder fails E {
-  var probe = Search.start(along, x, bounds, stated) else panic("the function is finite at x")
-  probe.prepare(along, 2)
-  left = probe.reach(along, :left)
-  right = probe.reach(along, :right)
-  noise = noise_of(probe, max(left?.best else 0.0, right?.best else 0.0))
-  Ladder { x, noise, bounds, steps: probe.steps, left, right }
+  var search = Search.start(along, x, bounds, stated) else panic("the function is finite at x")
+  search.prepare(along, 2)
+  left = search.reach(along, :left)
+  right = search.reach(along, :right)
+  noise = noise_of(search, max(left?.best else 0.0, right?.best else 0.0))
+  Ladder { x, noise, bounds, steps: search.probe.steps, left, right }
 }
 
-fn noise_of(probe: Search, distance: F64) -> Noise {
-  Noise { level: probe.noise.at(distance), is_stated: probe.noise.is_stated }
+fn noise_of(search: Search, distance: F64) -> Noise {
+  Noise { level: search.probe.noise.at(distance), is_stated: search.probe.noise.is_stated }
 }
 
 // Returns a value of the variable that's well within its scale and its bounds.
@@ -73,15 +73,15 @@ pub fn Ladder.fitted<E>(self, line: fn(F64) -> F64 fails E, stated: F64) -> Ladd
     is_partial = steps.size < all.size
     if is_partial and is_deep { continue }
 
-    var probe = Search.start(line, @x, bounds, stated, steps, seeks_knots: false) else break
-    probe.prepare(line, 2)
-    probe.allow_for(@noise.level)
-    reach = probe.reach(line, side) else continue
-    noise = @noise.or_larger(noise_of(probe, reach.best))
+    var search = Search.start(line, @x, bounds, stated, steps, seeks_knots: false) else break
+    search.prepare(line, 2)
+    search.allow_for(@noise.level)
+    reach = search.reach(line, side) else continue
+    noise = @noise.or_larger(noise_of(search, reach.best))
     if is_partial and is_near_end(steps, reach.widest) { continue }
 
     // Within a stated noise, a cusp's slope can seem to settle, at steps that would hide the cusp.
-    if noise.is_stated and probe.run(line, side, 2) is :unsettled { continue }
+    if noise.is_stated and search.run(line, side, 2) is :unsettled { continue }
 
     return @narrowed(if has_run_out(steps, reach) { reach.widest } else { reach.best }, noise)
   }

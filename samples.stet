@@ -40,6 +40,13 @@ pub fn Samples.at<E>(edit self, f: fn(F64) -> F64 fails E, points: [F64]) -> Lis
 // What the function returned at a point, if it has been called there.
 pub spec fn Samples.value_at(self, point: F64) -> F64? { @values.get(point.bits()) }
 
+// Returns the value at each point, or none if the function hasn't been called at them all.
+pub fn Samples.recorded(self, points: [F64]) -> List<F64>? {
+  var values = List<F64>()
+  for point in points { values.push(try @values.get(point.bits())) }
+  values
+}
+
 // Returns the finite values that the function has returned so far.
 pub fn Samples.seen(self) -> List<F64> { @values.values().filter(value => value.is_finite()) }
 

@@ -1,18 +1,15 @@
-// Chooses the steps, and runs a stencil down them until rounding noise takes over.
+// Measures a function's noise around a point, and then searches there for its derivatives.
 
-import ./agreement { Uncertain }
-import ./allowance { Allowance }
-import ./descent { Obstacle }
-import ./misfit { Misfits, Sample }
 import ./noise
+import ./probe { Descent, Outcome, Probe }
 import ./profile { Profile }
 import ./samples { Bounds, Samples }
 import ./shape
 import ./single
 import ./sizes { Sizes }
 import ./stencil { Side, Stencil }
-import ./steps { fewest_telling_steps, log_step_ratio, steps_around }
-import ./tableau { Row, Tableau }
+import ./steps { WidestSteps, fewest_telling_steps, log_step_ratio, steps_around }
+import ./tableau { Row }
 import ./tail
 import ./verdict
 
@@ -31,51 +28,13 @@ const heavy_ratio = 100.0
 // If one side's slope is this many times less certain than the other's, a knot may be the cause.
 const lopsided_ratio = 100.0
 
-pub data Estimate {
-  value: F64,
-  error: F64,  // The true derivative is very likely within this distance of the value.
-  step: F64,   // The smallest spacing that the value was extrapolated from.
-  side: Side,  // Where the stencil lay.
-} where value.is_finite() and error.is_finite() and error >= 0.0 and step > 0.0
-
-pub Estimate is Uncertain {
-  fn value_and_error(self) -> (F64, F64) { (@value, @error) }
-}
-
-pub type Outcome = descent.Outcome<Estimate, F64>
-
-type Descent = descent.Descent<F64>
-
 // Where a descent can begin on one side. From `widest` on, the steps are within the function's
 // scale. The most accurate slope starts at `best`, which is smaller if the rounding shrinks too.
 pub data Reach { widest: F64, best: F64 }
 
-// Every stencil goes down the same steps, so that they share their samples.
 pub type Search {
-  x: F64,
-  pub readonly steps: List<F64>,
-  samples: Samples,
-  pub readonly noise: Allowance = Allowance {},
-  widest: WidestSteps = WidestSteps {},
-  size: Sizes = Sizes {},
-  depth: F64 = F64.infinity(),        // The one-sided slopes go down at least this far.
+  pub readonly probe: Probe,
   ripple_step: F64 = F64.infinity(),  // A step that can follow what may be a faint ripple.
-}
-
-// A row from a wider step than its side's would have stepped over a tail or a narrow curve, so it
-// doesn't count.
-data WidestSteps { left: F64 = F64.infinity(), right: F64 = F64.infinity() }
-
-fn WidestSteps.on(self, side: Side) -> F64 {
-  match side {
-    :left => @left
-    :right => @right
-    :central => min(@left, @right)
-  }
-}
-
-fn WidestSteps.within(self, other: WidestSteps) -> WidestSteps {
-  WidestSteps { left: min(@left, other.left), right: min(@right, other.right) }
 }
 
 // The descents of the two one-sided slopes.
@@ -104,21 +63,24 @@ pub fn Search.start<E>(
     any samples.call(_, point) returned value { identical(point, x) and not value.is_finite() }
   }
 
-  var search = Search { x, steps: steps else steps_around(x, bounds), samples: Samples(bounds) }
-  center = search.samples.at(f, [x]) else panic("x is within the bounds")
+  var search = Search {
+    probe: Probe { x, steps: steps else steps_around(x, bounds), samples: Samples(bounds) },
+  }
+
+  center = search.probe.samples.at(f, [x]) else panic("x is within the bounds")
   if not center[0].is_finite() { return none }
 
   var slopes = search.slopes(f)
-  seen = search.samples.seen()
-  search.size =
+  seen = search.probe.samples.seen()
+  search.probe.size =
     sizes.measure(center[0], seen, slopes.left.rows, slopes.right.rows, slopes.meets_edge())
   if single.has_rounded(seen) {
     search.allow_for_single(f, center[0], stated)
     slopes = search.slopes(f)
   }
 
-  if seeks_knots and search.size.is_near_zero() { search.seek_knot(f, edit slopes) }
-  if search.size.is_near_zero() or search.size.is_tiny() {
+  if seeks_knots and search.probe.size.is_near_zero() { search.seek_knot(f, edit slopes) }
+  if search.probe.size.is_near_zero() or search.probe.size.is_tiny() {
     search.allow_for_profile(f, edit slopes, stated)
   }
 
@@ -127,7 +89,7 @@ pub fn Search.start<E>(
 }
 
 fn Search.slopes<E>(edit self, f: fn(F64) -> F64 fails E) -> Slopes fails E {
-  Slopes { left: @slope_descent(f, :left), right: @slope_descent(f, :right) }
+  Slopes { left: @probe.slope(f, :left), right: @probe.slope(f, :right) }
 }
 
 // Measures the noise that's the same at every step, and limits the steps.
@@ -139,7 +101,7 @@ fn Search.measure<E>(
   stated: F64,
 ) fails E {
   var slopes = first
-  finest = if @size.is_near_zero() {
+  finest = if @probe.size.is_near_zero() {
     slopes.last_rows().map(row => row.rounding / row.gain).min()
   } else {
     none
@@ -147,7 +109,7 @@ fn Search.measure<E>(
 
   // Both sides go by the larger measure, since a side that's cramped by an edge may see no noise at
   // all: exp(x) - 1 is exactly 0 from 0 to 1e-16.
-  height = tail.height_above_zero(center, @samples.seen(), slopes.meets_edge())
+  height = tail.height_above_zero(center, @probe.samples.seen(), slopes.meets_edge())
   (left_plateau, left_stray) = @gross_noise(f, slopes.left, :left, height, finest)
   (right_plateau, right_stray) = @gross_noise(f, slopes.right, :right, height, finest)
   var knots = WidestSteps {}
@@ -157,31 +119,32 @@ fn Search.measure<E>(
   // An F32's rounding and stray values needn't show in these rows, so no stated noise overrules
   // them. What looks stray beside a knot is just the knot.
   least = max(
-    @noise.level,
+    @probe.noise.level,
     if knots.on(:central).is_finite() { 0.0 } else { max(left_stray, right_stray) },
   )
-  @noise.level = max(least, max(left_plateau, right_plateau))
-  if @noise.level == 0.0 { @allow_for_sparse(f, edit slopes, height, stated) }
+  @probe.noise.level = max(least, max(left_plateau, right_plateau))
+  if @probe.noise.level == 0.0 { @allow_for_sparse(f, edit slopes, height, stated) }
 
   // A faint tail would pass for slight noise, so it has to be found first. Any gross noise
   // changes the rows that it's found in.
-  if @noise.level == 0.0 {
-    @widest = @tail_steps(slopes)
+  if @probe.noise.level == 0.0 {
+    @probe.widest = @tail_steps(slopes)
   } else {
     noisy = @slopes(f)
-    @widest = @tail_steps(noisy)
+    @probe.widest = @tail_steps(noisy)
   }
 
   // Steps that follow a ripple give an error that covers its slope, and that of the curve under it.
-  @widest = @widest.within(knots).within(WidestSteps { left: @ripple_step, right: @ripple_step })
+  @probe.widest =
+    @probe.widest.within(knots).within(WidestSteps { left: @ripple_step, right: @ripple_step })
 
   slight =
     max(@slight_noise(slopes.left, :left, finest), @slight_noise(slopes.right, :right, finest))
-  @noise.raise_to(slight)
+  @probe.noise.raise_to(slight)
   if stated > 0.0 {
     @allow_for_stated(f, stated, least, slopes.left.rows, slopes.right.rows)
-  } else if @size.is_near_zero() and left_plateau + right_plateau == 0.0 {
-    @noise.excess = max(noise.excess(slopes.left.rows), noise.excess(slopes.right.rows))
+  } else if @probe.size.is_near_zero() and left_plateau + right_plateau == 0.0 {
+    @probe.noise.excess = max(noise.excess(slopes.left.rows), noise.excess(slopes.right.rows))
   }
 }
 
@@ -191,19 +154,19 @@ fn Search.measure<E>(
 fn Search.seek_knot<E>(edit self, f: fn(F64) -> F64 fails E, edit slopes: Slopes) fails E {
   if @is_balanced(slopes) { return }
 
-  left = @descend(f, Stencil.slope(:left), F64.infinity(), is_thorough: true)
-  right = @descend(f, Stencil.slope(:right), F64.infinity(), is_thorough: true)
+  left = @probe.descend(f, Stencil.slope(:left), F64.infinity(), is_thorough: true)
+  right = @probe.descend(f, Stencil.slope(:right), F64.infinity(), is_thorough: true)
   if verdict.end_of_loud(left.rows) > slopes.left.rows.size
       or verdict.end_of_loud(right.rows) > slopes.right.rows.size {
     slopes = Slopes { left, right }
-    @depth = slopes.last_step()
+    @probe.slope_depth = slopes.last_step()
   }
 }
 
 // Whether the slopes bear each other out. One that's alone has to have looked closely already.
 fn Search.is_balanced(self, slopes: Slopes) -> Bool {
-  :found(a) = @outcome_of(slopes.left, :left) else return is_deep(slopes.right.rows)
-  :found(b) = @outcome_of(slopes.right, :right) else return is_deep(slopes.left.rows)
+  :found(a) = @probe.outcome_of(slopes.left, :left) else return is_deep(slopes.right.rows)
+  :found(b) = @probe.outcome_of(slopes.right, :right) else return is_deep(slopes.left.rows)
   (a.value - b.value).abs() <= a.error + b.error
     and max(a.error, b.error) <= lopsided_ratio * min(a.error, b.error)
 }
@@ -211,8 +174,11 @@ fn Search.is_balanced(self, slopes: Slopes) -> Bool {
 // Near a zero, returns the widest step that's clear of a knot, if that leaves enough rows.
 fn Search.short_of_knot<E>(edit self, f: fn(F64) -> F64 fails E, slope: Descent, side: Side) -> F64
     fails E {
-  if not @size.is_near_zero() or slope.rows.size < verdict.window + 2 { return F64.infinity() }
-  last = @misfits(f, slope, side).last_past_knot(slope.rows) else return F64.infinity()
+  if not @probe.size.is_near_zero() or slope.rows.size < verdict.window + 2 {
+    return F64.infinity()
+  }
+
+  last = @probe.misfits(slope.rows, side).last_past_knot(slope.rows) else return F64.infinity()
   is_clear = slope.rows.size - last >= verdict.window and verdict.loudness(slope.rows[last]) >= 1.5
   if is_clear { slope.rows[last + 2].step } else { F64.infinity() }
 }
@@ -225,7 +191,7 @@ fn Search.allow_for_profile<E>(
   stated: F64,
 ) fails E {
   if not @find_profile(f, slopes, stated) { return }
-  if @size.is_near_zero() { @depth = slopes.last_step() }
+  if @probe.size.is_near_zero() { @probe.slope_depth = slopes.last_step() }
   slopes = @slopes(f)
 }
 
@@ -233,7 +199,7 @@ fn Search.allow_for_profile<E>(
 fn Search.find_profile<E>(edit self, f: fn(F64) -> F64 fails E, slopes: Slopes, stated: F64) -> Bool
     fails E {
   // A tail that has all but underflowed is in stairs from its very hump on.
-  if @size.is_tail and @size.center < F64.smallest_normal() { return false }
+  if @probe.size.is_tail and @probe.size.center < F64.smallest_normal() { return false }
 
   var measured = Profile()
   @measure_side(f, edit measured, slopes.left, :left, stated)
@@ -243,7 +209,7 @@ fn Search.find_profile<E>(edit self, f: fn(F64) -> F64 fails E, slopes: Slopes, 
     return false
   }
 
-  @noise.profile = measured
+  @probe.noise.profile = measured
   true
 }
 
@@ -255,36 +221,16 @@ fn Search.measure_side<E>(
   side: Side,
   stated: F64,
 ) fails E {
-  misfits = @misfits(f, slope, side)
-  (size, sign) = (@size, if side == :left { -1.0 } else { 1.0 })
+  misfits = @probe.misfits(slope.rows, side)
+  (size, sign) = (@probe.size, if side == :left { -1.0 } else { 1.0 })
   measured.measure(
-    distance => (@samples.at(f, [@x + sign * distance]) else panic("it's between two samples"))[0],
+    distance => (@probe.samples.at(f, [@probe.x + sign * distance])
+      else panic("it's between two samples"))[0],
     misfits,
     size,
     not verdict.ends_quietly(slope.rows),
     stated,
   )
-}
-
-// Returns the misfits of the values that a slope has sampled, after the last that wasn't finite.
-fn Search.misfits<E>(edit self, f: fn(F64) -> F64 fails E, slope: Descent, side: Side) -> Misfits
-    fails E {
-  stencil = Stencil.slope(side)
-  last = slope.rows.last()?.step else F64.infinity()
-  var beside = List<Sample>()
-  for step in @steps.filter(step => step >= last) {
-    points = stencil.points(@x, step)
-    values = @samples.at(f, points) else continue
-    difference = stencil.difference(step, points, values, @noise.apart_from_profile(values))
-    rounding = difference.rounding / difference.gain
-    if rounding.is_finite() {
-      beside.push(Sample { step, rise: values[1] - values[0], rounding })
-    } else {
-      beside.clear()
-    }
-  }
-
-  Misfits(beside)
 }
 
 // Where roundings cancel at most points, as they do along a contour, the few values that are off
@@ -296,22 +242,22 @@ fn Search.allow_for_sparse<E>(
   height: F64?,
   stated: F64,
 ) fails E {
-  if not @size.is_near_zero()
-      and @noise.profile.is_empty()
+  if not @probe.size.is_near_zero()
+      and @probe.noise.profile.is_empty()
       and (is_deep(slopes.left.rows) or is_deep(slopes.right.rows)) {
     @allow_for_profile(f, edit slopes, stated)
   }
 
   // A tail's stray values have been looked for already.
-  if @size.is_tail or (height is not none and not @size.is_tiny()) { return }
-  limit = @size.center_limit()
+  if @probe.size.is_tail or (height is not none and not @probe.size.is_tiny()) { return }
+  limit = @probe.size.center_limit()
   level =
     max(noise.center_level(slopes.left.rows, limit), noise.center_level(slopes.right.rows, limit))
   if level == 0.0 { return }
 
   // A central slope gives f(x) no weight, so only a real jump makes it drift too.
-  central = @slope_descent(f, :central, slopes.last_step())
-  if not noise.is_steady(central.rows.last_items(noise.stray_rows)) { @noise.level = level }
+  central = @probe.slope(f, :central, slopes.last_step())
+  if not noise.is_steady(central.rows.last_items(noise.stray_rows)) { @probe.noise.level = level }
 }
 
 // Goes by the stated noise, or `least`, unless the slopes' rows show more.
@@ -324,14 +270,17 @@ fn Search.allow_for_stated<E>(
   right: [Row],
 ) fails E {
   known = max(stated, least)
-  level = max(noise.at_least(known, @noise.level, left), noise.at_least(known, @noise.level, right))
+  level = max(
+    noise.at_least(known, @probe.noise.level, left),
+    noise.at_least(known, @probe.noise.level, right),
+  )
   if level > negligible_ratio * stated { return }
 
-  @noise.is_stated = true
-  @noise.level = level
+  @probe.noise.is_stated = true
+  @probe.noise.level = level
 
   // The limits on the steps may have come from a ripple that's within the noise.
-  if level == known { @widest = WidestSteps {} }
+  if level == known { @probe.widest = WidestSteps {} }
 
   // With this much noise, a few rows can be quiet by chance. So look at every step that was
   // sampled.
@@ -341,8 +290,8 @@ fn Search.allow_for_stated<E>(
 
 // Gets ready to search at this order. A curve may have a shape that only a higher order shows.
 pub fn Search.prepare<E>(edit self, f: fn(F64) -> F64 fails E, order: Int) fails E {
-  if @noise.is_stated and order > 1 {
-    detail = @detail(f, :central)
+  if @probe.noise.is_stated and order > 1 {
+    detail = @probe.detail(f, :central)
     @narrow_to_shape(f, order, detail)
   }
 }
@@ -353,13 +302,18 @@ fn Search.narrow_to_shape<E>(edit self, f: fn(F64) -> F64 fails E, order: Int, d
   var limit = F64.infinity()
   for side in [Side.left, :right] {
     stencil = Stencil.of(side, order) else return
-    widest = shape.widest_step(@descend(f, stencil, detail).rows)
+    widest = shape.widest_step(@probe.descend(f, stencil, detail).rows)
 
     // Bends that last until the steps run out come from a slight jump, or noise that wasn't stated.
-    if @steps.count(step => step <= widest) >= fewest_telling_steps { limit = min(limit, widest) }
+    if @probe.steps.count(step => step <= widest) >= fewest_telling_steps {
+      limit = min(limit, widest)
+    }
   }
 
-  @widest = WidestSteps { left: min(@widest.left, limit), right: min(@widest.right, limit) }
+  @probe.widest = WidestSteps {
+    left: min(@probe.widest.left, limit),
+    right: min(@probe.widest.right, limit),
+  }
 }
 
 // Counts the rounding of f's values as noise. If it rounds its point too, this drops the steps that
@@ -367,16 +321,16 @@ fn Search.narrow_to_shape<E>(edit self, f: fn(F64) -> F64 fails E, order: Int, d
 fn Search.allow_for_single<E>(edit self, f: fn(F64) -> F64 fails E, center: F64, stated: F64)
     fails E {
   // Near a zero, an F32's rounding at x says nothing about that of the other values.
-  @noise.is_each_single = @size.is_near_zero()
-  @noise.level = max(single.rounding(center), stated)
-  left = @slope_descent(f, :left)
-  right = @slope_descent(f, :right)
-  if single.tread_width(@x, left.rows, right.rows) is some(width) {
-    @steps.retain(step => step > width)
+  @probe.noise.is_each_single = @probe.size.is_near_zero()
+  @probe.noise.level = max(single.rounding(center), stated)
+  left = @probe.slope(f, :left)
+  right = @probe.slope(f, :right)
+  if single.tread_width(@probe.x, left.rows, right.rows) is some(width) {
+    @probe.steps.retain(step => step > width)
   }
 
   // The rest of the noise is measured as if none were stated.
-  @noise.level = single.rounding(center)
+  @probe.noise.level = single.rounding(center)
 }
 
 // Returns the noise that stands out from the rounding on one side, as a plateau and as stray
@@ -398,13 +352,13 @@ fn Search.gross_noise<E>(
   }
 
   deeper = last.step * (-log_step_ratio * F64(noise.stray_rows)).exp()
-  rows = @slope_descent(f, side, deeper).rows
+  rows = @probe.slope(f, side, deeper).rows
   stray = noise.stray_level(rows) else return (plateau, 0.0)
 
   // If the stray value is f(x) itself, it looks like a jump from either side. But a central slope
   // gives f(x) no weight, so only a real jump unsettles that too.
   is_jump = noise.is_steady(rows.last_items(noise.stray_rows))
-    and @outcome_of(@slope_descent(f, :central), :central) is :unsettled
+    and @probe.outcome_of(@probe.slope(f, :central), :central) is :unsettled
   (plateau, if is_jump { 0.0 } else { stray })
 }
 
@@ -419,24 +373,27 @@ fn Search.plateau_noise<E>(
   rows = slope.rows
 
   // If the rows settle within the profile, one level for all the steps would only cost digits.
-  if not @noise.profile.is_empty() and verdict.choose(rows) is not none { return 0.0 }
+  if not @probe.noise.profile.is_empty() and verdict.choose(rows) is not none { return 0.0 }
 
   level = noise.plateau_level(rows, height) else return 0.0
-  if @size.is_near_zero() and @misfits(f, slope, side).is_only_knot(rows, level) { return 0.0 }
+  if @probe.size.is_near_zero() and @probe.misfits(slope.rows, side).is_only_knot(rows, level) {
+    return 0.0
+  }
+
   if not noise.is_brief(rows) { return level }
 
-  beyond = @descend(f, Stencil.beyond(side), F64.infinity())
+  beyond = @probe.descend(f, Stencil.beyond(side), F64.infinity())
   if noise.is_clear_beyond(rows, beyond.rows, level) { 0.0 } else { level }
 }
 
 fn Search.tail_steps(self, slopes: Slopes) -> WidestSteps {
-  left = if @depth.is_finite() {
+  left = if @probe.slope_depth.is_finite() {
     verdict.until_quiet(slopes.left.rows)
   } else {
     slopes.left.rows[..]
   }
 
-  right = if @depth.is_finite() {
+  right = if @probe.slope_depth.is_finite() {
     verdict.until_quiet(slopes.right.rows)
   } else {
     slopes.right.rows[..]
@@ -448,11 +405,11 @@ fn Search.tail_steps(self, slopes: Slopes) -> WidestSteps {
 // A hump among the steps where the profile found noise is just that noise.
 fn Search.tail_step(self, rows: [Row], opposite: [Row]) -> F64 {
   step = tail.widest_step(rows, opposite)
-  if step < @noise.profile.start { F64.infinity() } else { step }
+  if step < @probe.noise.profile.start { F64.infinity() } else { step }
 }
 
 fn Search.slight_noise(self, slope: Descent, side: Side, finest: F64?) -> F64 {
-  noise.slight_level(slope.rows.filter(row => row.step <= @widest.on(side)), finest)
+  noise.slight_level(slope.rows.filter(row => row.step <= @probe.widest.on(side)), finest)
 }
 
 // Estimates a derivative from one side, or from both at once.
@@ -460,14 +417,14 @@ pub fn Search.run<E>(edit self, f: fn(F64) -> F64 fails E, side: Side, order: In
     fails E {
   claim if succeeds and result is :found(found) { found.side == side }
   claim if succeeds and result is :not_finite(point) {
-    @samples.value_at(point) is some(value) and not value.is_finite()
+    @probe.samples.value_at(point) is some(value) and not value.is_finite()
   }
 
   stencil = Stencil.of(side, order) else return :overflow
-  depth = if order == 1 and side != :central { @depth } else { F64.infinity() }
-  detail = min(@detail(f, side), depth)
+  depth = if order == 1 and side != :central { @probe.slope_depth } else { F64.infinity() }
+  detail = min(@probe.detail(f, side), depth)
   if order > 1 { @seek_deep_noise(f, stencil, detail) }
-  @outcome_of(@descend(f, stencil, detail), side)
+  @probe.outcome_of(@probe.descend(f, stencil, detail), side)
 }
 
 // A slope can settle before it meets the noise that keeps a higher order from doing so. This looks
@@ -475,11 +432,11 @@ pub fn Search.run<E>(edit self, f: fn(F64) -> F64 fails E, side: Side, order: In
 fn Search.seek_deep_noise<E>(edit self, f: fn(F64) -> F64 fails E, stencil: Stencil, detail: F64)
     fails E {
   side = stencil.side
-  if side == :central or @noise.is_stated or not @noise.profile.is_empty() { return }
-  descent = @descend(f, stencil, detail)
+  if side == :central or @probe.noise.is_stated or not @probe.noise.profile.is_empty() { return }
+  descent = @probe.descend(f, stencil, detail)
   if not is_deep(descent.rows) { return }
 
-  slope = @slope_descent(f, side, descent.rows[descent.rows.size - 1].step)
+  slope = @probe.slope(f, side, descent.rows[descent.rows.size - 1].step)
   _ = @find_profile(
     f,
     if side == :left { Slopes { left: slope } } else { Slopes { right: slope } },
@@ -487,117 +444,39 @@ fn Search.seek_deep_noise<E>(edit self, f: fn(F64) -> F64 fails E, stencil: Sten
   )
 }
 
-fn Search.outcome_of(self, descent: Descent, side: Side) -> Outcome {
-  descent.outcome(@noise.is_stated, side == :central, choice => {
-    row = descent.rows[choice.index]
-    Estimate { value: row.value, error: choice.error, step: row.step, side }
-  })
-}
-
-// Returns a step that's small enough to see the function's shape, going by its one-sided slopes.
-// At larger ones, a central stencil can step over a spike, and a high order can miss a wave.
-fn Search.detail<E>(edit self, f: fn(F64) -> F64 fails E, side: Side) -> F64 fails E {
-  var step = F64.infinity()
-  for slope_side in [Side.left, :right] {
-    if side != slope_side and side != :central { continue }
-    if @outcome_of(@slope_descent(f, slope_side), slope_side) is :found(slope) {
-      step = min(step, 4.0 * slope.step)
-    }
-  }
-
-  step
-}
-
 // Allows for noise that was found elsewhere.
-pub fn Search.allow_for(edit self, level: F64) { @noise.raise_to(level) }
+pub fn Search.allow_for(edit self, level: F64) { @probe.noise.raise_to(level) }
 
 // Returns none if this side has no slope.
 pub fn Search.reach<E>(edit self, f: fn(F64) -> F64 fails E, side: Side) -> Reach? fails E {
-  rows = @slope_descent(f, side).rows
-  choice = try verdict.choose(rows, @noise.is_stated)
+  rows = @probe.slope(f, side).rows
+  choice = try verdict.choose(rows, @probe.noise.is_stated)
 
   // A fractional power has no scale, and tiny steps would only let the rounding hide it.
-  if verdict.start_of_drift(rows, @noise.is_stated) is some(at) {
+  if verdict.start_of_drift(rows, @probe.noise.is_stated) is some(at) {
     step = @first_step(rows, at)
     return Reach { widest: step, best: step }
   }
 
   // Where the noise shrinks with the step, many rows are about as good. A second derivative does
   // far better at the widest of them.
-  is_heavy = @noise.profile.at(rows[choice.index].step) > heavy_ratio * F64.epsilon() * @size.center
-  best = if is_heavy and not @noise.is_stated {
+  is_heavy = @probe.noise.profile.at(rows[choice.index].step)
+    > heavy_ratio * F64.epsilon() * @probe.size.center
+  best = if is_heavy and not @probe.noise.is_stated {
     verdict.widest_good(rows, choice)
   } else {
     choice.index
   }
 
-  loud_end = verdict.course(rows, @noise.is_stated).loud_end
+  loud_end = verdict.course(rows, @probe.noise.is_stated).loud_end
   Reach { widest: @first_step(rows, min(loud_end, choice.index)), best: @first_step(rows, best) }
 }
 
 // Returns the widest step that one of the rows rests on, as far as the limits on the steps allow.
 fn Search.first_step(self, rows: [Row], at: Int) -> F64 {
-  @steps[max(@position_of(rows[at]) - rows[at].column, @position_of(rows[0])) - 2]
+  @probe.steps[max(@position_of(rows[at]) - rows[at].column, @position_of(rows[0])) - 2]
 }
 
 fn Search.position_of(self, row: Row) -> Int {
-  @steps.find(row.step) else panic("a row comes from one of the steps")
-}
-
-fn Search.slope_descent<E>(
-  edit self,
-  f: fn(F64) -> F64 fails E,
-  side: Side,
-  detail: F64 = F64.infinity(),
-) -> Descent fails E {
-  @descend(f, Stencil.slope(side), if side == :central { detail } else { min(detail, @depth) })
-}
-
-// Doesn't stop at a step that's larger than `detail`, or if it's thorough, while the rounding
-// shrinks.
-fn Search.descend<E>(
-  edit self,
-  f: fn(F64) -> F64 fails E,
-  stencil: Stencil,
-  detail: F64,
-  is_thorough: Bool = false,
-) -> Descent fails E {
-  var tableau = Tableau(stencil.order, stencil.side.power), descent = Descent {}
-  for step in @steps {
-    points = stencil.points(@x, step)
-    values = @samples.at(f, points) else {
-      descent.met_edge = true
-      continue
-    }
-
-    descent.steps_taken += 1
-    row = tableau.add(step, @noise.difference(stencil, step, points, values)) else {
-      descent.obstacle = obstacle_in(points, values)
-      level = @noise.level_on(stencil, step, values)
-      if stencil.is_too_steep(step, points, values, level) { descent.is_too_steep = true }
-      continue
-    }
-
-    descent.obstacle = none
-    if step > @widest.on(stencil.side) { continue }
-    descent.rows.push(row)
-    if is_thorough and verdict.is_shrinking(descent.rows) { continue }
-    if step <= detail and @is_finished(descent.rows) { break }
-  }
-
-  descent
-}
-
-// Near a zero, a few more steps may show that a drift was only a steep curve's.
-fn Search.is_finished(self, rows: [Row]) -> Bool {
-  verdict.is_finished(rows)
-    and not (@size.is_small() and not @noise.is_stated and verdict.may_level_off(rows))
-}
-
-fn obstacle_in(points: [F64], values: [F64]) -> Obstacle<F64> {
-  if values.find_where(value => not value.is_finite()) is some(at) {
-    :not_finite(points[at])
-  } else {
-    :overflow
-  }
+  @probe.steps.find(row.step) else panic("a row comes from one of the steps")
 }

@@ -1,7 +1,7 @@
 // Chooses the steps that a search goes down.
 
 import ./samples { Bounds }
-import ./stencil
+import ./stencil { Side }
 
 // Each step is about 1.73 times the next. Halving would reuse points, but then a periodic function
 // that looked flat at one step would often look flat at the next few too.
@@ -10,6 +10,22 @@ pub const log_step_ratio = 0.55
 // With fewer steps than this inside the bounds, a failure to settle says nothing about the
 // function.
 pub const fewest_telling_steps = 10
+
+// A row from a wider step than its side's would have stepped over a tail or a narrow curve, so it
+// doesn't count.
+pub data WidestSteps { left: F64 = F64.infinity(), right: F64 = F64.infinity() }
+
+pub fn WidestSteps.on(self, side: Side) -> F64 {
+  match side {
+    :left => @left
+    :right => @right
+    :central => min(@left, @right)
+  }
+}
+
+pub fn WidestSteps.within(self, other: WidestSteps) -> WidestSteps {
+  WidestSteps { left: min(@left, other.left), right: min(@right, other.right) }
+}
 
 // Returns the steps to try, from the largest. The function's own scale is unknown, so they start at
 // the larger of the two likely ones, |x| and 1, unless a scale is given.
