@@ -1,5 +1,6 @@
 // Measures a function's noise around a point, and then searches there for its derivatives.
 
+import ./gross { Gross }
 import ./noise
 import ./probe { Descent, Outcome, Probe }
 import ./profile { Profile }
@@ -7,8 +8,9 @@ import ./samples { Bounds, Samples }
 import ./shape
 import ./single
 import ./sizes { Sizes }
+import ./slopes { Slopes }
 import ./stencil { Side, Stencil }
-import ./steps { WidestSteps, fewest_telling_steps, log_step_ratio, steps_around }
+import ./steps { WidestSteps, fewest_telling_steps, steps_around }
 import ./tableau { Row }
 import ./tail
 import ./verdict
@@ -16,17 +18,8 @@ import ./verdict
 // Where the noise is this many times what was stated, the statement tells nothing.
 const negligible_ratio = 100.0
 
-// Stray values say nothing of those whose rounding is this many times finer.
-const finer_ratio = 30.0
-
-// Rows that are loud for longer than this may owe it to noise that no plateau showed.
-const deep_rows = 16
-
 // Noise that's this many times the rounding of f(x) calls for wider steps in a mixed entry.
 const heavy_ratio = 100.0
-
-// If one side's slope is this many times less certain than the other's, a knot may be the cause.
-const lopsided_ratio = 100.0
 
 // Where a descent can begin on one side. From `widest` on, the steps are within the function's
 // scale. The most accurate slope starts at `best`, which is smaller if the rounding shrinks too.
@@ -36,17 +29,6 @@ pub type Search {
   pub readonly probe: Probe,
   ripple_step: F64 = F64.infinity(),  // A step that can follow what may be a faint ripple.
 }
-
-// The descents of the two one-sided slopes.
-data Slopes { left: Descent = Descent {}, right: Descent = Descent {} }
-
-fn Slopes.meets_edge(self) -> Bool { @left.met_edge or @right.met_edge }
-
-fn Slopes.last_rows(self) -> List<Row> { @left.rows.last_items(1) + @right.rows.last_items(1) }
-
-fn Slopes.last_step(self) -> F64 { @last_rows().map(row => row.step).min() else F64.infinity() }
-
-fn is_deep(rows: [Row]) -> Bool { verdict.end_of_loud(rows) > deep_rows }
 
 // Measures f's noise around x, and how wide a step may be. The noise is at least the stated one.
 // Returns none if f(x) isn't finite. It chooses its own steps, unless it's given some.
@@ -70,13 +52,13 @@ pub fn Search.start<E>(
   center = search.probe.samples.at(f, [x]) else panic("x is within the bounds")
   if not center[0].is_finite() { return none }
 
-  var slopes = search.slopes(f)
+  var slopes = Slopes.sample(f, edit search.probe)
   seen = search.probe.samples.seen()
   search.probe.size =
     sizes.measure(center[0], seen, slopes.left.rows, slopes.right.rows, slopes.meets_edge())
   if single.has_rounded(seen) {
     search.allow_for_single(f, center[0], stated)
-    slopes = search.slopes(f)
+    slopes = Slopes.sample(f, edit search.probe)
   }
 
   if seeks_knots and search.probe.size.is_near_zero() { search.seek_knot(f, edit slopes) }
@@ -88,10 +70,6 @@ pub fn Search.start<E>(
   search
 }
 
-fn Search.slopes<E>(edit self, f: fn(F64) -> F64 fails E) -> Slopes fails E {
-  Slopes { left: @probe.slope(f, :left), right: @probe.slope(f, :right) }
-}
-
 // Measures the noise that's the same at every step, and limits the steps.
 fn Search.measure<E>(
   edit self,
@@ -101,28 +79,19 @@ fn Search.measure<E>(
   stated: F64,
 ) fails E {
   var slopes = first
-  finest = if @probe.size.is_near_zero() {
-    slopes.last_rows().map(row => row.rounding / row.gain).min()
+  finest = if @probe.size.is_near_zero() { slopes.finest_rounding() } else { none }
+
+  height = tail.height_above_zero(center, @probe.samples.seen(), slopes.meets_edge())
+  gross = if @probe.size.is_near_zero() {
+    Gross.near_zero(f, edit @probe, slopes, height)
   } else {
-    none
+    Gross.away_from_zero(f, edit @probe, slopes, height)
   }
 
-  // Both sides go by the larger measure, since a side that's cramped by an edge may see no noise at
-  // all: exp(x) - 1 is exactly 0 from 0 to 1e-16.
-  height = tail.height_above_zero(center, @probe.samples.seen(), slopes.meets_edge())
-  (left_plateau, left_stray) = @gross_noise(f, slopes.left, :left, height, finest)
-  (right_plateau, right_stray) = @gross_noise(f, slopes.right, :right, height, finest)
-  var knots = WidestSteps {}
-  if left_plateau == 0.0 { knots.left = @short_of_knot(f, slopes.left, :left) }
-  if right_plateau == 0.0 { knots.right = @short_of_knot(f, slopes.right, :right) }
-
   // An F32's rounding and stray values needn't show in these rows, so no stated noise overrules
-  // them. What looks stray beside a knot is just the knot.
-  least = max(
-    @probe.noise.level,
-    if knots.on(:central).is_finite() { 0.0 } else { max(left_stray, right_stray) },
-  )
-  @probe.noise.level = max(least, max(left_plateau, right_plateau))
+  // them.
+  least = max(@probe.noise.level, gross.stray)
+  @probe.noise.level = max(least, gross.plateau)
   if @probe.noise.level == 0.0 { @allow_for_sparse(f, edit slopes, height, stated) }
 
   // A faint tail would pass for slight noise, so it has to be found first. Any gross noise
@@ -130,20 +99,21 @@ fn Search.measure<E>(
   if @probe.noise.level == 0.0 {
     @probe.widest = @tail_steps(slopes)
   } else {
-    noisy = @slopes(f)
+    noisy = Slopes.sample(f, edit @probe)
     @probe.widest = @tail_steps(noisy)
   }
 
   // Steps that follow a ripple give an error that covers its slope, and that of the curve under it.
-  @probe.widest =
-    @probe.widest.within(knots).within(WidestSteps { left: @ripple_step, right: @ripple_step })
+  @probe.widest = @probe.widest
+    .within(gross.clear_of_knots)
+    .within(WidestSteps { left: @ripple_step, right: @ripple_step })
 
   slight =
     max(@slight_noise(slopes.left, :left, finest), @slight_noise(slopes.right, :right, finest))
   @probe.noise.raise_to(slight)
   if stated > 0.0 {
     @allow_for_stated(f, stated, least, slopes.left.rows, slopes.right.rows)
-  } else if @probe.size.is_near_zero() and left_plateau + right_plateau == 0.0 {
+  } else if @probe.size.is_near_zero() and gross.plateau == 0.0 {
     @probe.noise.excess = max(noise.excess(slopes.left.rows), noise.excess(slopes.right.rows))
   }
 }
@@ -152,7 +122,7 @@ fn Search.measure<E>(
 // then disagree. So this follows them for as long as that rounding shrinks, and keeps what that
 // shows.
 fn Search.seek_knot<E>(edit self, f: fn(F64) -> F64 fails E, edit slopes: Slopes) fails E {
-  if @is_balanced(slopes) { return }
+  if slopes.is_balanced(@probe) { return }
 
   left = @probe.descend(f, Stencil.slope(:left), F64.infinity(), is_thorough: true)
   right = @probe.descend(f, Stencil.slope(:right), F64.infinity(), is_thorough: true)
@@ -161,26 +131,6 @@ fn Search.seek_knot<E>(edit self, f: fn(F64) -> F64 fails E, edit slopes: Slopes
     slopes = Slopes { left, right }
     @probe.slope_depth = slopes.last_step()
   }
-}
-
-// Whether the slopes bear each other out. One that's alone has to have looked closely already.
-fn Search.is_balanced(self, slopes: Slopes) -> Bool {
-  :found(a) = @probe.outcome_of(slopes.left, :left) else return is_deep(slopes.right.rows)
-  :found(b) = @probe.outcome_of(slopes.right, :right) else return is_deep(slopes.left.rows)
-  (a.value - b.value).abs() <= a.error + b.error
-    and max(a.error, b.error) <= lopsided_ratio * min(a.error, b.error)
-}
-
-// Near a zero, returns the widest step that's clear of a knot, if that leaves enough rows.
-fn Search.short_of_knot<E>(edit self, f: fn(F64) -> F64 fails E, slope: Descent, side: Side) -> F64
-    fails E {
-  if not @probe.size.is_near_zero() or slope.rows.size < verdict.window + 2 {
-    return F64.infinity()
-  }
-
-  last = @probe.misfits(slope.rows, side).last_past_knot(slope.rows) else return F64.infinity()
-  is_clear = slope.rows.size - last >= verdict.window and verdict.loudness(slope.rows[last]) >= 1.5
-  if is_clear { slope.rows[last + 2].step } else { F64.infinity() }
 }
 
 // Measures the noise at each distance, and takes the slopes again if there is any.
@@ -192,7 +142,7 @@ fn Search.allow_for_profile<E>(
 ) fails E {
   if not @find_profile(f, slopes, stated) { return }
   if @probe.size.is_near_zero() { @probe.slope_depth = slopes.last_step() }
-  slopes = @slopes(f)
+  slopes = Slopes.sample(f, edit @probe)
 }
 
 // Returns whether it found any noise.
@@ -242,9 +192,7 @@ fn Search.allow_for_sparse<E>(
   height: F64?,
   stated: F64,
 ) fails E {
-  if not @probe.size.is_near_zero()
-      and @probe.noise.profile.is_empty()
-      and (is_deep(slopes.left.rows) or is_deep(slopes.right.rows)) {
+  if not @probe.size.is_near_zero() and @probe.noise.profile.is_empty() and slopes.is_deep() {
     @allow_for_profile(f, edit slopes, stated)
   }
 
@@ -333,59 +281,6 @@ fn Search.allow_for_single<E>(edit self, f: fn(F64) -> F64 fails E, center: F64,
   @probe.noise.level = single.rounding(center)
 }
 
-// Returns the noise that stands out from the rounding on one side, as a plateau and as stray
-// values. Either may be 0. There's a `height` if x is in a tail that levels off to zero.
-fn Search.gross_noise<E>(
-  edit self,
-  f: fn(F64) -> F64 fails E,
-  slope: Descent,
-  side: Side,
-  height: F64?,
-  finest: F64?,
-) -> (F64, F64) fails E {
-  plateau = @plateau_noise(f, slope, side, height)
-  if height is none { return (plateau, 0.0) }
-
-  last = slope.rows.last() else return (plateau, 0.0)
-  if finest is some(least) and last.rounding / last.gain > finer_ratio * least {
-    return (plateau, 0.0)
-  }
-
-  deeper = last.step * (-log_step_ratio * F64(noise.stray_rows)).exp()
-  rows = @probe.slope(f, side, deeper).rows
-  stray = noise.stray_level(rows) else return (plateau, 0.0)
-
-  // If the stray value is f(x) itself, it looks like a jump from either side. But a central slope
-  // gives f(x) no weight, so only a real jump unsettles that too.
-  is_jump = noise.is_steady(rows.last_items(noise.stray_rows))
-    and @probe.outcome_of(@probe.slope(f, :central), :central) is :unsettled
-  (plateau, if is_jump { 0.0 } else { stray })
-}
-
-// Returns the level of the rows' plateau, or 0 if they have none, or it comes from a knot.
-fn Search.plateau_noise<E>(
-  edit self,
-  f: fn(F64) -> F64 fails E,
-  slope: Descent,
-  side: Side,
-  height: F64?,
-) -> F64 fails E {
-  rows = slope.rows
-
-  // If the rows settle within the profile, one level for all the steps would only cost digits.
-  if not @probe.noise.profile.is_empty() and verdict.choose(rows) is not none { return 0.0 }
-
-  level = noise.plateau_level(rows, height) else return 0.0
-  if @probe.size.is_near_zero() and @probe.misfits(slope.rows, side).is_only_knot(rows, level) {
-    return 0.0
-  }
-
-  if not noise.is_brief(rows) { return level }
-
-  beyond = @probe.descend(f, Stencil.beyond(side), F64.infinity())
-  if noise.is_clear_beyond(rows, beyond.rows, level) { 0.0 } else { level }
-}
-
 fn Search.tail_steps(self, slopes: Slopes) -> WidestSteps {
   left = if @probe.slope_depth.is_finite() {
     verdict.until_quiet(slopes.left.rows)
@@ -434,12 +329,16 @@ fn Search.seek_deep_noise<E>(edit self, f: fn(F64) -> F64 fails E, stencil: Sten
   side = stencil.side
   if side == :central or @probe.noise.is_stated or not @probe.noise.profile.is_empty() { return }
   descent = @probe.descend(f, stencil, detail)
-  if not is_deep(descent.rows) { return }
+  if not verdict.is_deep(descent.rows) { return }
 
   slope = @probe.slope(f, side, descent.rows[descent.rows.size - 1].step)
   _ = @find_profile(
     f,
-    if side == :left { Slopes { left: slope } } else { Slopes { right: slope } },
+    if side == :left {
+      Slopes { left: slope, right: Descent {} }
+    } else {
+      Slopes { left: Descent {}, right: slope }
+    },
     0.0,
   )
 }

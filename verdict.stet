@@ -12,6 +12,9 @@ const loud_ratio = 20.0
 // How many rows it takes to see how large the noise in a gap gets.
 pub const window = 6
 
+// Rows that are loud for longer than this may owe it to noise that no plateau showed.
+const deep_rows = 16
+
 // If each change is more than this part of the one before, the estimates have no usable limit.
 const slowest_drift = 0.97
 
@@ -148,6 +151,8 @@ pub fn start_of_drift(rows: [Row], is_noise_stated: Bool) -> Int? {
 pub fn end_of_loud(rows: [Row]) -> Int {
   if rows.find_last_where(row => is_loud(row)) is some(at) { at + 1 } else { 0 }
 }
+
+pub fn is_deep(rows: [Row]) -> Bool { end_of_loud(rows) > deep_rows }
 
 fn error_at(rows: [Row], at: Int, loud_end: Int, drift: F64?) -> F64 {
   var error = rows[at].rounding + scatter(rows[at..])

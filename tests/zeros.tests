@@ -278,3 +278,9 @@ test "a jump at an exact fit is refused, on the side that has it" {
     Unsettled { order: 1, side: :right }
   )
 }
+
+// With one level of noise for all the steps, this error would be about seven times as large.
+test "noise that shrinks toward a zero isn't taken for one level" {
+  x = 1e-6
+  expect covers(estimate(t => t * (t.exp() - 1.0), x), x.expm1() + x * x.exp(), 3e-15)
+}
