@@ -22,6 +22,8 @@ pub data Gross {
   clear_of_knots: WidestSteps = WidestSteps {},
 }
 
+pub fn Gross.level(self) -> F64 { max(@plateau, @stray) }
+
 // There's a `height` if x is in a tail that levels off to zero.
 pub fn Gross.away_from_zero<E>(
   f: fn(F64) -> F64 fails E,

@@ -37,6 +37,11 @@ pub data Probe {
   slope_depth: F64 = F64.infinity(),  // The one-sided slopes go down at least to this step.
 }
 
+// Returns f's value at a point that's known to be within the bounds.
+pub fn Probe.sample<E>(edit self, f: fn(F64) -> F64 fails E, point: F64) -> F64 fails E {
+  (@samples.at(f, [point]) else panic("the point is within the bounds"))[0]
+}
+
 // Doesn't stop at a step that's larger than `depth`, or if it's thorough, while the rounding
 // shrinks.
 pub fn Probe.descend<E>(

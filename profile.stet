@@ -43,8 +43,10 @@ pub fn Profile.at(self, distance: F64) -> F64 {
   noise
 }
 
+pub fn Profile.shows_noise(self) -> Bool { not @is_empty() and not @is_in_doubt() }
+
 // Whether what passed for noise on one side was seen to be smooth on the other.
-pub fn Profile.is_in_doubt(self) -> Bool {
+fn Profile.is_in_doubt(self) -> Bool {
   0.0 < @ripple_height <= same_ratio * @at(0.0)
     or 0.0 < @wave_height <= same_ratio * @at(F64.infinity())
 }

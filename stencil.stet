@@ -16,6 +16,11 @@ pub table Side | power: Int {
   central      | 2
 }
 
+// Returns which way a one-sided stencil lies from the point.
+internal fn Side.sign(self) -> F64 {
+  if self == :left { -1.0 } else { 1.0 }
+}
+
 // The offsets are in steps from the point, and rise by one.
 pub data Stencil { side: Side, order: Int, offsets: List<F64>, weights: List<F64> }
 

@@ -27,6 +27,10 @@ pub fn WidestSteps.within(self, other: WidestSteps) -> WidestSteps {
   WidestSteps { left: min(@left, other.left), right: min(@right, other.right) }
 }
 
+pub fn WidestSteps.up_to(self, step: F64) -> WidestSteps {
+  @within(WidestSteps { left: step, right: step })
+}
+
 // Returns the steps to try, from the largest. The function's own scale is unknown, so they start at
 // the larger of the two likely ones, |x| and 1, unless a scale is given.
 pub fn steps_around(x: F64, bounds: Bounds, scale: F64? = none) -> List<F64> {
