@@ -12,6 +12,9 @@ const largest_scale = 1e306
 // On an uneven line, the steps below this part of the scale aren't rounded to the coarse grain.
 const uneven_ratio = 1e-4
 
+// A slope takes one call at the point, and at most four at each step, so this keeps it below 200.
+pub const usual_step_count = 48
+
 // A variable's grain is its size in units of t. Rounding moves it along the line by about that
 // many epsilons. A search's grain is a power of two, so that adding a step to it is exact.
 pub type Line {
@@ -108,6 +111,9 @@ pub fn Line.first_steps(self, count: Int) -> List<F64> {
   all = @all_steps().first_items(@steps(@coarse_grain).size)
   all.first_items(all.count(step => step > reach(@room)) + count)
 }
+
+// These are enough for almost every function.
+pub fn Line.usual_steps(self) -> List<F64> { @first_steps(usual_step_count) }
 
 // Returns the steps at the coarse grain, and then those that only the fine one has.
 pub fn Line.all_steps(self) -> List<F64> {

@@ -271,8 +271,12 @@ pub fn directional<E>(
   if direction.all(speed => speed == 0.0) { fail Refusal.zero_direction }
   if order < 1 { fail Refusal.order_below_one }
 
-  origin = Origin.sample(at => [f(at)], point, limits)
-  attempts.estimate(at => [f(at)], Line(origin, direction), order, noise)
+  path = Line(Origin.sample(at => [f(at)], point, limits), direction)
+  match attempts.estimate(at => [f(at)], path, order, noise) {
+    :smooth(found) => :smooth(found)
+    :kink(kink) => :kink(kink)
+    :problem(problem) => problem_entry(problem, t => path.point(t))
+  }
 }
 
 // Returns the bounds of each variable, if the point is within them.
@@ -314,23 +318,19 @@ fn partial<E>(
     return problem_entry(problem, t => origin.moved(variable, t))
   }
 
-  entry_of(derivative)
+  match derivative {
+    :smooth(found) => :smooth(found)
+    :kink(kink) => :kink(kink)
+  }
 }
 
-internal fn problem_entry(problem: Problem, whole_point: fn(F64) -> List<F64>) -> Partial {
+fn problem_entry(problem: Problem, whole_point: fn(F64) -> List<F64>) -> Partial {
   match problem {
     :no_room => :no_room
     :unsettled(stuck) => :unsettled(stuck)
     :not_finite(t) => :not_finite(whole_point(t))
     :overflow => :overflow
     :order_below_one | :out_of_bounds | :invalid_noise => panic("the request was checked")
-  }
-}
-
-internal fn entry_of(derivative: Derivative) -> Partial {
-  match derivative {
-    :smooth(found) => :smooth(found)
-    :kink(kink) => :kink(kink)
   }
 }
 
