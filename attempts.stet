@@ -4,9 +4,9 @@
 import ./agreement { disagree }
 import ./derivatives { Estimate, Kink, Problem }
 import ./line { Line, usual_step_count }
-import ./origin { Trail }
 import ./rises
 import ./sizes { tiny_size }
+import ./walk { OutOfCalls, Walk, nudges }
 
 // A well-behaved slope has to take fewer than 200 calls.
 const most_calls = 199
@@ -30,18 +30,11 @@ const fair_error = 1e-6
 const poor_error = 1e-7
 const hopeless_error = 0.1
 
-// How many points beside the line are tried, and how many roundings away. That's nearer than the
-// usual steps reach, but far enough that a jump stands clear of the noise that it's taken for.
-const nudges = 6
-const nudge_size = 4096.0
-
 // A line is level if the function moves by less than this many times the rounding of a point.
 const level_ratio = 100.0
 
 // What a search along the line came to. A point that's not finite is named by its t.
 pub type Finding = smooth(Estimate) | kink(Kink) | problem(Problem)
-
-data TooCostly {}
 
 pub fn estimate<E>(
   f: fn([F64]) -> List<F64> fails E,
@@ -49,57 +42,46 @@ pub fn estimate<E>(
   order: Int,
   noise: F64,
 ) -> Finding fails E {
-  var trail = Trail(given.origin), level = noise
+  var walk = Walk(given), level = noise
   var is_swamped = false
-  is_small = rises.starts_small(t => value_at(f, given, edit trail, given.point(t)), given)
+  is_small = rises.starts_small(t => walk.at(f, t), given)
   path = if is_small { given.uneven() } else { given }
-  var first = first_look(t => value_at(f, path, edit trail, path.point(t)), path, order, noise)
+  var first = first_look(t => walk.at(f, t), path, order, noise)
   if first is :problem(:unsettled(stuck)) {
-    level += rounding_noise(point => value_at(f, path, edit trail, point), path)
-    again = first_look(t => value_at(f, path, edit trail, path.point(t)), path, order, level)
+    level += walk.sample_rounding(f)
+    again = first_look(t => walk.at(f, t), path, order, level)
     if again is :kink(_) { return again }
     if again is :smooth(_) {
       first = again
-      is_swamped =
-        rises.looks_like_jump(t => value_at(f, path, edit trail, path.point(t)), path, stuck.side)
-    } else if rises.is_jump_lost(
-      t => value_at(f, path, edit trail, path.point(t)),
-      path,
-      stuck.side,
-    ) {
+      is_swamped = rises.looks_like_jump(t => walk.at(f, t), path, stuck.side)
+    } else if rises.is_jump_lost(t => walk.at(f, t), path, stuck.side) {
       return first
     }
   }
 
-  :smooth(found) = first else return look_closer(
-    t => value_at(f, path, edit trail, path.point(t)),
-    path,
-    order,
-    noise,
-    first,
-    path.all_steps(),
-  )
+  :smooth(found) =
+    first else return look_closer(t => walk.at(f, t), path, order, noise, first, path.all_steps())
 
   if is_swamped {
-    return unswamped(t => value_at(f, path, edit trail, path.point(t)), path, order, noise, found)
+    return unswamped(t => walk.at(f, t), path, order, noise, found)
   }
 
   if level == noise
       and is_small
-      and on_level_line(f, path, edit trail, order, noise, found) is some(again) {
+      and on_level_line(f, path, edit walk, order, noise, found) is some(again) {
     return :smooth(again)
   }
 
   // There's an estimate already, so a better one is seldom worth going over the limit.
-  used_every_step = trail.size() > 2 * usual_step_count
+  used_every_step = walk.call_count() > 2 * usual_step_count
   {
-    if cramped_flaw(t => thrifty_at(f, path, edit trail, t, order), path, order, level)
+    if cramped_flaw(t => walk.at_within(f, t, most_calls * order), path, order, level)
         is some(flaw) {
       return flaw
     }
 
     refined(
-      t => thrifty_at(f, path, edit trail, t, order),
+      t => walk.at_within(f, t, most_calls * order),
       path,
       order,
       noise,
@@ -107,56 +89,16 @@ pub fn estimate<E>(
       used_every_step,
       affordable_steps(path),
     )
-  } catch TooCostly {} {
-    past_limit(
-      t => value_at(f, path, edit trail, path.point(t)),
-      path,
-      order,
-      noise,
-      found,
-      used_every_step,
-    )
+  } catch OutOfCalls {} {
+    past_limit(t => walk.at(f, t), path, order, noise, found, used_every_step)
   }
 }
 
 fn affordable_steps(path: Line) -> List<F64> { path.steps_within(most_calls - 1 - nudges) }
 
-fn thrifty_at<E>(
-  f: fn([F64]) -> List<F64> fails E,
-  path: Line,
-  edit trail: Trail,
-  t: F64,
-  order: Int,
-) -> F64 fails TooCostly | E {
-  if trail.size() >= most_calls * order { fail TooCostly {} }
-  value_at(f, path, edit trail, path.point(t))
-}
-
-fn value_at<E>(
-  f: fn([F64]) -> List<F64> fails E,
-  path: Line,
-  edit trail: Trail,
-  point: [F64],
-) -> F64 fails E {
-  proved require path.keeps_still(point)
-
-  // allow(slow-guard): checking the bounds costs no more than making the point.
-  trail.at(f, path.origin, point)
-}
-
 fn first_look<E>(along: fn(F64) -> F64 fails E, path: Line, order: Int, noise: F64) -> Finding
     fails E {
   attempt(along, path, path.coarse_grain, path.usual_steps(), order, noise)
-}
-
-// Returns how far rounding a point can move the function. Along a level line, such as a constraint
-// that's met, that can be all there is to see. Only points beside the line can tell it from detail.
-fn rounding_noise<E>(f: fn([F64]) -> F64 fails E, path: Line) -> F64 fails E {
-  rises = List.filled_by(
-    nudges,
-    draw => (f(path.nudged(nudge_size, draw)) - path.origin.outputs[0]).abs(),
-  )
-  (rises.filter(rise => rise.is_finite()).max() else 0.0) / nudge_size * 2.0
 }
 
 // On a level line, rounding can also make a clean slope that isn't there. If the function moves no
@@ -164,19 +106,19 @@ fn rounding_noise<E>(f: fn([F64]) -> F64 fails E, path: Line) -> F64 fails E {
 fn on_level_line<E>(
   f: fn([F64]) -> List<F64> fails E,
   path: Line,
-  edit trail: Trail,
+  edit walk: Walk,
   order: Int,
   noise: F64,
   found: Estimate,
 ) -> Estimate? fails E {
-  rise = rises.first_rise(t => value_at(f, path, edit trail, path.point(t)), path)
+  rise = rises.first_rise(t => walk.at(f, t), path)
   is_borne_out = found.error < fair_error * found.value.abs()
     and found.value.abs() * path.scale.powi(order) < level_ratio * rise
   if not rise < tiny_size or is_borne_out { return none }
 
-  beside = rounding_noise(point => value_at(f, path, edit trail, point), path)
+  beside = walk.sample_rounding(f)
   if level_ratio * beside <= rise { return none }
-  again = first_look(t => value_at(f, path, edit trail, path.point(t)), path, order, noise + beside)
+  again = first_look(t => walk.at(f, t), path, order, noise + beside)
   if again is :smooth(level) { level } else { none }
 }
 
