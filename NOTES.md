@@ -5,36 +5,24 @@ None.
 
 ## Rules that must always hold
 1. My function is only called where every coordinate is finite and within the bounds that I gave, whatever noise I state, and never twice at one point in a request.
-2. The weights for whole-number offsets are exact: they give the derivative of every polynomial that the stencil has enough points to pin down.
-3. The true derivative is within the reported error of the estimate, for a function that's smooth near the point, and an order at which floats have digits left. That holds in a tail too, unless the curve is within about a hundred roundings of the line that it approaches. If I state no noise, it has these limits too:
-   - Stairs that a subtraction leaves may give a tread's derivative. That's so in a tail as well, since the rule on stairs outranks the rule on tails.
-   - So may stairs that are too few to recognize, which is fewer than about a hundred on one side, within the bounds and the first step.
-   - A finely spaced table gives the derivatives of the curve that it follows, and not those of a segment.
-4. I'm told of a kink when the left and right estimates disagree by more than their errors, and only then, and I get both.
-5. At or near an edge I still get an estimate, from the side that has room.
-6. I never get a NaN or an infinity as an answer. If there's no answer the call fails and says why, and if my function fails I get its own failure. The point that `not_finite` names is one where my function returned a NaN or an infinity.
-7. A smooth function isn't called a kink, or refused as unsettled, because it levels off. Real kinks and jumps are reported in a tail too.
-8. A kink is reported at the lowest order that has one, up to the order that I asked for.
-9. A jump or a vertical tangent is a failure, which names the side and the order that didn't settle. If I state a noise, it has to stand clear of that.
-10. Weights for offsets that aren't whole are worked out exactly for the floats that I gave, and each is rounded once, to the nearest float.
-11. If my function stays within the noise that I state of a smooth curve, that curve's derivative is within the reported error, within README.md's limits on scale and order. Stairs, ripples and roughness within that noise never cause a kink or a failure as unsettled, however large the noise is, and however few stairs the bounds hold. The exception is a curve that it can't tell from a vertical tangent, which is a failure.
-12. The noise that I state is the least that's allowed for. Kinks and jumps that stand well clear of it are still reported.
-13. A noise of 0 is the same as none, and changes no answer and no count of calls. One that's negative, NaN or infinite is refused before my function is called, after the order and the point have been checked.
-14. A gradient's entry is exactly what `estimate` gives when the other variables are held fixed, and a Hessian's diagonal is exactly that at order 2. A Jacobian's row is that output's gradient, with that output's noise, and one call serves all the outputs.
-15. The Hessian is exactly symmetric. Where my function is smooth near the point, each true mixed derivative is within its error, within README.md's limits. That holds on an edge and in a corner too, and noise and tails are treated as for one variable.
-16. A well-behaved mixed entry has about eight digits, however far apart its variables' scales are, and adds at most 300 calls. It takes no wider steps than one variable does, so a scale far above both the variable's value and 1 costs digits.
-17. If either variable's diagonal entry is a kink or a problem, the mixed entry has no estimate, and names that variable, or the earlier one if both are. Otherwise it's a kink if two quadrants differ by more than their errors added together, whatever a third does, and I get both. Failing that, if a quadrant's estimates approach no limit, it's unsettled, and names the quadrant.
-18. With several variables, no room, unsettled, not finite and overflow belong to the entry that met them, and spoil no other. Not finite names the whole point.
-19. The whole request fails only if my function does, with its own failure, or if the number of outputs changes or isn't that of the noises, or else before any call. Those last reasons are checked in this order: the point is empty, the bounds aren't one for each variable, a coordinate isn't finite or within its bounds (the first is named), and a noise is invalid. Along a direction, these follow: it doesn't have one component for each variable, a component isn't finite (the first is named), every component is 0, and the order is below 1.
-20. Along a direction, I get the derivative of f(point + t × direction) in t at 0, in the forms of a gradient's entry, and the rules for one variable apply to it, within README.md's limits. The direction is used as I gave it, the step is in units of t, and the right side is where t is positive.
-21. A variable whose component is 0 stays exactly as it is in every call.
-22. A well-behaved slope along a direction takes fewer than 200 calls, however many variables there are. A true answer outranks that limit, so a slope that can't be found within it takes the calls that it needs.
-23. Along a direction, a coordinate that moves is at most four floats off the line, apart from six calls about 1e-12 of the variables' sizes beside it.
-24. Where my function is 0 or nearly so, the rules above hold just as elsewhere, on a bound, along a direction and in a Hessian too. I needn't state the noise of a subtraction whose stairs are low and many. Where the values can't tell rounding from narrow detail, the error covers both readings, within README.md's limits.
+2. If my function is smooth near the point, or stays within the noise that I state of a smooth curve, the true derivative is within the reported error, within README.md's limits. That holds for every kind of request, and on an edge, in a corner, in a tail and near a zero too. Where the values can't tell rounding from narrow detail, the error covers both readings.
+3. Such a function isn't called a kink, or refused as unsettled, because it levels off, or for any stairs, ripples or roughness within the stated noise, however large that is. The exception is a curve that the noise can't tell from a vertical tangent.
+4. I'm told of a kink when the left and right estimates disagree by more than their errors, and only then. I get both, at the lowest order that has one, up to the order that I asked for.
+5. A jump or a vertical tangent is a failure, which names the side and the order that didn't settle. Those and kinks are reported in a tail and near a zero too, and with a stated noise if they stand well clear of it.
+6. At or near an edge I still get an estimate, from the side that has room.
+7. I never get a NaN or an infinity as an answer. If there's no answer I'm told why, and if my function fails I get its own failure. `not_finite` names the whole of a point where my function returned a NaN or an infinity.
+8. The noise that I state is the least that's allowed for. A noise of 0 is the same as none, and changes no answer and no call.
+9. A bad point, bounds, noise, direction or order is refused before my function is called, for the first fault in README.md's order. With several variables, the whole request otherwise only fails if my function does, or if the number of outputs changes or isn't that of the noises. Any other problem belongs to the entry that met it.
+10. A gradient's entry is exactly what `estimate` gives when the other variables are held fixed, and a Hessian's diagonal is exactly that at order 2. A Jacobian's row is that output's gradient, with that output's noise, and one call serves all the outputs.
+11. The Hessian is exactly symmetric. If either variable's diagonal entry is a kink or a problem, the mixed entry has no estimate, and names that variable, or the earlier one if both are. Otherwise it's a kink if two quadrants differ by more than their errors added together, whatever a third does, and I get both. Failing that, if a quadrant's estimates approach no limit, it's unsettled, and names the quadrant.
+12. A well-behaved mixed entry has about eight digits, however far apart its variables' scales are, and adds at most 300 calls. It takes no wider steps than one variable does.
+13. Along a direction, I get the derivative of f(point + t × direction) in t at 0, with the direction as I gave it, and the rules for one variable apply. A variable whose component is 0 stays exactly as it is. One that moves is at most four floats off the line, apart from six calls about 1e-12 of the variables' sizes beside it.
+14. A well-behaved slope along a direction takes fewer than 200 calls, however many variables there are. A true answer outranks that limit, so a slope that can't be found within it takes the calls that it needs.
+15. The weights for whole-number offsets are exact: they give the derivative of every polynomial that the stencil has enough points to pin down. Those for other offsets are worked out exactly for the floats that I gave, and each is rounded once, to the nearest float.
 
 ## Other rules that a user would notice
 The thresholds here are for stairs and roughness that no stated noise covers.
-- Stairs lower than about 1e-5 of the function's size count as noise, and the slope is that of the curve that they follow. Taller ones are real, and have the slope of a tread. So `floor` has slope 0 at 5,000.5, and slope 1 at 1e7 + 0.5 unless the bounds leave fewer than about a hundred stairs on each side. Their height is measured from a few samples, so from about 2e-6 to 1e-4 it can go either way. In a tail that levels off to zero, the size is that of the largest value that was sampled.
+- Stairs that are too tall or too few to count as noise are real, and have the slope of a tread. So `floor` has slope 0 at 5,000.5, and slope 1 at 1e7 + 0.5 unless the bounds leave fewer than about a hundred stairs on each side. Their height is measured from a few samples, so from about 2e-6 to 1e-4 of the function's size it can go either way. In a tail that levels off to zero, the size is that of the largest value that was sampled.
 - A point is near a zero if some sampled value is 30 times the one there, and it isn't in a tail. There, stairs count as noise if they're below about 1e-5 of the function's rise at some distance, however tall they are next to the values that are nearer.
 - Roughness from 1e-18 to 1e-12 counts as noise if the function is hardly any larger than that, since it's then likely to be the rounding of ordinary numbers.
 - Outside a tail, the value at x alone may be off by up to about 10,000 of its own roundings, or 100 of the largest sampled value's, and count as noise. So may a jump that small, if x is on an edge.
